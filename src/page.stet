@@ -1,0 +1,50 @@
+// The page. Only its cells are stored. The print is read from them, so the two can't drift apart.
+import bytes { Bytes }
+import ./cells { Cell }
+import ./refusal { Refusal }
+
+// About twenty sheets of braille. Every edit saves the whole page, so it has to stay small.
+pub const max_page_size = 20_000
+
+// A line keeps its id while other lines come and go, and no id is used twice.
+pub type LineId = Int
+
+pub type Mark = cell(Cell) | new_line(LineId)
+
+// Every edit is a splice, which puts `marks` in place of the page's marks in `from..to`.
+pub data Splice { from: Size, to: Size, marks: List<Mark> } where from <= to
+
+// Each line is a `new_line` and then its cells. A position is a gap between marks, so the first
+// line's cells begin at position 1.
+pub type Page { pub readonly marks: List<Mark> = [:new_line(1)], last_line_id: LineId = 1 }
+
+pub Page is Bytes
+
+pub fn Page.new() -> Page { Page {} }
+
+pub fn Page.apply(edit self, splice: Splice) {
+  require splice.to <= @marks.size
+
+  // The new marks go in exactly as given, and all those outside the splice are kept.
+  spec spliced = (old @marks)[..splice.from] + splice.marks + (old @marks)[splice.to..]
+  claim succeeds == (spliced.size <= 20_000)
+  claim @marks == if succeeds { spliced } else { old @marks }
+
+  marks = @marks[..splice.from] + splice.marks + @marks[splice.to..]
+  if marks.size > max_page_size { fail Refusal.page_full }
+  @marks = marks
+  @last_line_id += splice.marks.count(mark => mark is :new_line(_))
+}
+
+// The mark that begins a line, if the next splice adds one.
+pub fn Page.next_new_line(self) -> Mark { :new_line(@last_line_id + 1) }
+
+pub fn to_marks(cells: [Cell]) -> List<Mark> { cells.map(cell => Mark.cell(cell)) }
+
+// The cells in a stretch of one line.
+pub fn Page.cells(self, from: Size, to: Size) -> List<Cell> {
+  @marks[from..to].map(mark => {
+    :cell(cell) = mark else panic("the stretch is within one line")
+    cell
+  })
+}
