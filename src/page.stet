@@ -1,6 +1,6 @@
 // The page. Only its cells are stored. The print is read from them, so the two can't drift apart.
 import bytes { Bytes }
-import ./cells { Cell }
+import ./cells { blank, Cell }
 import ./refusal { Refusal }
 
 // About twenty sheets of braille. Every edit saves the whole page, so it has to stay small.
@@ -17,6 +17,7 @@ pub data Splice { from: Size, to: Size, marks: List<Mark> } where from <= to
 // Each line is a `new_line` and then its cells. A position is a gap between marks, so the first
 // line's cells begin at position 1.
 pub type Page { pub readonly marks: List<Mark> = [:new_line(1)], last_line_id: LineId = 1 }
+  where marks.size >= 1 and marks[0] is :new_line(_)
 
 pub Page is Bytes
 
@@ -47,4 +48,15 @@ pub fn Page.cells(self, from: Size, to: Size) -> List<Cell> {
     :cell(cell) = mark else panic("the stretch is within one line")
     cell
   })
+}
+
+pub fn Page.is_blank(self, position: Size) -> Bool { @marks.get(position) == :cell(blank) }
+
+pub fn Page.is_line_end(self, position: Size) -> Bool { @marks.get(position) is not some(:cell(_)) }
+
+// Where the cells of the line around `position` begin.
+pub fn Page.line_start(self, position: Size) -> Size {
+  found = @marks[..position].find_last_where(mark => mark is :new_line(_))
+    else panic("the page begins with a line")
+  found + 1
 }

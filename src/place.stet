@@ -1,0 +1,98 @@
+// A reader's place: the row of cells that's on their display, and their cursor.
+//
+// Both ends of the row are stored. If it were wrapped afresh from the top of its line, an edit
+// earlier in that line could push other words onto it.
+import ./cells { Cell }
+import ./page { Page }
+
+// How many cells a display has.
+pub type Width = Int where 1 <= it <= 255
+
+pub data Place { start: Size, cursor: Size, end: Size } where start <= cursor <= end
+
+pub spec fn Place.fits(self, page: Page, width: Width) -> Bool {
+  @end <= page.marks.size and @end - @start <= width
+}
+
+// Whether two places feel the same: they have the same cells, with the cursor at the same one.
+pub spec fn Place.feels_like(self, page: Page, other: Place, other_page: Page) -> Bool {
+  @end <= page.marks.size
+    and other.end <= other_page.marks.size
+    and page.marks[@start..@end] == other_page.marks[other.start..other.end]
+    and @cursor - @start == other.cursor - other.start
+}
+
+pub fn Place.cells(self, page: Page) -> List<Cell> { page.cells(@start, @end) }
+
+// ## Wrapping
+
+// A row has as many whole words as fit. A word is split only if it fills the display.
+fn row_end(page: Page, width: Width, start: Size) -> Size {
+  require start <= page.marks.size
+  claim start <= result <= page.marks.size and result - start <= width
+
+  var end = start + width
+  for position in start..start + width + 1 {
+    invariant position <= page.marks.size and start <= end <= start + width
+
+    if page.is_line_end(position) { return position }
+    if position > start and page.is_blank(position) { end = position }
+  }
+
+  end
+}
+
+// The blank or the line break between two rows isn't shown on either.
+pub fn next_row_start(page: Page, end: Size) -> Size {
+  if page.is_blank(end) or page.is_line_end(end) { end + 1 } else { end }
+}
+
+// Wraps the page from `from` on, and returns the row that has the cursor.
+pub fn wrap_to(page: Page, width: Width, from: Size, cursor: Size) -> Place {
+  require from <= cursor <= page.marks.size
+  claim result.fits(page, width) and result.cursor == cursor and result.start >= from
+
+  var start = from
+  loop {
+    invariant from <= start <= cursor
+
+    end = row_end(page, width, start)
+    next = next_row_start(page, end)
+    if cursor < next { return Place { start, cursor, end } }
+    start = next
+  }
+}
+
+// The row that has the cursor, when its line is wrapped from the top.
+pub fn around(page: Page, width: Width, cursor: Size) -> Place {
+  wrap_to(page, width, page.line_start(cursor), cursor)
+}
+
+// ## Moving
+
+pub fn Place.next(self, page: Page, width: Width) -> Place? {
+  // Reading on reaches the end of the page, and passes over nothing but one blank or line break.
+  claim (result is none) == (@end >= page.marks.size)
+  claim if result is some(next) {
+    next.start == @end or (next.start == @end + 1 and page.marks[@end] is :cell(0) | :new_line(_))
+  }
+
+  if @end >= page.marks.size { return none }
+  start = next_row_start(page, @end)
+  wrap_to(page, width, start, start)
+}
+
+pub fn Place.previous(self, page: Page, width: Width) -> Place? {
+  if @start <= 1 { return none }
+  row = around(page, width, @start - 1)
+  Place { ..row, cursor: row.start }
+}
+
+// Fills the row again. It keeps its first cell, unless the cursor would then be off the display.
+pub fn Place.rewrap(self, page: Page, width: Width, cursor: Size) -> Place {
+  if cursor < @start { around(page, width, cursor) } else { wrap_to(page, width, @start, cursor) }
+}
+
+pub fn Place.with_cursor(self, page: Page, width: Width, cursor: Size) -> Place {
+  if @start <= cursor <= @end { Place { ..self, cursor } } else { @rewrap(page, width, cursor) }
+}
