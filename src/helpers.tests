@@ -1,6 +1,8 @@
 // Pages for tests that don't translate, in which a letter stands for the cell with its ASCII code.
 import ./cells { blank, Cell }
+import ./classroom { Classroom }
 import ./page { Page, Splice, to_marks }
+import ./place { Width }
 
 pub fn cells_of(text: Str) -> List<Cell> {
   text.bytes.map(byte => if byte == ' ' { blank } else { byte })
@@ -19,4 +21,28 @@ pub fn page_of(text: Str) -> Page {
   }
 
   page
+}
+
+// Ann is at the top of the page, and Bo, who typed it, is at the bottom.
+pub fn classroom_of(text: Str, width: Width) -> Classroom {
+  var room = Classroom.new()
+  room.join("bo", width)
+  type_text(edit room, "bo", text)
+  room.join("ann", width)
+  room
+}
+
+pub fn type_text(edit room: Classroom, name: Str, text: Str) {
+  for index, line in text.split('\n').list() {
+    if index > 0 { room.strike(name, :enter) }
+    if not line.is_empty() { room.strike(name, :cells(cells_of(line))) }
+  }
+}
+
+// What's on a reader's display, with a bar at the cursor.
+pub fn display(room: Classroom, name: Str) -> Text {
+  place = room.reader(name).place
+  var text = text_of(place.cells(room.page))
+  text.insert(place.cursor - place.start, "|")
+  text
 }

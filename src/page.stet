@@ -14,6 +14,15 @@ pub type Mark = cell(Cell) | new_line(LineId)
 // Every edit is a splice, which puts `marks` in place of the page's marks in `from..to`.
 pub data Splice { from: Size, to: Size, marks: List<Mark> } where from <= to
 
+// Where the new marks end, once they're in.
+pub fn Splice.end(self) -> Size { @from + @marks.size }
+
+// Where a position is afterward. One that was among the replaced marks ends up after the new ones.
+// It stays ahead of an insertion, so the cells of two pupils who type at one spot don't alternate.
+pub fn Splice.carry(self, position: Size) -> Size {
+  if position <= @from { position } else { @end() + max(position - @to, 0) }
+}
+
 // Each line is a `new_line` and then its cells. A position is a gap between marks, so the first
 // line's cells begin at position 1.
 pub type Page { pub readonly marks: List<Mark> = [:new_line(1)], last_line_id: LineId = 1 }
@@ -23,13 +32,17 @@ pub Page is Bytes
 
 pub fn Page.new() -> Page { Page {} }
 
+// The splice's marks went in exactly as given, and all those outside it were kept.
+pub spec fn Page.results_from(self, before: Page, splice: Splice) -> Bool {
+  splice.to <= before.marks.size
+    and @marks == before.marks[..splice.from] + splice.marks + before.marks[splice.to..]
+}
+
 pub fn Page.apply(edit self, splice: Splice) {
   require splice.to <= @marks.size
 
-  // The new marks go in exactly as given, and all those outside the splice are kept.
-  spec spliced = (old @marks)[..splice.from] + splice.marks + (old @marks)[splice.to..]
-  claim succeeds == (spliced.size <= 20_000)
-  claim @marks == if succeeds { spliced } else { old @marks }
+  claim succeeds == (old @marks.size - (splice.to - splice.from) + splice.marks.size <= 20_000)
+  claim if succeeds { @results_from(old self, splice) } else { identical(self, old self) }
 
   marks = @marks[..splice.from] + splice.marks + @marks[splice.to..]
   if marks.size > max_page_size { fail Refusal.page_full }

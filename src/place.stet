@@ -3,7 +3,7 @@
 // Both ends of the row are stored. If it were wrapped afresh from the top of its line, an edit
 // earlier in that line could push other words onto it.
 import ./cells { Cell }
-import ./page { Page }
+import ./page { Page, Splice }
 
 // How many cells a display has.
 pub type Width = Int where 1 <= it <= 255
@@ -90,9 +90,41 @@ pub fn Place.previous(self, page: Page, width: Width) -> Place? {
 
 // Fills the row again. It keeps its first cell, unless the cursor would then be off the display.
 pub fn Place.rewrap(self, page: Page, width: Width, cursor: Size) -> Place {
+  claim result.fits(page, width) and result.cursor == cursor
+
   if cursor < @start { around(page, width, cursor) } else { wrap_to(page, width, @start, cursor) }
 }
 
 pub fn Place.with_cursor(self, page: Page, width: Width, cursor: Size) -> Place {
   if @start <= cursor <= @end { Place { ..self, cursor } } else { @rewrap(page, width, cursor) }
+}
+
+// ## Following an edit
+
+// An edit is elsewhere unless it removes one of the row's cells or comes between two of them. An
+// empty row has nothing to disturb, so it takes in an edit that touches it.
+pub fn Place.is_clear_of(self, splice: Splice) -> Bool {
+  if @start == @end { return splice.to < @start or splice.from > @end }
+  splice.to <= @start or splice.from >= @end
+}
+
+// Where this place is on `page`, to which the splice has been applied.
+pub fn Place.follow(self, page: Page, width: Width, splice: Splice) -> Place {
+  claim if splice.end() + max(@end - splice.to, 0) <= page.marks.size {
+    result.end <= page.marks.size
+  }
+
+  if @is_clear_of(splice) {
+    if splice.from >= @end { return self }
+    shift = splice.end() - splice.to
+    return Place { start: @start + shift, cursor: @cursor + shift, end: @end + shift }
+  }
+
+  // Removing the first line carries its positions to 0, which is ahead of every line.
+  if splice.carry(@cursor) == 0 { return around(page, width, 1) }
+
+  start = min(@start, splice.from)
+  cursor = splice.carry(@cursor)
+  is_row_gone = start == 0 or (splice.to > splice.from and page.is_line_end(start))
+  if is_row_gone { around(page, width, cursor) } else { wrap_to(page, width, start, cursor) }
 }

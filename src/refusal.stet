@@ -1,11 +1,9 @@
 // Why a request was refused. A refused request changes nothing.
-pub type Refusal = unknown_command | bad_arguments | page_full
+pub type Refusal =
+  | unknown_command  // There's no such command.
+  | bad_arguments    // An argument is missing, malformed or out of range.
+  | edge             // The page goes no further that way.
+  | page_full        // The edit would make the page too large.
 
 // What the client is sent after "error".
-pub fn Refusal.message(self) -> Text {
-  match self {
-    :unknown_command => "unknown_command"
-    :bad_arguments => "bad_arguments"
-    :page_full => "page_full"
-  }
-}
+pub fn Refusal.message(self) -> Text { @name }

@@ -1,0 +1,67 @@
+// The page and its braille readers. Every edit goes through `apply`, which keeps each one's place.
+import bytes { Bytes }
+import ./page { Page, Splice }
+import ./place { Width }
+import ./reader { Move, Reader, Stroke }
+
+// A reader is kept while they're away, so that they come back to the same words.
+pub type Classroom { pub readonly page: Page = Page.new(), readers: Map<Text, Reader> = Map() }
+  claim every _, reader in @readers { reader.place.end <= @page.marks.size }
+
+pub Classroom is Bytes
+
+pub fn Classroom.new() -> Classroom { Classroom {} }
+
+pub fn Classroom.join(edit self, name: Str, width: Width) {
+  @readers.get_or_insert(name, Reader(@page, width)).set_width(@page, width)
+}
+
+pub fn Classroom.reader(self, name: Str) -> read Reader {
+  @readers.get(name) else panic("the reader has joined")
+}
+
+pub fn Classroom.move(edit self, name: Str, move: Move) {
+  // Reading changes neither the page nor anyone else's display.
+  claim identical(@page, old @page)
+  claim every other: Text {
+    other == name or @readers.get(other) == (old @readers).get(other)
+  }
+
+  edit reader = @readers.get(name) else panic("the reader has joined")
+  reader.move(@page, move)
+}
+
+pub fn Classroom.strike(edit self, name: Str, stroke: Stroke) {
+  // Whatever a pupil types goes in at their cursor, cell for cell, and displaces nothing.
+  claim if succeeds and stroke is :cells(typed) and (old @readers).get(name) is some(typist) {
+    before = old @page.marks
+    cursor = typist.place.cursor
+    @page.marks == before[..cursor] + typed.map(cell => page.Mark.cell(cell)) + before[cursor..]
+  }
+
+  @apply(@reader(name).splice_for(@page, stroke), name)
+}
+
+// `typist` is the reader who made the edit, or none if it was made in print.
+pub fn Classroom.apply(edit self, splice: Splice, typist: Str?) {
+  claim if succeeds { @page.results_from(old @page, splice) } else { identical(self, old self) }
+
+  // An edit that's before or after the cells on someone's display moves none of them.
+  claim every name, before in old @readers {
+    row = before.place
+    if name != typist
+        and row.start < row.end
+        and (splice.to <= row.start or splice.from >= row.end) {
+      @readers.get(name) is some(after) and after.place.feels_like(@page, row, old @page)
+    }
+  }
+
+  @page.apply(splice)
+  for name, edit reader in @readers {
+    if name == typist {
+      reader.follow_own_edit(@page, splice)
+    } else {
+      reader.follow_others_edit(@page, splice)
+    }
+  }
+}

@@ -1,0 +1,68 @@
+import ./helpers { classroom_of, display, type_text }
+
+test "the display follows a pupil's typing onto the next row, and back" {
+  var room = classroom_of("", 7)
+  type_text(edit room, "ann", "the cat")
+  expect display(room, "ann") == "the cat|"
+  type_text(edit room, "ann", "s")
+  expect display(room, "ann") == "cats|"
+  for _ in 0..5 { room.strike("ann", :backspace) }
+  expect display(room, "ann") == "the|"
+}
+
+test "the cursor moves by cell and by routing key, and stops at the edges" {
+  var room = classroom_of("ab\ncd", 5)
+  expect room.move("ann", each(Move.left, Move.previous)) fails :edge
+  expect room.strike("ann", :backspace) fails :edge
+  expect room.move("ann", :route(6)) fails :bad_arguments
+  room.move("ann", :route(4))
+  expect display(room, "ann") == "ab|"
+  room.move("ann", :right)
+  expect display(room, "ann") == "|cd"
+  room.strike("ann", :backspace)
+  expect display(room, "ann") == "ab|cd"
+  room.move("ann", :bottom)
+  expect room.move("ann", each(Move.right, Move.next)) fails :edge
+}
+
+test "an edit earlier in the same line doesn't rewrap a reader's row" {
+  var room = classroom_of("one two ab cd", 7)
+  room.move("ann", :next)
+  room.move("bo", :top)
+  type_text(edit room, "bo", "zero ")
+  expect display(room, "ann") == "|ab cd"
+}
+
+test "a word that would now fit on a reader's row stays off it" {
+  var room = classroom_of("ab cdefgh", 7)
+  for _ in 0..4 { room.strike("bo", :backspace) }
+  expect display(room, "ann") == "|ab"
+  room.move("ann", :next)
+  expect display(room, "ann") == "|cd"
+}
+
+test "an edit among the cells on a display is shown, and the cursor stays with its cell" {
+  var room = classroom_of("ab cd", 10)
+  room.move("ann", :route(4))
+  room.move("bo", :route(1))
+  type_text(edit room, "bo", "xx")
+  expect display(room, "ann") == "axxb c|d"
+}
+
+test "the cells of two pupils who type at one spot don't alternate" {
+  var room = classroom_of("", 10)
+  for _ in 0..3 {
+    type_text(edit room, "ann", "a")
+    type_text(edit room, "bo", "b")
+  }
+
+  expect display(room, "bo") == "bbb|aaa"
+  expect display(room, "ann") == "aaa|"  // Bo's cells went in ahead of her row.
+}
+
+test "a reader who comes back on another display keeps their cursor" {
+  var room = classroom_of("one two three", 20)
+  room.move("ann", :route(9))
+  room.join("ann", 7)
+  expect display(room, "ann") == "t|hree"
+}
