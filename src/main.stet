@@ -3,6 +3,7 @@ import cli
 import net
 import system
 import tasks
+import server/config
 import server/listener
 import server/saved_state
 import ./state { database }
@@ -12,13 +13,13 @@ data Options is cli.Cli {
   listen: net.Address,  // where clients connect
 }
 
-fn run_listener(address: net.Address) {
+fn run_listener(address: net.Address, tokens: config.Tokens) {
   has_listened = listener.serve(
     address.host,
     address.port,
     talk.options,
     port => Console.line("listening on {address.line_with_port(port)}"),
-    connection => talk.handle_connection(edit connection),
+    connection => talk.handle_connection(edit connection, tokens),
     talk.send_goodbye,
   )
   if not has_listened { tasks.quit(1) }
@@ -27,7 +28,8 @@ fn run_listener(address: net.Address) {
 fn main() {
   system.private_file_modes()  // so that this machine's other users can't read what it saves
   options = cli.read<Options>("braille-and-print")
+  tokens = config.tokens_from_env("TOKENS")
   with saved_state.Store = database.open() {
-    database.upkeep().run(() => run_listener(options.listen))
+    database.upkeep().run(() => run_listener(options.listen, tokens))
   }
 }

@@ -3,28 +3,81 @@ import server/scenarios { power_loss, start, write_bytes }
 
 with scenarios
 
+fn token(name: Str) -> Text { "{name}-0123456789abcdef" }
+
 fn with_server(scenario: fn()) {
-  scenarios.run(main, settings: ["--listen", "127.0.0.1:8090"], scenario)
+  tokens = ["asha", "ravi", "teacher", "parent"].map(name => "{name}:{token(name)}").join(",")
+  scenarios.run(main, settings: ["--listen", "127.0.0.1:8090", "TOKENS={tokens}"], scenario)
 }
 
-// Sends a request on the named connection, which stays open, and returns all that has arrived.
-fn send(connection: Str, request: Str) -> Text {
-  write_bytes(connection, "{request}\n", 10s).bytes().utf8_lossy().trim_end()
+// Each person has a connection, which stays open. These return all that has arrived on it.
+fn exchange(name: Str, text: Str) -> Text {
+  write_bytes(name, text, 10s).bytes().utf8_lossy().trim_end()
 }
 
-test "typed cells survive a power failure" {
+fn send(name: Str, request: Str) -> Text { exchange(name, "{request}\n") }
+fn receive(name: Str) -> Text { exchange(name, "") }
+fn join_braille(name: Str, width: Int) -> Text { send(name, "braille {token(name)} {width}") }
+
+test "a pupil's cells and place survive a power failure" {
   with_server(() => {
-    expect send("before", "type ⠓") == "⠓"
+    expect join_braille("asha", 3) == "row 0\nok"
+    expect send("asha", "type ⠓⠊") == "row 2 ⠓⠊\nok"
+    expect send("asha", "type 0-134-1") == "row 2 ⠍⠁\nok"
+    expect send("asha", "left") == "row 1 ⠍⠁\nok"
+
     power_loss()
     start([])
-    expect send("after", "type 24") == "⠓⠊"
+    expect send("later", "braille {token("asha")} 3") == "row 1 ⠍⠁\nok"
+    expect send("later", "previous") == "row 0 ⠓⠊\nok"
   })
 }
 
-test "a line that isn't a command closes the connection, and the lines after it aren't run" {
+test "a display is sent a change to its own row, and no other" {
   with_server(() => {
-    reply = write_bytes("stranger", "hello\ntype 1\n", 1s)
-    expect reply.bytes() == "error unknown_command\n"
+    _ = join_braille("asha", 10)
+    _ = join_braille("ravi", 10)
+    _ = send("ravi", "type ⠓⠊")
+    expect receive("asha") == "row 0 ⠓⠊"
+    _ = send("ravi", "enter\ntype ⠁")
+    expect receive("asha") == ""
+  })
+}
+
+test "nothing is shown or run without a token" {
+  with_server(() => {
+    (request, reason) = each(
+      ("type 1", "bad_sign_in"),
+      ("braille {token("asha")} 0", "bad_sign_in"),
+      ("braille {token("asha")} 256", "bad_sign_in"),
+      ("braille {token("stranger")} 20", "bad_token"),
+      ("x".repeat(2_000), "request_too_long"),
+    )
+    reply = write_bytes("stranger", "{request}\ntype 1\n", 10s)
+    expect reply.bytes() == "bye {reason}\n"
     expect reply.is_closed()
+    expect join_braille("asha", 20) == "row 0\nok"
+  })
+}
+
+test "a bad request is refused, and the connection carries on" {
+  with_server(() => {
+    _ = join_braille("asha", 20)
+    for request in ["type", "type abc", "type 19", "next 2", "route -1", "route 21"] {
+      expect send("asha", request) == "error bad_arguments"
+    }
+
+    expect send("asha", "route {"9".repeat(30)}") == "error bad_arguments"
+    expect send("asha", "jump") == "error unknown_command"
+    expect send("asha", "next") == "error edge"
+    expect send("asha", "type 1") == "row 1 ⠁\nok"
+  })
+}
+
+test "signing in again ends a pupil's older connection" {
+  with_server(() => {
+    _ = join_braille("asha", 10)
+    expect send("home", "braille {token("asha")} 40") == "row 0\nok"
+    expect receive("asha") == "bye replaced"
   })
 }

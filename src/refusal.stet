@@ -4,6 +4,7 @@ pub type Refusal =
   | bad_arguments    // An argument is missing, malformed or out of range.
   | edge             // The page goes no further that way.
   | page_full        // The edit would make the page too large.
+  | replaced         // The reader has signed in again on another connection.
 
 // What the client is sent after "error".
 pub fn Refusal.message(self) -> Text { @name }

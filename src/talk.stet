@@ -1,13 +1,15 @@
 // Handles one connection. An edit is confirmed only once it's on disk.
 import error
 import net
+import server/auth_throttle
+import server/config
 import server/listener
-import server/rules
-import ./cells
-import ./page { Splice, to_marks }
+import ./braille_side { BrailleSession }
+import ./protocol
 import ./refusal { Refusal }
 import ./state { database }
 
+const max_sign_in_size = 1_024
 const max_request_size = 64 << 10  // A whole page of Unicode cells fits in one request.
 
 pub const options: listener.Options = listener.Options {
@@ -17,40 +19,73 @@ pub const options: listener.Options = listener.Options {
   memory_per_connection: 2 << 20,
 }
 
-pub fn handle_connection(edit connection: listener.Connection) {
+// Why the server ends a connection.
+type Goodbye =
+  | bad_sign_in
+  | bad_token
+  | try_later
+  | replaced
+  | save_failed
+  | server_full
+  | request_too_long
+
+fn Goodbye.message(self) -> Text { "bye {@name}\n" }
+
+pub fn handle_connection(edit connection: listener.Connection, tokens: config.Tokens) {
+  reason = serve(edit connection, tokens) catch error.Error(failure) {
+    // Carrying on could save a pupil's later cells without this one.
+    Log.line("can't save a change: {failure}")
+    Goodbye.save_failed
+  }
+
+  connection.send(reason.message())
+}
+
+fn serve(edit connection: listener.Connection, tokens: config.Tokens) -> Goodbye {
+  connection.mark_idle()
+  request = connection.read_line(max_sign_in_size).utf8_lossy()
+  sign_in = protocol.parse_sign_in(request) else return :bad_sign_in
+  name = match auth_throttle.verify_token_text(connection.socket, sign_in.token, tokens) {
+    :valid(owner) => owner
+    :invalid => return :bad_token
+    :try_later => return :try_later
+  }
+
+  connection.idle_timeout = forever  // A reader may stay on one row. TCP keepalive drops the dead.
+  converse(edit connection, BrailleSession.open(name, sign_in.width))
+}
+
+// Updates are worked out from the saved state, so a slow client skips ahead and holds up nobody.
+fn converse(edit connection: listener.Connection, take session: BrailleSession) -> Goodbye {
+  var reply = "ok\n"
   loop {
-    connection.mark_idle()  // A shutdown doesn't wait for a connection that is between requests.
-    request = connection.read_line(max_request_size).utf8_lossy()
-    reply = respond(request) catch e {
-      match e {
-        // The client may be speaking another protocol, so its later lines mustn't run as commands.
-        Refusal(:unknown_command) => return connection.send("error unknown_command\n")
-        Refusal(reason) => "error {reason.message()}"
-        error.Error(failure) => {
-          Log.line("can't save a change: {failure}")
-          return connection.send("bye save_failed\n")
-        }
-      }
+    saved = database.state()
+    if session.is_replaced(saved.value) { return :replaced }
+    revision = saved.revision
+    updates = session.updates(saved.value)
+    connection.send(updates + replace(edit reply, ""))
+
+    request = next_request(edit connection, revision) else continue
+    session.perform(request) catch Refusal(reason) {
+      reply = "error {reason.message()}\n"
+      continue
     }
 
-    connection.send("{reply}\n")
+    reply = "ok\n"
   }
 }
 
-fn respond(request: Str) -> Text {
-  text = request.strip_prefix("type ") else fail Refusal.unknown_command
-  typed = cells.from_patterns(text) else cells.from_dots(text) else fail Refusal.bad_arguments
-  database.change(rules.no_caller(), (state, _) => {
-    end = state.page.marks.size
-    state.page.apply(Splice { from: end, to: end, marks: to_marks(typed) })
-    cells.to_patterns(state.page.cells(1, state.page.marks.size))
-  })
+// Returns none if the state moves on from `revision` before a request arrives.
+fn next_request(edit connection: listener.Connection, revision: Int) -> Text? {
+  news = database.watch(state => state.revision != revision)
+  connection.mark_idle()  // A shutdown doesn't wait for a connection that is between requests.
+  connection.read_line_or(max_request_size, news.key, () => news.is_due())?.utf8_lossy()
 }
 
 pub fn send_goodbye(socket: net.Conn, reason: listener.EndReason) {
   match reason {
-    :full => _ = Net.write(socket, "bye server_full\n")
-    :too_long => _ = Net.write(socket, "bye request_too_long\n")
+    :full => _ = Net.write(socket, Goodbye.server_full.message())
+    :too_long => _ = Net.write(socket, Goodbye.request_too_long.message())
     :draining | :idle | :stopped(_) | :closed | :aborted => {}
   }
 }

@@ -1,0 +1,51 @@
+// Parses requests. README.md lists them.
+import ./cells
+import ./place { Width }
+import ./reader { Move, Stroke }
+import ./refusal { Refusal }
+
+pub data SignIn { token: Text, width: Width }
+
+pub type Key = move(Move) | stroke(Stroke)
+
+pub fn parse_sign_in(request: Str) -> SignIn? {
+  match request.words().list() {
+    ["braille", token, width] => SignIn { token, width: try Width.of(try width.parse_digits(10)) }
+    else => none
+  }
+}
+
+pub fn parse_key(request: Str) -> Key {
+  (command, argument) = split_command(request)
+  key: Key = match command {
+    "type" => return :stroke(:cells(parse_cells(argument)))
+    "route" => return :move(:route(parse_number(argument)))
+    "enter" => :stroke(:enter)
+    "backspace" => :stroke(:backspace)
+    "next" => :move(:next)
+    "previous" => :move(:previous)
+    "top" => :move(:top)
+    "bottom" => :move(:bottom)
+    "left" => :move(:left)
+    "right" => :move(:right)
+    else => fail Refusal.unknown_command
+  }
+
+  if not argument.is_empty() { fail Refusal.bad_arguments }
+  key
+}
+
+fn split_command(request: Str) -> (Str, Str) {
+  (command, rest) = request.trim().cut(' ')
+  (command, (rest else "").trim())
+}
+
+fn parse_cells(text: Str) -> List<cells.Cell> {
+  if text.is_empty() { fail Refusal.bad_arguments }
+  cells.from_patterns(text) else cells.from_dots(text) else fail Refusal.bad_arguments
+}
+
+fn parse_number(text: Str) -> Size {
+  number = text.parse_digits(10) else fail Refusal.bad_arguments
+  Size.of(number) else fail Refusal.bad_arguments
+}
