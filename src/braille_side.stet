@@ -5,8 +5,8 @@ import ./protocol
 import ./refusal { Refusal }
 import ./state { change, State }
 
-// `row` is the last one that was sent.
-pub type BrailleSession { name: Text, sign_in: Int, row: Text = "" }
+// `row` and `notices` are the last messages of those kinds that were sent.
+pub type BrailleSession { name: Text, sign_in: Int, row: Text = "", notices: Text = "" }
 
 pub fn BrailleSession.open(name: Str, width: Width) -> BrailleSession {
   change(state => {
@@ -36,9 +36,11 @@ pub fn BrailleSession.perform(self, request: Str) {
 // The messages that bring the client up to date. A row that's the same isn't sent again, since a
 // display may lower its pins to redraw.
 pub fn BrailleSession.updates(edit self, state: State) -> Text {
-  place = state.classroom.reader(@name).place
+  reader = state.classroom.reader(@name)
+  place = reader.place
   patterns = cells.to_patterns(place.cells(state.classroom.page))
   if_changed(edit @row, "row {place.cursor - place.start} {patterns}".trim_end())
+    + if_changed(edit @notices, "notices {reader.notices.waiting.size}")
 }
 
 fn if_changed(edit last_sent: Text, message: Str) -> Text {

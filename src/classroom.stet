@@ -57,11 +57,5 @@ pub fn Classroom.apply(edit self, splice: Splice, typist: Str?) {
   }
 
   @page.apply(splice)
-  for name, edit reader in @readers {
-    if name == typist {
-      reader.follow_own_edit(@page, splice)
-    } else {
-      reader.follow_others_edit(@page, splice)
-    }
-  }
+  for name, edit reader in @readers { reader.follow(@page, splice, name == typist) }
 }

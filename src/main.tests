@@ -21,26 +21,29 @@ fn join_braille(name: Str, width: Int) -> Text { send(name, "braille {token(name
 
 test "a pupil's cells and place survive a power failure" {
   with_server(() => {
-    expect join_braille("asha", 3) == "row 0\nok"
+    expect join_braille("asha", 3) == "row 0\nnotices 0\nok"
     expect send("asha", "type ⠓⠊") == "row 2 ⠓⠊\nok"
     expect send("asha", "type 0-134-1") == "row 2 ⠍⠁\nok"
     expect send("asha", "left") == "row 1 ⠍⠁\nok"
 
     power_loss()
     start([])
-    expect send("later", "braille {token("asha")} 3") == "row 1 ⠍⠁\nok"
+    expect send("later", "braille {token("asha")} 3") == "row 1 ⠍⠁\nnotices 0\nok"
     expect send("later", "previous") == "row 0 ⠓⠊\nok"
   })
 }
 
-test "a display is sent a change to its own row, and no other" {
+test "a display is sent a change to its own row, and a notice of any other" {
   with_server(() => {
     _ = join_braille("asha", 10)
     _ = join_braille("ravi", 10)
     _ = send("ravi", "type ⠓⠊")
     expect receive("asha") == "row 0 ⠓⠊"
     _ = send("ravi", "enter\ntype ⠁")
-    expect receive("asha") == ""
+    expect receive("asha") == "notices 1"
+    expect send("asha", "visit") == "row 0 ⠁\nnotices 0\nok"
+    expect send("asha", "back") == "row 0 ⠓⠊\nok"
+    expect send("asha", "stay") == "error not_visiting"
   })
 }
 
@@ -56,7 +59,7 @@ test "nothing is shown or run without a token" {
     reply = write_bytes("stranger", "{request}\ntype 1\n", 10s)
     expect reply.bytes() == "bye {reason}\n"
     expect reply.is_closed()
-    expect join_braille("asha", 20) == "row 0\nok"
+    expect join_braille("asha", 20) == "row 0\nnotices 0\nok"
   })
 }
 
@@ -77,7 +80,7 @@ test "a bad request is refused, and the connection carries on" {
 test "signing in again ends a pupil's older connection" {
   with_server(() => {
     _ = join_braille("asha", 10)
-    expect send("home", "braille {token("asha")} 40") == "row 0\nok"
+    expect send("home", "braille {token("asha")} 40") == "row 0\nnotices 0\nok"
     expect receive("asha") == "bye replaced"
   })
 }

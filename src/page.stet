@@ -65,6 +65,11 @@ pub fn Page.cells(self, from: Size, to: Size) -> List<Cell> {
 
 pub fn Page.is_blank(self, position: Size) -> Bool { @marks.get(position) == :cell(blank) }
 
+// Whether there's a cell at `position` that has a dot.
+pub fn Page.is_raised(self, position: Size) -> Bool {
+  @marks.get(position) is some(:cell(cell)) and cell != blank
+}
+
 pub fn Page.is_line_end(self, position: Size) -> Bool { @marks.get(position) is not some(:cell(_)) }
 
 // Where the cells of the line around `position` begin.

@@ -44,7 +44,7 @@ fn row_end(page: Page, width: Width, start: Size) -> Size {
 
 // The blank or the line break between two rows isn't shown on either.
 pub fn next_row_start(page: Page, end: Size) -> Size {
-  if page.is_blank(end) or page.is_line_end(end) { end + 1 } else { end }
+  if page.is_raised(end) { end } else { end + 1 }
 }
 
 // Wraps the page from `from` on, and returns the row that has the cursor.

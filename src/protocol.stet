@@ -28,6 +28,9 @@ pub fn parse_key(request: Str) -> Key {
     "bottom" => :move(:bottom)
     "left" => :move(:left)
     "right" => :move(:right)
+    "visit" => :move(:visit)
+    "back" => :move(:back)
+    "stay" => :move(:stay)
     else => fail Refusal.unknown_command
   }
 

@@ -1,0 +1,90 @@
+// The changes that a reader has yet to read.
+import bytes { Bytes }
+import ./page { Page, Splice }
+import ./place { Place }
+
+// Beyond this many, a new notice is joined to the nearest one, so that no change is dropped.
+const max_notices = 100
+
+// A stretch of the page that has changed. It's empty where something was only removed.
+pub data Notice { from: Size, to: Size } where from <= to
+
+pub spec fn Notice.covers(self, position: Int) -> Bool { @from <= position < @to }
+
+// Where a visit goes, which is to the first cell that can be felt, if there is one.
+pub fn Notice.focus(self, page: Page) -> Size {
+  claim @from <= result <= @to
+  claim every position in @from..result { not page.is_raised(position) }
+
+  for position in @from..@to {
+    if page.is_raised(position) { return position }
+  }
+
+  @to
+}
+
+fn Notice.distance(self, other: Notice) -> Int { max(@from, other.from) - min(@to, other.to) }
+
+// What's still to be read once `row` has been on the display. A notice is read from its beginning.
+fn Notice.left_after(self, page: Page, row: Place) -> Notice? {
+  if not (row.start <= @focus(page) <= row.end) { return self }
+  if @to <= row.end { return none }
+
+  rest = Notice { from: row.end, to: @to }
+  if rest.focus(page) < rest.to { rest } else { none }
+}
+
+// The one that has gone longest without a change comes first.
+pub type Notices { pub readonly waiting: List<Notice> = [] }
+
+pub Notices is Bytes
+
+pub fn Notices.new() -> Notices { Notices {} }
+
+pub spec fn Notices.cover(self, position: Int) -> Bool {
+  any notice in @waiting { notice.covers(position) }
+}
+
+// Changes that touch are joined, so a word that's typed a cell at a time makes one notice.
+pub fn Notices.add(edit self, change: Notice) {
+  claim every position: Int {
+    if change.covers(position) or (old self).cover(position) { @cover(position) }
+  }
+
+  var joined = change
+  while @waiting.find_min_by(notice => notice.distance(joined)) is some(nearest) {
+    if @waiting[nearest].distance(joined) > 0 and @waiting.size < max_notices { break }
+    other = @waiting.remove(nearest)
+    joined = Notice { from: min(joined.from, other.from), to: max(joined.to, other.to) }
+  }
+
+  @waiting.push(joined)
+}
+
+pub fn Notices.follow(edit self, splice: Splice) {
+  // A notice stays with each of its cells that the splice keeps.
+  claim every position: Int {
+    if (old self).cover(position) {
+      if position < splice.from {
+        @cover(position)
+      } else if position >= splice.to {
+        @cover(position - splice.to + splice.from + splice.marks.size)
+      }
+    }
+  }
+
+  @waiting = @waiting.map(notice => {
+    Notice { from: splice.carry(notice.from), to: splice.carry(notice.to) }
+  })
+}
+
+pub fn Notices.mark_read(edit self, page: Page, row: Place) {
+  // A changed cell stops waiting only if it's on the display.
+  claim every position: Size {
+    if (old self).cover(position) and page.is_raised(position) {
+      @cover(position) or row.start <= position < row.end
+    }
+  }
+
+  @waiting = @waiting.filter_map(notice => notice.left_after(page, row))
+}

@@ -1,0 +1,64 @@
+import ./classroom { Classroom }
+import ./helpers { classroom_of, display, type_text }
+
+fn waiting(room: Classroom, name: Str) -> Size { room.reader(name).notices.waiting.size }
+
+// Visits all of Ann's notices, and returns the rows that she's shown.
+fn visit_all(edit room: Classroom) -> List<Text> {
+  var rows = List<Text>()
+  while waiting(room, "ann") > 0 {
+    room.move("ann", :visit)
+    rows.push(display(room, "ann"))
+  }
+
+  rows
+}
+
+test "changes are visited oldest first, and then the reader goes back to the same cell" {
+  var room = classroom_of("one\ntwo\nthree", 10)
+  room.move("ann", :next)
+  room.move("ann", :right)
+  for letter in [" ", "e", "n", "d"] { type_text(edit room, "bo", letter) }
+  room.move("bo", :top)
+  type_text(edit room, "bo", "top ")
+  expect waiting(room, "ann") == 2 and waiting(room, "bo") == 0
+
+  expect visit_all(edit room) == ["three |end", "|top one"]
+  expect room.move("ann", :visit) fails :no_notices
+  type_text(edit room, "ann", "mine ")
+  room.move("ann", :back)
+  expect display(room, "ann") == "t|wo"
+  expect room.move("ann", :back) fails :not_visiting
+}
+
+test "a long change waits until all of it has been read" {
+  var room = classroom_of("one", 7)
+  type_text(edit room, "bo", "\nthe cat sat on it")
+  room.move("ann", :next)
+  expect waiting(room, "ann") == 1
+  expect visit_all(edit room) == ["|sat on", "|it"]
+}
+
+test "a removal leaves a notice where the cells were" {
+  var room = classroom_of("one\ntwo", 7)
+  room.strike("bo", :backspace)
+  expect visit_all(edit room) == ["tw|"]
+}
+
+test "a reader who stays comes back to the new place after their next visit" {
+  var room = classroom_of("one", 7)
+  type_text(edit room, "bo", "\ntwo")
+  room.move("ann", :visit)
+  room.move("ann", :stay)
+  type_text(edit room, "bo", "\nthree")
+  room.move("ann", :visit)
+  room.move("ann", :back)
+  expect display(room, "ann") == "|two"
+}
+
+test "past the limit, a change joins the nearest notice" {
+  var notices = Notices.new()
+  for index in 0..=100 { notices.add(Notice { from: 10 * index, to: 10 * index + 1 }) }
+  expect notices.waiting.size == 100
+  expect notices.waiting.last() == Notice { from: 990, to: 1001 }
+}
