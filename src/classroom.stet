@@ -6,7 +6,7 @@ import ./reader { Move, Reader, Stroke }
 
 // A reader is kept while they're away, so that they come back to the same words.
 pub type Classroom { pub readonly page: Page = Page.new(), readers: Map<Text, Reader> = Map() }
-  claim every _, reader in @readers { reader.place.end <= @page.marks.size }
+  claim every _, reader in @readers { reader.is_within(@page) }
 
 pub Classroom is Bytes
 
@@ -46,13 +46,12 @@ pub fn Classroom.strike(edit self, name: Str, stroke: Stroke) {
 pub fn Classroom.apply(edit self, splice: Splice, typist: Str?) {
   claim if succeeds { @page.results_from(old @page, splice) } else { identical(self, old self) }
 
-  // An edit that's before or after the cells on someone's display moves none of them.
-  claim every name, before in old @readers {
-    row = before.place
-    if name != typist
-        and row.start < row.end
-        and (splice.to <= row.start or splice.from >= row.end) {
-      @readers.get(name) is some(after) and after.place.feels_like(@page, row, old @page)
+  // Everyone else keeps the words under their fingers, and is told of each new cell.
+  claim every name, was in old @readers {
+    if succeeds and name != typist {
+      @readers.get(name) is some(reader)
+        and reader.is_undisturbed(@page, was, old @page, splice)
+        and reader.is_told_of_all(@page, splice)
     }
   }
 

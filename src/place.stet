@@ -22,6 +22,11 @@ pub spec fn Place.feels_like(self, page: Page, other: Place, other_page: Page) -
     and @cursor - @start == other.cursor - other.start
 }
 
+// The row has cells, and the splice is wholly before them or wholly after them.
+pub spec fn Place.is_spared_by(self, splice: Splice) -> Bool {
+  @start < @end and (splice.to <= @start or splice.from >= @end)
+}
+
 pub fn Place.cells(self, page: Page) -> List<Cell> { page.cells(@start, @end) }
 
 // ## Wrapping
@@ -110,8 +115,11 @@ pub fn Place.is_clear_of(self, splice: Splice) -> Bool {
 
 // Where this place is on `page`, to which the splice has been applied.
 pub fn Place.follow(self, page: Page, width: Width, splice: Splice) -> Place {
-  claim if splice.end() + max(@end - splice.to, 0) <= page.marks.size {
-    result.end <= page.marks.size
+  claim every before: Page {
+    if page.results_from(before, splice) and @end <= before.marks.size {
+      result.end <= page.marks.size
+        and (not @is_spared_by(splice) or result.feels_like(page, self, before))
+    }
   }
 
   if @is_clear_of(splice) {

@@ -38,6 +38,15 @@ pub fn Reader.new(page: Page, width: Width) -> Reader {
   Reader { width, place: around(page, width, 1) }
 }
 
+pub spec fn Reader.is_within(self, page: Page) -> Bool {
+  @place.end <= page.marks.size and (@bookmark?.end else 0) <= page.marks.size
+}
+
+// The cell at `position` is on the display, or a notice leads to it.
+pub spec fn Reader.is_told_of(self, position: Int) -> Bool {
+  @place.start <= position < @place.end or @notices.cover(position)
+}
+
 pub fn Reader.set_width(edit self, page: Page, width: Width) {
   if width == @width { return }
   @place = @place.rewrap(page, width, @place.cursor)
@@ -55,6 +64,13 @@ pub fn Reader.move(edit self, page: Page, move: Move) {
       else => @bookmark == old @bookmark
     }
   }
+
+  // A changed cell keeps its notice until it's on the display.
+  claim every position: Size {
+    if old @notices.cover(position) and page.is_raised(position) { @is_told_of(position) }
+  }
+
+  claim if (old self).is_within(page) { @is_within(page) }
 
   match move {
     :next => @place = @place.next(page, @width) else fail Refusal.edge
@@ -100,8 +116,39 @@ pub fn Reader.splice_for(self, page: Page, stroke: Stroke) -> Splice {
   }
 }
 
+// The display and the bookmark each feel as they did, unless the splice was among their cells.
+pub spec fn Reader.is_undisturbed(
+  self,
+  page: Page,
+  was: Reader,
+  before: Page,
+  splice: Splice,
+) -> Bool {
+  is_place_kept = not was.place.is_spared_by(splice) or @place.feels_like(page, was.place, before)
+  row = was.bookmark else return is_place_kept
+  is_place_kept
+    and @bookmark is some(kept)
+    and (not row.is_spared_by(splice) or kept.feels_like(page, row, before))
+}
+
+pub spec fn Reader.is_told_of_all(self, page: Page, splice: Splice) -> Bool {
+  every position: Size {
+    if splice.from <= position < splice.from + splice.marks.size and page.is_raised(position) {
+      @is_told_of(position)
+    }
+  }
+}
+
 // `page` already has the splice.
 pub fn Reader.follow(edit self, page: Page, splice: Splice, is_own_edit: Bool) {
+  claim every before: Page {
+    if page.results_from(before, splice) and (old self).is_within(before) {
+      @is_within(page) and (is_own_edit or @is_undisturbed(page, old self, before, splice))
+    }
+  }
+
+  claim is_own_edit or @is_told_of_all(page, splice)
+
   is_shown = is_own_edit or not @place.is_clear_of(splice)
   @bookmark = @bookmark.map(row => row.follow(page, @width, splice))
   @notices.follow(splice)
