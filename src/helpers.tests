@@ -1,9 +1,18 @@
-// Pages for tests that don't translate, in which a letter stands for the cell with its ASCII code.
+// Tables, pages and classrooms for tests.
+import ./braille_table { BrailleTable }
 import ./cells { blank, Cell }
 import ./classroom { Classroom }
 import ./page { Page, Splice, to_marks }
 import ./place { Width }
+import ./table_file
 
+pub const english_file: Str = embed "../tables/english.txt"
+const hindi_file: Str = embed "../tables/hindi.txt"
+
+pub fn english() -> BrailleTable { table_file.parse(english_file) }
+pub fn hindi() -> BrailleTable { table_file.parse(hindi_file) }
+
+// Where a test doesn't translate, a letter stands for the cell that has its ASCII code.
 pub fn cells_of(text: Str) -> List<Cell> {
   text.bytes.map(byte => if byte == ' ' { blank } else { byte })
 }

@@ -32,10 +32,11 @@ pub fn parse(text: Str) -> BrailleTable {
   }
 
   // Each sign also applies to what the earlier ones made, as a letter sign does to a capital.
-  var rules = entries.rules
+  var rules = copy entries.rules
   for sign in Sign.all {
     entry = entries.signs.get(sign) else continue
-    rules.append(rules.filter_map(rule => with_sign(rule, sign, entry)))
+    is_ambiguous = entries.rules.any(rule => rule.cells == entry.cells)
+    rules.append(rules.filter_map(rule => with_sign(rule, sign, entry, is_ambiguous)))
   }
 
   BrailleTable(rules)
@@ -77,14 +78,19 @@ fn parse_cells(dots: Str) -> List<Cell> {
   cells
 }
 
-// The rule for a sign followed by `rule`'s cells, if the sign can go there.
-fn with_sign(rule: Rule, sign: Sign, entry: SignEntry) -> Rule? {
+// The rule for a sign followed by `rule`'s cells, if the sign can go there. A sign is ambiguous if
+// its cells also stand for some print.
+fn with_sign(rule: Rule, sign: Sign, entry: SignEntry, is_ambiguous: Bool) -> Rule? {
   signed = Rule { ..rule, cells: entry.cells + rule.cells }
   match (sign, rule.kind) {
     // Bharati braille puts the virama before its consonant, and print puts it after.
     (:virama, :consonant) => Rule { ..signed, kind: :letter, print: rule.print + entry.print }
     (:inherent_vowel, :vowel) => Rule { ..signed, after: :consonant }
-    (:number_sign, :digit) => Rule { ..signed, after: :no_digit }
+    // In Hindi the number sign is also the letter ण, so it only counts at the start of a word.
+    (:number_sign, :digit) => Rule {
+      ..signed,
+      after: if is_ambiguous { :start } else { :no_digit },
+    }
     (:capital_sign, _) => Rule { ..signed, print: try capitalized(rule.print) }
     (:letter_sign, :letter | :consonant | :vowel) if rule.after is :anything => {
       Rule { ..signed, after: :start_or_digit }

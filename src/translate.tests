@@ -1,0 +1,51 @@
+import ./cells { from_dots }
+import ./helpers { english, hindi }
+
+fn dots(text: Str) -> List<Cell> { from_dots(text) else panic("bad dots") }
+
+const english_words: List<(Text, Text)> = [
+  ("cat", "14-1-2345"),
+  ("The", "6-2346"),
+  ("can", "14"),
+  ("c", "56-14"),
+  ("C.", "56-6-14-256"),
+  ("\"Can?\"", "236-6-14-236-356"),
+  ("child-like", "16-36-123"),
+  ("reading,", "1235-2-145-346-2"),
+  ("sea", "234-15-1"),
+  ("hear", "125-15-345"),
+  ("distance.", "256-2345-1-1345-14-15-256"),
+  ("nation", "1345-1-56-1345"),
+  ("2027", "3456-12-245-12-1245"),
+  ("3.5", "3456-14-256-15"),
+  ("4b", "3456-145-56-12"),
+  ("1st", "3456-1-234-2345"),
+  ("1-2", "3456-1-36-3456-12"),
+  ("ca[456]t", "14-1-456-2345"),
+  ("[3456]", "3456"),
+  ("[6]At", "6-6-1-2345"),
+  ("[178]", "178"),
+]
+
+const hindi_words: List<(Text, Text)> = [
+  ("भारत", "45-345-1235-2345"),
+  ("आम", "345-134"),
+  ("नमस्ते", "1345-134-4-234-2345-15"),
+  ("की", "13-35"),
+  ("कई", "13-1-35"),
+  ("भाई", "45-345-35"),
+  ("कक्षा", "13-12345-345"),
+  ("हैं।", "125-34-56-256"),
+  ("पढ़ो", "1234-5-12456-135"),
+  ("गणित", "1245-3456-24-2345"),
+  ("19", "3456-1-24"),
+]
+
+test "cells are read as print" {
+  (braille, words) = each((english(), english_words), (hindi(), hindi_words))
+  for (print, cells) in words { expect to_print(braille, dots(cells)) == print }
+}
+
+test "with an empty table, every cell is shown by its dot numbers" {
+  expect to_print(BrailleTable([]), dots("1-2345-12345678")) == "[1][2345][12345678]"
+}
