@@ -1,5 +1,6 @@
 // These tests run the real main on a simulated network, disk and clock.
 import server/scenarios { power_loss, start, write_bytes }
+import ./helpers { english_file }
 
 with scenarios
 
@@ -7,7 +8,12 @@ fn token(name: Str) -> Text { "{name}-0123456789abcdef" }
 
 fn with_server(scenario: fn()) {
   tokens = ["asha", "ravi", "teacher", "parent"].map(name => "{name}:{token(name)}").join(",")
-  scenarios.run(main, settings: ["--listen", "127.0.0.1:8090", "TOKENS={tokens}"], scenario)
+  scenarios.run(
+    main,
+    settings: ["--listen", "127.0.0.1:8090", "--table", "table.txt", "TOKENS={tokens}"],
+    files: [("table.txt", english_file)],
+    scenario,
+  )
 }
 
 // Each person has a connection, which stays open. These return all that has arrived on it.
@@ -18,6 +24,7 @@ fn exchange(name: Str, text: Str) -> Text {
 fn send(name: Str, request: Str) -> Text { exchange(name, "{request}\n") }
 fn receive(name: Str) -> Text { exchange(name, "") }
 fn join_braille(name: Str, width: Int) -> Text { send(name, "braille {token(name)} {width}") }
+fn join_print(name: Str) -> Text { send(name, "print {token(name)}") }
 
 test "a pupil's cells and place survive a power failure" {
   with_server(() => {
@@ -54,6 +61,7 @@ test "nothing is shown or run without a token" {
       ("braille {token("asha")} 0", "bad_sign_in"),
       ("braille {token("asha")} 256", "bad_sign_in"),
       ("braille {token("stranger")} 20", "bad_token"),
+      ("print {token("stranger")}", "bad_token"),
       ("x".repeat(2_000), "request_too_long"),
     )
     reply = write_bytes("stranger", "{request}\ntype 1\n", 10s)
@@ -82,5 +90,22 @@ test "signing in again ends a pupil's older connection" {
     _ = join_braille("asha", 10)
     expect send("home", "braille {token("asha")} 40") == "row 0\nnotices 0\nok"
     expect receive("asha") == "bye replaced"
+  })
+}
+
+test "print shows what pupils type, as lines are split and joined" {
+  with_server(() => {
+    expect join_print("teacher") == "line 1 after 0 |\nok"
+    _ = join_braille("asha", 20)
+    _ = send("asha", "type 6-2346-0-0-14-1-456")
+    expect receive("teacher") == "line 1 after 0 | The ca[456]"
+    _ = send("asha", "route 3")
+    expect receive("teacher") == ""
+
+    _ = send("asha", "enter")
+    expect receive("teacher") == "line 1 after 0 | The\nline 2 after 1 | ca[456]"
+    expect join_print("parent") == "line 1 after 0 | The\nline 2 after 1 | ca[456]\nok"
+    _ = send("asha", "backspace")
+    expect receive("teacher") == "gone 2\nline 1 after 0 | The ca[456]"
   })
 }

@@ -4,13 +4,17 @@ import ./place { Width }
 import ./reader { Move, Stroke }
 import ./refusal { Refusal }
 
-pub data SignIn { token: Text, width: Width }
+pub type Side = braille(Width) | print
+pub data SignIn { token: Text, side: Side }
 
 pub type Key = move(Move) | stroke(Stroke)
 
 pub fn parse_sign_in(request: Str) -> SignIn? {
   match request.words().list() {
-    ["braille", token, width] => SignIn { token, width: try Width.of(try width.parse_digits(10)) }
+    ["braille", token, width] => {
+      SignIn { token, side: :braille(try Width.of(try width.parse_digits(10))) }
+    }
+    ["print", token] => SignIn { token, side: :print }
     else => none
   }
 }

@@ -5,6 +5,8 @@ import server/auth_throttle
 import server/config
 import server/listener
 import ./braille_side { BrailleSession }
+import ./braille_table { BrailleTable }
+import ./print_side { PrintSession }
 import ./protocol
 import ./refusal { Refusal }
 import ./state { database }
@@ -31,8 +33,13 @@ type Goodbye =
 
 fn Goodbye.message(self) -> Text { "bye {@name}\n" }
 
-pub fn handle_connection(edit connection: listener.Connection, tokens: config.Tokens) {
-  reason = serve(edit connection, tokens) catch error.Error(failure) {
+// What the school supplies when it starts the server.
+pub data School { tokens: config.Tokens, braille: BrailleTable }
+
+type Session = braille(BrailleSession) | print(PrintSession)
+
+pub fn handle_connection(edit connection: listener.Connection, school: School) {
+  reason = serve(edit connection, school) catch error.Error(failure) {
     // Carrying on could save a pupil's later cells without this one.
     Log.line("can't save a change: {failure}")
     Goodbye.save_failed
@@ -41,28 +48,39 @@ pub fn handle_connection(edit connection: listener.Connection, tokens: config.To
   connection.send(reason.message())
 }
 
-fn serve(edit connection: listener.Connection, tokens: config.Tokens) -> Goodbye {
+fn serve(edit connection: listener.Connection, school: School) -> Goodbye {
   connection.mark_idle()
   request = connection.read_line(max_sign_in_size).utf8_lossy()
   sign_in = protocol.parse_sign_in(request) else return :bad_sign_in
-  name = match auth_throttle.verify_token_text(connection.socket, sign_in.token, tokens) {
+  name = match auth_throttle.verify_token_text(connection.socket, sign_in.token, school.tokens) {
     :valid(owner) => owner
     :invalid => return :bad_token
     :try_later => return :try_later
   }
 
   connection.idle_timeout = forever  // A reader may stay on one row. TCP keepalive drops the dead.
-  converse(edit connection, BrailleSession.open(name, sign_in.width))
+  converse(edit connection, school.braille, match sign_in.side {
+    :braille(width) => :braille(BrailleSession.open(name, width))
+    :print => :print(PrintSession.new())
+  })
 }
 
 // Updates are worked out from the saved state, so a slow client skips ahead and holds up nobody.
-fn converse(edit connection: listener.Connection, take session: BrailleSession) -> Goodbye {
+fn converse(
+  edit connection: listener.Connection,
+  braille: BrailleTable,
+  take session: Session,
+) -> Goodbye {
   var reply = "ok\n"
   loop {
     saved = database.state()
-    if session.is_replaced(saved.value) { return :replaced }
     revision = saved.revision
-    updates = session.updates(saved.value)
+    updates = match edit session {
+      :braille(display) if display.is_replaced(saved.value) => return :replaced
+      :braille(display) => display.updates(saved.value)
+      :print(mirror) => mirror.updates(braille, saved.classroom.page)
+    }
+
     connection.send(updates + replace(edit reply, ""))
 
     request = next_request(edit connection, revision) else continue
@@ -72,6 +90,13 @@ fn converse(edit connection: listener.Connection, take session: BrailleSession) 
     }
 
     reply = "ok\n"
+  }
+}
+
+fn Session.perform(self, request: Str) {
+  match self {
+    :braille(display) => display.perform(request)
+    :print(_) => fail Refusal.unknown_command
   }
 }
 
