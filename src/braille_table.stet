@@ -51,12 +51,17 @@ pub fn Rule.applies(self, context: Context, ends_word: Bool) -> Bool {
   }
 }
 
-pub type BrailleTable { by_first_cell: Map<Cell, List<Rule>>, pub readonly closings: List<Rule> }
+pub type BrailleTable {
+  by_first_cell: Map<Cell, List<Rule>>,
+  by_first_byte: Map<u8, List<Rule>>,
+  pub readonly closings: List<Rule>,
+}
 
 pub fn BrailleTable.new(entries: [Rule]) -> BrailleTable {
   // A cell's dot numbers apply anywhere and sort last, so they're read when nothing else fits.
-  dot_numbers = List.filled_by(256, index => {
-    Rule { kind: :symbol, after: :anything, print: "[{to_dots(u8(index))}]", cells: [u8(index)] }
+  dot_numbers = List.filled_by(255, index => {
+    cell = u8(index + 1)
+    Rule { kind: :symbol, after: :anything, print: "[{to_dots(cell)}]", cells: [cell] }
   })
 
   rules = entries + dot_numbers
@@ -65,11 +70,20 @@ pub fn BrailleTable.new(entries: [Rule]) -> BrailleTable {
     by_first_cell: rules
       .sorted_by(rule => (-rule.cells.size, Int(rule.kind)))
       .group_by(rule => rule.cells[0]),
+    by_first_byte: rules
+      .sorted_by(rule => (-rule.print.size, rule.cells.size))
+      .group_by(rule => rule.print[0]),
     closings: rules.filter(rule => rule.kind is :closing).sorted_by(rule => -rule.cells.size),
   }
 }
 
 // The rules that begin with a cell, in the order that they're tried.
 pub fn BrailleTable.readings(self, first: Cell) -> [Rule] {
-  @by_first_cell.get(first) else panic("every cell has its dot numbers")
+  @by_first_cell.get(first) else panic("a word has no blanks")
+}
+
+// The rules whose print begins `rest`. The longest print comes first, and then the fewest cells.
+pub fn BrailleTable.spellings(self, rest: [u8]) -> List<Rule> {
+  rules = @by_first_byte.get(rest[0]) else return []
+  rules.filter(rule => rest.starts_with(rule.print))
 }

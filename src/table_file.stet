@@ -95,6 +95,7 @@ fn with_sign(rule: Rule, sign: Sign, entry: SignEntry, is_ambiguous: Bool) -> Ru
     (:letter_sign, :letter | :consonant | :vowel) if rule.after is :anything => {
       Rule { ..signed, after: :start_or_digit }
     }
+    (:letter_sign, :symbol | :closing) => signed
     else => none
   }
 }

@@ -3,14 +3,15 @@ import unicode
 import ./braille_table { BrailleTable, Context, Rule }
 import ./cells { Cell }
 
+// ## Braille to print
+
 pub fn to_print(braille: BrailleTable, word: [Cell]) -> Text {
   unicode.nfc(split_into_rules(braille, word).map(rule => rule.print).join(""))
 }
 
 fn split_into_rules(braille: BrailleTable, word: [Cell]) -> List<Rule> {
-  // Every cell is read once, in order, as part of something that shows in print.
+  // Every cell is read once, in order. None is hidden, since a Rule's print is never empty.
   claim result.flat_map(rule => rule.cells) == word
-  claim every rule in result { rule.print.size > 0 }
 
   closing = closing_size(braille, word)
   var rules = List<Rule>(), context = Context.start, done = 0
@@ -51,4 +52,39 @@ fn closing_size(braille: BrailleTable, word: [Cell]) -> Size {
   }
 
   word.size - end
+}
+
+// ## Print to braille
+
+// `word` has to be in Unicode's composed form. Returns none if no cells were found for it.
+pub fn to_cells(braille: BrailleTable, word: Str) -> List<Cell>? {
+  // A pupil reads just what was written.
+  claim if result is some(cells) { to_print(braille, cells) == word }
+
+  cells = try spell(braille, unicode.nfd(word).bytes)
+  if to_print(braille, cells) == word { cells } else { none }
+}
+
+// How a cell is read depends on those after it, so this works back from the end of the word.
+fn spell(braille: BrailleTable, word: [u8]) -> List<Cell>? {
+  // Ways to write the print from some byte on, in some context. There's one for each rule that can
+  // come first, since the best may cause the cells before it to be misread.
+  var endings = Map<(Int, Context), List<List<Cell>>>()
+  for context in Context.all { endings[(word.size, context)] = [[]] }
+
+  for at in reverse 0..word.size {
+    for rule in braille.spellings(word[at..]) {
+      rests = endings.get((at + rule.print.size, rule.kind.leaves)) else continue
+      candidates = rests.map(rest => rule.cells + rest)
+      for context in Context.all {
+        ending = candidates.first_where(cells => {
+          first_rule(braille, cells, context, closing_size(braille, cells)) == rule
+        }) else continue
+
+        endings.get_or_insert((at, context), []).push(ending)
+      }
+    }
+  }
+
+  (try endings.get((0, Context.start))).first()
 }

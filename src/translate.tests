@@ -10,6 +10,10 @@ const english_words: List<(Text, Text)> = [
   ("c", "56-14"),
   ("C.", "56-6-14-256"),
   ("\"Can?\"", "236-6-14-236-356"),
+  (".com", "56-256-14-135-134"),
+  ("?", "56-236"),
+  ("a:a", "1-56-25-1"),
+  ("\"was\"", "236-2456-1-234-356"),
   ("child-like", "16-36-123"),
   ("reading,", "1235-2-145-346-2"),
   ("sea", "234-15-1"),
@@ -48,4 +52,45 @@ test "cells are read as print" {
 
 test "with an empty table, every cell is shown by its dot numbers" {
   expect to_print(BrailleTable([]), dots("1-2345-12345678")) == "[1][2345][12345678]"
+}
+
+test "print is written as cells" {
+  (braille, words) = each((english(), english_words), (hindi(), hindi_words))
+  for (print, cells) in words { expect to_cells(braille, print) == dots(cells) }
+}
+
+test "print that no cells would read as is refused" {
+  expect to_cells(english(), each("café", "भारत", "a[0]b", "[1]", "[654]", "[", "a|b")) is none
+}
+
+type Pick = Int where 0 <= it < 48
+
+const pieces = """
+  a b c d e f g h i j k s t x A B S T 1 2 0 . : - ' ( ) +
+  the The ing ea con dis be en in ch st tion ment and was his day ound [8] [1278]
+  """
+
+test "any mix of English letters, digits and contractions can be written" (picks: List<Pick>) {
+  choices = pieces.words().list()
+  word = picks.map(pick => choices[pick]).join("")
+  expect to_cells(english(), word) is not none
+}
+
+test "any two English pieces can be written, with or without punctuation around them" {
+  braille = english()
+  for first in pieces.words() {
+    for second in pieces.words() {
+      for word in ["{first}{second}", "\"{first}{second}?\""] {
+        expect to_cells(braille, word).map(cells => to_print(braille, cells)) == word
+      }
+    }
+  }
+}
+
+test "any two Hindi syllables can be written, unless their cells are a number" {
+  braille = hindi()
+  syllables = "अ आ इ ई ऋ क का कि कृ क् क्ष ष ण र ड़ ढ़ी हं न".words().list()
+  words = syllables.flat_map(first => syllables.map(second => "{first}{second}"))
+  expect words.filter(word => to_cells(braille, word) is none)
+    == ["णअ", "णआ", "णइ", "णई", "णऋ", "णहं"]
 }
