@@ -1,6 +1,8 @@
 // The page as lines of words, which is how the print side sees it.
+import ./braille_table { BrailleTable }
 import ./cells { blank, Cell }
 import ./page { LineId, Page }
+import ./translate { to_print }
 
 // In both, `start` is the position of the first cell on the page.
 pub data Line { id: LineId, start: Size, cells: List<Cell> }
@@ -29,4 +31,8 @@ pub fn Line.words(self) -> List<Word> {
   }
 
   words
+}
+
+pub fn Line.print(self, braille: BrailleTable) -> List<Text> {
+  @words().map(word => to_print(braille, word.cells))
 }

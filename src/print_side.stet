@@ -3,7 +3,6 @@ import ./braille_table { BrailleTable }
 import ./cells { Cell }
 import ./lines { lines_of }
 import ./page { LineId, Page }
-import ./translate { to_print }
 
 // `sent` has each line's cells as they were when it was last sent.
 pub type PrintSession { sent: Map<LineId, List<Cell>> = Map() }
@@ -23,7 +22,7 @@ pub fn PrintSession.updates(edit self, braille: BrailleTable, page: Page) -> Tex
   for line in lines {
     if earlier.get(line.id) != line.cells {
       messages.add("line {line.id} after {previous_id} |")
-      for word in line.words() { messages.add(" {to_print(braille, word.cells)}") }
+      for word in line.print(braille) { messages.add(" {word}") }
       messages.push('\n')
     }
 

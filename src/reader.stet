@@ -157,7 +157,9 @@ pub fn Reader.follow(edit self, page: Page, splice: Splice, is_own_edit: Bool) {
     @place = @place.rewrap(page, @width, splice.end())
   } else {
     @place = @place.follow(page, @width, splice)
-    @notices.add(Notice { from: splice.from, to: splice.end() })
+
+    // If the first line was removed, its notice leads to the start of the new first line.
+    @notices.add(Notice { from: splice.from, to: max(splice.end(), 1) })
   }
 
   if is_shown { @notices.mark_read(page, @place) }
