@@ -109,3 +109,46 @@ test "print shows what pupils type, as lines are split and joined" {
     expect receive("teacher") == "gone 2\nline 1 after 0 | The ca[456]"
   })
 }
+
+test "a teacher sets a question, and corrects the answer while the pupil reads elsewhere" {
+  with_server(() => {
+    _ = join_print("teacher")
+    _ = join_braille("asha", 12)
+    expect send("teacher", "add Name 2 pets.") == "line 1 after 0 | Name 2 pets.\nok"
+    expect receive("asha") == "row 0 ⠠⠐⠝\u{2800}⠼⠃\u{2800}⠏⠑⠞⠎⠲"
+
+    _ = send("asha", "bottom\nenter")
+    expect receive("teacher") == "line 2 after 1 |"
+    _ = send("asha", "type 14-1-456-0-125-15-1345\ntop")
+    expect receive("teacher") == "line 2 after 1 | ca[456] hen"
+
+    expect send("teacher", "change 2 | ca[456] | cat") == "line 2 after 1 | cat hen\nok"
+    expect receive("asha") == "notices 1"
+    expect send("asha", "visit") == "row 0 ⠉⠁⠞\u{2800}⠓⠑⠝\nnotices 0\nok"
+  })
+}
+
+test "lines keep their ids as others come and go" {
+  with_server(() => {
+    _ = join_print("teacher")
+    _ = send("teacher", "add one")
+    expect send("teacher", "insert 1 | title") == "line 2 after 0 | title\nok"
+    expect send("teacher", "remove 2 | title") == "gone 2\nok"
+    expect send("teacher", "add") == "line 3 after 1 |\nok"
+    expect send("teacher", "change 1 | | two") == "line 1 after 0 | one two\nok"
+  })
+}
+
+test "a refused print edit changes nothing" {
+  with_server(() => {
+    _ = join_print("teacher")
+    _ = send("teacher", "add one two")
+    expect send("teacher", "change 1 | one two | 1 café") == "error no_braille café"
+    expect send("teacher", "type 1") == "error unknown_command"
+    for request in ["add a | b", "change 1 | one", "remove 1", "insert x | y"] {
+      expect send("teacher", request) == "error bad_arguments"
+    }
+
+    expect join_print("parent") == "line 1 after 0 | one two\nok"
+  })
+}

@@ -1,6 +1,8 @@
 // Parses requests. README.md lists them.
+import unicode
 import ./cells
 import ./place { Width }
+import ./print_edits { PrintEdit }
 import ./reader { Move, Stroke }
 import ./refusal { Refusal }
 
@@ -42,6 +44,23 @@ pub fn parse_key(request: Str) -> Key {
   key
 }
 
+pub fn parse_print_edit(request: Str) -> PrintEdit {
+  (command, argument) = split_command(request)
+  match (command, argument.split('|').list()) {
+    ("add", [words]) => :add(parse_words(words))
+    ("insert", [line, words]) => :insert(parse_number(line), parse_words(words))
+    ("change", [line, old_words, new_words]) => {
+      :change(parse_number(line), parse_words(old_words), parse_words(new_words))
+    }
+    ("remove", [line, words]) => :remove(parse_number(line), parse_words(words))
+    ("add" | "insert" | "change" | "remove", _) => fail Refusal.bad_arguments
+    else => fail Refusal.unknown_command
+  }
+}
+
+// Keyboards encode some letters in different ways, and a word that looks the same is the same.
+fn parse_words(text: Str) -> List<Text> { unicode.words(text).map(word => unicode.nfc(word)) }
+
 fn split_command(request: Str) -> (Str, Str) {
   (command, rest) = request.trim().cut(' ')
   (command, (rest else "").trim())
@@ -53,6 +72,6 @@ fn parse_cells(text: Str) -> List<cells.Cell> {
 }
 
 fn parse_number(text: Str) -> Size {
-  number = text.parse_digits(10) else fail Refusal.bad_arguments
+  number = text.trim().parse_digits(10) else fail Refusal.bad_arguments
   Size.of(number) else fail Refusal.bad_arguments
 }

@@ -12,7 +12,7 @@ import ./refusal { Refusal }
 import ./state { database }
 
 const max_sign_in_size = 1_024
-const max_request_size = 64 << 10  // A whole page of Unicode cells fits in one request.
+const max_request_size = 256 << 10  // One request can quote a whole page of dot numbers.
 
 pub const options: listener.Options = listener.Options {
   request_read_timeout: 30s,
@@ -84,7 +84,7 @@ fn converse(
     connection.send(updates + replace(edit reply, ""))
 
     request = next_request(edit connection, revision) else continue
-    session.perform(request) catch Refusal(reason) {
+    session.perform(braille, request) catch Refusal(reason) {
       reply = "error {reason.message()}\n"
       continue
     }
@@ -93,10 +93,10 @@ fn converse(
   }
 }
 
-fn Session.perform(self, request: Str) {
+fn Session.perform(self, braille: BrailleTable, request: Str) {
   match self {
     :braille(display) => display.perform(request)
-    :print(_) => fail Refusal.unknown_command
+    :print(_) => print_side.perform(braille, request)
   }
 }
 
