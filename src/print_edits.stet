@@ -1,9 +1,9 @@
 // Turns an edit in print into splices, which touch only the words that it changes.
-import diff
+import ./alignment
 import ./braille_table { BrailleTable }
 import ./cells { blank }
 import ./classroom { Classroom }
-import ./lines { Line, lines_of, Word }
+import ./lines { Line, lines_of }
 import ./page { LineId, Mark, Page, Splice, to_marks }
 import ./refusal { Refusal }
 import ./translate { to_cells, to_print }
@@ -67,15 +67,30 @@ fn spell(braille: BrailleTable, words: [Text]) -> List<Mark> {
 
 // ## Changing words
 
-// The line's words in `from..to` give way to `words`.
-data Hunk { from: Size, to: Size, words: List<Text> = [] }
-
+// A word that's quoted and then repeated gets no splice, so it keeps the cells that it has.
 fn change(line: Line, braille: BrailleTable, old_words: [Text], new_words: [Text]) -> List<Splice> {
   if max(old_words.size, new_words.size) > max_words { fail Refusal.too_long }
 
   words = line.words()
   first = if old_words.is_empty() { words.size } else { find_once(line.print(braille), old_words) }
-  hunks(first, old_words, new_words).flat_map(hunk => hunk.splices(line, words, braille))
+  if words.is_empty() and not new_words.is_empty() {
+    return [insertion(line.start, spell(braille, new_words))]
+  }
+
+  space = to_marks([blank])
+  alignment.changes(old_words, new_words).map(word_change => match word_change {
+    :replaced(index, replacement) => {
+      word = words[first + index]
+      Splice { from: word.start, to: word.end(), marks: spell(braille, [replacement]) }
+    }
+    :removed(index) => {
+      // It takes the blank after it, if there is one.
+      word = words[first + index]
+      Splice { from: word.start, to: min(word.end() + 1, line.end()), marks: [] }
+    }
+    :added(0, word) if first == 0 => insertion(words[0].start, spell(braille, [word]) + space)
+    :added(index, word) => insertion(words[first + index - 1].end(), space + spell(braille, [word]))
+  })
 }
 
 fn find_once(words: [Text], wanted: [Text]) -> Size {
@@ -87,50 +102,4 @@ fn find_once(words: [Text], wanted: [Text]) -> Size {
   }
 
   found else fail Refusal.no_match
-}
-
-// A word that's quoted and then repeated is in no hunk, so it keeps the cells that it has. `first`
-// is the index in the line of the first quoted word.
-fn hunks(first: Size, old_words: [Text], new_words: [Text]) -> List<Hunk> {
-  var found: List<Hunk> = [Hunk { from: first, to: first }]
-  for step in diff.items(old_words, new_words) {
-    last = found.size - 1
-    match step {
-      :same(index, _) => found.push(Hunk { from: first + index + 1, to: first + index + 1 })
-      :removed(_) => found[last].to += 1
-      :added(index) => found[last].words.push(new_words[index])
-    }
-  }
-
-  found
-}
-
-// Words are replaced one for one, so a reader who was on one finds its replacement there.
-fn Hunk.splices(self, line: Line, line_words: [Word], braille: BrailleTable) -> List<Splice> {
-  var splices = List<Splice>()
-  for index, word in line_words[@from..@to] {
-    splices.push(
-      if @words.get(index) is some(replacement) {
-        Splice { from: word.start, to: word.end(), marks: spell(braille, [replacement]) }
-      } else {
-        // A removed word takes the blank after it, if there is one.
-        Splice { from: word.start, to: min(word.end() + 1, line.end()), marks: [] }
-      }
-    )
-  }
-
-  if @words.size > @to - @from {
-    marks = spell(braille, @words[@to - @from..])
-    splices.push(
-      if @to > 0 {
-        insertion(line_words[@to - 1].end(), [Mark.cell(blank)] + marks)
-      } else if line_words.first() is some(next) {
-        insertion(next.start, marks + [Mark.cell(blank)])
-      } else {
-        insertion(line.start, marks)
-      }
-    )
-  }
-
-  splices
 }

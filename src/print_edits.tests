@@ -1,5 +1,6 @@
 import ./cells { from_patterns, to_patterns }
 import ./helpers { english }
+import ./reader
 
 fn words(text: Str) -> List<Text> { text.words().map(word => "{word}") }
 
@@ -72,4 +73,105 @@ test "an edit that can't be placed or translated is refused" {
   expect apply(edit room, braille, :add(words("a café"))) fails :no_braille("café")
   expect apply(edit room, braille, :add(["a".repeat(101)])) fails :too_long
   expect apply(edit room, braille, :add(words("a ".repeat(1_001)))) fails :too_long
+}
+
+// ## Whole lessons
+
+type Few = Int where 0 <= it <= 4
+
+// "the" and "but" can each be typed in a way that the translator wouldn't choose.
+table Typing | patterns: Str {
+  the        | "⠞⠓⠑\u{2800}"
+  but        | "⠃⠥⠞\u{2800}"
+  letter     | "⠁"
+  stray      | "⠸"
+  space      | "\u{2800}"
+}
+
+type Vocabulary = the | but | a | elephant
+
+// A line or a word is chosen by its index, modulo how many there are.
+type Step =
+  | types(Typing)
+  | enter
+  | backspace
+  | moves(reader.Move)
+  | resizes(Few)
+  | adds(List<Vocabulary>)
+  | inserts(line: Few, List<Vocabulary>)
+  | removes(line: Few)
+  | rewrites(line: Few, List<Vocabulary>)
+  | corrects(line: Few, word: Few, Vocabulary)
+
+fn names(vocabulary: [Vocabulary]) -> List<Text> { vocabulary.map(word => "{word}") }
+
+// Takes a step. If it's in print, the page then has to read as that edit to plain text would.
+fn take_step(edit room: Classroom, braille: BrailleTable, name: Str, step: Step) {
+  lines = lines_of(room.page)
+  var text = lines.map(line => line.print(braille))
+  match step {
+    :types(typing) => return room.strike(name, :cells(from_patterns(typing.patterns) else []))
+    :enter => return room.strike(name, :enter)
+    :backspace => return room.strike(name, :backspace) catch :edge {}
+    :moves(move) => return room.move(name, move) catch _ {}
+    :resizes(size) => return room.join(name, 1 + 3 * size)
+    :adds(new) => {
+      if room.page.marks.size == 1 and not new.is_empty() { text.clear() }
+      apply(edit room, braille, :add(names(new)))
+      text.push(names(new))
+    }
+    :inserts(line, new) => {
+      apply(edit room, braille, :insert(lines[line % lines.size].id, names(new)))
+      text.insert(line % lines.size, names(new))
+    }
+    :removes(line) => {
+      at = line % lines.size
+      apply(edit room, braille, :remove(lines[at].id, text.remove(at)))
+      if text.is_empty() { text.push([]) }
+    }
+    :rewrites(line, new) => {
+      at = line % lines.size
+      apply(edit room, braille, :change(lines[at].id, text[at], names(new)))
+      text[at] = names(new)
+    }
+    :corrects(line, word, new) => {
+      at = line % lines.size
+      quoted = text[at]
+      if quoted.is_empty() { return }
+      text[at][word % quoted.size] = new.name
+      apply(edit room, braille, :change(lines[at].id, quoted, text[at]))
+
+      after = lines_of(room.page)[at].words()
+      for index, before in lines[at].words() {
+        if quoted[index] == text[at][index] { expect after[index].cells == before.cells }
+      }
+    }
+  }
+
+  expect lines_of(room.page).map(line => line.print(braille)) == text
+}
+
+test "in any lesson, print edits do what they say, and every notice can be read" (
+  steps: List<(Bool, Step)>,
+) {
+  braille = english()
+  var room = typed("⠞⠓⠑ ⠃⠥⠞ ⠞⠓⠑ ⠞⠓⠑ ⠃⠥⠞\n⠁ ⠞⠓⠑", 7)
+  room.join("bo", 4)
+  for (is_ann, step) in steps {
+    take_step(edit room, braille, if is_ann { "ann" } else { "bo" }, step)
+    for name in ["ann", "bo"] {
+      expect room.reader(name).place.cells(room.page).size <= room.reader(name).width
+    }
+  }
+
+  ids = lines_of(room.page).map(line => line.id)
+  expect Set.of(ids).size == ids.size
+
+  for name in ["ann", "bo"] {
+    for _ in 0..room.page.marks.size {
+      room.move(name, :visit) catch :no_notices { break }
+    }
+
+    expect room.reader(name).notices.waiting.is_empty()
+  }
 }
