@@ -1,5 +1,6 @@
 // These tests run the real main on a simulated network, disk and clock.
-import server/scenarios { power_loss, start, write_bytes }
+import tasks
+import server/scenarios { checkpoint, power_loss, send_sigterm, set_disk_fault, start, write_bytes }
 import ./helpers { english_file }
 
 with scenarios
@@ -150,5 +151,72 @@ test "a refused print edit changes nothing" {
     }
 
     expect join_print("parent") == "line 1 after 0 | one two\nok"
+  })
+}
+
+test "pupils and a teacher who edit at once lose nothing" {
+  with_server(() => {
+    _ = join_print("teacher")
+    _ = send("teacher", "add one\nadd two")
+    for name in ["asha", "ravi"] { _ = join_braille(name, 20) }
+    _ = send("ravi", "bottom")
+
+    requests = [
+      ("asha", "type ⠓\ntype ⠊\ntype 0"),
+      ("ravi", "type 0\ntype ⠥\ntype ⠏"),
+      ("teacher", "insert 1 | title\nchange 2 | two | three"),
+    ]
+    _ = simulate(only: [], () => tasks.map(requests, ((name, request)) => send(name, request)))
+    expect join_print("parent")
+      == "line 3 after 0 | title\nline 1 after 3 | hi one\nline 2 after 1 | three up\nok"
+  })
+}
+
+test "when two people change the same word at once, one is refused" {
+  with_server(() => {
+    names = ["teacher", "parent"]
+    for name in names { _ = join_print(name) }
+    _ = send("teacher", "add one")
+
+    replies =
+      simulate(only: [], () => tasks.map(names, name => send(name, "change 1 | one | {name}")))
+    outcomes = replies.map(reply => "{reply.lines().last() else ""}")
+    expect outcomes.sorted() == ["error no_match", "ok"]
+  })
+}
+
+test "whatever fails, an edit is saved whole or not at all, and a confirmed one is kept" {
+  with_server(() => {
+    _ = join_print("teacher")
+    _ = send("teacher", "add one and two")
+    reply = simulate(() => send("teacher", "change 1 | one and two | 1 and 2"))
+
+    page = join_print("parent")
+    was_saved = page == "line 1 after 0 | 1 and 2\nok"
+    was_dropped = page == "line 1 after 0 | one and two\nok"
+    expect was_saved or (was_dropped and not reply.ends_with("ok"))
+  })
+}
+
+test "a cell that can't be saved ends the connection, and nobody sees it" {
+  with_server(() => {
+    _ = join_braille("asha", 20)
+    set_disk_fault(:full)
+    expect send("asha", "type ⠓\ntype ⠊") == "bye save_failed"
+    expect join_print("teacher") == "line 1 after 0 |\nok"
+
+    set_disk_fault(:ok)
+    expect send("again", "braille {token("asha")} 20") == "row 0\nnotices 0\nok"
+  })
+}
+
+test "a shutdown doesn't wait for idle clients" {
+  with_server(() => {
+    _ = join_braille("asha", 20)
+    _ = join_print("teacher")
+    since = checkpoint()
+    send_sigterm()
+    expect since.exit_codes() == [0]
+    expect checkpoint().at - since.at < 1000
   })
 }

@@ -1,11 +1,13 @@
 // Translates one word. Nothing carries over from word to word, so an edit can't affect another.
 import unicode
 import ./braille_table { BrailleTable, Context, Rule }
-import ./cells { Cell }
+import ./cells { blank, Cell }
 
 // ## Braille to print
 
 pub fn to_print(braille: BrailleTable, word: [Cell]) -> Text {
+  require not word.has(blank)
+
   unicode.nfc(split_into_rules(braille, word).map(rule => rule.print).join(""))
 }
 
