@@ -1,0 +1,119 @@
+#!/usr/bin/env python3
+"""Runs the built server with a large class, the largest page and the largest requests."""
+import os
+import socket
+import subprocess
+import time
+from concurrent.futures import ThreadPoolExecutor
+from pathlib import Path
+
+PORT = int(os.environ["PORT"])
+TABLE = Path(__file__).resolve().parent.parent / "tables" / "english.txt"
+PUPILS = [f"pupil{number}" for number in range(60)]
+MAX_CELLS = 19_999  # The page holds 20,000 marks, and its first line takes one.
+
+
+def token(name):
+    return f"{name}-0123456789abcdef"
+
+
+def start_server():
+    tokens = ",".join(f"{name}:{token(name)}" for name in PUPILS + ["teacher"])
+    server = subprocess.Popen(
+        [os.environ["PROGRAM"], "--listen", f"127.0.0.1:{PORT}", "--table", TABLE],
+        env={**os.environ, "TOKENS": tokens},
+        stdout=subprocess.PIPE,
+    )
+    assert server.stdout.readline().startswith(b"listening on")
+    return server
+
+
+class Client:
+    def __init__(self, sign_in):
+        self.socket = socket.create_connection(("127.0.0.1", PORT), timeout=60)
+        self.input = self.socket.makefile(encoding="utf-8")
+        self.greeting = self.send(sign_in)
+
+    def send(self, request, expected="ok"):
+        """Checks the reply, and returns the updates that came before it."""
+        self.socket.sendall(f"{request}\n".encode())
+        updates = []
+        while (line := self.input.readline().rstrip()).startswith(("row", "notices", "line", "gone")):
+            updates.append(line)
+        assert line == expected, (request[:80], line)
+        return updates
+
+
+def print_client():
+    return Client(f"print {token('teacher')}")
+
+
+def page():
+    """Each line's print, by its id."""
+    return {line.split()[1]: line.split("|")[1].strip() for line in print_client().greeting}
+
+
+def clear_page(teacher):
+    """Returns the id of the one line that's left."""
+    for line_id, text in page().items():
+        teacher.send(f"remove {line_id} | {text}")
+    return line_id
+
+
+def everyone_types_at_once(teacher, pupils):
+    for number, pupil in enumerate(pupils):
+        teacher.send(f"add {number}")
+        pupil.send("bottom")
+
+    def answer(pupil):
+        for cell in "\u2800⠮\u2800⠉⠁⠸⠞" * 5:
+            pupil.send(f"type {cell}")
+
+    with ThreadPoolExecutor(len(pupils)) as pool:
+        list(pool.map(answer, pupils))
+    assert list(page().values()) == [f"{n}" + " the ca[456]t" * 5 for n in range(len(pupils))]
+
+
+def one_word_fills_the_page(teacher, pupils):
+    for cell, text in [("⣿", "[12345678]"), ("⠂", ",")]:
+        line_id = clear_page(teacher)
+        pupils[0].send("type " + cell * MAX_CELLS)
+        pupils[0].send("type 1", "error page_full")
+        pupils[0].send("previous")
+        assert page() == {line_id: text * MAX_CELLS}
+
+
+def largest_print_edits(teacher, pupils):
+    def words(word):
+        return " ".join([word] * 1_000)
+
+    line_id = clear_page(teacher)
+    teacher.send(f"add {words('ea' * 50)}", "error page_full")
+    teacher.send(f"add {words('x' * 19)}")
+    teacher.send(f"change {line_id} | {words('x' * 19)} | {words('y' * 19)}")
+    assert page() == {line_id: words("y" * 19)}
+    print_client().send("add " + "a" * (256 << 10), "bye request_too_long")
+
+
+def main():
+    server = start_server()
+    try:
+        teacher = print_client()
+        pupils = [Client(f"braille {token(name)} {n + 1}") for n, name in enumerate(PUPILS)]
+        for lesson in [everyone_types_at_once, one_word_fills_the_page, largest_print_edits]:
+            began = time.monotonic()
+            lesson(teacher, pupils)
+            print(f"{lesson.__name__}: {time.monotonic() - began:.2f} s")
+
+        confirmed = page()
+        server.kill()
+        server.wait()
+        server = start_server()
+        assert page() == confirmed
+        server.terminate()
+        assert server.wait(10) == 0
+    finally:
+        server.kill()
+
+
+main()
