@@ -63,14 +63,8 @@ pub fn Notices.add(edit self, change: Notice) {
 
 pub fn Notices.follow(edit self, splice: Splice) {
   // A notice stays with each of its cells that the splice keeps.
-  claim every position: Int {
-    if (old self).cover(position) {
-      if position < splice.from {
-        @cover(position)
-      } else if position >= splice.to {
-        @cover(position - splice.to + splice.from + splice.marks.size)
-      }
-    }
+  claim every position: Int, moved: Int {
+    if (old self).cover(position) and splice.moves(position, moved) { @cover(moved) }
   }
 
   @waiting = @waiting.map(notice => {

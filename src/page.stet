@@ -17,6 +17,12 @@ pub data Splice { from: Size, to: Size, marks: List<Mark> } where from <= to
 // Where the new marks end, once they're in.
 pub fn Splice.end(self) -> Size { @from + @marks.size }
 
+// The splice keeps the mark at `position`, which ends up at `moved`.
+pub spec fn Splice.moves(self, position: Int, moved: Int) -> Bool {
+  (position < @from and moved == position)
+    or (position >= @to and moved == position - (@to - @from) + @marks.size)
+}
+
 // Where a position is afterward. One that was among the replaced marks ends up after the new ones.
 // It stays ahead of an insertion, so the cells of two pupils who type at one spot don't alternate.
 pub fn Splice.carry(self, position: Size) -> Size {

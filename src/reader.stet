@@ -149,6 +149,13 @@ pub fn Reader.follow(edit self, page: Page, splice: Splice, is_own_edit: Bool) {
 
   claim is_own_edit or @is_told_of_all(page, splice)
 
+  // A cell that was waiting to be read still is, wherever the splice moves it, unless it's shown.
+  claim every position: Size, moved: Size {
+    if old @notices.cover(position) and splice.moves(position, moved) and page.is_raised(moved) {
+      @is_told_of(moved)
+    }
+  }
+
   is_shown = is_own_edit or not @place.is_clear_of(splice)
   @bookmark = @bookmark.map(row => row.follow(page, @width, splice))
   @notices.follow(splice)
