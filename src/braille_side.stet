@@ -40,7 +40,7 @@ pub fn BrailleSession.updates(edit self, state: State) -> Text {
   place = reader.place
   patterns = cells.to_patterns(place.cells(state.classroom.page))
   if_changed(edit @row, "row {place.cursor - place.start} {patterns}".trim_end())
-    + if_changed(edit @notices, "notices {reader.notices.waiting.size}")
+    + if_changed(edit @notices, "notices {reader.notice_count(state.classroom.page)}")
 }
 
 fn if_changed(edit last_sent: Text, message: Str) -> Text {

@@ -27,7 +27,14 @@ fn Notice.distance(self, other: Notice) -> Int { max(@from, other.from) - min(@t
 
 // What's still to be read once `row` has been on the display. A notice is read from its beginning.
 fn Notice.left_after(self, page: Page, row: Place) -> Notice? {
-  if not (row.start <= @focus(page) <= row.end) { return self }
+  focus = @focus(page)
+
+  // A change with nothing to feel, such as a removal, isn't read by a row that only borders it.
+  if focus == @to {
+    return if row.start < focus < row.end { none } else { self }
+  }
+
+  if not (row.start <= focus <= row.end) { return self }
   if @to <= row.end { return none }
 
   rest = Notice { from: row.end, to: @to }
@@ -81,4 +88,17 @@ pub fn Notices.mark_read(edit self, page: Page, row: Place) {
   }
 
   @waiting = @waiting.filter_map(notice => notice.left_after(page, row))
+}
+
+// How many would be left if `row` were marked as read.
+pub fn Notices.count_beyond(self, page: Page, row: Place) -> Size {
+  @waiting.count(notice => notice.left_after(page, row) is not none)
+}
+
+// Returns where the first notice leads. If there's nothing to feel there, the visit ends it.
+pub fn Notices.visit_first(edit self, page: Page) -> Size? {
+  first = try @waiting.first()
+  focus = first.focus(page)
+  if focus == first.to { _ = @waiting.remove(0) }
+  focus
 }

@@ -1,7 +1,7 @@
 import ./classroom { Classroom }
 import ./helpers { classroom_of, display, type_text }
 
-fn waiting(room: Classroom, name: Str) -> Size { room.reader(name).notices.waiting.size }
+fn waiting(room: Classroom, name: Str) -> Size { room.reader(name).notice_count(room.page) }
 
 // Visits all of Ann's notices, and returns the rows that she's shown.
 fn visit_all(edit room: Classroom) -> List<Text> {

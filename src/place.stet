@@ -48,12 +48,12 @@ fn row_end(page: Page, width: Width, start: Size) -> Size {
 }
 
 // The blank or the line break between two rows isn't shown on either.
-pub fn next_row_start(page: Page, end: Size) -> Size {
+fn next_row_start(page: Page, end: Size) -> Size {
   if page.is_raised(end) { end } else { end + 1 }
 }
 
 // Wraps the page from `from` on, and returns the row that has the cursor.
-pub fn wrap_to(page: Page, width: Width, from: Size, cursor: Size) -> Place {
+fn wrap_to(page: Page, width: Width, from: Size, cursor: Size) -> Place {
   require from <= cursor <= page.marks.size
   claim result.fits(page, width) and result.cursor == cursor and result.start >= from
 
@@ -108,7 +108,7 @@ pub fn Place.with_cursor(self, page: Page, width: Width, cursor: Size) -> Place 
 
 // An edit is elsewhere unless it removes one of the row's cells or comes between two of them. An
 // empty row has nothing to disturb, so it takes in an edit that touches it.
-pub fn Place.is_clear_of(self, splice: Splice) -> Bool {
+fn Place.is_clear_of(self, splice: Splice) -> Bool {
   if @start == @end { return splice.to < @start or splice.from > @end }
   splice.to <= @start or splice.from >= @end
 }

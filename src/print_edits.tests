@@ -41,7 +41,7 @@ test "editing the words on both sides of a row leaves it alone" {
   new_words = each("cat", "a cat a", "aaaa a cat a sat", "a a a a a cat")
   apply(edit room, english(), :change(1, words("aaaa cat sat"), words(new_words)))
   expect row(room) == "⠉⠁⠞"
-  expect not room.reader("ann").notices.waiting.is_empty()
+  expect room.reader("ann").notice_count(room.page) > 0
 }
 
 test "a reader whose line is removed lands on the one above, or else on the new first line" {
@@ -61,6 +61,23 @@ test "the removal of the first line can be visited" {
   apply(edit room, english(), :remove(1, words("a")))
   room.move("ann", :visit)
   expect row(room) == "⠃" and room.reader("ann").notices.waiting.is_empty()
+}
+
+test "a change that's pushed off the display before it's read gets a notice" {
+  var room = typed("⠁ ⠃", 5)
+  apply(edit room, english(), :change(1, words("but"), words("cat")))
+  expect room.reader("ann").notice_count(room.page) == 0
+  apply(edit room, english(), :change(1, words("a"), words("big")))
+  expect row(room) == "⠃⠊⠛" and room.reader("ann").notice_count(room.page) == 1
+  room.move("ann", :visit)
+  expect row(room) == "⠉⠁⠞"
+}
+
+test "the removal of the next line waits while the reader stays on their row" {
+  var room = typed("⠁\n⠃", 5)
+  apply(edit room, english(), :remove(2, words("but")))
+  room.move("ann", :right)
+  expect room.reader("ann").notice_count(room.page) == 1
 }
 
 test "an edit that can't be placed or translated is refused" {

@@ -47,6 +47,10 @@ pub spec fn Reader.is_told_of(self, position: Int) -> Bool {
   @place.start <= position < @place.end or @notices.cover(position)
 }
 
+// A change that's on the display isn't counted. But it's only marked as read by the reader's own
+// keys, since they may be away, and a later edit may push it off the display.
+pub fn Reader.notice_count(self, page: Page) -> Size { @notices.count_beyond(page, @place) }
+
 pub fn Reader.set_width(edit self, page: Page, width: Width) {
   if width == @width { return }
   @place = @place.rewrap(page, width, @place.cursor)
@@ -65,13 +69,16 @@ pub fn Reader.move(edit self, page: Page, move: Move) {
     }
   }
 
-  // A changed cell keeps its notice until it's on the display.
+  // A changed cell keeps its notice unless it's on the row that the reader leaves or reaches.
   claim every position: Size {
-    if old @notices.cover(position) and page.is_raised(position) { @is_told_of(position) }
+    if old @notices.cover(position) and page.is_raised(position) {
+      old @place.start <= position < old @place.end or @is_told_of(position)
+    }
   }
 
   claim if (old self).is_within(page) { @is_within(page) }
 
+  @notices.mark_read(page, @place)
   match move {
     :next => @place = @place.next(page, @width) else fail Refusal.edge
     :previous => @place = @place.previous(page, @width) else fail Refusal.edge
@@ -94,9 +101,9 @@ pub fn Reader.move(edit self, page: Page, move: Move) {
 }
 
 fn Reader.visit(edit self, page: Page) {
-  notice = @notices.waiting.first() else fail Refusal.no_notices
+  focus = @notices.visit_first(page) else fail Refusal.no_notices
   if @bookmark is none { @bookmark = @place }
-  @place = around(page, @width, notice.focus(page))
+  @place = around(page, @width, focus)
 }
 
 fn Reader.move_cursor(edit self, page: Page, cursor: Int) {
@@ -156,18 +163,16 @@ pub fn Reader.follow(edit self, page: Page, splice: Splice, is_own_edit: Bool) {
     }
   }
 
-  is_shown = is_own_edit or not @place.is_clear_of(splice)
   @bookmark = @bookmark.map(row => row.follow(page, @width, splice))
   @notices.follow(splice)
 
   if is_own_edit {
     @place = @place.rewrap(page, @width, splice.end())
+    @notices.mark_read(page, @place)
   } else {
     @place = @place.follow(page, @width, splice)
 
     // If the first line was removed, its notice leads to the start of the new first line.
     @notices.add(Notice { from: splice.from, to: max(splice.end(), 1) })
   }
-
-  if is_shown { @notices.mark_read(page, @place) }
 }
