@@ -1,3 +1,114 @@
 # Braille and print together
 
-A TCP server that mirrors one classroom page as braille cells and as print. SPEC.md describes it.
+A TCP server that mirrors one classroom page as braille cells and as print. Pupils edit it on braille
+keyboards and read it on one-line displays. Teachers and parents edit the same page in print.
+
+## Running it
+Give each person a name and a token. In real use, make each token from 16 random bytes.
+
+    stet build
+    TOKENS=asha:asha-0123456789abcdef,teacher:teacher-0123456789abcdef \
+      tmp/main --listen 127.0.0.1:7000 --table tables/english.txt
+
+The page and each pupil's place are saved in `./data`, or in the folder that `DATA` names. Traffic
+isn't encrypted, so use a tunnel beyond the school's own network.
+
+Here are two connections, such as `nc 127.0.0.1 7000` makes. `>` marks what's sent.
+
+    Teacher                              Pupil
+    > print teacher-0123456789abcdef
+    line 1 after 0 |
+    ok
+                                         > braille asha-0123456789abcdef 5
+                                         row 0
+                                         notices 0
+                                         ok
+                                         > type 14-1-456-0-234-1-2345
+                                         row 3 ⠎⠁⠞
+                                         ok
+    line 1 after 0 | ca[456] sat
+    > change 1 | ca[456] | The cat
+    line 1 after 0 | The cat sat
+    ok
+                                         notices 1
+                                         > visit
+                                         row 0 ⠠⠮
+                                         ok
+                                         > back
+                                         row 3 ⠎⠁⠞
+                                         ok
+
+## The protocol
+Each message is a line of UTF-8, and the first one signs in. A request gets any updates, and then `ok`
+once it's on disk, or `error REASON` (listed in src/refusal.stet) if it changed nothing. Updates also
+arrive unasked. `bye REASON` ends the connection. After `bye save_failed` or no reply, an edit may or
+may not have been saved, so look before sending it again.
+
+| Braille | |
+|-|-|
+| `braille TOKEN WIDTH` | Sign in, with a display of 1 to 255 cells |
+| `type CELLS` | Insert at the cursor, as Unicode (`⠓⠊`) or as dots (`125-24`, with `0` for a blank) |
+| `enter`, `backspace` | Break the line, or remove what's before the cursor |
+| `next`, `previous` | Show the next or the previous row |
+| `left`, `right`, `top`, `bottom`, `route COLUMN` | Move the cursor. Columns count from 0 |
+| `visit` | Go to the oldest notice |
+| `back`, `stay` | Return to where you were before visiting, or give that place up |
+| ← `row COLUMN CELLS` | The cursor's column, and what the display should show |
+| ← `notices COUNT` | How many changes are waiting elsewhere |
+
+| Print | |
+|-|-|
+| `print TOKEN` | Sign in, and get the whole page |
+| `add WORDS` | Add a line at the bottom |
+| `insert ID \| WORDS` | Add a line above line ID |
+| `change ID \| OLD \| NEW` | Replace whole words, which must occur once in that line. With no OLD, add to its end |
+| `remove ID \| WORDS` | Remove the line, if those are still all of its words |
+| ← `line ID after PREVIOUS \| WORDS` | A new or changed line. The first line is after 0 |
+| ← `gone ID` | A line has been removed |
+
+The page holds 20,000 cells, less one for each line. A request may have 256 KB. A print edit may
+write or change 1,000 words, and a word that it writes may have 100 characters.
+
+## The school's table
+Each line is `KIND PRINT DOTS`, such as `contraction the 2346`, or a sign, or a `#` comment. tables/
+has samples for English and Hindi, which are partial and haven't been checked by a braille teacher.
+
+| Kind | Where it applies |
+|-|-|
+| `digit`, `separator` | In a number. A separator is a decimal point or the like |
+| `word` | As a whole word |
+| `closing`, `opening` | Punctuation after or before a word |
+| `prefix`, `middle`, `suffix` | At a word's start, inside it, or anywhere after its start |
+| `contraction` | Anywhere but straight after a digit |
+| `vowel_sign` | After a `consonant` |
+| `vowel`, `consonant`, `letter` | Anywhere |
+| `joiner`, `symbol` | Anywhere. A joiner, such as a hyphen, ends one word and begins another |
+
+The signs are `number_sign DOTS`, `capital_sign DOTS` and `letter_sign DOTS`, and for Indian scripts
+`inherent_vowel DOTS` and `virama PRINT DOTS`. Cells are read by the longest entry that applies, and
+a tie goes to the kind that's listed first. Print is written with the longest entries that read back.
+
+## What's proved
+- Typed cells go in at the cursor exactly as given, and displace nothing. Any edit keeps every cell
+  outside the stretches that it replaces. That a print edit picks only the changed words is tested.
+- When someone else replaces a stretch before or after the cells on a pupil's display, those cells
+  and the cursor stay as they were. So do those of the place that `back` returns to.
+- Each new cell with a dot is on every other pupil's display, or has a notice there. No move or edit
+  takes its notice away unless it's on the display or is itself replaced. Notices of removals, and
+  where a visit leads, are only tested.
+- A row is never wider than its display, and `next` passes over at most one blank or line break.
+- Each cell of a word is read once, in order, by an entry that has some print. That the right entry or
+  the right dot numbers are chosen is only tested.
+
+**Checked on every call:** the cells for a word of print read back as that word, or the edit is refused.
+
+**Only tested:** all the rest, including the table's format, the protocol, sign-in, simultaneous edits,
+and that confirmed edits survive crashes and power cuts.
+
+## The code
+| In src/ | |
+|-|-|
+| cells, braille_table, table_file, translate | Translating a word |
+| page, place, notices, reader, classroom | The page, and each pupil's place on it |
+| lines, alignment, print_edits | Turning print edits into edits of cells |
+| main, talk, protocol, refusal, braille_side, print_side, state | Connections and saving |
