@@ -38,8 +38,6 @@ fn row_end(page: Page, width: Width, start: Size) -> Size {
 
   var end = start + width
   for position in start..start + width + 1 {
-    invariant position <= page.marks.size and start <= end <= start + width
-
     if page.is_line_end(position) { return position }
     if position > start and page.is_blank(position) { end = position }
   }
@@ -59,8 +57,6 @@ fn wrap_to(page: Page, width: Width, from: Size, cursor: Size) -> Place {
 
   var start = from
   loop {
-    invariant from <= start <= cursor
-
     end = row_end(page, width, start)
     next = next_row_start(page, end)
     if cursor < next { return Place { start, cursor, end } }

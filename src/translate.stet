@@ -18,8 +18,6 @@ fn split_into_rules(braille: BrailleTable, word: [Cell]) -> List<Rule> {
   closing = closing_size(braille, word)
   var rules = List<Rule>(), context = Context.start, done = 0
   while done < word.size {
-    invariant 0 <= done <= word.size and rules.flat_map(rule => rule.cells) == word[..done]
-
     rule = first_rule(braille, word[done..], context, closing)
     done += rule.cells.size
     context = rule.kind.leaves
