@@ -129,6 +129,66 @@ test "a teacher sets a question, and corrects the answer while the pupil reads e
   })
 }
 
+// Asha has typed these cells on an empty page, and the teacher has seen them.
+fn begin_lesson(width: Int, dots: Str) {
+  _ = join_print("teacher")
+  _ = join_braille("asha", width)
+  _ = send("asha", "type {dots}")
+  _ = receive("teacher")
+}
+
+test "a remark waits for a pupil who has paused after a space, and follows their sentence" {
+  with_server(() => {
+    begin_lesson(12, "134-13456-0-14-1-2345-0")
+    expect send("teacher", "change 1 | | Please add a verb")
+      == "line 1 after 0 | my cat Please add a verb\nok"
+    expect receive("asha") == "notices 1"
+    expect send("asha", "type 234-1-2345") == "row 10 ⠍⠽\u{2800}⠉⠁⠞\u{2800}⠎⠁⠞\nok"
+    expect receive("teacher") == "line 1 after 0 | my cat sat Please add a verb"
+    expect send("asha", "visit") == "row 0 ⠠⠏⠇⠂⠎⠑\u{2800}⠁⠙⠙\u{2800}⠁\nok"
+    expect send("asha", "back") == "row 10 ⠍⠽\u{2800}⠉⠁⠞\u{2800}⠎⠁⠞\nok"
+  })
+}
+
+test "a remark leaves alone the place after a space that a pupil goes back to" {
+  with_server(() => {
+    begin_lesson(12, "134-13456-0-14-1-2345-0")
+    _ = send("teacher", "insert 1 | Pets")
+    _ = send("asha", "visit")
+    _ = send("teacher", "change 1 | | Please add a verb")
+    expect receive("asha") == "notices 1"
+    expect send("asha", "back") == "row 7 ⠍⠽\u{2800}⠉⠁⠞\u{2800}\nok"
+  })
+}
+
+test "a word that's added at two spaces stays off a display that ends between them" {
+  with_server(() => {
+    begin_lesson(7, "134-13456-0-14-1-2345-0-0-234-1-2345")
+    _ = send("asha", "top")
+    expect send("asha", "route 7") == "row 7 ⠍⠽\u{2800}⠉⠁⠞\u{2800}\nok"
+    expect send("teacher", "change 1 | sat | also sat") == "line 1 after 0 | my cat also sat\nok"
+    expect receive("asha") == "notices 1"
+  })
+}
+
+test "a print edit among the words on a display is shown at once" {
+  with_server(() => {
+    begin_lesson(12, "134-13456-0-13-1-2345-0")
+    _ = send("teacher", "change 1 | kat | cat")
+    expect receive("asha") == "row 7 ⠍⠽\u{2800}⠉⠁⠞\u{2800}"
+    _ = send("teacher", "change 1 | cat | fat cat")
+    expect receive("asha") == "row 11 ⠍⠽\u{2800}⠋⠁⠞\u{2800}⠉⠁⠞\u{2800}"
+  })
+}
+
+test "a word that's added after an indent on a display is shown at once" {
+  with_server(() => {
+    begin_lesson(12, "0-0-134-13456-0-14-1-2345")
+    _ = send("teacher", "change 1 | my | 1. my")
+    expect receive("asha") == "row 12 \u{2800}\u{2800}⠼⠁⠲\u{2800}⠍⠽\u{2800}⠉⠁⠞"
+  })
+}
+
 test "lines keep their ids as others come and go" {
   with_server(() => {
     _ = join_print("teacher")
