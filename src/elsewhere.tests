@@ -1,0 +1,140 @@
+// Draws lessons with many blanks and narrow displays, and checks each print edit against the rules
+// for edits elsewhere. Those are judged here by words alone, and never by the edit's splices.
+import random
+import ./braille_table { BrailleTable }
+import ./cells { blank, Cell }
+import ./classroom { Classroom }
+import ./helpers { english }
+import ./lines { Line, lines_of }
+import ./page { Page }
+import ./place { Place }
+import ./print_edits
+import ./reader { Move }
+import ./translate { to_print }
+
+const pupils = ["ann", "bo", "cy"]
+const moves: List<Move> = [:next, :previous, :top, :bottom, :left, :right, :route(0), :visit, :back]
+
+// No cell is written twice in a lesson, so any cell tells which word it's from.
+type Lesson { room: Classroom = Classroom.new(), rng: random.Rng, last_cell: Cell = 64 }
+
+// What a pupil types when they carry on after an edit. No lesson gets as far as this cell.
+const probe: Cell = 255
+
+fn Lesson.new_cell(edit self) -> Cell {
+  @last_cell += 1
+  @last_cell
+}
+
+fn Lesson.press_key(edit self) {
+  name = pupils[@rng.below(pupils.size)]
+  match @rng.below(40) {
+    0 => @room.strike(name, :enter)
+    1..=3 => @room.join(name, @rng.between(1, 8))
+    4..=7 => @room.strike(name, :backspace) catch :edge {}
+    8..=15 => @room.strike(name, :cells([@new_cell()]))
+    16..=27 => @room.strike(name, :cells([blank]))
+    else => @room.move(name, moves[@rng.below(moves.size)]) catch _ {}
+  }
+}
+
+// An edit that gives `line` these words.
+data Rewrite { line: Line, words: List<List<Cell>> }
+
+// Adds, replaces or removes up to two words, at one spot or at two.
+fn Lesson.draw_rewrite(edit self) -> Rewrite {
+  lines = lines_of(@room.page)
+  line = lines[@rng.below(lines.size)]
+  var words = line.words().map(word => word.cells)
+  for _ in 0..@rng.between(1, 2) {
+    at = @rng.between(0, words.size)
+    words.remove_range(at, min(at + @rng.below(3), words.size))
+    for _ in 0..@rng.below(3) { words.insert(at, [@new_cell()]) }
+  }
+
+  Rewrite { line, words }
+}
+
+fn Rewrite.is_added(self, cell: Cell) -> Bool {
+  not @line.cells.has(cell) and @words.any(word => word.has(cell))
+}
+
+fn Rewrite.is_elsewhere(self, page: Page, row: Place) -> Bool {
+  shown = row.cells(page)
+  old_words = @line.words()
+  lost = old_words.filter(word => not @words.has(word.cells))
+
+  // A display without words takes in what's written where it stands, or is taken from beside it.
+  if shown.all(cell => cell == blank) {
+    return (not shown.is_empty() or page.is_blank(row.start - 1))
+      and lost.all(word => word.end() + 1 < row.start or word.start > row.end)
+  }
+
+  shows_indent = old_words.first() is some(first) and row.start < first.start < row.end
+  for index, word in @words {
+    is_between =
+      (shows_indent or shows_any(shown, @words[..index])) and shows_any(shown, @words[index..])
+    if @is_added(word[0]) and is_between { return false }
+  }
+
+  not shows_any(shown, lost.map(word => word.cells))
+}
+
+fn shows_any(shown: [Cell], words: [List<Cell>]) -> Bool {
+  words.any(word => word.any(cell => shown.has(cell)))
+}
+
+fn check_display(before: Classroom, take after: Classroom, name: Str, rewrite: Rewrite) {
+  was = before.reader(name).place
+  if not rewrite.is_elsewhere(before.page, was) { return }
+
+  shown = was.cells(before.page)
+  row = after.reader(name).place
+  expect row.cells(after.page) == shown
+  expect row.cursor - row.start == was.cursor - was.start
+
+  after.strike(name, :cells([probe]))
+  line = lines_of(after.page).first_where(line => line.id == rewrite.line.id) else panic("no line")
+  words = line.words().map(word => word.cells)
+  typed = words.find_where(word => word.has(probe)) else return
+  expect not words[typed].any(cell => rewrite.is_added(cell))
+
+  // Nothing comes between the pupil's last word and what they type, unless the display has moved on
+  // to later words, which an added word has to stay ahead of.
+  own = rewrite.line.words().last_where(word => word.start < was.cursor) else return
+  has_moved_on = shown.any(cell => cell != blank) and not shows_any(shown, [own.cells])
+  if rewrite.words.has(own.cells) and not has_moved_on {
+    expect words[typed].has(own.cells[0]) or words[typed - 1] == own.cells
+  }
+}
+
+fn Lesson.edit_in_print(edit self, braille: BrailleTable) {
+  rewrite = @draw_rewrite()
+  quoted = rewrite.line.print(braille)
+  written = rewrite.words.map(word => to_print(braille, word))
+  var before = copy @room
+  print_edits.apply(edit @room, braille, :change(rewrite.line.id, quoted, written))
+
+  var after = copy @room
+  line = lines_of(after.page).first_where(line => line.id == rewrite.line.id) else panic("no line")
+  expect line.words().map(word => word.cells) == rewrite.words
+
+  for name in pupils {
+    check_display(before, after, name, rewrite)
+    before.move(name, :back) catch :not_visiting { continue }
+    after.move(name, :back)
+    check_display(before, after, name, rewrite)
+  }
+}
+
+test "a print edit elsewhere disturbs neither a pupil's places nor their sentence" (seed: u32) {
+  braille = english()
+  for index in 0..10 {
+    var lesson = Lesson { rng: random.stream(seed, index) }
+    for name in pupils { lesson.room.join(name, lesson.rng.between(1, 8)) }
+    for _ in 0..10 {
+      for _ in 0..8 { lesson.press_key() }
+      lesson.edit_in_print(braille)
+    }
+  }
+}
