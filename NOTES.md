@@ -1,14 +1,12 @@
 # Notes
 
 ## Open questions
-- **What is "under a reader's fingers"?** The server can't feel fingers, so it takes that to be all
-  of the display. An edit to those very cells is shown at once, and may move the other words on the
-  display. Any other edit is "elsewhere".
-- **What if print can't be put into braille?** The spec only covers the other direction. The edit is
-  refused, and names the word, so that a pupil never reads something other than what was written.
-- **Who may edit what?** Everyone who has a token may edit any word, from either side.
-- **What if the school changes its table?** The cells stay, and the print is read from them by the
-  new table. That goes for words that were written in print too.
+- **Does rule 9 cover a display that has no words?** A pupil who fills their display and types a space
+  is left with an empty one. It stays empty when a remark is added, and the remark waits as a notice.
+  That's taken to be an edit elsewhere, so the remark goes after what they type next.
+- **What if rules 8 and 9 clash?** In the middle of a line, a pupil's space can move their display on
+  to the words after the cursor. A word that's added at that spot can't go after the cursor without
+  changing the display, so it goes ahead of the cursor, and apart from it.
 
 ## Rules that must always hold
 1. My cells stay exactly as I typed them, mistakes included, until someone edits that word.
@@ -18,8 +16,26 @@
 5. No cell is hidden from print. One that can't be translated is shown by its dot numbers.
 6. What I'm sent fits my display, and reading on never skips a word.
 7. An edit that the server has confirmed is never lost, even in a power cut.
+8. A print edit elsewhere leaves my display, my cursor and the place that I go back to as they were,
+   and waits as a notice.
+9. When I carry on typing after such an edit, my cells follow my own words, and don't run into a word
+   that it added.
 
 ## Other rules
+- "Under a reader's fingers" means all of the display. An edit that's on the display is shown at once,
+  and may move the other words there. Any other edit is "elsewhere".
+- A print edit is on a display that shows words only if it replaces or removes a word that's shown, or
+  puts a word between two that are shown, or between a line's indent and its first word when both are
+  shown. Showing part of a word or an indent is enough. Other blanks at the display's ends don't count.
+- A print edit is judged as a whole, so it's on a display if any part of it is.
+- A braille edit is on a display if it removes one of its cells or comes between two. The same goes for
+  a print edit and a display of blanks alone. A removed word takes the blank after it, unless rule 8
+  keeps that.
+- A print edit writes extra blanks beside its words where rules 8 and 9 need them.
+- Print that the table can't write is refused, and the refusal names the word.
+- Everyone who has a token may edit any word, from either side.
+- If the school changes its table, the cells stay, and the print is read from them by the new table.
+  That goes for words that were written in print too.
 - A pupil starts at the top of the page, and notices wait for them from their first sign-in on.
 - Signing in for braille again ends that person's older braille connection.
 - Changes that touch count as one notice. Past 100 notices, a new one is joined to the nearest.

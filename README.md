@@ -92,7 +92,9 @@ a tie goes to the kind that's listed first. Print is written with the longest en
 - Typed cells go in at the cursor exactly as given, and displace nothing. Any edit keeps every cell
   outside the stretches that it replaces. That a print edit picks only the changed words is tested.
 - When someone else replaces a stretch before or after the cells on a pupil's display, those cells
-  and the cursor stay as they were. So do those of the place that `back` returns to.
+  and the cursor stay as they were. So do those of the place that `back` returns to. That a print edit
+  elsewhere keeps the blanks at a display's ends, and stays out of the way of what the pupil types
+  next, is only tested.
 - Each new cell with a dot is on every other pupil's display, or has a notice there. No move or edit
   takes its notice away unless it's on the display or is itself replaced. Notices of removals, and
   where a visit leads, are only tested.
@@ -110,5 +112,5 @@ and that confirmed edits survive crashes and power cuts.
 |-|-|
 | cells, braille_table, table_file, translate | Translating a word |
 | page, place, notices, reader, classroom | The page, and each pupil's place on it |
-| lines, alignment, print_edits | Turning print edits into edits of cells |
+| lines, alignment, print_edits, spacing | Turning print edits into edits of cells |
 | main, talk, protocol, refusal, braille_side, print_side, state | Connections and saving |

@@ -1,7 +1,7 @@
 // The page and its braille readers. Every edit goes through `apply`, which keeps each one's place.
 import bytes { Bytes }
 import ./page { Page, Splice }
-import ./place { Width }
+import ./place { Place, Width }
 import ./reader { Move, Reader, Stroke }
 
 // A reader is kept while they're away, so that they come back to the same words.
@@ -18,6 +18,11 @@ pub fn Classroom.join(edit self, name: Str, width: Width) {
 
 pub fn Classroom.reader(self, name: Str) -> read Reader {
   @readers.get(name) else panic("the reader has joined")
+}
+
+// The row on each reader's display, and each one that a reader can go back to.
+pub fn Classroom.rows(self) -> List<Place> {
+  @readers.map((_, reader) => reader.place) + @readers.filter_map((_, reader) => reader.bookmark)
 }
 
 pub fn Classroom.move(edit self, name: Str, move: Move) {

@@ -12,7 +12,14 @@ pub type LineId = Int
 pub type Mark = cell(Cell) | new_line(LineId)
 
 // Every edit is a splice, which puts `marks` in place of the page's marks in `from..to`.
-pub data Splice { from: Size, to: Size, marks: List<Mark> } where from <= to
+pub data Splice {
+  from: Size,
+  to: Size,
+  marks: List<Mark>,
+  // How many blanks an added word was moved past, to keep it off a row that ends in them. It stays
+  // off a row that begins in them too, and so `marks` has to end with the ones that row would lose.
+  skipped: Size = 0,
+} where from <= to
 
 // Where the new marks end, once they're in.
 pub fn Splice.end(self) -> Size { @from + @marks.size }

@@ -102,11 +102,12 @@ pub fn Place.with_cursor(self, page: Page, width: Width, cursor: Size) -> Place 
 
 // ## Following an edit
 
-// An edit is elsewhere unless it removes one of the row's cells or comes between two of them. An
-// empty row has nothing to disturb, so it takes in an edit that touches it.
-fn Place.is_clear_of(self, splice: Splice) -> Bool {
-  if @start == @end { return splice.to < @start or splice.from > @end }
-  splice.to <= @start or splice.from >= @end
+// A splice is elsewhere unless it removes one of the row's cells or comes between two of them. An
+// empty row has nothing to disturb, so it takes in a splice that touches it.
+pub fn Place.is_clear_of(self, splice: Splice) -> Bool {
+  to = splice.to - splice.skipped
+  if @start == @end { return to < @start or splice.from > @end }
+  to <= @start or splice.from >= @end
 }
 
 // Where this place is on `page`, to which the splice has been applied.

@@ -6,6 +6,7 @@ import ./classroom { Classroom }
 import ./lines { Line, lines_of }
 import ./page { LineId, Mark, Page, Splice, to_marks }
 import ./refusal { Refusal }
+import ./spacing
 import ./translate { to_cells, to_print }
 
 // These bound how long everyone else waits for one edit.
@@ -22,11 +23,12 @@ pub type PrintEdit =
 // If this fails, discard the classroom, since some of the splices may have been applied.
 pub fn apply(edit room: Classroom, braille: BrailleTable, print_edit: PrintEdit) {
   // Going backward leaves the positions in the earlier splices valid.
-  for splice in reverse splices_for(room.page, braille, print_edit) { room.apply(splice, none) }
+  for splice in reverse splices_for(room, braille, print_edit) { room.apply(splice, none) }
 }
 
 // The splices are in the order of the page, and don't overlap.
-fn splices_for(page: Page, braille: BrailleTable, print_edit: PrintEdit) -> List<Splice> {
+fn splices_for(room: Classroom, braille: BrailleTable, print_edit: PrintEdit) -> List<Splice> {
+  page = room.page
   match print_edit {
     :add(words) => {
       marks = spell(braille, words)
@@ -36,7 +38,10 @@ fn splices_for(page: Page, braille: BrailleTable, print_edit: PrintEdit) -> List
     :insert(id, words) => {
       [insertion(find_line(page, id).start - 1, as_line(page, spell(braille, words)))]
     }
-    :change(id, old_words, new_words) => change(find_line(page, id), braille, old_words, new_words)
+    :change(id, old_words, new_words) => {
+      splices = change(find_line(page, id), braille, old_words, new_words)
+      spacing.make_way(page, room.rows(), splices)
+    }
     :remove(id, words) => {
       line = find_line(page, id)
       if line.print(braille) != words { fail Refusal.no_match }

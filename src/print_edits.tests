@@ -92,6 +92,69 @@ test "an edit that can't be placed or translated is refused" {
   expect apply(edit room, braille, :add(words("a ".repeat(1_001)))) fails :too_long
 }
 
+// ## Blanks at the edges of a display
+
+fn type_as(edit room: Classroom, name: Str, width: Int, patterns: Str) {
+  room.join(name, width)
+  room.strike(
+    name,
+    :cells(from_patterns(patterns.replace(" ", "\u{2800}")) else panic("not cells")),
+  )
+}
+
+// What's on a pupil's display, with a bar at the cursor.
+fn display(room: Classroom, name: Str) -> Text {
+  place = room.reader(name).place
+  sides = [room.page.cells(place.start, place.cursor), room.page.cells(place.cursor, place.end)]
+  sides.map(side => to_patterns(side)).join("|").replace("\u{2800}", " ")
+}
+
+fn first_line(room: Classroom) -> Text { lines_of(room.page)[0].print(english()).join(" ") }
+
+test "a remark follows the sentence of a pupil whose space has left their display empty" {
+  var room = Classroom.new()
+  type_as(edit room, "ann", 6, "⠍⠽ ⠉⠁⠞ ")
+  apply(edit room, english(), :change(1, [], words("go on")))
+  expect display(room, "ann") == "|" and room.reader("ann").notice_count(room.page) == 1
+  type_as(edit room, "ann", 6, "⠎⠁⠞")
+  expect first_line(room) == "my cat sat go on"
+}
+
+test "when a word on a display is turned into two, both go ahead of the cursor" {
+  var room = Classroom.new()
+  type_as(edit room, "ann", 12, "⠍⠽ ⠅⠁⠞ ")
+  apply(edit room, english(), :change(1, words("kat"), words("fat cat")))
+  expect display(room, "ann") == "⠍⠽ ⠋⠁⠞ ⠉⠁⠞ |"
+}
+
+test "an added word stays off two displays that share the blanks where it goes" {
+  var room = Classroom.new()
+  type_as(edit room, "bo", 5, "  ⠎⠁⠞")
+  type_as(edit room, "ann", 4, "⠉⠁⠞")
+  room.move("ann", :right)
+  apply(edit room, english(), :change(1, words("sat"), words("also sat")))
+  expect display(room, "ann") == "⠉⠁⠞ |" and display(room, "bo") == "  ⠎⠁⠞|"
+}
+
+test "a display that begins with a blank keeps it when the word before is removed" {
+  var room = Classroom.new()
+  type_as(edit room, "ann", 12, " ⠎⠁⠞")
+  type_as(edit room, "bo", 12, "⠉⠁⠞")
+  apply(edit room, english(), :change(1, words("cat"), []))
+  expect display(room, "ann") == " ⠎⠁⠞|"
+}
+
+test "a pupil's cells don't run into a word that replaced the one just beyond their display" {
+  var room = Classroom.new()
+  type_as(edit room, "ann", 12, "⠉⠁⠞ ")
+  room.join("bo", 12)
+  room.move("bo", :bottom)
+  type_as(edit room, "bo", 12, "⠥⠃")
+  apply(edit room, english(), :change(1, words("ub"), words("up")))
+  type_as(edit room, "ann", 12, "⠎⠁⠞")
+  expect first_line(room) == "cat sat up"
+}
+
 // ## Whole lessons
 
 type Few = Int where 0 <= it <= 4

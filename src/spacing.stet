@@ -1,0 +1,93 @@
+// Arranges the blanks around a print edit, so that it stays off each row where it's elsewhere.
+//
+// Print has one space between two words, but the page may have many blanks there, and a row may
+// begin or end at any of them. So may a cursor, where a pupil is about to carry on typing.
+import ./cells { blank }
+import ./page { Mark, Page, Splice }
+import ./place { Place }
+
+// `splices` are one edit's changes to the words of a line, in order. The result changes the same
+// words, and differs only in its blanks.
+pub fn make_way(page: Page, rows: [Place], splices: [Splice]) -> List<Splice> {
+  // The edit is judged as a whole. If it turns the "kat" on a display into "black cat", then "cat"
+  // belongs ahead of the cursor too.
+  spared = rows.filter(row => {
+    words = without_outer_blanks(page, row)
+    splices.all(splice => words.is_clear_of(splice))
+  })
+
+  var runs = touching_runs(splices)
+  for edit run in runs {
+    if run[0].marks.is_empty() {
+      keep_shown_blank(edit run[run.size - 1], spared)
+    } else {
+      skip_shown_blanks(edit run, page, spared)
+      pad_start(edit run[0], spared)
+      pad_end(edit run[run.size - 1], page, rows, spared)
+    }
+  }
+
+  runs.join([])
+}
+
+// A row keeps its line's indent, and one that has no words is left whole.
+fn without_outer_blanks(page: Page, row: Place) -> Place {
+  cells = row.cells(page)
+  first = cells.find_where(cell => cell != blank) else return row
+  last = cells.find_last_where(cell => cell != blank) else return row
+  is_indented = page.cells(page.line_start(row.start), row.start).all(cell => cell == blank)
+  start = if is_indented { row.start } else { row.start + first }
+  Place { start, cursor: start, end: row.start + last + 1 }
+}
+
+// Each run either removes neighboring words, or writes some.
+fn touching_runs(splices: [Splice]) -> List<List<Splice>> {
+  var runs = List<List<Splice>>()
+  for index, splice in splices {
+    if index == 0 or splices[index - 1].to < splice.from { runs.push([]) }
+    runs[runs.size - 1].push(splice)
+  }
+
+  runs
+}
+
+// A removed word leaves the blank after it, if a row begins with that.
+fn keep_shown_blank(edit removal: Splice, spared: [Place]) {
+  if spared.any(row => row.start == removal.to - 1) { removal.to -= 1 }
+}
+
+// Words that are added after another go beyond each row that ends in the blanks there.
+fn skip_shown_blanks(edit run: List<Splice>, page: Page, spared: [Place]) {
+  word_end = run[0].from
+  if not page.is_raised(word_end - 1) { return }
+
+  var gap_end = word_end, at = word_end
+  while page.is_blank(gap_end) { gap_end += 1 }
+  for row in spared {
+    if at < row.end <= gap_end { at = row.end }
+  }
+
+  run = run.map(splice => Splice { ..splice, from: at, to: at, skipped: at - word_end })
+}
+
+// Keeps the new words apart from a cursor that's just ahead of them.
+fn pad_start(edit splice: Splice, spared: [Place]) {
+  touches_cursor = spared.any(row => row.cursor == splice.from and row.end == splice.from)
+  if touches_cursor and splice.marks[0] != :cell(blank) { splice.marks.insert(0, :cell(blank)) }
+}
+
+// Keeps the new words apart from the next word and from any cursor after them. A row that begins
+// among the skipped blanks will move past the new words, so it needs those blanks again.
+fn pad_end(edit splice: Splice, page: Page, rows: [Place], spared: [Place]) {
+  if splice.marks.last() == :cell(blank) { return }
+
+  var blanks = if page.is_raised(splice.to) { 1 } else { 0 }
+  for row in rows {
+    if splice.to - splice.skipped <= row.start <= splice.to < row.end {
+      apart = if row.cursor == row.start and spared.has(row) { 1 } else { 0 }
+      blanks = max(blanks, splice.to - row.start + apart)
+    }
+  }
+
+  splice.marks.grow_by(blanks, Mark.cell(blank))
+}
