@@ -80,6 +80,18 @@ test "the removal of the next line waits while the reader stays on their row" {
   expect room.reader("ann").notice_count(room.page) == 1
 }
 
+test "a removal elsewhere waits even if it touches a change that's on the display" {
+  var room = typed("⠉⠁⠞ ⠎⠁⠞", 5)
+  room.move("ann", :next)
+  apply(edit room, english(), :change(1, words("sat"), words("ran")))
+  apply(edit room, english(), :change(1, words("cat"), []))
+  expect row(room) == "⠗⠁⠝" and room.reader("ann").notice_count(room.page) == 1
+  room.move("ann", :right)
+  expect room.reader("ann").notice_count(room.page) == 1
+  room.move("ann", :visit)
+  expect room.reader("ann").notices.waiting.is_empty()
+}
+
 test "an edit that can't be placed or translated is refused" {
   var room = typed("⠁ ⠉⠁⠞ ⠁", 40)
   braille = english()
