@@ -8,7 +8,7 @@ import ./helpers { english }
 import ./lines { Line, lines_of }
 import ./page { Page }
 import ./place { Place }
-import ./print_edits
+import ./print_edits { PrintEdit }
 import ./reader { Move }
 import ./translate { to_print }
 
@@ -120,6 +120,10 @@ fn Lesson.edit_in_print(edit self, braille: BrailleTable) {
   expect line.words().map(word => word.cells) == rewrite.words
 
   for name in pupils {
+    if written != quoted and rewrite.is_elsewhere(before.page, before.reader(name).place) {
+      expect after.reader(name).notice_count(after.page) > 0
+    }
+
     check_display(before, after, name, rewrite)
     before.move(name, :back) catch :not_visiting { continue }
     after.move(name, :back)
@@ -127,7 +131,21 @@ fn Lesson.edit_in_print(edit self, braille: BrailleTable) {
   }
 }
 
-test "a print edit elsewhere disturbs neither a pupil's places nor their sentence" (seed: u32) {
+// Tries removing a line, and adding an empty one above it. Neither leaves a new cell to feel.
+fn check_line_edits(room: Classroom, braille: BrailleTable, line: Line) {
+  for line_edit in [PrintEdit.remove(line.id, line.print(braille)), :insert(line.id, [])] {
+    var after = copy room
+    print_edits.apply(edit after, braille, line_edit)
+    for name in pupils {
+      was = room.reader(name).place
+      if was.start == was.end or line.start <= was.start <= line.end() { continue }
+      expect after.reader(name).place.cells(after.page) == was.cells(room.page)
+      expect after.reader(name).notice_count(after.page) > 0
+    }
+  }
+}
+
+test "a print edit elsewhere waits, and disturbs no pupil's places or sentence" (seed: u32) {
   braille = english()
   for index in 0..10 {
     var lesson = Lesson { rng: random.stream(seed, index) }
@@ -135,6 +153,7 @@ test "a print edit elsewhere disturbs neither a pupil's places nor their sentenc
     for _ in 0..10 {
       for _ in 0..8 { lesson.press_key() }
       lesson.edit_in_print(braille)
+      for line in lines_of(lesson.room.page) { check_line_edits(lesson.room, braille, line) }
     }
   }
 }
