@@ -38,7 +38,9 @@
   That goes for words that were written in print too.
 - A pupil starts at the top of the page, and notices wait for them from their first sign-in on.
 - Signing in for braille again ends that person's older braille connection.
-- Changes that touch count as one notice. Past 100 notices, a new one is joined to the nearest.
+- Changes that touch count as one notice. But a print edit elsewhere that leaves nothing to feel, such
+  as a removal, isn't joined to an earlier change that's all on the display. Past 100 notices, a new
+  one is joined to the nearest.
 - Reading through a change ends its notice, and a long one waits until all of it has been read. A
   removal waits until it's visited, or is read between two cells of a row.
 - When an edit lands on a display, the display follows the cursor if it can't keep both that and its

@@ -52,16 +52,25 @@ pub spec fn Notices.cover(self, position: Int) -> Bool {
   any notice in @waiting { notice.covers(position) }
 }
 
-// Changes that touch are joined, so a word that's typed a cell at a time makes one notice.
-pub fn Notices.add(edit self, change: Notice) {
+// Changes that touch are joined, so a word that's typed a cell at a time makes one notice. But
+// one that's all on the row `apart_from` is joined only if there are too many.
+pub fn Notices.add(edit self, page: Page, change: Notice, apart_from: Place? = none) {
   claim every position: Int {
     if change.covers(position) or (old self).cover(position) { @cover(position) }
   }
 
   var joined = change
-  while @waiting.find_min_by(notice => notice.distance(joined)) is some(nearest) {
-    if @waiting[nearest].distance(joined) > 0 and @waiting.size < max_notices { break }
-    other = @waiting.remove(nearest)
+  loop {
+    next = if @waiting.size < max_notices {
+      @waiting.find_where(notice => {
+        notice.distance(joined) <= 0
+          and not (apart_from is some(row) and notice.left_after(page, row) is none)
+      })
+    } else {
+      @waiting.find_min_by(notice => notice.distance(joined))
+    }
+
+    other = @waiting.remove(next else break)
     joined = Notice { from: min(joined.from, other.from), to: max(joined.to, other.to) }
   }
 

@@ -58,7 +58,10 @@ test "a reader who stays comes back to the new place after their next visit" {
 
 test "past the limit, a change joins the nearest notice" {
   var notices = Notices.new()
-  for index in 0..=100 { notices.add(Notice { from: 10 * index, to: 10 * index + 1 }) }
+  for index in 0..=100 {
+    notices.add(Page.new(), Notice { from: 10 * index, to: 10 * index + 1 })
+  }
+
   expect notices.waiting.size == 100
   expect notices.waiting.last() == Notice { from: 990, to: 1001 }
 }

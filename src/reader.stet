@@ -22,6 +22,9 @@ pub type Move =
 // A key that changes the page.
 pub type Stroke = cells(List<Cell>) | enter | backspace
 
+// Who made an edit that a reader has to follow.
+pub type Author = this_reader | other_reader | print_client
+
 pub type Reader {
   pub readonly width: Width,
   pub readonly place: Place,
@@ -147,14 +150,15 @@ pub spec fn Reader.is_told_of_all(self, page: Page, splice: Splice) -> Bool {
 }
 
 // `page` already has the splice.
-pub fn Reader.follow(edit self, page: Page, splice: Splice, is_own_edit: Bool) {
+pub fn Reader.follow(edit self, page: Page, splice: Splice, author: Author) {
   claim every before: Page {
     if page.results_from(before, splice) and (old self).is_within(before) {
-      @is_within(page) and (is_own_edit or @is_undisturbed(page, old self, before, splice))
+      @is_within(page)
+        and (author is :this_reader or @is_undisturbed(page, old self, before, splice))
     }
   }
 
-  claim is_own_edit or @is_told_of_all(page, splice)
+  claim author is :this_reader or @is_told_of_all(page, splice)
 
   // A cell that was waiting to be read still is, wherever the splice moves it, unless it's shown.
   claim every position: Size, moved: Size {
@@ -166,13 +170,18 @@ pub fn Reader.follow(edit self, page: Page, splice: Splice, is_own_edit: Bool) {
   @bookmark = @bookmark.map(row => row.follow(page, @width, splice))
   @notices.follow(splice)
 
-  if is_own_edit {
+  if author is :this_reader {
     @place = @place.rewrap(page, @width, splice.end())
     @notices.mark_read(page, @place)
   } else {
+    is_print_elsewhere = author is :print_client and @place.is_clear_of(splice)
     @place = @place.follow(page, @width, splice)
 
     // If the first line was removed, its notice leads to the start of the new first line.
-    @notices.add(Notice { from: splice.from, to: max(splice.end(), 1) })
+    change = Notice { from: splice.from, to: max(splice.end(), 1) }
+
+    // A change with nothing to feel would pass as read, if it were joined to one on the display.
+    needs_own_notice = is_print_elsewhere and change.focus(page) == change.to
+    @notices.add(page, change, apart_from: if needs_own_notice { @place } else { none })
   }
 }
