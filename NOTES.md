@@ -1,12 +1,14 @@
 # Notes
 
 ## Open questions
-- **Does rule 9 cover a display that has no words?** A pupil who fills their display and types a space
-  is left with an empty one. It stays empty when a remark is added, and the remark waits as a notice.
-  That's taken to be an edit elsewhere, so the remark goes after what they type next.
-- **What if rules 8 and 9 clash?** In the middle of a line, a pupil's space can move their display on
-  to the words after the cursor. A word that's added at that spot can't go after the cursor without
-  changing the display, so it goes ahead of the cursor, and apart from it.
+- **Does rule 9 cover a display that has no words?** A pupil who fills their display and types a
+  space is left with an empty one. It stays empty when a remark is added, and the remark waits as a
+  notice. That's taken to be an edit elsewhere, so the remark goes after what they type next.
+- **What if rules 8 and 9 clash?** In the middle of a line, a pupil's space can move their display
+  on to the words after the cursor. A word that's added at that spot can't go after the cursor
+  without changing the display, so it goes ahead of the cursor, and apart from it.
+- **Should a waiting removal outlast a later change that touches it?** They count as one notice, so
+  if that change is on the display, the removal stops waiting too.
 
 ## Rules that must always hold
 1. My cells stay exactly as I typed them, mistakes included, until someone edits that word.
@@ -18,19 +20,20 @@
 7. An edit that the server has confirmed is never lost, even in a power cut.
 8. A print edit elsewhere leaves my display, my cursor and the place that I go back to as they were,
    and waits as a notice.
-9. When I carry on typing after such an edit, my cells follow my own words, and don't run into a word
-   that it added.
+9. When I carry on typing after such an edit, my cells follow my own words, and don't run into a
+   word that it added.
 
 ## Other rules
-- "Under a reader's fingers" means all of the display. An edit that's on the display is shown at once,
-  and may move the other words there. Any other edit is "elsewhere".
-- A print edit is on a display that shows words only if it replaces or removes a word that's shown, or
-  puts a word between two that are shown, or between a line's indent and its first word when both are
-  shown. Showing part of a word or an indent is enough. Other blanks at the display's ends don't count.
+- "Under a reader's fingers" means all of the display. An edit that's on the display is shown at
+  once, and may move the other words there. Any other edit is "elsewhere".
+- A print edit is on a display that shows words only if it replaces or removes a word that's shown,
+  or puts a word between two that are shown, or between a line's indent and its first word when both
+  are shown. Showing part of a word or an indent is enough. Other blanks at the display's ends don't
+  count.
 - A print edit is judged as a whole, so it's on a display if any part of it is.
-- A braille edit is on a display if it removes one of its cells or comes between two. The same goes for
-  a print edit and a display of blanks alone. A removed word takes the blank after it, unless rule 8
-  keeps that.
+- A braille edit is on a display if it removes one of its cells or comes between two. The same goes
+  for a print edit and a display of blanks alone. A removed word takes the blank after it, unless
+  rule 8 keeps that.
 - A print edit writes extra blanks beside its words where rules 8 and 9 need them.
 - Print that the table can't write is refused, and the refusal names the word.
 - Everyone who has a token may edit any word, from either side.
@@ -38,9 +41,9 @@
   That goes for words that were written in print too.
 - A pupil starts at the top of the page, and notices wait for them from their first sign-in on.
 - Signing in for braille again ends that person's older braille connection.
-- Changes that touch count as one notice. But a print edit elsewhere that leaves nothing to feel, such
-  as a removal, isn't joined to an earlier change that's all on the display. Past 100 notices, a new
-  one is joined to the nearest.
+- Changes that touch count as one notice. But a print edit elsewhere that leaves nothing to feel,
+  such as a removal, isn't joined to an earlier change that's all on the display. Past 100 notices,
+  a new one is joined to the nearest.
 - Reading through a change ends its notice, and a long one waits until all of it has been read. A
   removal waits until it's visited, or is read between two cells of a row.
 - When an edit lands on a display, the display follows the cursor if it can't keep both that and its
