@@ -7,8 +7,6 @@
 - **What if rules 8 and 9 clash?** In the middle of a line, a pupil's space can move their display
   on to the words after the cursor. A word that's added at that spot can't go after the cursor
   without changing the display, so it goes ahead of the cursor, and apart from it.
-- **Should a waiting removal outlast a later change that touches it?** They count as one notice, so
-  if that change is on the display, the removal stops waiting too.
 
 ## Rules that must always hold
 1. My cells stay exactly as I typed them, mistakes included, until someone edits that word.
@@ -41,9 +39,9 @@
   That goes for words that were written in print too.
 - A pupil starts at the top of the page, and notices wait for them from their first sign-in on.
 - Signing in for braille again ends that person's older braille connection.
-- Changes that touch count as one notice. But a print edit elsewhere that leaves nothing to feel,
-  such as a removal, isn't joined to an earlier change that's all on the display. Past 100 notices,
-  a new one is joined to the nearest.
+- Changes that touch count as one notice. But one that leaves nothing to feel, such as a removal or a
+  line break, isn't joined to a change on the display if it would then pass as read. Past 100
+  notices, a new one is joined to the nearest.
 - Reading through a change ends its notice, and a long one waits until all of it has been read. A
   removal waits until it's visited, or is read between two cells of a row.
 - When an edit lands on a display, the display follows the cursor if it can't keep both that and its

@@ -2,7 +2,7 @@
 import bytes { Bytes }
 import ./page { Page, Splice }
 import ./place { Place, Width }
-import ./reader { Author, Move, Reader, Stroke }
+import ./reader { Move, Reader, Stroke }
 
 // A reader is kept while they're away, so that they come back to the same words.
 pub type Classroom { pub readonly page: Page = Page.new(), readers: Map<Text, Reader> = Map() }
@@ -61,8 +61,5 @@ pub fn Classroom.apply(edit self, splice: Splice, typist: Str?) {
   }
 
   @page.apply(splice)
-  someone_else: Author = if typist is none { :print_client } else { :other_reader }
-  for name, edit reader in @readers {
-    reader.follow(@page, splice, if name == typist { :this_reader } else { someone_else })
-  }
+  for name, edit reader in @readers { reader.follow(@page, splice, name == typist) }
 }

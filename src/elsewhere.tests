@@ -9,7 +9,7 @@ import ./lines { Line, lines_of }
 import ./page { Page }
 import ./place { Place }
 import ./print_edits { PrintEdit }
-import ./reader { Move }
+import ./reader { Move, Stroke }
 import ./translate { to_print }
 
 const pupils = ["ann", "bo", "cy"]
@@ -145,6 +145,48 @@ fn check_line_edits(room: Classroom, braille: BrailleTable, line: Line) {
   }
 }
 
+// Tries each kind of stroke by one pupil, which has to wait for the others if it's off their row.
+fn check_strokes(room: Classroom, typist: Str) {
+  cursor = room.reader(typist).place.cursor
+  for stroke in [Stroke.cells([probe]), :cells([blank]), :enter, :backspace] {
+    var after = copy room
+    after.strike(typist, stroke) catch :edge { continue }
+    from = if stroke is :backspace { cursor - 1 } else { cursor }
+    for name in pupils {
+      was = room.reader(name).place
+      if name == typist or was.start == was.end or (was.start < cursor and from < was.end) {
+        continue
+      }
+
+      expect after.reader(name).notice_count(after.page) > 0
+    }
+  }
+}
+
+// Tries correcting each word that's wholly on a pupil's display, which mustn't end their wait.
+fn check_corrections(room: Classroom, braille: BrailleTable, line: Line, name: Str) {
+  row = room.reader(name).place
+  if room.reader(name).notice_count(room.page) == 0 { return }
+
+  for word in line.words() {
+    if word.start < row.start or word.end() > row.end { continue }
+    var after = copy room
+    correction = to_print(braille, word.cells.map(_ => probe))
+    print_edits.apply(
+      edit after,
+      braille,
+      :change(line.id, [to_print(braille, word.cells)], [correction]),
+    )
+
+    // A row that's filled again may take in what was waiting.
+    if after.reader(name).place.end > row.end or after.reader(name).place.start != row.start {
+      continue
+    }
+
+    expect after.reader(name).notice_count(after.page) > 0
+  }
+}
+
 test "a print edit elsewhere waits, and disturbs no pupil's places or sentence" (seed: u32) {
   braille = english()
   for index in 0..10 {
@@ -154,6 +196,23 @@ test "a print edit elsewhere waits, and disturbs no pupil's places or sentence" 
       for _ in 0..8 { lesson.press_key() }
       lesson.edit_in_print(braille)
       for line in lines_of(lesson.room.page) { check_line_edits(lesson.room, braille, line) }
+    }
+  }
+}
+
+test "a stroke elsewhere waits, and a correction on the display doesn't end the wait" (seed: u32) {
+  braille = english()
+  for index in 0..5 {
+    var lesson = Lesson { rng: random.stream(seed, index) }
+    for name in pupils { lesson.room.join(name, lesson.rng.between(1, 8)) }
+    for _ in 0..80 {
+      lesson.press_key()
+      for name in pupils {
+        check_strokes(lesson.room, name)
+        for line in lines_of(lesson.room.page) {
+          check_corrections(lesson.room, braille, line, name)
+        }
+      }
     }
   }
 }

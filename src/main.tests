@@ -189,6 +189,38 @@ test "a word that's added after an indent on a display is shown at once" {
   })
 }
 
+// Asha's display of 6 cells has "my kat", and she has read the line below it too.
+fn read_two_lines() {
+  _ = join_print("teacher")
+  _ = send("teacher", "add my kat\nadd second line")
+  expect join_braille("asha", 6) == "row 0 ⠍⠽\u{2800}⠅⠁⠞\nnotices 0\nok"
+  _ = send("asha", "next\nnext\ntop")
+}
+
+test "a removal goes on waiting when a word beside it is corrected on the display" {
+  with_server(() => {
+    read_two_lines()
+    _ = send("teacher", "remove 2 | second line")
+    expect receive("asha") == "notices 1"
+    _ = send("teacher", "change 1 | kat | cat")
+    expect receive("asha") == "row 0 ⠍⠽\u{2800}⠉⠁⠞"
+    expect send("asha", "right") == "row 1 ⠍⠽\u{2800}⠉⠁⠞\nok"
+    expect send("asha", "visit") == "row 6 ⠍⠽\u{2800}⠉⠁⠞\nnotices 0\nok"
+  })
+}
+
+test "a removal in braille waits beside an unread change on the display" {
+  with_server(() => {
+    read_two_lines()
+    _ = send("teacher", "change 1 | kat | cat")
+    expect receive("asha") == "row 0 ⠍⠽\u{2800}⠉⠁⠞"
+    _ = join_braille("ravi", 6)
+    _ = send("ravi", "next\nbackspace")
+    expect receive("asha") == "notices 1"
+    expect send("asha", "right") == "row 1 ⠍⠽\u{2800}⠉⠁⠞\nok"
+  })
+}
+
 test "lines keep their ids as others come and go" {
   with_server(() => {
     _ = join_print("teacher")

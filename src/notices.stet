@@ -25,8 +25,13 @@ pub fn Notice.focus(self, page: Page) -> Size {
 
 fn Notice.distance(self, other: Notice) -> Int { max(@from, other.from) - min(@to, other.to) }
 
+fn Notice.joined_to(self, other: Notice) -> Notice {
+  Notice { from: min(@from, other.from), to: max(@to, other.to) }
+}
+
 // What's still to be read once `row` has been on the display. A notice is read from its beginning.
 fn Notice.left_after(self, page: Page, row: Place) -> Notice? {
+  if @to < row.start or @from > row.end { return self }
   focus = @focus(page)
 
   // A change with nothing to feel, such as a removal, isn't read by a row that only borders it.
@@ -41,6 +46,18 @@ fn Notice.left_after(self, page: Page, row: Place) -> Notice? {
   if rest.focus(page) < rest.to { rest } else { none }
 }
 
+// Whether this would pass as read by `row`, just because it had been joined to `other`.
+fn Notice.is_hidden_by(self, other: Notice, page: Page, row: Place) -> Bool {
+  if @joined_to(other).left_after(page, row) is some(rest) and rest.from <= @to { return false }
+  @left_after(page, row) is not none
+}
+
+fn Notice.can_join(self, other: Notice, page: Page, row: Place) -> Bool {
+  @distance(other) <= 0
+    and not @is_hidden_by(other, page, row)
+    and not other.is_hidden_by(self, page, row)
+}
+
 // The one that has gone longest without a change comes first.
 pub type Notices { pub readonly waiting: List<Notice> = [] }
 
@@ -52,9 +69,9 @@ pub spec fn Notices.cover(self, position: Int) -> Bool {
   any notice in @waiting { notice.covers(position) }
 }
 
-// Changes that touch are joined, so a word that's typed a cell at a time makes one notice. But
-// one that's all on the row `apart_from` is joined only if there are too many.
-pub fn Notices.add(edit self, page: Page, change: Notice, apart_from: Place? = none) {
+// Changes that touch are joined, so a word that's typed a cell at a time makes one notice. `row` is
+// what's on the reader's display.
+pub fn Notices.add(edit self, page: Page, row: Place, change: Notice) {
   claim every position: Int {
     if change.covers(position) or (old self).cover(position) { @cover(position) }
   }
@@ -62,19 +79,24 @@ pub fn Notices.add(edit self, page: Page, change: Notice, apart_from: Place? = n
   var joined = change
   loop {
     next = if @waiting.size < max_notices {
-      @waiting.find_where(notice => {
-        notice.distance(joined) <= 0
-          and not (apart_from is some(row) and notice.left_after(page, row) is none)
-      })
+      @waiting.find_where(notice => notice.can_join(joined, page, row))
     } else {
       @waiting.find_min_by(notice => notice.distance(joined))
     }
 
-    other = @waiting.remove(next else break)
-    joined = Notice { from: min(joined.from, other.from), to: max(joined.to, other.to) }
+    joined = joined.joined_to(@waiting.remove(next else break))
   }
 
   @waiting.push(joined)
+}
+
+// Joins any that have come to touch, as when the reader backspaces over what was between them.
+pub fn Notices.join_touching(edit self, page: Page, row: Place) {
+  claim every position: Int {
+    if (old self).cover(position) { @cover(position) }
+  }
+
+  for notice in replace(edit @waiting, []) { @add(page, row, notice) }
 }
 
 pub fn Notices.follow(edit self, splice: Splice) {

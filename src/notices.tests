@@ -45,6 +45,17 @@ test "a removal leaves a notice where the cells were" {
   expect visit_all(edit room) == ["tw|"]
 }
 
+test "two notices become one when the reader removes what was between them" {
+  var room = classroom_of("xay", 7)
+  room.strike("bo", :backspace)
+  room.move("bo", :route(1))
+  room.strike("bo", :backspace)
+  expect display(room, "ann") == "|a" and waiting(room, "ann") == 2
+  room.move("ann", :right)
+  room.strike("ann", :backspace)
+  expect waiting(room, "ann") == 1
+}
+
 test "a reader who stays comes back to the new place after their next visit" {
   var room = classroom_of("one", 7)
   type_text(edit room, "bo", "\ntwo")
@@ -59,7 +70,11 @@ test "a reader who stays comes back to the new place after their next visit" {
 test "past the limit, a change joins the nearest notice" {
   var notices = Notices.new()
   for index in 0..=100 {
-    notices.add(Page.new(), Notice { from: 10 * index, to: 10 * index + 1 })
+    notices.add(
+      Page.new(),
+      Place { start: 1, cursor: 1, end: 1 },
+      Notice { from: 10 * index, to: 10 * index + 1 },
+    )
   }
 
   expect notices.waiting.size == 100

@@ -22,9 +22,6 @@ pub type Move =
 // A key that changes the page.
 pub type Stroke = cells(List<Cell>) | enter | backspace
 
-// Who made an edit that a reader has to follow.
-pub type Author = this_reader | other_reader | print_client
-
 pub type Reader {
   pub readonly width: Width,
   pub readonly place: Place,
@@ -150,15 +147,14 @@ pub spec fn Reader.is_told_of_all(self, page: Page, splice: Splice) -> Bool {
 }
 
 // `page` already has the splice.
-pub fn Reader.follow(edit self, page: Page, splice: Splice, author: Author) {
+pub fn Reader.follow(edit self, page: Page, splice: Splice, is_own_edit: Bool) {
   claim every before: Page {
     if page.results_from(before, splice) and (old self).is_within(before) {
-      @is_within(page)
-        and (author is :this_reader or @is_undisturbed(page, old self, before, splice))
+      @is_within(page) and (is_own_edit or @is_undisturbed(page, old self, before, splice))
     }
   }
 
-  claim author is :this_reader or @is_told_of_all(page, splice)
+  claim is_own_edit or @is_told_of_all(page, splice)
 
   // A cell that was waiting to be read still is, wherever the splice moves it, unless it's shown.
   claim every position: Size, moved: Size {
@@ -170,18 +166,14 @@ pub fn Reader.follow(edit self, page: Page, splice: Splice, author: Author) {
   @bookmark = @bookmark.map(row => row.follow(page, @width, splice))
   @notices.follow(splice)
 
-  if author is :this_reader {
+  if is_own_edit {
     @place = @place.rewrap(page, @width, splice.end())
     @notices.mark_read(page, @place)
+    @notices.join_touching(page, @place)
   } else {
-    is_print_elsewhere = author is :print_client and @place.is_clear_of(splice)
     @place = @place.follow(page, @width, splice)
 
     // If the first line was removed, its notice leads to the start of the new first line.
-    change = Notice { from: splice.from, to: max(splice.end(), 1) }
-
-    // A change with nothing to feel would pass as read, if it were joined to one on the display.
-    needs_own_notice = is_print_elsewhere and change.focus(page) == change.to
-    @notices.add(page, change, apart_from: if needs_own_notice { @place } else { none })
+    @notices.add(page, @place, Notice { from: splice.from, to: max(splice.end(), 1) })
   }
 }
