@@ -1,6 +1,8 @@
 // These tests run the real main on a simulated network, disk and clock.
 import tasks
-import server/scenarios { checkpoint, power_loss, send_sigterm, set_disk_fault, start, write_bytes }
+import server/scenarios {
+  checkpoint, power_loss, send_sigterm, set_disk_fault, start, wait, write_bytes,
+}
 import ./helpers { english_file }
 
 with scenarios
@@ -277,17 +279,27 @@ test "when two people change the same word at once, one is refused" {
   })
 }
 
-test "whatever fails, an edit is saved whole or not at all, and a confirmed one is kept" {
+fn check_edit_under_faults(replay: Str) {
   with_server(() => {
     _ = join_print("teacher")
     _ = send("teacher", "add one and two")
-    reply = simulate(() => send("teacher", "change 1 | one and two | 1 and 2"))
+    reply = simulate(replay: replay, () => send("teacher", "change 1 | one and two | 1 and 2"))
+    if not reply.ends_with("ok") { wait(10s) }  // It may still be on its way to the disk.
 
     page = join_print("parent")
     was_saved = page == "line 1 after 0 | 1 and 2\nok"
     was_dropped = page == "line 1 after 0 | one and two\nok"
     expect was_saved or (was_dropped and not reply.ends_with("ok"))
   })
+}
+
+test "whatever fails, an edit is saved whole or not at all, and a confirmed one is kept" {
+  check_edit_under_faults("")
+}
+
+test "an edit is saved whole when its connection is reset during a slow save" {
+  faults = "random_fault(step, 1), random_fault(step, 2), random_fault(step, 4)"
+  check_edit_under_faults("{faults}, order(3368435552), dice(100517035479)")
 }
 
 test "a cell that can't be saved ends the connection, and nobody sees it" {
