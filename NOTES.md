@@ -39,11 +39,12 @@
   That goes for words that were written in print too.
 - A pupil starts at the top of the page, and notices wait for them from their first sign-in on.
 - Signing in for braille again ends that person's older braille connection.
-- Changes that touch count as one notice. But one that leaves nothing to feel, such as a removal or a
-  line break, isn't joined to a change on the display if it would then pass as read. Past 100
+- Changes that touch count as one notice. But one that only adds blanks or line breaks isn't joined to
+  a change on the display if it would then pass as read. Past 100
   notices, a new one is joined to the nearest.
 - Reading through a change ends its notice, and a long one waits until all of it has been read. A
-  removal waits until it's visited, or is read between two cells of a row.
+  removal waits until it's visited, or is read between two cells of a row, even if a change beside it
+  has been read. One in the middle of a longer change is read along with that.
 - When an edit lands on a display, the display follows the cursor if it can't keep both that and its
   first cell. An empty display shows whatever is written where it stands.
 - A pupil whose line is removed lands at the end of the line above, or else at the top of the page.

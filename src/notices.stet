@@ -1,13 +1,33 @@
 // The changes that a reader has yet to read.
 import bytes { Bytes }
 import ./page { Page, Splice }
-import ./place { Place }
+import ./place { around, Place, Width }
 
 // Beyond this many, a new notice is joined to the nearest one, so that no change is dropped.
 const max_notices = 100
 
+// How far in from each end of a change to look for a cell, for each reader at each splice. Giving
+// up only leaves a removal to be visited.
+const max_margin = 255
+
 // A stretch of the page that has changed. It's empty where something was only removed.
-pub data Notice { from: Size, to: Size } where from <= to
+pub data Notice {
+  from: Size,
+  to: Size,
+  // Where something was removed, in order. A row can show all of the stretch, and yet only border
+  // one.
+  removals: List<Size> = [],
+} where from <= to
+
+pub fn Notice.of(splice: Splice) -> Notice {
+  // If the first line was removed, its notice leads to the start of the new first line.
+  if splice.is_removal() { return Notice.of_removal(max(splice.from, 1)) }
+  Notice { from: splice.from, to: splice.end(), removals: [] }
+}
+
+fn Notice.of_removal(position: Size) -> Notice {
+  Notice { from: position, to: position, removals: [position] }
+}
 
 pub spec fn Notice.covers(self, position: Int) -> Bool { @from <= position < @to }
 
@@ -25,37 +45,86 @@ pub fn Notice.focus(self, page: Page) -> Size {
 
 fn Notice.distance(self, other: Notice) -> Int { max(@from, other.from) - min(@to, other.to) }
 
-fn Notice.joined_to(self, other: Notice) -> Notice {
-  Notice { from: min(@from, other.from), to: max(@to, other.to) }
+fn Notice.touches(self, row: Place) -> Bool { @to >= row.start and @from <= row.end }
+
+fn Notice.joined_to(take self, other: Notice) -> Notice {
+  var removals = (@removals + other.removals).sorted()
+  removals.dedup()
+  Notice { from: min(@from, other.from), to: max(@to, other.to), removals }
 }
 
-// What's still to be read once `row` has been on the display. A notice is read from its beginning.
-fn Notice.left_after(self, page: Page, row: Place) -> Notice? {
-  if @to < row.start or @from > row.end { return self }
+// Where the stretch is still to be read from, once `row` has been on the display. It's read from
+// its beginning.
+fn Notice.unread_from(self, page: Page, row: Place) -> Size? {
+  if not @touches(row) { return @from }
   focus = @focus(page)
 
   // A change with nothing to feel, such as a removal, isn't read by a row that only borders it.
   if focus == @to {
-    return if row.start < focus < row.end { none } else { self }
+    return if row.surrounds(focus) { none } else { @from }
   }
 
-  if not (row.start <= focus <= row.end) { return self }
+  if not (row.start <= focus <= row.end) { return @from }
   if @to <= row.end { return none }
 
-  rest = Notice { from: row.end, to: @to }
-  if rest.focus(page) < rest.to { rest } else { none }
+  rest = Notice { from: row.end, to: @to, removals: [] }
+  if rest.focus(page) < rest.to { rest.from } else { none }
 }
 
-// Whether this would pass as read by `row`, just because it had been joined to `other`.
-fn Notice.is_hidden_by(self, other: Notice, page: Page, row: Place) -> Bool {
-  if @joined_to(other).left_after(page, row) is some(rest) and rest.from <= @to { return false }
-  @left_after(page, row) is not none
+// What's left if the stretch is unread from `unread_from` on, and `removals` are unread too. A
+// removal that's been passed gets a notice of its own.
+fn Notice.rest(self, unread_from: Size?, removals: [Size]) -> List<Notice> {
+  from = unread_from else return removals.map(removal => Notice.of_removal(removal))
+  passed = removals.filter(removal => removal < from).map(removal => Notice.of_removal(removal))
+  passed + [Notice { from, to: @to, removals: removals.filter(removal => removal >= from) }]
 }
 
+fn Notice.left_after(self, page: Page, row: Place) -> List<Notice> {
+  @rest(@unread_from(page, row), @removals.filter(removal => not row.surrounds(removal)))
+}
+
+// A removal in the middle of a change is read along with it. So a pupil who mends their typing as
+// they go leaves no more for the others to visit, and the list stays short.
+fn Notice.absorb_inner_removals(edit self, page: Page) {
+  if @removals.is_empty() { return }
+
+  var first = @to, last = @from
+  for margin in 0..min(@to - @from, max_margin) {
+    if page.is_raised(@from + margin) { first = min(first, @from + margin) }
+    if page.is_raised(@to - margin - 1) { last = max(last, @to - margin) }
+  }
+
+  for removal in @removals {
+    first = min(first, removal)
+    last = max(last, removal)
+  }
+
+  @removals.retain(removal => not (first < removal < last))
+}
+
+// A notice that's carried ahead of every line leads to the start of the first.
+fn Notice.follow(edit self, splice: Splice) {
+  // A removal that was among the replaced marks has become part of the new change.
+  var removals = replace(edit @removals, [])
+  removals.retain(removal => not (splice.from < removal < splice.to))
+  for edit removal in removals { removal = max(splice.carry(removal), 1) }
+  removals.dedup()
+  self = Notice { from: splice.carry(@from), to: max(splice.carry(@to), 1), removals }
+}
+
+// Notices that touch are joined, unless one of them would then pass as read by `row`.
 fn Notice.can_join(self, other: Notice, page: Page, row: Place) -> Bool {
-  @distance(other) <= 0
-    and not @is_hidden_by(other, page, row)
-    and not other.is_hidden_by(self, page, row)
+  if @distance(other) > 0 { return false }
+
+  joined = @joined_to(other)
+  not joined.hides(self, page, row) and not joined.hides(other, page, row)
+}
+
+// Whether `part` of this notice is unread, and yet nothing would lead there once `row` was read.
+fn Notice.hides(self, part: Notice, page: Page, row: Place) -> Bool {
+  if @removals.has(part.to) { return false }
+  if @unread_from(page, row) is some(from) and from <= part.to { return false }
+  part.unread_from(page, row) is not none
 }
 
 // The one that has gone longest without a change comes first.
@@ -69,9 +138,18 @@ pub spec fn Notices.cover(self, position: Int) -> Bool {
   any notice in @waiting { notice.covers(position) }
 }
 
-// Changes that touch are joined, so a word that's typed a cell at a time makes one notice. `row` is
-// what's on the reader's display.
+// `row` is what's on the reader's display.
 pub fn Notices.add(edit self, page: Page, row: Place, change: Notice) {
+  claim every position: Int {
+    if change.covers(position) or (old self).cover(position) { @cover(position) }
+  }
+
+  @join(page, row, change)
+  @waiting[@waiting.size - 1].absorb_inner_removals(page)
+}
+
+// Changes that touch are joined, so a word that's typed a cell at a time makes one notice.
+fn Notices.join(edit self, page: Page, row: Place, change: Notice) {
   claim every position: Int {
     if change.covers(position) or (old self).cover(position) { @cover(position) }
   }
@@ -96,7 +174,7 @@ pub fn Notices.join_touching(edit self, page: Page, row: Place) {
     if (old self).cover(position) { @cover(position) }
   }
 
-  for notice in replace(edit @waiting, []) { @add(page, row, notice) }
+  for notice in replace(edit @waiting, []) { @join(page, row, notice) }
 }
 
 pub fn Notices.follow(edit self, splice: Splice) {
@@ -105,9 +183,7 @@ pub fn Notices.follow(edit self, splice: Splice) {
     if (old self).cover(position) and splice.moves(position, moved) { @cover(moved) }
   }
 
-  @waiting = @waiting.map(notice => {
-    Notice { from: splice.carry(notice.from), to: splice.carry(notice.to) }
-  })
+  for edit notice in @waiting { notice.follow(splice) }
 }
 
 pub fn Notices.mark_read(edit self, page: Page, row: Place) {
@@ -118,18 +194,23 @@ pub fn Notices.mark_read(edit self, page: Page, row: Place) {
     }
   }
 
-  @waiting = @waiting.filter_map(notice => notice.left_after(page, row))
+  @waiting = @waiting.flat_map(notice => notice.left_after(page, row))
 }
 
 // How many would be left if `row` were marked as read.
 pub fn Notices.count_beyond(self, page: Page, row: Place) -> Size {
-  @waiting.count(notice => notice.left_after(page, row) is not none)
+  @waiting.sum(notice => if notice.touches(row) { notice.left_after(page, row).size } else { 1 })
 }
 
-// Returns where the first notice leads. If there's nothing to feel there, the visit ends it.
-pub fn Notices.visit_first(edit self, page: Page) -> Size? {
+// Returns the row that the first notice leads to. Unlike reading, a visit takes in the removals at
+// the ends of what it shows, and ends a change that has nothing to feel.
+pub fn Notices.visit_first(edit self, page: Page, width: Width) -> Place? {
   first = try @waiting.first()
   focus = first.focus(page)
-  if focus == first.to { _ = @waiting.remove(0) }
-  focus
+  row = around(page, width, focus)
+
+  unread_from = if focus == first.to { none } else { first.unread_from(page, row) }
+  unvisited = first.removals.filter(removal => unread_from is some(from) and removal > from)
+  @waiting = first.rest(unread_from, unvisited) + @waiting[1..]
+  row
 }

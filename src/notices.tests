@@ -45,6 +45,64 @@ test "a removal leaves a notice where the cells were" {
   expect visit_all(edit room) == ["tw|"]
 }
 
+test "a removal at the end of a change still waits once the change has been read" {
+  var room = classroom_of("one\ntwo x", 7)
+  room.strike("bo", :backspace)
+  room.strike("bo", :backspace)
+  type_text(edit room, "bo", "sx")
+  room.strike("bo", :backspace)
+  expect waiting(room, "ann") == 1
+  room.move("ann", :next)
+  expect display(room, "ann") == "|twos" and waiting(room, "ann") == 1
+  expect visit_all(edit room) == ["twos|"]
+}
+
+test "one visit takes in a change and the removals at its ends" {
+  var room = classroom_of("one\nx", 7)
+  room.strike("bo", :backspace)
+  type_text(edit room, "bo", "twox")
+  room.strike("bo", :backspace)
+  expect visit_all(edit room) == ["|two"]
+}
+
+test "the removals on both sides of a change that has been read are visited in turn" {
+  var room = classroom_of("one\nx", 7)
+  room.strike("bo", :backspace)
+  type_text(edit room, "bo", "twox")
+  room.strike("bo", :backspace)
+  room.move("ann", :next)
+  expect visit_all(edit room) == ["|two", "two|"]
+}
+
+test "slips that were mended in the middle of a change are read along with it" {
+  var room = classroom_of("one\n", 3)
+  for word in ["the ", "cat ", "sat"] {
+    type_text(edit room, "bo", word)
+    type_text(edit room, "bo", "x")
+    room.strike("bo", :backspace)
+  }
+
+  type_text(edit room, "bo", " up")
+  for _ in 0..4 { room.move("ann", :next) }
+  expect display(room, "ann") == "|up" and waiting(room, "ann") == 0
+}
+
+test "past the limit, a removal isn't lost by being joined to a change on the display" {
+  var room = classroom_of("cat\n" + "ab".repeat(100), 3)
+  for _ in 0..99 {
+    room.strike("bo", :backspace)
+    room.move("bo", :left)
+  }
+
+  room.move("bo", :top)
+  room.move("bo", :right)
+  type_text(edit room, "bo", "o")
+  room.move("bo", :right)
+  room.move("bo", :right)
+  room.strike("bo", :backspace)
+  expect display(room, "ann") == "|coa" and waiting(room, "ann") == 100
+}
+
 test "two notices become one when the reader removes what was between them" {
   var room = classroom_of("xay", 7)
   room.strike("bo", :backspace)

@@ -24,6 +24,9 @@ pub data Splice {
 // Where the new marks end, once they're in.
 pub fn Splice.end(self) -> Size { @from + @marks.size }
 
+// Whether it takes marks away, and puts none in their place.
+pub fn Splice.is_removal(self) -> Bool { @from < @to and @marks.is_empty() }
+
 // The splice keeps the mark at `position`, which ends up at `moved`.
 pub spec fn Splice.moves(self, position: Int, moved: Int) -> Bool {
   (position < @from and moved == position)

@@ -29,6 +29,9 @@ pub spec fn Place.is_spared_by(self, splice: Splice) -> Bool {
 
 pub fn Place.cells(self, page: Page) -> List<Cell> { page.cells(@start, @end) }
 
+// Whether `position` is between two of the row's cells.
+pub fn Place.surrounds(self, position: Size) -> Bool { @start < position < @end }
+
 // ## Wrapping
 
 // A row has as many whole words as fit. A word is split only if it fills the display.

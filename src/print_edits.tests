@@ -63,6 +63,35 @@ test "the removal of the first line can be visited" {
   expect row(room) == "⠃" and room.reader("ann").notices.waiting.is_empty()
 }
 
+test "removals that end up at the top of the page are one notice" {
+  var room = typed("⠁\n⠃\n⠉", 6)
+  room.move("ann", :next)
+  apply(edit room, english(), :remove(1, words("a")))
+  room.move("ann", :bottom)
+  apply(edit room, english(), :remove(2, words("but")))
+  room.move("ann", :visit)
+  expect row(room) == "⠉" and room.reader("ann").notices.waiting.is_empty()
+}
+
+test "removals that meet beside a change on the display are one notice" {
+  var room = typed("⠁\n⠃\n⠉", 6)
+  apply(edit room, english(), :remove(3, words("can")))
+  apply(edit room, english(), :change(1, words("a"), words("the")))
+  apply(edit room, english(), :remove(2, words("but")))
+  expect row(room) == "⠮" and room.reader("ann").notice_count(room.page) == 1
+}
+
+test "a removal that the reader has passed is joined by the next one at that spot" {
+  var room = typed("⠁\n⠃", 4)
+  apply(edit room, english(), :remove(1, words("a")))
+  apply(edit room, english(), :change(2, words("but"), words("big")))
+  apply(edit room, english(), :change(2, [], words("cat")))
+  room.strike("ann", :enter)
+  expect row(room) == "⠃⠊⠛" and room.reader("ann").notice_count(room.page) == 2
+  apply(edit room, english(), :remove(2, []))
+  expect room.reader("ann").notice_count(room.page) == 2
+}
+
 test "a change that's pushed off the display before it's read gets a notice" {
   var room = typed("⠁ ⠃", 5)
   apply(edit room, english(), :change(1, words("but"), words("cat")))

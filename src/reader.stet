@@ -101,9 +101,9 @@ pub fn Reader.move(edit self, page: Page, move: Move) {
 }
 
 fn Reader.visit(edit self, page: Page) {
-  focus = @notices.visit_first(page) else fail Refusal.no_notices
+  row = @notices.visit_first(page, @width) else fail Refusal.no_notices
   if @bookmark is none { @bookmark = @place }
-  @place = around(page, @width, focus)
+  @place = row
 }
 
 fn Reader.move_cursor(edit self, page: Page, cursor: Int) {
@@ -173,7 +173,6 @@ pub fn Reader.follow(edit self, page: Page, splice: Splice, is_own_edit: Bool) {
   } else {
     @place = @place.follow(page, @width, splice)
 
-    // If the first line was removed, its notice leads to the start of the new first line.
-    @notices.add(page, @place, Notice { from: splice.from, to: max(splice.end(), 1) })
+    @notices.add(page, @place, Notice.of(splice))
   }
 }
