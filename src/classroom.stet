@@ -51,7 +51,7 @@ pub fn Classroom.strike(edit self, name: Str, stroke: Stroke) {
 pub fn Classroom.apply(edit self, splice: Splice, typist: Str?) {
   claim if succeeds { @page.results_from(old @page, splice) } else { identical(self, old self) }
 
-  // Everyone else keeps the words under their fingers, and is told of each new cell.
+  // Everyone else keeps the words under their fingers, and is told of the change.
   claim every name, was in old @readers {
     if succeeds and name != typist {
       @readers.get(name) is some(reader)

@@ -17,7 +17,7 @@ pub data Notice {
   // Where something was removed, in order. A row can show all of the stretch, and yet only border
   // one.
   removals: List<Size> = [],
-} where from <= to
+} where from <= to and every removal in removals { from <= removal <= to }
 
 pub fn Notice.of(splice: Splice) -> Notice {
   // If the first line was removed, its notice leads to the start of the new first line.
@@ -30,6 +30,15 @@ fn Notice.of_removal(position: Size) -> Notice {
 }
 
 pub spec fn Notice.covers(self, position: Int) -> Bool { @from <= position < @to }
+
+// More of this change is waiting on both sides of `position`: a cell to feel, or a removal.
+pub spec fn Notice.encloses(self, page: Page, position: Size) -> Bool {
+  is_after_some = (any cell in @from..position { page.is_raised(cell) })
+    or any removal in @removals { removal < position }
+  is_before_some = (any cell in position..@to { page.is_raised(cell) })
+    or any removal in @removals { removal > position }
+  @from < position < @to and is_after_some and is_before_some
+}
 
 // Where a visit goes, which is to the first cell that can be felt, if there is one.
 pub fn Notice.focus(self, page: Page) -> Size {
@@ -80,21 +89,40 @@ fn Notice.rest(self, unread_from: Size?, removals: [Size]) -> List<Notice> {
 }
 
 fn Notice.left_after(self, page: Page, row: Place) -> List<Notice> {
+  claim every position in @removals {
+    row.surrounds(position) or any notice in result { notice.removals.has(position) }
+  }
+
   @rest(@unread_from(page, row), @removals.filter(removal => not row.surrounds(removal)))
 }
 
 // A removal in the middle of a change is read along with it. So a pupil who mends their typing as
 // they go leaves no more for the others to visit, and the list stays short.
 fn Notice.absorb_inner_removals(edit self, page: Page) {
+  claim @from == old @from and @to == old @to
+  claim every position: Size {
+    if (old @removals).has(position) { @removals.has(position) or @encloses(page, position) }
+  }
+
   if @removals.is_empty() { return }
 
   var first = @to, last = @from
   for margin in 0..min(@to - @from, max_margin) {
+    invariant first == @to or (@from <= first < @to and page.is_raised(first))
+    invariant last == @from or (@from < last <= @to and page.is_raised(last - 1))
+
     if page.is_raised(@from + margin) { first = min(first, @from + margin) }
     if page.is_raised(@to - margin - 1) { last = max(last, @to - margin) }
   }
 
   for removal in @removals {
+    invariant first == @to
+      or (@from <= first < @to and page.is_raised(first))
+      or @removals.has(first)
+    invariant last == @from
+      or (@from < last <= @to and page.is_raised(last - 1))
+      or @removals.has(last)
+
     first = min(first, removal)
     last = max(last, removal)
   }
@@ -104,6 +132,11 @@ fn Notice.absorb_inner_removals(edit self, page: Page) {
 
 // A notice that's carried ahead of every line leads to the start of the first.
 fn Notice.follow(edit self, splice: Splice) {
+  claim @from == splice.carry(old @from) and @to >= splice.carry(old @to)
+  claim every position: Size, moved: Size {
+    if (old @removals).has(position) and splice.moves_gap(position, moved) { @removals.has(moved) }
+  }
+
   // A removal that was among the replaced marks has become part of the new change.
   var removals = replace(edit @removals, [])
   removals.retain(removal => not (splice.from < removal < splice.to))
@@ -138,8 +171,23 @@ pub spec fn Notices.cover(self, position: Int) -> Bool {
   any notice in @waiting { notice.covers(position) }
 }
 
+pub spec fn Notices.have_removal(self, position: Size) -> Bool {
+  any notice in @waiting { notice.removals.has(position) }
+}
+
+// A removal at `position` waits, either by itself or in the middle of a longer change.
+pub spec fn Notices.lead_to_removal(self, page: Page, position: Size) -> Bool {
+  @have_removal(position) or any notice in @waiting { notice.encloses(page, position) }
+}
+
 // `row` is what's on the reader's display.
 pub fn Notices.add(edit self, page: Page, row: Place, change: Notice) {
+  claim every position: Size {
+    if change.removals.has(position) or (old self).have_removal(position) {
+      @lead_to_removal(page, position)
+    }
+  }
+
   claim every position: Int {
     if change.covers(position) or (old self).cover(position) { @cover(position) }
   }
@@ -152,6 +200,12 @@ pub fn Notices.add(edit self, page: Page, row: Place, change: Notice) {
 fn Notices.join(edit self, page: Page, row: Place, change: Notice) {
   claim every position: Int {
     if change.covers(position) or (old self).cover(position) { @cover(position) }
+  }
+
+  claim every position: Size {
+    if change.removals.has(position) or (old self).have_removal(position) {
+      @have_removal(position)
+    }
   }
 
   var joined = change
@@ -174,6 +228,10 @@ pub fn Notices.join_touching(edit self, page: Page, row: Place) {
     if (old self).cover(position) { @cover(position) }
   }
 
+  claim every position: Size {
+    if (old self).have_removal(position) { @have_removal(position) }
+  }
+
   for notice in replace(edit @waiting, []) { @join(page, row, notice) }
 }
 
@@ -181,6 +239,12 @@ pub fn Notices.follow(edit self, splice: Splice) {
   // A notice stays with each of its cells that the splice keeps.
   claim every position: Int, moved: Int {
     if (old self).cover(position) and splice.moves(position, moved) { @cover(moved) }
+  }
+
+  claim every position: Size, moved: Size {
+    if (old self).have_removal(position) and splice.moves_gap(position, moved) {
+      @have_removal(moved)
+    }
   }
 
   for edit notice in @waiting { notice.follow(splice) }
@@ -194,17 +258,55 @@ pub fn Notices.mark_read(edit self, page: Page, row: Place) {
     }
   }
 
+  // A removal stops waiting only if it's between two cells of the display.
+  claim every position: Size {
+    if (old self).have_removal(position) {
+      @have_removal(position) or row.start < position < row.end
+    }
+  }
+
   @waiting = @waiting.flat_map(notice => notice.left_after(page, row))
 }
 
 // How many would be left if `row` were marked as read.
 pub fn Notices.count_beyond(self, page: Page, row: Place) -> Size {
+  // It's never 0 while a changed cell or a removal is off the display.
+  claim every position: Size {
+    if @cover(position) and page.is_raised(position) and not (row.start <= position < row.end) {
+      result > 0
+    }
+  }
+
+  claim every position: Size {
+    if @have_removal(position) and not (row.start < position < row.end) { result > 0 }
+  }
+
   @waiting.sum(notice => if notice.touches(row) { notice.left_after(page, row).size } else { 1 })
 }
 
 // Returns the row that the first notice leads to. Unlike reading, a visit takes in the removals at
 // the ends of what it shows, and ends a change that has nothing to feel.
 pub fn Notices.visit_first(edit self, page: Page, width: Width) -> Place? {
+  claim (result is none) == (old @waiting).is_empty()
+  claim if result is none { identical(self, old self) }
+
+  // The cursor is at the first cell of the oldest change, or at its end if it has none.
+  claim if result is some(row) {
+    row.fits(page, width) and row.cursor == (old @waiting)[0].focus(page)
+  }
+
+  claim every position: Size {
+    if result is some(row) and (old self).cover(position) and page.is_raised(position) {
+      @cover(position) or row.start <= position < row.end
+    }
+  }
+
+  claim every position: Size {
+    if result is some(row) and (old self).have_removal(position) {
+      @have_removal(position) or row.reaches(page, position)
+    }
+  }
+
   first = try @waiting.first()
   focus = first.focus(page)
   row = around(page, width, focus)

@@ -33,6 +33,13 @@ pub spec fn Splice.moves(self, position: Int, moved: Int) -> Bool {
     or (position >= @to and moved == position - (@to - @from) + @marks.size)
 }
 
+// The gap at `position` isn't among the replaced marks, and ends up at `moved`. That's never ahead
+// of the first line's start.
+pub spec fn Splice.moves_gap(self, position: Int, moved: Int) -> Bool {
+  if position <= @from { return moved == max(position, 1) }
+  position >= @to and moved == max(position - (@to - @from) + @marks.size, 1)
+}
+
 // Where a position is afterward. One that was among the replaced marks ends up after the new ones.
 // It stays ahead of an insertion, so the cells of two pupils who type at one spot don't alternate.
 pub fn Splice.carry(self, position: Size) -> Size {

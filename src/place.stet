@@ -27,6 +27,12 @@ pub spec fn Place.is_spared_by(self, splice: Splice) -> Bool {
   @start < @end and (splice.to <= @start or splice.from >= @end)
 }
 
+// `position` is on the row, or there's nothing to feel between the two.
+pub spec fn Place.reaches(self, page: Page, position: Size) -> Bool {
+  (every cell in position..@start { not page.is_raised(cell) })
+    and every cell in @end..position { not page.is_raised(cell) }
+}
+
 pub fn Place.cells(self, page: Page) -> List<Cell> { page.cells(@start, @end) }
 
 // Whether `position` is between two of the row's cells.

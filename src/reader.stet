@@ -47,6 +47,11 @@ pub spec fn Reader.is_told_of(self, position: Int) -> Bool {
   @place.start <= position < @place.end or @notices.cover(position)
 }
 
+// A removal at `position` is between two cells of the display, or a notice leads to it.
+pub spec fn Reader.is_told_of_removal(self, page: Page, position: Size) -> Bool {
+  @place.start < position < @place.end or @notices.lead_to_removal(page, position)
+}
+
 // A change that's on the display isn't counted. But it's only marked as read by the reader's own
 // keys, since they may be away, and a later edit may push it off the display.
 pub fn Reader.notice_count(self, page: Page) -> Size { @notices.count_beyond(page, @place) }
@@ -73,6 +78,16 @@ pub fn Reader.move(edit self, page: Page, move: Move) {
   claim every position: Size {
     if old @notices.cover(position) and page.is_raised(position) {
       old @place.start <= position < old @place.end or @is_told_of(position)
+    }
+  }
+
+  // A removal waits until it's between two cells of one of those rows, or a visit goes to it.
+  claim every position: Size {
+    if old @notices.have_removal(position) {
+      @notices.have_removal(position)
+        or old @place.start < position < old @place.end
+        or @place.start < position < @place.end
+        or (move is :visit and @place.reaches(page, position))
     }
   }
 
@@ -138,7 +153,12 @@ pub spec fn Reader.is_undisturbed(
     and (not row.is_spared_by(splice) or kept.feels_like(page, row, before))
 }
 
+// They're told of each new cell, or else of the removal.
 pub spec fn Reader.is_told_of_all(self, page: Page, splice: Splice) -> Bool {
+  if splice.marks.is_empty() and splice.from < splice.to {
+    return @is_told_of_removal(page, max(splice.from, 1))
+  }
+
   every position: Size {
     if splice.from <= position < splice.from + splice.marks.size and page.is_raised(position) {
       @is_told_of(position)
@@ -160,6 +180,12 @@ pub fn Reader.follow(edit self, page: Page, splice: Splice, is_own_edit: Bool) {
   claim every position: Size, moved: Size {
     if old @notices.cover(position) and splice.moves(position, moved) and page.is_raised(moved) {
       @is_told_of(moved)
+    }
+  }
+
+  claim every position: Size, moved: Size {
+    if old @notices.have_removal(position) and splice.moves_gap(position, moved) {
+      @is_told_of_removal(page, moved)
     }
   }
 
