@@ -13,6 +13,18 @@ pub Classroom is Bytes
 pub fn Classroom.new() -> Classroom { Classroom {} }
 
 pub fn Classroom.join(edit self, name: Str, width: Width) {
+  // Signing in again keeps a reader's cursor and notices. On the same display it changes nothing.
+  claim identical(@page, old @page)
+  claim every other, was in old @readers {
+    @readers.get(other) is some(reader)
+      and identical(reader.notices, was.notices)
+      and reader.place.cursor == was.place.cursor
+      and reader.bookmark?.cursor == was.bookmark?.cursor
+      and ((other == name and width != was.width) or identical(reader, was))
+  }
+
+  claim @readers.get(name)?.width == width
+
   @readers.get_or_insert(name, Reader(@page, width)).set_width(@page, width)
 }
 
@@ -30,6 +42,17 @@ pub fn Classroom.move(edit self, name: Str, move: Move) {
   claim identical(@page, old @page)
   claim every other: Text {
     other == name or @readers.get(other) == (old @readers).get(other)
+  }
+
+  claim if (old @readers).get(name) is some(was) {
+    @readers.get(name) is some(reader)
+      and reader.still_waits_after_move(@page, move, was)
+      and (fails or reader.has_made(@page, move, was))
+  }
+
+  claim if (old @readers).get(name) is some(was) {
+    (move is not :next or succeeds == (was.place.end < @page.marks.size))
+      and (move is not :back or succeeds == (was.bookmark is not none))
   }
 
   edit reader = @readers.get(name) else panic("the reader has joined")
@@ -57,6 +80,13 @@ pub fn Classroom.apply(edit self, splice: Splice, typist: Str?) {
       @readers.get(name) is some(reader)
         and reader.is_undisturbed(@page, was, old @page, splice)
         and reader.is_told_of_all(@page, splice)
+    }
+  }
+
+  // Nobody loses an earlier notice, and that includes the typist.
+  claim every name, was in old @readers {
+    if succeeds {
+      @readers.get(name) is some(reader) and reader.still_waits_after_edit(@page, splice, was)
     }
   }
 

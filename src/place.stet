@@ -80,12 +80,16 @@ pub fn around(page: Page, width: Width, cursor: Size) -> Place {
 
 // ## Moving
 
+// This row goes further than `row`, and nothing lies between them but one blank or line break.
+pub spec fn Place.comes_after(self, page: Page, row: Place) -> Bool {
+  is_past_one_gap =
+    @start == row.end + 1 and page.marks.get(row.end) is some(:cell(0) | :new_line(_))
+  @end > row.end and (@start == row.end or is_past_one_gap)
+}
+
 pub fn Place.next(self, page: Page, width: Width) -> Place? {
-  // Reading on reaches the end of the page, and passes over nothing but one blank or line break.
   claim (result is none) == (@end >= page.marks.size)
-  claim if result is some(next) {
-    next.start == @end or (next.start == @end + 1 and page.marks[@end] is :cell(0) | :new_line(_))
-  }
+  claim if result is some(next) { next.comes_after(page, self) }
 
   if @end >= page.marks.size { return none }
   start = next_row_start(page, @end)

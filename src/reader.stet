@@ -57,41 +57,55 @@ pub spec fn Reader.is_told_of_removal(self, page: Page, position: Size) -> Bool 
 pub fn Reader.notice_count(self, page: Page) -> Size { @notices.count_beyond(page, @place) }
 
 pub fn Reader.set_width(edit self, page: Page, width: Width) {
+  claim @width == width and identical(@notices, old @notices)
+  claim @place.cursor == old @place.cursor and @bookmark?.cursor == (old @bookmark)?.cursor
+  claim if width == old @width { identical(self, old self) }
+
   if width == @width { return }
   @place = @place.rewrap(page, width, @place.cursor)
   @bookmark = @bookmark.map(row => row.rewrap(page, width, row.cursor))
   @width = width
 }
 
-pub fn Reader.move(edit self, page: Page, move: Move) {
+// `move` took the reader from `was` to this.
+pub spec fn Reader.has_made(self, page: Page, move: Move, was: Reader) -> Bool {
   // The place that a reader left for their first visit is kept until they go back to it or stay.
-  claim if succeeds {
-    match move {
-      :visit => @bookmark == (old @bookmark else old @place)
-      :back => old @bookmark == @place
-      :stay => @place == old @place
-      else => @bookmark == old @bookmark
+  match move {
+    :visit => @bookmark == (was.bookmark else was.place)
+    :back => was.bookmark == @place and @bookmark is none
+    :stay => @place == was.place and @bookmark is none
+    :next => @bookmark == was.bookmark and @place.comes_after(page, was.place)
+    else => @bookmark == was.bookmark
+  }
+}
+
+// A changed cell keeps its notice unless it's on the row that the reader left or reached. A removal
+// keeps its own unless it's between two cells of one of those, or a visit went to it.
+pub spec fn Reader.still_waits_after_move(self, page: Page, move: Move, was: Reader) -> Bool {
+  keeps_cells = every position: Size {
+    if was.notices.cover(position) and page.is_raised(position) {
+      was.place.start <= position < was.place.end or @is_told_of(position)
     }
   }
 
-  // A changed cell keeps its notice unless it's on the row that the reader leaves or reaches.
-  claim every position: Size {
-    if old @notices.cover(position) and page.is_raised(position) {
-      old @place.start <= position < old @place.end or @is_told_of(position)
-    }
-  }
-
-  // A removal waits until it's between two cells of one of those rows, or a visit goes to it.
-  claim every position: Size {
-    if old @notices.have_removal(position) {
+  keeps_cells and every position: Size {
+    if was.notices.have_removal(position) {
       @notices.have_removal(position)
-        or old @place.start < position < old @place.end
+        or was.place.start < position < was.place.end
         or @place.start < position < @place.end
         or (move is :visit and @place.reaches(page, position))
     }
   }
+}
 
+pub fn Reader.move(edit self, page: Page, move: Move) {
+  claim if succeeds { @has_made(page, move, old self) }
+  claim @still_waits_after_move(page, move, old self)
   claim if (old self).is_within(page) { @is_within(page) }
+
+  // Reading on is refused only at the end of the page, and going back only with nowhere to go.
+  claim if move is :next { succeeds == (old @place.end < page.marks.size) }
+  claim if move is :back { succeeds == (old @bookmark is not none) }
 
   @notices.mark_read(page, @place)
   match move {
@@ -166,6 +180,21 @@ pub spec fn Reader.is_told_of_all(self, page: Page, splice: Splice) -> Bool {
   }
 }
 
+// Each cell or removal that was waiting still is, wherever the splice moved it, unless it's shown.
+pub spec fn Reader.still_waits_after_edit(self, page: Page, splice: Splice, was: Reader) -> Bool {
+  keeps_cells = every position: Size, moved: Size {
+    if was.notices.cover(position) and splice.moves(position, moved) and page.is_raised(moved) {
+      @is_told_of(moved)
+    }
+  }
+
+  keeps_cells and every position: Size, moved: Size {
+    if was.notices.have_removal(position) and splice.moves_gap(position, moved) {
+      @is_told_of_removal(page, moved)
+    }
+  }
+}
+
 // `page` already has the splice.
 pub fn Reader.follow(edit self, page: Page, splice: Splice, is_own_edit: Bool) {
   claim every before: Page {
@@ -176,18 +205,8 @@ pub fn Reader.follow(edit self, page: Page, splice: Splice, is_own_edit: Bool) {
 
   claim is_own_edit or @is_told_of_all(page, splice)
 
-  // A cell that was waiting to be read still is, wherever the splice moves it, unless it's shown.
-  claim every position: Size, moved: Size {
-    if old @notices.cover(position) and splice.moves(position, moved) and page.is_raised(moved) {
-      @is_told_of(moved)
-    }
-  }
-
-  claim every position: Size, moved: Size {
-    if old @notices.have_removal(position) and splice.moves_gap(position, moved) {
-      @is_told_of_removal(page, moved)
-    }
-  }
+  claim @still_waits_after_edit(page, splice, old self)
+  claim if is_own_edit { @place.cursor == splice.from + splice.marks.size }
 
   @bookmark = @bookmark.map(row => row.follow(page, @width, splice))
   @notices.follow(splice)
