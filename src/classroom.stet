@@ -60,11 +60,36 @@ pub fn Classroom.move(edit self, name: Str, move: Move) {
 }
 
 pub fn Classroom.strike(edit self, name: Str, stroke: Stroke) {
-  // Whatever a pupil types goes in at their cursor, cell for cell, and displaces nothing.
-  claim if succeeds and stroke is :cells(typed) and (old @readers).get(name) is some(typist) {
+  claim if fails { identical(self, old self) }
+
+  // A stroke changes the page at the cursor and nowhere else, and the cursor ends up just after it.
+  claim if succeeds and (old @readers).get(name) is some(was) {
     before = old @page.marks
-    cursor = typist.place.cursor
-    @page.marks == before[..cursor] + typed.map(cell => page.Mark.cell(cell)) + before[cursor..]
+    cursor = was.place.cursor
+    @readers.get(name) is some(typist) and match stroke {
+      :cells(typed) => {
+        @page.marks == before[..cursor] + typed.map(cell => page.Mark.cell(cell)) + before[cursor..]
+          and typist.place.cursor == cursor + typed.size
+      }
+      :enter => {
+        @page.marks.get(cursor) is some(:new_line(id))
+          and @page.marks == before[..cursor] + [page.Mark.new_line(id)] + before[cursor..]
+          and typist.place.cursor == cursor + 1
+      }
+      :backspace => {
+        @page.marks == before[..cursor - 1] + before[cursor..] and typist.place.cursor == cursor - 1
+      }
+    }
+  }
+
+  // It's refused only if the page is full, or there's nothing to remove.
+  claim if (old @readers).get(name) is some(was) {
+    size = old @page.marks.size
+    succeeds == match stroke {
+      :cells(typed) => size + typed.size <= 20_000
+      :enter => size + 1 <= 20_000
+      :backspace => was.place.cursor > 1 and size - 1 <= 20_000
+    }
   }
 
   @apply(@reader(name).splice_for(@page, stroke), name)
@@ -74,12 +99,17 @@ pub fn Classroom.strike(edit self, name: Str, stroke: Stroke) {
 pub fn Classroom.apply(edit self, splice: Splice, typist: Str?) {
   claim if succeeds { @page.results_from(old @page, splice) } else { identical(self, old self) }
 
-  // Everyone else keeps the words under their fingers, and is told of the change.
+  // Everyone else keeps the words under their fingers, and is told of the change. The typist too
+  // can get back to their place.
   claim every name, was in old @readers {
-    if succeeds and name != typist {
+    if succeeds {
       @readers.get(name) is some(reader)
-        and reader.is_undisturbed(@page, was, old @page, splice)
-        and reader.is_told_of_all(@page, splice)
+        and reader.keeps_bookmark(@page, was, old @page, splice)
+        and if name == typist {
+          reader.place.cursor == splice.from + splice.marks.size
+        } else {
+          reader.keeps_place(@page, was, old @page, splice) and reader.is_told_of_all(@page, splice)
+        }
     }
   }
 

@@ -66,3 +66,11 @@ test "a reader who comes back on another display keeps their cursor" {
   room.join("ann", 7)
   expect display(room, "ann") == "t|hree"
 }
+
+test "a full page refuses more, and can still be shortened" {
+  var room = classroom_of("a".repeat(19_999), 5)
+  expect room.strike("bo", each(Stroke.cells([1]), Stroke.enter)) fails :page_full
+  room.strike("bo", :backspace)
+  room.strike("bo", :enter)
+  expect room.page.marks.size == 20_000
+}

@@ -152,19 +152,27 @@ pub fn Reader.splice_for(self, page: Page, stroke: Stroke) -> Splice {
   }
 }
 
-// The display and the bookmark each feel as they did, unless the splice was among their cells.
-pub spec fn Reader.is_undisturbed(
+// The display feels as it did, unless the splice was among its cells.
+pub spec fn Reader.keeps_place(
   self,
   page: Page,
   was: Reader,
   before: Page,
   splice: Splice,
 ) -> Bool {
-  is_place_kept = not was.place.is_spared_by(splice) or @place.feels_like(page, was.place, before)
-  row = was.bookmark else return is_place_kept
-  is_place_kept
-    and @bookmark is some(kept)
-    and (not row.is_spared_by(splice) or kept.feels_like(page, row, before))
+  not was.place.is_spared_by(splice) or @place.feels_like(page, was.place, before)
+}
+
+// The same goes for the place to go back to, which no edit takes away.
+pub spec fn Reader.keeps_bookmark(
+  self,
+  page: Page,
+  was: Reader,
+  before: Page,
+  splice: Splice,
+) -> Bool {
+  row = was.bookmark else return @bookmark is none
+  @bookmark is some(kept) and (not row.is_spared_by(splice) or kept.feels_like(page, row, before))
 }
 
 // They're told of each new cell, or else of the removal.
@@ -199,7 +207,9 @@ pub spec fn Reader.still_waits_after_edit(self, page: Page, splice: Splice, was:
 pub fn Reader.follow(edit self, page: Page, splice: Splice, is_own_edit: Bool) {
   claim every before: Page {
     if page.results_from(before, splice) and (old self).is_within(before) {
-      @is_within(page) and (is_own_edit or @is_undisturbed(page, old self, before, splice))
+      @is_within(page)
+        and @keeps_bookmark(page, old self, before, splice)
+        and (is_own_edit or @keeps_place(page, old self, before, splice))
     }
   }
 
