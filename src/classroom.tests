@@ -1,4 +1,4 @@
-import ./helpers { classroom_of, display, type_text }
+import ./helpers { cells_of, classroom_of, display, type_text }
 
 test "the display follows a pupil's typing onto the next row, and back" {
   var room = classroom_of("", 7)
@@ -73,4 +73,13 @@ test "a full page refuses more, and can still be shortened" {
   room.strike("bo", :backspace)
   room.strike("bo", :enter)
   expect room.page.marks.size == 20_000
+}
+
+test "a word that skipped a row's first blanks stays off it only by ending with them" {
+  (added, shown) = each((" x  ", "  cd|"), (" x ", "   x cd|"))
+  var room = classroom_of("", 9)
+  type_text(edit room, "ann", "  cd")
+  type_text(edit room, "bo", "ab")
+  room.apply(Splice { from: 5, to: 5, marks: page.to_marks(cells_of(added)), skipped: 2 }, none)
+  expect display(room, "ann") == shown
 }

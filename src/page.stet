@@ -16,8 +16,8 @@ pub data Splice {
   from: Size,
   to: Size,
   marks: List<Mark>,
-  // How many blanks an added word was moved past, to keep it off a row that ends in them. It stays
-  // off a row that begins in them too, and so `marks` has to end with the ones that row would lose.
+  // How many blanks an added word was moved past, to keep it off a row that ends in them.
+  // `Place.is_spared_by` says when it stays off a row that begins in them too.
   skipped: Size = 0,
 } where from <= to
 

@@ -22,9 +22,13 @@ pub spec fn Place.feels_like(self, page: Page, other: Place, other_page: Page) -
     and @cursor - @start == other.cursor - other.start
 }
 
-// The row has cells, and the splice is wholly before them or wholly after them.
-pub spec fn Place.is_spared_by(self, splice: Splice) -> Bool {
-  @start < @end and (splice.to <= @start or splice.from >= @end)
+// The row has cells, and the splice is wholly before them or wholly after them. Or the row begins
+// among blanks that an insertion skipped, and the new marks end with the ones that it would lose.
+pub spec fn Place.is_spared_by(self, page: Page, splice: Splice) -> Bool {
+  is_given_its_blanks = splice.from == splice.to
+    and splice.from - splice.skipped <= @start <= splice.from <= page.marks.size
+    and splice.marks.ends_with(page.marks[@start..splice.from])
+  @start < @end and (splice.to <= @start or splice.from >= @end or is_given_its_blanks)
 }
 
 // `position` is on the row, or there's nothing to feel between the two.
@@ -117,10 +121,15 @@ pub fn Place.with_cursor(self, page: Page, width: Width, cursor: Size) -> Place 
 
 // A splice is elsewhere unless it removes one of the row's cells or comes between two of them. An
 // empty row has nothing to disturb, so it takes in a splice that touches it.
-pub fn Place.is_clear_of(self, splice: Splice) -> Bool {
-  to = splice.to - splice.skipped
-  if @start == @end { return to < @start or splice.from > @end }
-  to <= @start or splice.from >= @end
+// `page` may have the splice or not, since only the marks ahead of it are read.
+pub fn Place.is_clear_of(self, page: Page, splice: Splice) -> Bool {
+  first_skipped = splice.to - splice.skipped
+  if @start == @end { return first_skipped < @start or splice.from > @end }
+  if splice.to <= @start or splice.from >= @end { return true }
+
+  splice.from == splice.to
+    and first_skipped <= @start
+    and splice.marks.ends_with(page.marks[@start..splice.from])
 }
 
 // Where this place is on `page`, to which the splice has been applied.
@@ -128,11 +137,11 @@ pub fn Place.follow(self, page: Page, width: Width, splice: Splice) -> Place {
   claim every before: Page {
     if page.results_from(before, splice) and @end <= before.marks.size {
       result.end <= page.marks.size
-        and (not @is_spared_by(splice) or result.feels_like(page, self, before))
+        and (not @is_spared_by(before, splice) or result.feels_like(page, self, before))
     }
   }
 
-  if @is_clear_of(splice) {
+  if @is_clear_of(page, splice) {
     if splice.from >= @end { return self }
     shift = splice.end() - splice.to
     return Place { start: @start + shift, cursor: @cursor + shift, end: @end + shift }

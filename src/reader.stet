@@ -160,7 +160,7 @@ pub spec fn Reader.keeps_place(
   before: Page,
   splice: Splice,
 ) -> Bool {
-  not was.place.is_spared_by(splice) or @place.feels_like(page, was.place, before)
+  not was.place.is_spared_by(before, splice) or @place.feels_like(page, was.place, before)
 }
 
 // The same goes for the place to go back to, which no edit takes away.
@@ -172,7 +172,8 @@ pub spec fn Reader.keeps_bookmark(
   splice: Splice,
 ) -> Bool {
   row = was.bookmark else return @bookmark is none
-  @bookmark is some(kept) and (not row.is_spared_by(splice) or kept.feels_like(page, row, before))
+  @bookmark is some(kept)
+    and (not row.is_spared_by(before, splice) or kept.feels_like(page, row, before))
 }
 
 // They're told of each new cell, or else of the removal.

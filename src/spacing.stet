@@ -13,7 +13,7 @@ pub fn make_way(page: Page, rows: [Place], splices: [Splice]) -> List<Splice> {
   // belongs ahead of the cursor too.
   spared = rows.filter(row => {
     words = without_outer_blanks(page, row)
-    splices.all(splice => words.is_clear_of(splice))
+    splices.all(splice => words.is_clear_of(page, splice))
   })
 
   var runs = touching_runs(splices)
@@ -21,9 +21,7 @@ pub fn make_way(page: Page, rows: [Place], splices: [Splice]) -> List<Splice> {
     if run[0].marks.is_empty() {
       keep_shown_blank(edit run[run.size - 1], spared)
     } else {
-      skip_shown_blanks(edit run, page, spared)
-      pad_start(edit run[0], spared)
-      pad_end(edit run[run.size - 1], page, rows, spared)
+      space_words(edit run, page, rows, spared)
     }
   }
 
@@ -56,14 +54,48 @@ fn keep_shown_blank(edit removal: Splice, spared: [Place]) {
   if spared.any(row => row.start == removal.to - 1) { removal.to -= 1 }
 }
 
+// The run's last splice is applied first, and so it's the one that meets the rows as they are now.
+fn space_words(edit run: List<Splice>, page: Page, rows: [Place], spared: [Place]) {
+  require not run.is_empty()
+
+  // Words that are added after another stay off each row that begins after it, however many blanks
+  // they skip. They also stay off each spared row that has only blanks after it.
+  claim every word_end: Size {
+    if (old run)[0].from == word_end and page.is_raised(word_end - 1) {
+      last = run[run.size - 1]
+      (every row in rows {
+        if word_end <= row.start < row.end { row.is_spared_by(page, last) }
+      })
+        and every row in spared {
+          if every position in word_end..row.end { page.is_blank(position) } {
+            row.end <= last.from
+          }
+        }
+    }
+  }
+
+  skip_shown_blanks(edit run, page, spared)
+  pad_start(edit run[0], spared)
+  pad_end(edit run[run.size - 1], page, rows, spared)
+}
+
 // Words that are added after another go beyond each row that ends in the blanks there.
 fn skip_shown_blanks(edit run: List<Splice>, page: Page, spared: [Place]) {
   word_end = run[0].from
   if not page.is_raised(word_end - 1) { return }
 
   var gap_end = word_end, at = word_end
-  while page.is_blank(gap_end) { gap_end += 1 }
-  for row in spared {
+  while page.is_blank(gap_end) {
+    invariant word_end <= gap_end <= page.marks.size
+    invariant every position in word_end..gap_end { page.is_blank(position) }
+
+    gap_end += 1
+  }
+
+  for index, row in spared {
+    invariant word_end <= at <= gap_end
+    invariant every earlier in spared[..index] { earlier.end <= at or earlier.end > gap_end }
+
     if at < row.end <= gap_end { at = row.end }
   }
 
@@ -79,10 +111,27 @@ fn pad_start(edit splice: Splice, spared: [Place]) {
 // Keeps the new words apart from the next word and from any cursor after them. A row that begins
 // among the skipped blanks will move past the new words, so it needs those blanks again.
 fn pad_end(edit splice: Splice, page: Page, rows: [Place], spared: [Place]) {
-  if splice.marks.last() == :cell(blank) { return }
+  claim splice.from == old splice.from and splice.to == old splice.to
+  claim splice.skipped == old splice.skipped
+  claim every row in rows {
+    if splice.to - splice.skipped <= row.start < splice.to < row.end {
+      splice.marks.size >= splice.to - row.start
+        and every index in splice.marks.size - (splice.to - row.start)..splice.marks.size {
+          splice.marks[index] == :cell(blank)
+        }
+    }
+  }
+
+  if splice.skipped == 0 and splice.marks.last() == :cell(blank) { return }
 
   var blanks = if page.is_raised(splice.to) { 1 } else { 0 }
-  for row in rows {
+  for index, row in rows {
+    invariant every earlier in rows[..index] {
+      if splice.to - splice.skipped <= earlier.start < splice.to < earlier.end {
+        blanks >= splice.to - earlier.start
+      }
+    }
+
     if splice.to - splice.skipped <= row.start <= splice.to < row.end {
       apart = if row.cursor == row.start and spared.has(row) { 1 } else { 0 }
       blanks = max(blanks, splice.to - row.start + apart)
