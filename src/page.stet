@@ -78,8 +78,18 @@ pub fn Page.next_new_line(self) -> Mark { :new_line(@last_line_id + 1) }
 
 pub fn to_marks(cells: [Cell]) -> List<Mark> { cells.map(cell => Mark.cell(cell)) }
 
-// The cells in a stretch of one line.
+// The stretch is on the page, and has no line break.
+pub spec fn Page.has_one_line_at(self, from: Size, to: Size) -> Bool {
+  from <= to <= @marks.size and every position in from..to { @marks[position] is :cell(_) }
+}
+
 pub fn Page.cells(self, from: Size, to: Size) -> List<Cell> {
+  proved require @has_one_line_at(from, to)
+
+  claim never panics
+  claim result.size == to - from
+  claim every index, cell in result { @marks[from + index] == :cell(cell) }
+
   @marks[from..to].map(mark => {
     :cell(cell) = mark else panic("the stretch is within one line")
     cell
@@ -97,6 +107,8 @@ pub fn Page.is_line_end(self, position: Size) -> Bool { @marks.get(position) is 
 
 // Where the cells of the line around `position` begin.
 pub fn Page.line_start(self, position: Size) -> Size {
+  claim result >= 1 and @has_one_line_at(result, position)
+
   found = @marks[..position].find_last_where(mark => mark is :new_line(_))
     else panic("the page begins with a line")
   found + 1

@@ -10,8 +10,10 @@ pub type Width = Int where 1 <= it <= 255
 
 pub data Place { start: Size, cursor: Size, end: Size } where start <= cursor <= end
 
+pub spec fn Place.is_within(self, page: Page) -> Bool { page.has_one_line_at(@start, @end) }
+
 pub spec fn Place.fits(self, page: Page, width: Width) -> Bool {
-  @end <= page.marks.size and @end - @start <= width
+  @is_within(page) and @end - @start <= width
 }
 
 // Whether two places feel the same: they have the same cells, with the cursor at the same one.
@@ -37,7 +39,11 @@ pub spec fn Place.reaches(self, page: Page, position: Size) -> Bool {
     and every cell in @end..position { not page.is_raised(cell) }
 }
 
-pub fn Place.cells(self, page: Page) -> List<Cell> { page.cells(@start, @end) }
+pub fn Place.cells(self, page: Page) -> List<Cell> {
+  proved require @is_within(page)
+
+  page.cells(@start, @end)
+}
 
 // Whether `position` is between two of the row's cells.
 pub fn Place.surrounds(self, position: Size) -> Bool { @start < position < @end }
@@ -47,7 +53,7 @@ pub fn Place.surrounds(self, position: Size) -> Bool { @start < position < @end 
 // A row has as many whole words as fit. A word is split only if it fills the display.
 fn row_end(page: Page, width: Width, start: Size) -> Size {
   require start <= page.marks.size
-  claim start <= result <= page.marks.size and result - start <= width
+  claim page.has_one_line_at(start, result) and result - start <= width
 
   var end = start + width
   for position in start..start + width + 1 {
@@ -135,8 +141,8 @@ pub fn Place.is_clear_of(self, page: Page, splice: Splice) -> Bool {
 // Where this place is on `page`, to which the splice has been applied.
 pub fn Place.follow(self, page: Page, width: Width, splice: Splice) -> Place {
   claim every before: Page {
-    if page.results_from(before, splice) and @end <= before.marks.size {
-      result.end <= page.marks.size
+    if page.results_from(before, splice) and @is_within(before) {
+      result.is_within(page)
         and (not @is_spared_by(before, splice) or result.feels_like(page, self, before))
     }
   }

@@ -38,8 +38,9 @@ pub fn Reader.new(page: Page, width: Width) -> Reader {
   Reader { width, place: around(page, width, 1) }
 }
 
+// The row on the display lies within one line of the page, and so does the one to go back to.
 pub spec fn Reader.is_within(self, page: Page) -> Bool {
-  @place.end <= page.marks.size and (@bookmark?.end else 0) <= page.marks.size
+  @place.is_within(page) and if @bookmark is some(row) { row.is_within(page) }
 }
 
 // The cell at `position` is on the display, or a notice leads to it.

@@ -9,6 +9,8 @@ import ./place { Place }
 // `splices` are one edit's changes to the words of a line, in order. The result changes the same
 // words, and differs only in its blanks.
 pub fn make_way(page: Page, rows: [Place], splices: [Splice]) -> List<Splice> {
+  proved require every row in rows { row.is_within(page) }
+
   // The edit is judged as a whole. If it turns the "kat" on a display into "black cat", then "cat"
   // belongs ahead of the cursor too.
   spared = rows.filter(row => {
@@ -30,6 +32,8 @@ pub fn make_way(page: Page, rows: [Place], splices: [Splice]) -> List<Splice> {
 
 // A row keeps its line's indent, and one that has no words is left whole.
 fn without_outer_blanks(page: Page, row: Place) -> Place {
+  proved require row.is_within(page)
+
   cells = row.cells(page)
   first = cells.find_where(cell => cell != blank) else return row
   last = cells.find_last_where(cell => cell != blank) else return row
