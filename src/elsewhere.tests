@@ -1,7 +1,7 @@
 // Draws lessons with many blanks and narrow displays, and checks each print edit against the rules
 // for edits elsewhere. Those are judged here by words alone, and never by the edit's splices.
 import random
-import ./braille_table { BrailleTable }
+import ./braille_table { BrailleTable, Rule }
 import ./cells { blank, Cell }
 import ./classroom { Classroom }
 import ./helpers { english }
@@ -16,14 +16,34 @@ const pupils = ["ann", "bo", "cy"]
 const moves: List<Move> = [:next, :previous, :top, :bottom, :left, :right, :route(0), :visit, :back]
 
 // No cell is written twice in a lesson, so any cell tells which word it's from.
-type Lesson { room: Classroom = Classroom.new(), rng: random.Rng, last_cell: Cell = 64 }
+type Lesson {
+  room: Classroom = Classroom.new(),
+  rng: random.Rng,
+  last_cell: Cell = 64,
+  // Whether it uses `twin_table`, in which the pupils type only cells that print is never written
+  // with.
+  has_twins: Bool = false,
+}
+
+// Each even cell and the odd one after it read as the same letter, which is written with the even
+// one.
+fn twin_table() -> BrailleTable {
+  BrailleTable(List.filled_by(252, index => {
+    letter = Char.of(u32(0x4e00 + index / 2)) else panic("it's a Chinese character")
+    Rule { kind: :letter, after: :anything, print: "{letter}", cells: [u8(index + 2)] }
+  }))
+}
 
 // What a pupil types when they carry on after an edit. No lesson gets as far as this cell.
 const probe: Cell = 255
 
 fn Lesson.new_cell(edit self) -> Cell {
-  @last_cell += 1
+  @last_cell += if @has_twins { 2 } else { 1 }
   @last_cell
+}
+
+fn Lesson.typed_cell(edit self) -> Cell {
+  @new_cell() + if @has_twins { 1 } else { 0 }
 }
 
 fn Lesson.press_key(edit self) {
@@ -32,7 +52,7 @@ fn Lesson.press_key(edit self) {
     0 => @room.strike(name, :enter)
     1..=3 => @room.join(name, @rng.between(1, 8))
     4..=7 => @room.strike(name, :backspace) catch :edge {}
-    8..=15 => @room.strike(name, :cells([@new_cell()]))
+    8..=15 => @room.strike(name, :cells([@typed_cell()]))
     16..=27 => @room.strike(name, :cells([blank]))
     else => @room.move(name, moves[@rng.below(moves.size)]) catch _ {}
   }
@@ -108,6 +128,11 @@ fn check_display(before: Classroom, take after: Classroom, name: Str, rewrite: R
   }
 }
 
+// The cells of every line but `line`, blanks included.
+fn other_lines(page: Page, line: Line) -> List<List<Cell>> {
+  lines_of(page).filter(other => other.id != line.id).map(other => other.cells)
+}
+
 fn Lesson.edit_in_print(edit self, braille: BrailleTable) {
   rewrite = @draw_rewrite()
   quoted = rewrite.line.print(braille)
@@ -118,6 +143,7 @@ fn Lesson.edit_in_print(edit self, braille: BrailleTable) {
   var after = copy @room
   line = lines_of(after.page).first_where(line => line.id == rewrite.line.id) else panic("no line")
   expect line.words().map(word => word.cells) == rewrite.words
+  expect other_lines(after.page, line) == other_lines(before.page, line)
 
   for name in pupils {
     if written != quoted and rewrite.is_elsewhere(before.page, before.reader(name).place) {
@@ -187,16 +213,31 @@ fn check_corrections(room: Classroom, braille: BrailleTable, line: Line, name: S
   }
 }
 
+fn Lesson.run(edit self, braille: BrailleTable) {
+  for name in pupils { @room.join(name, @rng.between(1, 8)) }
+  for _ in 0..10 {
+    for _ in 0..8 { @press_key() }
+    @edit_in_print(braille)
+    for line in lines_of(@room.page) { check_line_edits(@room, braille, line) }
+  }
+}
+
 test "a print edit elsewhere waits, and disturbs no pupil's places or sentence" (seed: u32) {
   braille = english()
   for index in 0..10 {
     var lesson = Lesson { rng: random.stream(seed, index) }
-    for name in pupils { lesson.room.join(name, lesson.rng.between(1, 8)) }
-    for _ in 0..10 {
-      for _ in 0..8 { lesson.press_key() }
-      lesson.edit_in_print(braille)
-      for line in lines_of(lesson.room.page) { check_line_edits(lesson.room, braille, line) }
-    }
+    lesson.run(braille)
+  }
+}
+
+test "a print edit that adds or removes words keeps a pupil's own spelling of the rest" (
+  seed: u32,
+) {
+  braille = twin_table()
+  expect translate.to_cells(braille, to_print(braille, [3, 5])) == [2, 4]
+  for index in 0..10 {
+    var lesson = Lesson { rng: random.stream(seed, index), last_cell: 0, has_twins: true }
+    lesson.run(braille)
   }
 }
 

@@ -131,6 +131,7 @@ test "an edit that can't be placed or translated is refused" {
   expect apply(edit room, braille, :add(words("a café"))) fails :no_braille("café")
   expect apply(edit room, braille, :add(["a".repeat(101)])) fails :too_long
   expect apply(edit room, braille, :add(words("a ".repeat(1_001)))) fails :too_long
+  expect apply(edit room, braille, :change(1, [], words("a ".repeat(1_001)))) fails :too_long
 }
 
 // ## Blanks at the edges of a display
@@ -223,12 +224,32 @@ type Step =
   | removes(line: Few)
   | rewrites(line: Few, List<Vocabulary>)
   | corrects(line: Few, word: Few, Vocabulary)
+  | adds_word(line: Few, before: Few, Vocabulary)
+  | appends(line: Few, List<Vocabulary>)
+  | removes_word(line: Few, word: Few)
 
 fn names(vocabulary: [Vocabulary]) -> List<Text> { vocabulary.map(word => "{word}") }
 
-// Takes a step. If it's in print, the page then has to read as that edit to plain text would.
+// The cells of every word on the page, in order.
+fn spellings(room: Classroom) -> List<List<u8>> {
+  lines_of(room.page).flat_map(line => line.words().map(word => word.cells))
+}
+
+// Whether `longer` is `shorter` with some words put in.
+fn has_in_order(longer: [List<u8>], shorter: [List<u8>]) -> Bool {
+  var found = 0
+  for word in longer {
+    if shorter.get(found) == word { found += 1 }
+  }
+
+  found == shorter.size
+}
+
+// Takes a step. If it's in print, the page then has to read as that edit to plain text would, and
+// adding or removing words has to leave the others spelled as they were.
 fn take_step(edit room: Classroom, braille: BrailleTable, name: Str, step: Step) {
   lines = lines_of(room.page)
+  spelled = spellings(room)
   var text = lines.map(line => line.print(braille))
   match step {
     :types(typing) => return room.strike(name, :cells(from_patterns(typing.patterns) else []))
@@ -267,9 +288,32 @@ fn take_step(edit room: Classroom, braille: BrailleTable, name: Str, step: Step)
         if quoted[index] == text[at][index] { expect after[index].cells == before.cells }
       }
     }
+    :adds_word(line, before, new) => {
+      at = line % lines.size
+      quoted = text[at]
+      text[at].insert(before % (quoted.size + 1), new.name)
+      apply(edit room, braille, :change(lines[at].id, quoted, text[at]))
+    }
+    :appends(line, new) => {
+      at = line % lines.size
+      apply(edit room, braille, :change(lines[at].id, [], names(new)))
+      text[at].append(names(new))
+    }
+    :removes_word(line, word) => {
+      at = line % lines.size
+      quoted = text[at]
+      if quoted.is_empty() { return }
+      _ = text[at].remove(word % quoted.size)
+      apply(edit room, braille, :change(lines[at].id, quoted, text[at]))
+    }
   }
 
   expect lines_of(room.page).map(line => line.print(braille)) == text
+  if step is :adds(_) | :inserts(_, _) | :adds_word(_, _, _) | :appends(_, _) {
+    expect has_in_order(spellings(room), spelled)
+  } else if step is :removes(_) | :removes_word(_, _) {
+    expect has_in_order(spelled, spellings(room))
+  }
 }
 
 test "in any lesson, print edits do what they say, and every notice can be read" (
