@@ -1,7 +1,7 @@
 // These tests run the real main on a simulated network, disk and clock.
 import tasks
 import server/scenarios {
-  checkpoint, power_loss, send_sigterm, set_disk_fault, start, wait, write_bytes,
+  checkpoint, power_loss, kill, send_sigterm, set_disk_fault, start, wait, write_bytes, write_file,
 }
 import ./helpers { english_file }
 
@@ -300,6 +300,79 @@ test "whatever fails, an edit is saved whole or not at all, and a confirmed one 
 test "an edit is saved whole when its connection is reset during a slow save" {
   faults = "random_fault(step, 1), random_fault(step, 2), random_fault(step, 4)"
   check_edit_under_faults("{faults}, order(3368435552), dice(100517035479)")
+}
+
+test "whatever fails, a pupil's confirmed cells are kept, in order and with their cursor" {
+  with_server(() => {
+    _ = join_braille("asha", 20)
+    reply = simulate(() => send("asha", "type ⠓\ntype ⠊"))
+    confirmed = reply.lines().count(line => line == "ok")
+    if confirmed < 2 { wait(10s) }  // A cell may still be on its way to the disk.
+
+    power_loss()
+    start([])
+    greetings = ["row 0", "row 1 ⠓", "row 2 ⠓⠊"].map(row => "{row}\nnotices 0\nok")
+    expect greetings[confirmed..].has(send("later", "braille {token("asha")} 20"))
+  })
+}
+
+type Stop = power_cut | crash | shutdown
+
+fn restart(stop: Stop) {
+  match stop {
+    :power_cut => power_loss()
+    :crash => kill()
+    :shutdown => send_sigterm()
+  }
+
+  start([])
+}
+
+test "waiting notices and the place to go back to survive a restart" {
+  with_server(() => {
+    _ = join_print("teacher")
+    _ = send("teacher", "add my kat\nadd hen\nadd pig\nadd cub")
+    _ = join_braille("asha", 6)
+    _ = send("asha", "right")
+    _ = send("teacher", "change 2 | hen | bat\nchange 3 | pig | mug\nremove 4 | cub")
+    expect receive("asha").ends_with("notices 2")
+    expect send("asha", "visit") == "row 0 ⠃⠁⠞\nnotices 1\nok"
+
+    restart(each(Stop.all))
+    expect send("later", "braille {token("asha")} 6") == "row 0 ⠃⠁⠞\nnotices 1\nok"
+
+    // The removal was joined to the change before it, and still waits once that has been read.
+    expect send("later", "next") == "row 0 ⠍⠥⠛\nok"
+    expect send("later", "visit") == "row 3 ⠍⠥⠛\nnotices 0\nok"
+    expect send("later", "back") == "row 1 ⠍⠽\u{2800}⠅⠁⠞\nok"
+  })
+}
+
+test "a change that's made after a restart waits for a pupil who hasn't come back yet" {
+  with_server(() => {
+    begin_lesson(6, "134-13456-0-14-1-2345")
+    restart(each(Stop.all))
+    _ = join_print("parent")
+    expect send("parent", "insert 1 | Pets") == "line 2 after 0 | Pets\nok"
+    expect send("later", "braille {token("asha")} 6") == "row 6 ⠍⠽\u{2800}⠉⠁⠞\nnotices 1\nok"
+  })
+}
+
+test "after a restart with another table, the cells stay and the print is read by that table" {
+  with_server(() => {
+    begin_lesson(5, "14-1-456")
+    expect send("teacher", "add the cat") == "line 2 after 1 | the cat\nok"
+
+    write_file("table.txt", "letter k 14\nletter a 1\nletter t 2345\nletter r 456\n")
+    restart(:shutdown)
+    expect join_print("parent") == "line 1 after 0 | kar\nline 2 after 1 | [2346] kat\nok"
+    expect send("later", "braille {token("asha")} 5") == "row 3 ⠉⠁⠸\nnotices 1\nok"
+
+    expect send("parent", "change 2 | cat | rat") == "error no_match"
+    expect send("parent", "change 2 | kat | the") == "error no_braille the"
+    expect send("parent", "change 2 | kat | rat") == "line 2 after 1 | [2346] rat\nok"
+    expect send("later", "visit") == "row 0 ⠮\u{2800}⠸⠁⠞\nnotices 0\nok"
+  })
 }
 
 test "a cell that can't be saved ends the connection, and nobody sees it" {
