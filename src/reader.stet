@@ -55,7 +55,20 @@ pub spec fn Reader.is_told_of_removal(self, page: Page, position: Size) -> Bool 
 
 // A change that's on the display isn't counted. But it's only marked as read by the reader's own
 // keys, since they may be away, and a later edit may push it off the display.
-pub fn Reader.notice_count(self, page: Page) -> Size { @notices.count_beyond(page, @place) }
+pub fn Reader.notice_count(self, page: Page) -> Size {
+  // When it's 0, every changed cell and every removal that's waiting is on the display.
+  claim every position: Size {
+    if result == 0 and @is_told_of(position) and page.is_raised(position) {
+      @place.start <= position < @place.end
+    }
+  }
+
+  claim every position: Size {
+    if result == 0 and @is_told_of_removal(page, position) { @place.start < position < @place.end }
+  }
+
+  @notices.count_beyond(page, @place)
+}
 
 pub fn Reader.set_width(edit self, page: Page, width: Width) {
   claim @width == width and identical(@notices, old @notices)
