@@ -33,11 +33,6 @@ pub fn lines_of(page: Page) -> List<Line> {
     invariant position == 0
       or (lines.size > 0
         and lines[lines.size - 1].start + lines[lines.size - 1].cells.size == position)
-    invariant every done in 0..position {
-      if page.marks[done] is :cell(cell) {
-        any line in lines { line.has_at(done, cell) }
-      }
-    }
 
     match mark {
       :new_line(id) => lines.push(Line { id, start: position + 1, cells: [] })

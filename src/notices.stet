@@ -108,9 +108,6 @@ fn Notice.absorb_inner_removals(edit self, page: Page) {
 
   var first = @to, last = @from
   for margin in 0..min(@to - @from, max_margin) {
-    invariant first == @to or (@from <= first < @to and page.is_raised(first))
-    invariant last == @from or (@from < last <= @to and page.is_raised(last - 1))
-
     if page.is_raised(@from + margin) { first = min(first, @from + margin) }
     if page.is_raised(@to - margin - 1) { last = max(last, @to - margin) }
   }

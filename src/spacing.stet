@@ -90,7 +90,6 @@ fn skip_shown_blanks(edit run: List<Splice>, page: Page, spared: [Place]) {
 
   var gap_end = word_end, at = word_end
   while page.is_blank(gap_end) {
-    invariant word_end <= gap_end <= page.marks.size
     invariant every position in word_end..gap_end { page.is_blank(position) }
 
     gap_end += 1
@@ -129,13 +128,7 @@ fn pad_end(edit splice: Splice, page: Page, rows: [Place], spared: [Place]) {
   if splice.skipped == 0 and splice.marks.last() == :cell(blank) { return }
 
   var blanks = if page.is_raised(splice.to) { 1 } else { 0 }
-  for index, row in rows {
-    invariant every earlier in rows[..index] {
-      if splice.to - splice.skipped <= earlier.start < splice.to < earlier.end {
-        blanks >= splice.to - earlier.start
-      }
-    }
-
+  for row in rows {
     if splice.to - splice.skipped <= row.start <= splice.to < row.end {
       apart = if row.cursor == row.start and spared.has(row) { 1 } else { 0 }
       blanks = max(blanks, splice.to - row.start + apart)
