@@ -7,6 +7,9 @@
 - **What if rules 8 and 9 clash?** In the middle of a line, a pupil's space can move their display
   on to the words after the cursor. A word that's added at that spot can't go after the cursor
   without changing the display, so it goes ahead of the cursor, and apart from it.
+- **Does a removal in the middle of a longer change need a visit of its own?** It's taken not to, and
+  is read along with the cells on both sides of it. Otherwise each slip that a pupil mends as they
+  type could leave the others a notice. A removal at either end of a change does wait.
 
 ## Rules that must always hold
 1. My cells stay exactly as I typed them, mistakes included, until someone edits that word.
@@ -39,12 +42,13 @@
   That goes for words that were written in print too.
 - A pupil starts at the top of the page, and notices wait for them from their first sign-in on.
 - Signing in for braille again ends that person's older braille connection.
-- Changes that touch count as one notice. But one that only adds blanks or line breaks isn't joined to
-  a change on the display if it would then pass as read. Past 100
-  notices, a new one is joined to the nearest.
-- Reading through a change ends its notice, and a long one waits until all of it has been read. A
-  removal waits until it's visited, or is read between two cells of a row, even if a change beside it
-  has been read. One in the middle of a longer change is read along with that.
+- Changes that touch count as one notice. But one that only adds blanks or line breaks isn't joined
+  to a change on the display if it would then pass as read. Past 100 notices, a new one is joined to
+  the nearest.
+- Reading through a change ends its notice, and a long one waits until all of it has been read. Blanks
+  and line breaks at its ends are read with it.
+- A removal waits until it's visited, or is read between two cells of a row. Once the change that it
+  was joined to has been read, it counts as a notice by itself. A visit to that change takes it in.
 - When an edit lands on a display, the display follows the cursor if it can't keep both that and its
   first cell. An empty display shows whatever is written where it stands.
 - A pupil whose line is removed lands at the end of the line above, or else at the top of the page.

@@ -89,23 +89,40 @@ The signs are `number_sign DOTS`, `capital_sign DOTS` and `letter_sign DOTS`, an
 a tie goes to the kind that's listed first. Print is written with the longest entries that read back.
 
 ## What's proved
-- Typed cells go in at the cursor exactly as given, and displace nothing. Any edit keeps every cell
-  outside the stretches that it replaces. That a print edit picks only the changed words is tested.
-- When someone else replaces a stretch before or after the cells on a pupil's display, those cells
-  and the cursor stay as they were. So do those of the place that `back` returns to. That a print edit
-  elsewhere keeps the blanks at a display's ends, and stays out of the way of what the pupil types
-  next, is only tested.
-- Each new cell with a dot is on every other pupil's display, or has a notice there. No move or edit
-  takes its notice away unless it's on the display or is itself replaced. Notices of removals, and
-  where a visit leads, are only tested.
-- A row is never wider than its display, and `next` passes over at most one blank or line break.
-- Each cell of a word is read once, in order, by an entry that has some print. That the right entry or
-  the right dot numbers are chosen is only tested.
+The numbers are those of the rules in NOTES.md. The proofs are about the classroom in memory. They
+start once a request has been parsed, and end before a reply is written or anything is saved.
 
-**Checked on every call:** the cells for a word of print read back as that word, or the edit is refused.
+- **Cells (1).** Typed cells go in at the cursor exactly as given. `enter` adds one line break there,
+  and `backspace` removes the one cell or line break before it. Nothing else on the page changes, and
+  a stroke is refused only on a full page or with nothing to remove. A print edit keeps every cell
+  outside the stretches that it replaces. That it picks only the changed words is tested.
+- **Displays (2, 8).** When someone else replaces a stretch before or after the cells on a pupil's
+  display, those cells and the cursor stay as they were. So do those of the place that `back` returns
+  to, whoever edits. That includes a display that begins among blanks which an added word was moved
+  past, if the word ends with the same blanks, and the spacing is proved to write those. This is
+  proved a stretch at a time. That a whole print edit elsewhere keeps its stretches off a display is
+  only tested, and so are empty displays and rule 9.
+- **Notices (3).** Each new cell with a dot is on every other pupil's display, or has a notice there.
+  No key, edit or sign-in takes that notice away unless the cell is on the display or is replaced.
+  Each removal is between two cells of the display, or has a notice. It keeps that until it's between
+  two cells of the display, or a visit shows the cells next to it, or it becomes part of a change
+  that lies on both sides of it. The count is 0 only if all of these are on the display. Notices of
+  added blanks and line breaks, the order of visits, and that visits come to an end are only tested.
+- **Going back (3).** The place that a pupil left for a visit is kept until `back` or `stay`, and
+  `back` always returns to it.
+- **Rows (6).** A row is never wider than its display, and lies within one line, so reading its cells
+  can't panic. The `next` key is refused only at the end of the page, always gets further, and passes
+  over at most one blank or line break. `previous` and wrapping at whole words are only tested.
+- **Print (5).** Splitting the page into lines, and a line into words, leaves out no cell with a dot.
+  Each cell of a word is read once, in order, by an entry that has some print. That the right entry or
+  the right dot numbers are chosen, and that a print client is sent every word, is only tested.
 
-**Only tested:** all the rest, including the table's format, the protocol, sign-in, simultaneous edits,
-and that confirmed edits survive crashes and power cuts.
+**Checked on every call (4):** the cells for a word of print read back as that word, or the edit is
+refused.
+
+**Only tested:** all the rest, including the table's format, the protocol, sign-in, simultaneous edits
+and a restart with another table. So is that confirmed edits, notices and places survive crashes and
+power cuts (7).
 
 ## The code
 | In src/ | |
