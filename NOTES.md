@@ -47,8 +47,8 @@
   the nearest.
 - Reading through a change ends its notice, and a long one waits until all of it has been read. Blanks
   and line breaks at its ends are read with it.
-- A removal waits until it's visited, or is read between two cells of a row. Once the change that it
-  was joined to has been read, it counts as a notice by itself. A visit to that change takes it in.
+- A removal waits until it's visited, or is read between two cells of a row. A visit to a change takes
+  in the removals at its ends. If that change is only read, each of them is then a notice by itself.
 - When an edit lands on a display, the display follows the cursor if it can't keep both that and its
   first cell. An empty display shows whatever is written where it stands.
 - A pupil whose line is removed lands at the end of the line above, or else at the top of the page.

@@ -59,6 +59,8 @@ fn Notice.touches(self, row: Place) -> Bool { @to >= row.start and @from <= row.
 fn Notice.joined_to(take self, other: Notice) -> Notice {
   var removals = (@removals + other.removals).sorted()
   removals.dedup()
+
+  // allow(slow-guard): a notice keeps only the few removals at its ends.
   Notice { from: min(@from, other.from), to: max(@to, other.to), removals }
 }
 
