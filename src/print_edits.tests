@@ -169,6 +169,15 @@ test "when a word on a display is turned into two, both go ahead of the cursor" 
   expect display(room, "ann") == "⠍⠽ ⠋⠁⠞ ⠉⠁⠞ |"
 }
 
+test "a pupil carries on after both of the words that their last word was split into" {
+  var room = Classroom.new()
+  type_as(edit room, "ann", 12, "⠍⠽⠉⠁⠞")
+  apply(edit room, english(), :change(1, words("mycat"), words("my cat")))
+  expect display(room, "ann") == "⠍⠽ ⠉⠁⠞|"
+  type_as(edit room, "ann", 12, " ⠎⠁⠞")
+  expect first_line(room) == "my cat sat"
+}
+
 test "an added word stays off two displays that share the blanks where it goes" {
   var room = Classroom.new()
   type_as(edit room, "bo", 5, "  ⠎⠁⠞")
