@@ -128,6 +128,23 @@ fn check_display(before: Classroom, take after: Classroom, name: Str, rewrite: R
   }
 }
 
+// A cursor that was in or after the last of some replaced words is after all that replaced them,
+// whether or not the edit is on the display.
+fn check_cursor(before: Classroom, after: Classroom, name: Str, rewrite: Rewrite) {
+  was = before.reader(name).place.cursor
+  if was > rewrite.line.end() { return }
+
+  old_words = rewrite.line.words()
+  own = old_words.find_last_where(word => word.start < was) else return
+  if rewrite.words.has(old_words[own].cells) { return }
+  if old_words.get(own + 1) is some(next) and not rewrite.words.has(next.cells) { return }
+
+  cursor = after.reader(name).place.cursor
+  line = lines_of(after.page).first_where(line => line.id == rewrite.line.id) else panic("no line")
+  following = line.words().first_where(word => word.end() > cursor) else return
+  expect not rewrite.is_added(following.cells[0])
+}
+
 // The cells of every line but `line`, blanks included.
 fn other_lines(page: Page, line: Line) -> List<List<Cell>> {
   lines_of(page).filter(other => other.id != line.id).map(other => other.cells)
@@ -151,9 +168,11 @@ fn Lesson.edit_in_print(edit self, braille: BrailleTable) {
     }
 
     check_display(before, after, name, rewrite)
+    check_cursor(before, after, name, rewrite)
     before.move(name, :back) catch :not_visiting { continue }
     after.move(name, :back)
     check_display(before, after, name, rewrite)
+    check_cursor(before, after, name, rewrite)
   }
 }
 
