@@ -35,6 +35,7 @@
 - A braille edit is on a display if it removes one of its cells or comes between two. The same goes
   for a print edit and a display of blanks alone. A removed word takes the blank after it, unless
   rule 8 keeps that.
+- A cursor in or after a word that's replaced ends up after all of the words that replace it.
 - A print edit writes extra blanks beside its words where rules 8 and 9 need them.
 - Print that the table can't write is refused, and the refusal names the word.
 - Everyone who has a token may edit any word, from either side.

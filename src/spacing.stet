@@ -18,16 +18,16 @@ pub fn make_way(page: Page, rows: [Place], splices: [Splice]) -> List<Splice> {
     splices.all(splice => words.is_clear_of(page, splice))
   })
 
-  var runs = touching_runs(splices)
-  for edit run in runs {
-    if run[0].marks.is_empty() {
-      keep_shown_blank(edit run[run.size - 1], spared)
+  var spaced = join_touching(splices)
+  for edit splice in spaced {
+    if splice.marks.is_empty() {
+      keep_shown_blank(edit splice, spared)
     } else {
-      space_words(edit run, page, rows, spared)
+      space_words(edit splice, page, rows, spared)
     }
   }
 
-  runs.join([])
+  spaced
 }
 
 // A row keeps its line's indent, and one that has no words is left whole.
@@ -42,15 +42,19 @@ fn without_outer_blanks(page: Page, row: Place) -> Place {
   Place { start, cursor: start, end: row.start + last + 1 }
 }
 
-// Each run either removes neighboring words, or writes some.
-fn touching_runs(splices: [Splice]) -> List<List<Splice>> {
-  var runs = List<List<Splice>>()
-  for index, splice in splices {
-    if index == 0 or splices[index - 1].to < splice.from { runs.push([]) }
-    runs[runs.size - 1].push(splice)
+// Words that replace another go in as one splice, which carries a cursor after it past them all.
+fn join_touching(splices: [Splice]) -> List<Splice> {
+  var joined = List<Splice>()
+  for splice in splices {
+    if edit joined.last() is some(last) and last.to == splice.from {
+      last.to = splice.to
+      last.marks.extend(splice.marks)
+    } else {
+      joined.push(splice)
+    }
   }
 
-  runs
+  joined
 }
 
 // A removed word leaves the blank after it, if a row begins with that.
@@ -58,34 +62,30 @@ fn keep_shown_blank(edit removal: Splice, spared: [Place]) {
   if spared.any(row => row.start == removal.to - 1) { removal.to -= 1 }
 }
 
-// The run's last splice is applied first, and so it's the one that meets the rows as they are now.
-fn space_words(edit run: List<Splice>, page: Page, rows: [Place], spared: [Place]) {
-  require not run.is_empty()
-
+fn space_words(edit splice: Splice, page: Page, rows: [Place], spared: [Place]) {
   // Words that are added after another stay off each row that begins after it, however many blanks
   // they skip. They also stay off each spared row that has only blanks after it.
   claim every word_end: Size {
-    if (old run)[0].from == word_end and page.is_raised(word_end - 1) {
-      last = run[run.size - 1]
+    if old splice.from == word_end and page.is_raised(word_end - 1) {
       (every row in rows {
-        if word_end <= row.start < row.end { row.is_spared_by(page, last) }
+        if word_end <= row.start < row.end { row.is_spared_by(page, splice) }
       })
         and every row in spared {
           if every position in word_end..row.end { page.is_blank(position) } {
-            row.end <= last.from
+            row.end <= splice.from
           }
         }
     }
   }
 
-  skip_shown_blanks(edit run, page, spared)
-  pad_start(edit run[0], spared)
-  pad_end(edit run[run.size - 1], page, rows, spared)
+  skip_shown_blanks(edit splice, page, spared)
+  pad_start(edit splice, spared)
+  pad_end(edit splice, page, rows, spared)
 }
 
 // Words that are added after another go beyond each row that ends in the blanks there.
-fn skip_shown_blanks(edit run: List<Splice>, page: Page, spared: [Place]) {
-  word_end = run[0].from
+fn skip_shown_blanks(edit splice: Splice, page: Page, spared: [Place]) {
+  word_end = splice.from
   if not page.is_raised(word_end - 1) { return }
 
   var gap_end = word_end, at = word_end
@@ -102,7 +102,7 @@ fn skip_shown_blanks(edit run: List<Splice>, page: Page, spared: [Place]) {
     if at < row.end <= gap_end { at = row.end }
   }
 
-  run = run.map(splice => Splice { ..splice, from: at, to: at, skipped: at - word_end })
+  splice = Splice { ..splice, from: at, to: at, skipped: at - word_end }
 }
 
 // Keeps the new words apart from a cursor that's just ahead of them.
