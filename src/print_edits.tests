@@ -206,6 +206,42 @@ test "a pupil's cells don't run into a word that replaced the one just beyond th
   expect first_line(room) == "cat sat up"
 }
 
+// ## Notices at the end of a line
+
+// Ann has typed "my cat" and is still there. The line below hers has "hen".
+fn above_a_line(width: Int) -> Classroom {
+  var room = typed("⠍⠽ ⠉⠁⠞\n⠓⠢", width)
+  room.move("ann", :route(6))
+  room
+}
+
+test "a line that's removed or added below a pupil waits while they carry on typing" {
+  var room = above_a_line(12)
+  apply(edit room, english(), each(PrintEdit.remove(2, words("hen")), PrintEdit.insert(2, [])))
+  for pattern in ["⠎", " ", "⠎"] {
+    type_as(edit room, "ann", 12, pattern)
+    expect room.reader("ann").notice_count(room.page) == 1
+  }
+
+  room.move("ann", :visit)
+  expect room.reader("ann").notices.waiting.is_empty()
+}
+
+test "a removed line waits when the line above it is corrected and lengthened in print" {
+  var room = above_a_line(12)
+  apply(edit room, english(), :remove(2, words("hen")))
+  apply(edit room, english(), :change(1, words("my cat"), words("a cat sat")))
+  expect display(room, "ann") == "⠁ ⠉⠁⠞| ⠎⠁⠞" and room.reader("ann").notice_count(room.page) == 1
+}
+
+test "a visit leads to a remark, and not to what the pupil has typed ahead of it since" {
+  var room = above_a_line(6)
+  apply(edit room, english(), :change(1, [], words("well done")))
+  type_as(edit room, "ann", 6, " ⠎⠁⠞ ⠕⠝ ⠍⠽ ⠍⠁⠞")
+  room.move("ann", :visit)
+  expect display(room, "ann") == "|⠺⠑⠇⠇"
+}
+
 // ## Whole lessons
 
 type Few = Int where 0 <= it <= 4
