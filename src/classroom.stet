@@ -120,6 +120,17 @@ pub fn Classroom.apply(edit self, splice: Splice, typist: Str?) {
     }
   }
 
+  // A removal at the end of a line, as of the line below, is still at its end when the pupil types
+  // there or words are added in print. No row has cells on both sides of that spot.
+  claim every name, was in old @readers {
+    is_writing_on = name == typist or (typist is none and splice.marks.first() is some(:cell(_)))
+    is_at_line_end = 0 < splice.from == splice.to and (old @page).is_line_end(splice.from)
+    if succeeds and is_writing_on and is_at_line_end and was.notices.have_removal(splice.from) {
+      @readers.get(name) is some(reader)
+        and reader.notices.lead_to_removal(@page, splice.from + splice.marks.size)
+    }
+  }
+
   @page.apply(splice)
   for name, edit reader in @readers { reader.follow(@page, splice, name == typist) }
 }

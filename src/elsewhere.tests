@@ -186,8 +186,27 @@ fn check_line_edits(room: Classroom, braille: BrailleTable, line: Line) {
       if was.start == was.end or line.start <= was.start <= line.end() { continue }
       expect after.reader(name).place.cells(after.page) == was.cells(room.page)
       expect after.reader(name).notice_count(after.page) > 0
+      check_writing_on(after, braille, name)
     }
   }
+}
+
+// A change to another line is waiting, and nothing that's written on the pupil's own ends that.
+fn check_writing_on(room: Classroom, braille: BrailleTable, name: Str) {
+  var typed = copy room
+  for cell in [probe, blank, probe] {
+    typed.strike(name, :cells([cell]))
+    expect typed.reader(name).notice_count(typed.page) > 0
+  }
+
+  cursor = room.reader(name).place.cursor
+  line = lines_of(room.page).last_where(line => line.start <= cursor) else panic("no line")
+  var lengthened = copy room
+  print_edits.apply(edit lengthened, braille, :change(line.id, [], [to_print(braille, [probe])]))
+
+  // On a display that has room for all of the line.
+  lengthened.join(name, 255)
+  expect lengthened.reader(name).notice_count(lengthened.page) > 0
 }
 
 // Tries each kind of stroke by one pupil, which has to wait for the others if it's off their row.
