@@ -50,6 +50,8 @@
   and line breaks at its ends are read with it.
 - A removal waits until it's visited, or is read between two cells of a row. A visit to a change takes
   in the removals at its ends. If that change is only read, each of them is then a notice by itself.
+- What a pupil types goes ahead of a notice that waits at their cursor, except at the start of a row.
+  So do words that are added to the end of a line in print.
 - When an edit lands on a display, the display follows the cursor if it can't keep both that and its
   first cell. An empty display shows whatever is written where it stands.
 - A pupil whose line is removed lands at the end of the line above, or else at the top of the page.

@@ -106,7 +106,8 @@ start once a request has been parsed, and end before a reply is written or anyth
   No key, edit or sign-in takes that notice away unless the cell is on the display or is replaced.
   Each removal is between two cells of the display, or has a notice. It keeps that until it's between
   two cells of the display, or a visit shows the cells next to it, or it becomes part of a change
-  that lies on both sides of it. The count is 0 only if all of these are on the display. Notices of
+  that lies on both sides of it. One at the end of a line stays at its end when the pupil types there
+  or words are added there in print. The count is 0 only if all of these are on the display. Notices of
   added blanks and line breaks, the order of visits, and that visits come to an end are only tested.
 - **Going back (3).** The place that a pupil left for a visit is kept until `back` or `stay`, and
   `back` always returns to it.

@@ -2,7 +2,7 @@
 import bytes { Bytes }
 import ./page { Page, Splice }
 import ./place { Place, Width }
-import ./reader { Move, Reader, Stroke }
+import ./reader { Author, Move, Reader, Stroke }
 
 // A reader is kept while they're away, so that they come back to the same words.
 pub type Classroom { pub readonly page: Page = Page.new(), readers: Map<Text, Reader> = Map() }
@@ -132,5 +132,9 @@ pub fn Classroom.apply(edit self, splice: Splice, typist: Str?) {
   }
 
   @page.apply(splice)
-  for name, edit reader in @readers { reader.follow(@page, splice, name == typist) }
+  for name, edit reader in @readers { reader.follow(@page, splice, author(name, typist)) }
+}
+
+fn author(name: Str, typist: Str?) -> Author {
+  if typist is none { :print } else if name == typist { :this_reader } else { :other_reader }
 }

@@ -186,27 +186,35 @@ fn check_line_edits(room: Classroom, braille: BrailleTable, line: Line) {
       if was.start == was.end or line.start <= was.start <= line.end() { continue }
       expect after.reader(name).place.cells(after.page) == was.cells(room.page)
       expect after.reader(name).notice_count(after.page) > 0
-      check_writing_on(after, braille, name)
+
+      // A removal has to go on waiting. An added line break is read with any change that it
+      // touches.
+      is_removal = line_edit is :remove(_, _)
+      is_joined = room.reader(name).notices.waiting
+        .any(notice => { notice.from < line.start <= notice.to + 1 })
+      if is_removal or not is_joined { check_typing_on(after, name) }
+      if is_removal { check_lengthening(after, braille, name) }
     }
   }
 }
 
-// A change to another line is waiting, and nothing that's written on the pupil's own ends that.
-fn check_writing_on(room: Classroom, braille: BrailleTable, name: Str) {
-  var typed = copy room
+// In these two, a change to another line is waiting, and writing on the pupil's own doesn't end
+// that.
+fn check_typing_on(take room: Classroom, name: Str) {
   for cell in [probe, blank, probe] {
-    typed.strike(name, :cells([cell]))
-    expect typed.reader(name).notice_count(typed.page) > 0
+    room.strike(name, :cells([cell]))
+    expect room.reader(name).notice_count(room.page) > 0
   }
+}
 
+fn check_lengthening(take room: Classroom, braille: BrailleTable, name: Str) {
   cursor = room.reader(name).place.cursor
   line = lines_of(room.page).last_where(line => line.start <= cursor) else panic("no line")
-  var lengthened = copy room
-  print_edits.apply(edit lengthened, braille, :change(line.id, [], [to_print(braille, [probe])]))
+  print_edits.apply(edit room, braille, :change(line.id, [], [to_print(braille, [probe])]))
 
   // On a display that has room for all of the line.
-  lengthened.join(name, 255)
-  expect lengthened.reader(name).notice_count(lengthened.page) > 0
+  room.join(name, 255)
+  expect room.reader(name).notice_count(room.page) > 0
 }
 
 // Tries each kind of stroke by one pupil, which has to wait for the others if it's off their row.

@@ -130,18 +130,27 @@ fn Notice.absorb_inner_removals(edit self, page: Page) {
 }
 
 // A notice that's carried ahead of every line leads to the start of the first.
-fn Notice.follow(edit self, splice: Splice) {
-  claim @from == splice.carry(old @from) and @to >= splice.carry(old @to)
+fn Notice.follow(edit self, splice: Splice, pushes: Bool) {
+  claim @from == splice.carry(old @from, pushes) and @to >= splice.carry(old @to)
   claim every position: Size, moved: Size {
-    if (old @removals).has(position) and splice.moves_gap(position, moved) { @removals.has(moved) }
+    if (old @removals).has(position) and splice.moves_gap(position, moved, pushes) {
+      @removals.has(moved)
+    }
   }
+
+  // A change that only ends where something is inserted doesn't grow to take that in.
+  has_end_pushed = pushes and (@from == @to or @removals.has(@to))
 
   // A removal that was among the replaced marks has become part of the new change.
   var removals = replace(edit @removals, [])
   removals.retain(removal => not (splice.from < removal < splice.to))
-  for edit removal in removals { removal = max(splice.carry(removal), 1) }
+  for edit removal in removals { removal = max(splice.carry(removal, pushes), 1) }
   removals.dedup()
-  self = Notice { from: splice.carry(@from), to: max(splice.carry(@to), 1), removals }
+  self = Notice {
+    from: splice.carry(@from, pushes),
+    to: max(splice.carry(@to, has_end_pushed), 1),
+    removals,
+  }
 }
 
 // Notices that touch are joined, unless one of them would then pass as read by `row`.
@@ -234,19 +243,20 @@ pub fn Notices.join_touching(edit self, page: Page, row: Place) {
   for notice in replace(edit @waiting, []) { @join(page, row, notice) }
 }
 
-pub fn Notices.follow(edit self, splice: Splice) {
+// `pushes` says whether an insertion goes ahead of a notice that's waiting at the same spot.
+pub fn Notices.follow(edit self, splice: Splice, pushes: Bool) {
   // A notice stays with each of its cells that the splice keeps.
   claim every position: Int, moved: Int {
     if (old self).cover(position) and splice.moves(position, moved) { @cover(moved) }
   }
 
   claim every position: Size, moved: Size {
-    if (old self).have_removal(position) and splice.moves_gap(position, moved) {
+    if (old self).have_removal(position) and splice.moves_gap(position, moved, pushes) {
       @have_removal(moved)
     }
   }
 
-  for edit notice in @waiting { notice.follow(splice) }
+  for edit notice in @waiting { notice.follow(splice, pushes) }
 }
 
 pub fn Notices.mark_read(edit self, page: Page, row: Place) {

@@ -34,15 +34,18 @@ pub spec fn Splice.moves(self, position: Int, moved: Int) -> Bool {
 }
 
 // The gap at `position` isn't among the replaced marks, and ends up at `moved`. That's never ahead
-// of the first line's start.
-pub spec fn Splice.moves_gap(self, position: Int, moved: Int) -> Bool {
+// of the first line's start. `pushes` says whether an insertion in that very gap goes ahead of it.
+pub spec fn Splice.moves_gap(self, position: Int, moved: Int, pushes: Bool) -> Bool {
+  if pushes and @from == position == @to { return moved == max(position + @marks.size, 1) }
   if position <= @from { return moved == max(position, 1) }
   position >= @to and moved == max(position - (@to - @from) + @marks.size, 1)
 }
 
 // Where a position is afterward. One that was among the replaced marks ends up after the new ones.
-// It stays ahead of an insertion, so the cells of two pupils who type at one spot don't alternate.
-pub fn Splice.carry(self, position: Size) -> Size {
+// Unless `pushes`, it stays ahead of an insertion, so the cells of two pupils who type at one spot
+// don't alternate.
+pub fn Splice.carry(self, position: Size, pushes: Bool = false) -> Size {
+  if pushes and @from == position == @to { return @end() }
   if position <= @from { position } else { @end() + max(position - @to, 0) }
 }
 

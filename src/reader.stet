@@ -22,6 +22,9 @@ pub type Move =
 // A key that changes the page.
 pub type Stroke = cells(List<Cell>) | enter | backspace
 
+// Who made an edit, from one reader's side.
+pub type Author = this_reader | other_reader | print
+
 pub type Reader {
   pub readonly width: Width,
   pub readonly place: Place,
@@ -204,6 +207,7 @@ pub spec fn Reader.is_told_of_all(self, page: Page, splice: Splice) -> Bool {
 }
 
 // Each cell or removal that was waiting still is, wherever the splice moved it, unless it's shown.
+// A removal at the very spot of an insertion may be at either end of that.
 pub spec fn Reader.still_waits_after_edit(self, page: Page, splice: Splice, was: Reader) -> Bool {
   keeps_cells = every position: Size, moved: Size {
     if was.notices.cover(position) and splice.moves(position, moved) and page.is_raised(moved) {
@@ -212,31 +216,49 @@ pub spec fn Reader.still_waits_after_edit(self, page: Page, splice: Splice, was:
   }
 
   keeps_cells and every position: Size, moved: Size {
-    if was.notices.have_removal(position) and splice.moves_gap(position, moved) {
+    if was.notices.have_removal(position) and splice.moves_gap(position, moved, false) {
       @is_told_of_removal(page, moved)
+        or (splice.from == position == splice.to and @is_told_of_removal(page, splice.end()))
     }
   }
 }
 
+// Whether an insertion goes ahead of the notices at its spot. Behind them, it could put a removal
+// between two cells of the display, which would then pass as read.
+fn Reader.are_notices_pushed(self, page: Page, splice: Splice, author: Author) -> Bool {
+  match author {
+    // What waits at the start of a row is about the words before it.
+    :this_reader => not (splice.from == @place.start < @place.end)
+    // A slip that another pupil mends stays where it was, and is read along with their typing.
+    :other_reader => false
+    :print => page.is_line_end(splice.end()) and splice.marks.first() is some(:cell(_))
+  }
+}
+
 // `page` already has the splice.
-pub fn Reader.follow(edit self, page: Page, splice: Splice, is_own_edit: Bool) {
+pub fn Reader.follow(edit self, page: Page, splice: Splice, author: Author) {
   claim every before: Page {
     if page.results_from(before, splice) and (old self).is_within(before) {
       @is_within(page)
         and @keeps_bookmark(page, old self, before, splice)
-        and (is_own_edit or @keeps_place(page, old self, before, splice))
+        and (author is :this_reader or @keeps_place(page, old self, before, splice))
     }
   }
 
-  claim is_own_edit or @is_told_of_all(page, splice)
+  claim author is :this_reader or @is_told_of_all(page, splice)
 
   claim @still_waits_after_edit(page, splice, old self)
-  claim if is_own_edit { @place.cursor == splice.from + splice.marks.size }
+  claim if author is :this_reader { @place.cursor == splice.from + splice.marks.size }
+
+  // A removal that's pushed waits after the new marks.
+  claim if (old self).are_notices_pushed(page, splice, author) and 0 < splice.from == splice.to {
+    if (old @notices).have_removal(splice.from) { @is_told_of_removal(page, splice.end()) }
+  }
 
   @bookmark = @bookmark.map(row => row.follow(page, @width, splice))
-  @notices.follow(splice)
+  @notices.follow(splice, @are_notices_pushed(page, splice, author))
 
-  if is_own_edit {
+  if author is :this_reader {
     @place = @place.rewrap(page, @width, splice.end())
     @notices.mark_read(page, @place)
     @notices.join_touching(page, @place)
