@@ -121,6 +121,20 @@ test "a removal elsewhere waits even if it touches a change that's on the displa
   expect room.reader("ann").notices.waiting.is_empty()
 }
 
+test "a pupil who backspaces over a correction isn't told of their own removal" {
+  var room = typed("⠍⠽ ⠃", 12)
+  room.move("ann", :bottom)
+  apply(edit room, english(), :change(1, words("but"), words("a")))
+  room.strike("ann", :backspace)
+  expect row(room) == "⠍⠽ " and room.reader("ann").notice_count(room.page) == 0
+}
+
+test "emptying a page that's already empty gives no notice" {
+  var room = typed("", 12)
+  apply(edit room, english(), :remove(1, []))
+  expect room.reader("ann").notice_count(room.page) == 0
+}
+
 test "an edit that can't be placed or translated is refused" {
   var room = typed("⠁ ⠉⠁⠞ ⠁", 40)
   braille = english()
