@@ -145,6 +145,12 @@ fn check_cursor(before: Classroom, after: Classroom, name: Str, rewrite: Rewrite
   expect not rewrite.is_added(following.cells[0])
 }
 
+// Each notice leads to something that's on the page, or to a removal.
+fn has_only_real_notices(room: Classroom, name: Str) -> Bool {
+  room.reader(name).notices.waiting
+    .all(notice => notice.from < notice.to or not notice.removals.is_empty())
+}
+
 // The cells of every line but `line`, blanks included.
 fn other_lines(page: Page, line: Line) -> List<List<Cell>> {
   lines_of(page).filter(other => other.id != line.id).map(other => other.cells)
@@ -163,6 +169,7 @@ fn Lesson.edit_in_print(edit self, braille: BrailleTable) {
   expect other_lines(after.page, line) == other_lines(before.page, line)
 
   for name in pupils {
+    expect has_only_real_notices(after, name)
     if written != quoted and rewrite.is_elsewhere(before.page, before.reader(name).place) {
       expect after.reader(name).notice_count(after.page) > 0
     }
@@ -182,6 +189,7 @@ fn check_line_edits(room: Classroom, braille: BrailleTable, line: Line) {
     var after = copy room
     print_edits.apply(edit after, braille, line_edit)
     for name in pupils {
+      expect has_only_real_notices(after, name)
       was = room.reader(name).place
       if was.start == was.end or line.start <= was.start <= line.end() { continue }
       expect after.reader(name).place.cells(after.page) == was.cells(room.page)
@@ -295,6 +303,7 @@ test "a stroke elsewhere waits, and a correction on the display doesn't end the 
     for _ in 0..80 {
       lesson.press_key()
       for name in pupils {
+        expect has_only_real_notices(lesson.room, name)
         check_strokes(lesson.room, name)
         for line in lines_of(lesson.room.page) {
           check_corrections(lesson.room, braille, line, name)
