@@ -48,6 +48,7 @@
   the nearest.
 - Reading through a change ends its notice, and a long one waits until all of it has been read. Blanks
   and line breaks at its ends are read with it.
+- A change that's been wholly replaced or removed has no notice of its own any more.
 - A removal waits until it's visited, or is read between two cells of a row. A visit to a change takes
   in the removals at its ends. If that change is only read, each of them is then a notice by itself.
 - What a pupil types goes ahead of a notice that waits at their cursor, except at the start of a row.

@@ -129,6 +129,13 @@ fn Notice.absorb_inner_removals(edit self, page: Page) {
   @removals.retain(removal => not (first < removal < last))
 }
 
+// The splice replaces all of this change, and leaves none of its removals at either end.
+fn Notice.is_erased_by(self, splice: Splice) -> Bool {
+  splice.from <= @from < splice.to
+    and splice.from < @to <= splice.to
+    and @removals.all(removal => splice.from < removal < splice.to)
+}
+
 // A notice that's carried ahead of every line leads to the start of the first.
 fn Notice.follow(edit self, splice: Splice, pushes: Bool) {
   claim @from == splice.carry(old @from, pushes) and @to >= splice.carry(old @to)
@@ -256,6 +263,7 @@ pub fn Notices.follow(edit self, splice: Splice, pushes: Bool) {
     }
   }
 
+  @waiting.retain(notice => not notice.is_erased_by(splice))
   for edit notice in @waiting { notice.follow(splice, pushes) }
 }
 

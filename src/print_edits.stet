@@ -47,6 +47,7 @@ fn splices_for(room: Classroom, braille: BrailleTable, print_edit: PrintEdit) ->
       if line.print(braille) != words { fail Refusal.no_match }
 
       // The page always has a line, so its only one is just emptied.
+      if page.marks.size == 1 { return [] }
       is_only_line = line.start == 1 and line.end() == page.marks.size
       [Splice { from: if is_only_line { 1 } else { line.start - 1 }, to: line.end(), marks: [] }]
     }
