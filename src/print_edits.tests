@@ -148,6 +148,13 @@ test "an edit that can't be placed or translated is refused" {
   expect apply(edit room, braille, :change(1, [], words("a ".repeat(1_001)))) fails :too_long
 }
 
+test "a full page takes an edit that shortens one word by more than it lengthens a later one" {
+  var room = typed("⠑⠇⠑⠏⠓⠁⠝⠞ ⠁\n" + "⠭".repeat(19_988), 12)
+  expect room.strike("ann", :cells([1])) fails :page_full
+  apply(edit room, english(), :change(1, words("elephant a"), words("ox an")))
+  expect row(room) == "⠕⠭ ⠁⠝"
+}
+
 // ## Blanks at the edges of a display
 
 fn type_as(edit room: Classroom, name: Str, width: Int, patterns: Str) {
