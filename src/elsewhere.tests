@@ -6,7 +6,7 @@ import ./cells { blank, Cell }
 import ./classroom { Classroom }
 import ./helpers { english }
 import ./lines { Line, lines_of }
-import ./page { Page }
+import ./page { Mark, Page, Splice }
 import ./place { Place }
 import ./print_edits { PrintEdit }
 import ./reader { Move, Stroke }
@@ -156,12 +156,32 @@ fn other_lines(page: Page, line: Line) -> List<List<Cell>> {
   lines_of(page).filter(other => other.id != line.id).map(other => other.cells)
 }
 
+// The classroom with a line added at the bottom, so that its page has `size` marks.
+fn filled_to(take room: Classroom, size: Int) -> Classroom {
+  end = room.page.marks.size
+  marks = [room.page.next_new_line()] + List.filled(size - end - 1, Mark.cell(probe))
+  room.apply(Splice { from: end, to: end, marks }, none)
+  room
+}
+
+// An edit that adds `growth` marks in all is taken if there's room for them, and only then.
+fn check_limit(room: Classroom, braille: BrailleTable, print_edit: PrintEdit, growth: Int) {
+  var roomy = filled_to(room, 20_000 - max(growth, 0))
+  print_edits.apply(edit roomy, braille, print_edit)
+  if growth <= 0 { return }
+
+  var tight = filled_to(room, 20_001 - growth)
+  expect print_edits.apply(edit tight, braille, print_edit) fails :page_full
+}
+
 fn Lesson.edit_in_print(edit self, braille: BrailleTable) {
   rewrite = @draw_rewrite()
   quoted = rewrite.line.print(braille)
   written = rewrite.words.map(word => to_print(braille, word))
   var before = copy @room
-  print_edits.apply(edit @room, braille, :change(rewrite.line.id, quoted, written))
+  print_edit = PrintEdit.change(rewrite.line.id, quoted, written)
+  print_edits.apply(edit @room, braille, print_edit)
+  check_limit(before, braille, print_edit, @room.page.marks.size - before.page.marks.size)
 
   var after = copy @room
   line = lines_of(after.page).first_where(line => line.id == rewrite.line.id) else panic("no line")
