@@ -92,32 +92,47 @@ pub fn Classroom.strike(edit self, name: Str, stroke: Stroke) {
     }
   }
 
-  @apply(@reader(name).splice_for(@page, stroke), name)
+  splice = @reader(name).splice_for(@page, stroke)
+  @page.check_room([splice])
+  @apply(splice, name)
+}
+
+// The splices are those of one print edit. They're in the order of the page, and don't overlap.
+pub fn Classroom.rewrite(edit self, splices: [Splice]) {
+  // It's refused only if the page would end up too large, and then nothing has changed.
+  spec new_size = (old @page).marks.size + splices.sum(splice => splice.growth())
+  claim succeeds == (new_size <= 20_000)
+  claim if succeeds { @page.marks.size == new_size } else { identical(self, old self) }
+
+  @page.check_room(splices)
+
+  // Going backward leaves the positions in the earlier splices valid.
+  for index, splice in reverse splices {
+    invariant @page.marks.size == old @page.marks.size + splices[index..].sum(done => done.growth())
+
+    @apply(splice, none)
+  }
 }
 
 // `typist` is the reader who made the edit, or none if it was made in print.
-pub fn Classroom.apply(edit self, splice: Splice, typist: Str?) {
-  claim if succeeds { @page.results_from(old @page, splice) } else { identical(self, old self) }
+fn Classroom.apply(edit self, splice: Splice, typist: Str?) {
+  claim @page.results_from(old @page, splice)
 
   // Everyone else keeps the words under their fingers, and is told of the change. The typist too
   // can get back to their place.
   claim every name, was in old @readers {
-    if succeeds {
-      @readers.get(name) is some(reader)
-        and reader.keeps_bookmark(@page, was, old @page, splice)
-        and if name == typist {
-          reader.place.cursor == splice.from + splice.marks.size
-        } else {
-          reader.keeps_place(@page, was, old @page, splice) and reader.is_told_of_all(@page, splice)
-        }
-    }
+    @readers.get(name) is some(reader)
+      and reader.keeps_bookmark(@page, was, old @page, splice)
+      and if name == typist {
+        reader.place.cursor == splice.from + splice.marks.size
+      } else {
+        reader.keeps_place(@page, was, old @page, splice) and reader.is_told_of_all(@page, splice)
+      }
   }
 
   // Nobody loses an earlier notice, and that includes the typist.
   claim every name, was in old @readers {
-    if succeeds {
-      @readers.get(name) is some(reader) and reader.still_waits_after_edit(@page, splice, was)
-    }
+    @readers.get(name) is some(reader) and reader.still_waits_after_edit(@page, splice, was)
   }
 
   // A removal at the end of a line, as of the line below, is still at its end when the pupil types
@@ -125,7 +140,7 @@ pub fn Classroom.apply(edit self, splice: Splice, typist: Str?) {
   claim every name, was in old @readers {
     is_writing_on = name == typist or (typist is none and splice.marks.first() is some(:cell(_)))
     is_at_line_end = 0 < splice.from == splice.to and (old @page).is_line_end(splice.from)
-    if succeeds and is_writing_on and is_at_line_end and was.notices.have_removal(splice.from) {
+    if is_writing_on and is_at_line_end and was.notices.have_removal(splice.from) {
       @readers.get(name) is some(reader)
         and reader.notices.lead_to_removal(@page, splice.from + splice.marks.size)
     }

@@ -160,7 +160,7 @@ fn other_lines(page: Page, line: Line) -> List<List<Cell>> {
 fn filled_to(take room: Classroom, size: Int) -> Classroom {
   end = room.page.marks.size
   marks = [room.page.next_new_line()] + List.filled(size - end - 1, Mark.cell(probe))
-  room.apply(Splice { from: end, to: end, marks }, none)
+  room.rewrite([Splice { from: end, to: end, marks }])
   room
 }
 

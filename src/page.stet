@@ -24,6 +24,9 @@ pub data Splice {
 // Where the new marks end, once they're in.
 pub fn Splice.end(self) -> Size { @from + @marks.size }
 
+// How many more marks the page has afterward.
+pub fn Splice.growth(self) -> Int { @end() - @to }
+
 // Whether it takes marks away, and puts none in their place.
 pub fn Splice.is_removal(self) -> Bool { @from < @to and @marks.is_empty() }
 
@@ -64,15 +67,17 @@ pub spec fn Page.results_from(self, before: Page, splice: Splice) -> Bool {
     and @marks == before.marks[..splice.from] + splice.marks + before.marks[splice.to..]
 }
 
+// An edit is judged as a whole, since one of its splices may make room for another.
+pub fn Page.check_room(self, splices: [Splice]) {
+  if @marks.size + splices.sum(splice => splice.growth()) > max_page_size { fail Refusal.page_full }
+}
+
 pub fn Page.apply(edit self, splice: Splice) {
   require splice.to <= @marks.size
 
-  claim succeeds == (old @marks.size - (splice.to - splice.from) + splice.marks.size <= 20_000)
-  claim if succeeds { @results_from(old self, splice) } else { identical(self, old self) }
+  claim @results_from(old self, splice)
 
-  marks = @marks[..splice.from] + splice.marks + @marks[splice.to..]
-  if marks.size > max_page_size { fail Refusal.page_full }
-  @marks = marks
+  @marks = @marks[..splice.from] + splice.marks + @marks[splice.to..]
   @last_line_id += splice.marks.count(mark => mark is :new_line(_))
 }
 

@@ -20,10 +20,10 @@ pub type PrintEdit =
   | change(line: LineId, old_words: List<Text>, new_words: List<Text>)
   | remove(line: LineId, words: List<Text>)
 
-// If this fails, discard the classroom, since some of the splices may have been applied.
 pub fn apply(edit room: Classroom, braille: BrailleTable, print_edit: PrintEdit) {
-  // Going backward leaves the positions in the earlier splices valid.
-  for splice in reverse splices_for(room, braille, print_edit) { room.apply(splice, none) }
+  claim if fails { identical(room, old room) }
+
+  room.rewrite(splices_for(room, braille, print_edit))
 }
 
 // The splices are in the order of the page, and don't overlap.
