@@ -1,3 +1,5 @@
+import ./translate
+
 test "a mistake in the table is reported with its line" {
   (line, problem) = each(
     ("letter b", Problem.malformed),
@@ -8,6 +10,7 @@ test "a mistake in the table is reported with its line" {
     ("letter b 1-0-2", Problem.bad_dots),
     ("symbol [ 246", Problem.reserved),
     ("symbol | 456", Problem.reserved),
+    ("symbol \u{9b} 456", Problem.reserved),
     ("letter b 1", Problem.repeated),
     ("capital_sign 46", Problem.repeated),
     ("digit 1 1", Problem.no_number_sign),
@@ -23,4 +26,9 @@ test "a mistake in the table is reported with its line" {
 test "signs combine, and a cell's dot numbers are its last reading" {
   braille = parse("\u{feff}letter_sign 56\r\ncapital_sign 6\r\nletter a 1\r\n")
   expect braille.readings(0b110000).map(rule => rule.print) == ["A", "a", "[56]"]
+}
+
+test "a no-break space divides a line of the table, as it does a print edit" {
+  braille = parse("\u{a0}# A comment\nletter a\u{a0} 1\nletter\u{a0}b\u{a0}12\n")
+  expect translate.to_print(braille, [0b1, 0b11]) == "ab"
 }
