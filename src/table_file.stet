@@ -27,7 +27,7 @@ type Entries { rules: List<Rule> = [], signs: Map<Sign, SignEntry> = Map() }
 pub fn parse(text: Str) -> BrailleTable {
   var entries = Entries {}
   for index, line in text.trim_prefix("\u{feff}").lines() {
-    if line.is_blank() or line.trim().starts_with("#") { continue }
+    if line.is_blank() or unicode.trim(line).starts_with("#") { continue }
     entries.add(line) catch problem { fail BadTable { line_number: index + 1, problem } }
   }
 
@@ -43,7 +43,7 @@ pub fn parse(text: Str) -> BrailleTable {
 }
 
 fn Entries.add(edit self, line: Str) {
-  match line.words().list() {
+  match unicode.words(line) {
     ["virama", print, dots] => @add_sign(:virama, parse_print(print), dots)
     [name, dots] => {
       sign = Sign.from_name(name) else fail Problem.malformed
@@ -68,7 +68,10 @@ fn Entries.add_sign(edit self, sign: Sign, print: Str, dots: Str) {
 
 // Brackets mark dot numbers, and a bar divides a print edit's old words from its new ones.
 fn parse_print(print: Str) -> Text {
-  if print.bytes.any(byte => byte < ' ' or byte is '[' | ']' | '|') { fail Problem.reserved }
+  if print.has_controls() or print.bytes.any(byte => byte is '[' | ']' | '|') {
+    fail Problem.reserved
+  }
+
   unicode.nfd(print)
 }
 
