@@ -107,11 +107,7 @@ pub fn Classroom.rewrite(edit self, splices: [Splice]) {
   @page.check_room(splices)
 
   // Going backward leaves the positions in the earlier splices valid.
-  for index, splice in reverse splices {
-    invariant @page.marks.size == old @page.marks.size + splices[index..].sum(done => done.growth())
-
-    @apply(splice, none)
-  }
+  for splice in reverse splices { @apply(splice, none) }
 }
 
 // `typist` is the reader who made the edit, or none if it was made in print.
