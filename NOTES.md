@@ -4,12 +4,19 @@
 - **Does rule 9 cover a display that has no words?** A pupil who fills their display and types a
   space is left with an empty one. It stays empty when a remark is added, and the remark waits as a
   notice. That's taken to be an edit elsewhere, so the remark goes after what they type next.
+- **Should rules 8 and 9 hold for an empty display in other cases too?** Today it fills with earlier
+  words when the word just before it is removed, and may when the line below is. And words that are
+  written on a pupil's empty line appear after their cursor, so what they type next runs into them.
 - **What if rules 8 and 9 clash?** In the middle of a line, a pupil's space can move their display
   on to the words after the cursor. A word that's added at that spot can't go after the cursor
   without changing the display, so it goes ahead of the cursor, and apart from it.
 - **Does a removal in the middle of a longer change need a visit of its own?** It's taken not to, and
   is read along with the cells on both sides of it. Otherwise each slip that a pupil mends as they
-  type could leave the others a notice. A removal at either end of a change does wait.
+  type could leave the others a notice. A removal at either end of a change does wait. But if another
+  pupil types on at the spot, it's soon between two cells, and is read there. That goes for the
+  removal of the line below theirs too, since a notice doesn't record what was removed.
+- **Should pupils be able to read while the disk is full?** Each key saves their place, so today they
+  can't, and only print clients can. The alternative is a place that a restart could lose.
 
 ## Rules that must always hold
 1. My cells stay exactly as I typed them, mistakes included, until someone edits that word.
@@ -60,4 +67,3 @@
 - Print shows one space between words, however many blank cells there are.
 - Dot numbers may be written in print, as in `Ca[456]t`, wherever they would read back the same.
 - A capital sign applies to one letter, so a word in capitals has one for each.
-- A pupil's place is saved with each key, so while the disk is full only print clients can read.

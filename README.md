@@ -96,19 +96,22 @@ start once a request has been parsed, and end before a reply is written or anyth
   and `backspace` removes the one cell or line break before it. Nothing else on the page changes, and
   a stroke is refused only on a full page or with nothing to remove. A print edit keeps every cell
   outside the stretches that it replaces. That it picks only the changed words is tested.
+- **Refusals.** A stroke or a print edit that's refused changes nothing. Once a print edit's cells have
+  been worked out, it's refused only if the page would end up too large.
 - **Displays (2, 8).** When someone else replaces a stretch before or after the cells on a pupil's
   display, those cells and the cursor stay as they were. So do those of the place that `back` returns
   to, whoever edits. That includes a display that begins among blanks which an added word was moved
   past, if the word ends with the same blanks, and the spacing is proved to write those. This is
   proved a stretch at a time. That a whole print edit elsewhere keeps its stretches off a display is
-  only tested, and so are empty displays and rule 9.
+  only tested. So are empty displays, rule 9, and where an edit on the display leaves the cursor.
 - **Notices (3).** Each new cell with a dot is on every other pupil's display, or has a notice there.
   No key, edit or sign-in takes that notice away unless the cell is on the display or is replaced.
   Each removal is between two cells of the display, or has a notice. It keeps that until it's between
   two cells of the display, or a visit shows the cells next to it, or it becomes part of a change
   that lies on both sides of it. One at the end of a line stays at its end when the pupil types there
-  or words are added there in print. The count is 0 only if all of these are on the display. Notices of
-  added blanks and line breaks, the order of visits, and that visits come to an end are only tested.
+  or words are added there in print. The count is 0 only if all of these are on the display. Notices
+  of added blanks and line breaks, the order of visits, that visits come to an end, and that no
+  notice leads to nothing are only tested.
 - **Going back (3).** The place that a pupil left for a visit is kept until `back` or `stay`, and
   `back` always returns to it.
 - **Rows (6).** A row is never wider than its display, and lies within one line, so reading its cells
