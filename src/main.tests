@@ -191,6 +191,81 @@ test "a word that's added after an indent on a display is shown at once" {
   })
 }
 
+// The teacher has set a question, and Asha has begun an empty line below it.
+fn begin_answer() {
+  _ = join_print("teacher")
+  _ = join_braille("asha", 12)
+  _ = send("teacher", "add Name a pet.")
+  expect receive("asha") == "row 0 ⠠⠐⠝\u{2800}⠁\u{2800}⠏⠑⠞⠲"
+  _ = send("asha", "bottom\nenter")
+  _ = receive("teacher")
+}
+
+test "a remark on a pupil's empty line waits, and goes after what they type" {
+  with_server(() => {
+    begin_answer()
+    expect send("teacher", "change 2 | | Good") == "line 2 after 1 | Good\nok"
+    expect receive("asha") == "notices 1"
+    _ = send("asha", "type 14-1-2345")
+    expect receive("teacher") == "line 2 after 1 | cat Good"
+  })
+}
+
+test "a remark leaves alone the empty line that a pupil goes back to" {
+  with_server(() => {
+    begin_lesson(12, "134-13456")
+    _ = send("asha", "enter")
+    _ = send("teacher", "insert 1 | Pets")
+    _ = send("asha", "visit")
+    _ = send("teacher", "change 2 | | Good")
+    expect receive("asha") == "notices 1"
+    expect send("asha", "back") == "row 0\nok"
+    _ = send("asha", "type 14-1-2345")
+    expect receive("teacher") == "line 2 after 1 | cat Good"
+  })
+}
+
+test "an empty display stays empty when the word before it is removed" {
+  with_server(() => {
+    begin_lesson(6, "134-13456-0-14-1-2345-0")
+    _ = send("teacher", "change 1 | cat |")
+    expect receive("asha") == "notices 1"
+    expect send("asha", "type 234-1-2345") == "row 3 ⠎⠁⠞\nok"
+    expect receive("teacher") == "line 1 after 0 | my sat"
+  })
+}
+
+test "an empty display stays empty when the line below it is removed" {
+  with_server(() => {
+    begin_lesson(6, "134-13456-0-14-1-2345-0")
+    _ = send("teacher", "add Pets")
+    expect receive("asha") == "notices 1"
+    _ = send("teacher", "change 1 | my |")
+    expect receive("asha") == "notices 2"
+    expect send("teacher", "remove 2 | Pets") == "gone 2\nok"
+    expect receive("asha") == ""
+  })
+}
+
+test "a pupil whose empty line is removed lands at the end of the line above" {
+  with_server(() => {
+    begin_answer()
+    _ = send("teacher", "remove 2 |")
+    expect receive("asha") == "row 10 ⠠⠐⠝\u{2800}⠁\u{2800}⠏⠑⠞⠲\nnotices 1"
+  })
+}
+
+test "a change to an empty page waits, though an add would be shown" {
+  with_server(() => {
+    _ = join_print("teacher")
+    _ = join_braille("asha", 12)
+    _ = send("teacher", "change 1 | | Good")
+    expect receive("asha") == "notices 1"
+    _ = send("asha", "type 14-1-2345")
+    expect receive("teacher") == "line 1 after 0 | cat Good"
+  })
+}
+
 // Asha's display of 6 cells has "my kat", and she has read the line below it too.
 fn read_two_lines() {
   _ = join_print("teacher")
