@@ -81,13 +81,14 @@ fn Rewrite.is_added(self, cell: Cell) -> Bool {
 
 fn Rewrite.is_elsewhere(self, page: Page, row: Place) -> Bool {
   shown = row.cells(page)
+  if shown.is_empty() { return true }
+
   old_words = @line.words()
   lost = old_words.filter(word => not @words.has(word.cells))
 
-  // A display without words takes in what's written where it stands, or is taken from beside it.
+  // A display of blanks alone may lose one along with a word beside it.
   if shown.all(cell => cell == blank) {
-    return (not shown.is_empty() or page.is_blank(row.start - 1))
-      and lost.all(word => word.end() + 1 < row.start or word.start > row.end)
+    return lost.all(word => word.end() + 1 < row.start or word.start > row.end)
   }
 
   shows_indent = old_words.first() is some(first) and row.start < first.start < row.end
@@ -119,9 +120,19 @@ fn check_display(before: Classroom, take after: Classroom, name: Str, rewrite: R
   typed = words.find_where(word => word.has(probe)) else return
   expect not words[typed].any(cell => rewrite.is_added(cell))
 
+  earlier = rewrite.line.words().filter(word => word.start < was.cursor)
+  if shown.is_empty() {
+    // The typing runs into no later word, and doesn't end the wait for a change to an earlier one.
+    expect words[typed].last() == probe
+    if earlier.is_empty() { expect typed == 0 }
+    if earlier.any(word => not rewrite.words.has(word.cells)) {
+      expect after.reader(name).notice_count(after.page) > 0
+    }
+  }
+
   // Nothing comes between the pupil's last word and what they type, unless the display has moved on
   // to later words, which an added word has to stay ahead of.
-  own = rewrite.line.words().last_where(word => word.start < was.cursor) else return
+  own = earlier.last() else return
   has_moved_on = shown.any(cell => cell != blank) and not shows_any(shown, [own.cells])
   if rewrite.words.has(own.cells) and not has_moved_on {
     expect words[typed].has(own.cells[0]) or words[typed - 1] == own.cells
@@ -196,10 +207,12 @@ fn Lesson.edit_in_print(edit self, braille: BrailleTable) {
 
     check_display(before, after, name, rewrite)
     check_cursor(before, after, name, rewrite)
+    check_empty_display(after, braille, name)
     before.move(name, :back) catch :not_visiting { continue }
     after.move(name, :back)
     check_display(before, after, name, rewrite)
     check_cursor(before, after, name, rewrite)
+    check_empty_display(after, braille, name)
   }
 }
 
@@ -211,7 +224,7 @@ fn check_line_edits(room: Classroom, braille: BrailleTable, line: Line) {
     for name in pupils {
       expect has_only_real_notices(after, name)
       was = room.reader(name).place
-      if was.start == was.end or line.start <= was.start <= line.end() { continue }
+      if line.start <= was.start <= line.end() { continue }
       expect after.reader(name).place.cells(after.page) == was.cells(room.page)
       expect after.reader(name).notice_count(after.page) > 0
 
@@ -226,6 +239,36 @@ fn check_line_edits(room: Classroom, braille: BrailleTable, line: Line) {
   }
 }
 
+// Tries each edit of a whole line but the removal of its own, if the pupil's display is empty.
+fn check_empty_display(room: Classroom, braille: BrailleTable, name: Str) {
+  was = room.reader(name).place
+  if was.start < was.end { return }
+
+  lines = lines_of(room.page)
+  own = line_at(room.page, was.cursor)
+  var line_edits = lines
+    .filter(line => line.id != own.id)
+    .map(line => PrintEdit.remove(line.id, line.print(braille)))
+  for words in [List<Text>(), [to_print(braille, [probe])]] {
+    if room.page.marks.size > 1 or words.is_empty() { line_edits.push(:add(words)) }
+    for line in lines { line_edits.push(:insert(line.id, words)) }
+  }
+
+  for line_edit in line_edits {
+    var after = copy room
+    print_edits.apply(edit after, braille, line_edit)
+    row = after.reader(name).place
+    line = line_at(after.page, row.cursor)
+    expect row.start == row.end
+    expect line.id == own.id and row.cursor - line.start == was.cursor - own.start
+    expect after.reader(name).notice_count(after.page) > 0
+  }
+}
+
+fn line_at(page: Page, position: Size) -> Line {
+  lines_of(page).last_where(line => line.start <= position) else panic("no line")
+}
+
 // In these two, a change to another line is waiting, and writing on the pupil's own doesn't end
 // that.
 fn check_typing_on(take room: Classroom, name: Str) {
@@ -236,8 +279,7 @@ fn check_typing_on(take room: Classroom, name: Str) {
 }
 
 fn check_lengthening(take room: Classroom, braille: BrailleTable, name: Str) {
-  cursor = room.reader(name).place.cursor
-  line = lines_of(room.page).last_where(line => line.start <= cursor) else panic("no line")
+  line = line_at(room.page, room.reader(name).place.cursor)
   print_edits.apply(edit room, braille, :change(line.id, [], [to_print(braille, [probe])]))
 
   // On a display that has room for all of the line.
@@ -312,6 +354,21 @@ test "a print edit that adds or removes words keeps a pupil's own spelling of th
   for index in 0..10 {
     var lesson = Lesson { rng: random.stream(seed, index), last_cell: 0, has_twins: true }
     lesson.run(braille)
+  }
+}
+
+test "edit after edit in print disturbs no pupil who has stopped at an empty display" (seed: u32) {
+  braille = english()
+  for index in 0..10 {
+    var lesson = Lesson { rng: random.stream(seed, index) }
+    for name in pupils { lesson.room.join(name, lesson.rng.between(1, 3)) }
+    for _ in 0..lesson.rng.below(30) { lesson.press_key() }
+    for _ in 0..100 {
+      if lesson.room.rows().any(row => row.start == row.end) { break }
+      lesson.press_key()
+    }
+
+    for _ in 0..6 { lesson.edit_in_print(braille) }
   }
 }
 
