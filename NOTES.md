@@ -1,12 +1,6 @@
 # Notes
 
 ## Open questions
-- **Does rule 9 cover a display that has no words?** A pupil who fills their display and types a
-  space is left with an empty one. It stays empty when a remark is added, and the remark waits as a
-  notice. That's taken to be an edit elsewhere, so the remark goes after what they type next.
-- **Should rules 8 and 9 hold for an empty display in other cases too?** Today it fills with earlier
-  words when the word just before it is removed, and may when the line below is. And words that are
-  written on a pupil's empty line appear after their cursor, so what they type next runs into them.
 - **What if rules 8 and 9 clash?** In the middle of a line, a pupil's space can move their display
   on to the words after the cursor. A word that's added at that spot can't go after the cursor
   without changing the display, so it goes ahead of the cursor, and apart from it.
@@ -38,12 +32,16 @@
   or puts a word between two that are shown, or between a line's indent and its first word when both
   are shown. Showing part of a word or an indent is enough. Other blanks at the display's ends don't
   count.
+- A print edit is on an empty display only if it removes that display's line, or is the `add` that
+  fills an empty page. Other words that are written where it stands go after what the pupil types
+  next, and apart from it.
 - A print edit is judged as a whole, so it's on a display if any part of it is.
 - A braille edit is on a display if it removes one of its cells or comes between two. The same goes
   for a print edit and a display of blanks alone. A removed word takes the blank after it, unless
   rule 8 keeps that.
 - A cursor in or after a word that's replaced ends up after all of the words that replace it.
-- A print edit writes extra blanks beside its words where rules 8 and 9 need them.
+- A print edit writes extra blanks beside its words where rules 8 and 9 need them. They count toward
+  the page's limit.
 - Print that the table can't write is refused, and the refusal names the word.
 - Everyone who has a token may edit any word, from either side.
 - If the school changes its table, the cells stay, and the print is read from them by the new table.
@@ -58,10 +56,11 @@
 - A change that's been wholly replaced or removed has no notice of its own any more.
 - A removal waits until it's visited, or is read between two cells of a row. A visit to a change takes
   in the removals at its ends. If that change is only read, each of them is then a notice by itself.
-- What a pupil types goes ahead of a notice that waits at their cursor, except at the start of a row.
-  So do words that are added to the end of a line in print.
+- What a pupil types goes ahead of a notice that waits at their cursor, except at the start of a row
+  that has cells. On an empty display, it goes ahead of a removal only at the end of a line. Words that
+  are added to the end of a line in print go ahead of a notice there. No other new cells do.
 - When an edit lands on a display, the display follows the cursor if it can't keep both that and its
-  first cell. An empty display shows whatever is written where it stands.
+  first cell. An empty display shows what another pupil types where it stands.
 - A pupil whose line is removed lands at the end of the line above, or else at the top of the page.
 - The page always has a line. `add` fills an empty page's line, and `remove` empties the only one.
 - Print shows one space between words, however many blank cells there are.

@@ -103,7 +103,7 @@ start once a request has been parsed, and end before a reply is written or anyth
   to, whoever edits. That includes a display that begins among blanks which an added word was moved
   past, if the word ends with the same blanks, and the spacing is proved to write those. This is
   proved a stretch at a time. That a whole print edit elsewhere keeps its stretches off a display is
-  only tested. So are empty displays, rule 9, and where an edit on the display leaves the cursor.
+  only tested. So are rule 9, and where an edit on the display leaves the cursor.
 - **Notices (3).** Each new cell with a dot is on every other pupil's display, or has a notice there.
   No key, edit or sign-in takes that notice away unless the cell is on the display or is replaced.
   Each removal is between two cells of the display, or has a notice. It keeps that until it's between

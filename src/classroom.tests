@@ -80,6 +80,7 @@ test "a word that skipped a row's first blanks stays off it only by ending with 
   var room = classroom_of("", 9)
   type_text(edit room, "ann", "  cd")
   type_text(edit room, "bo", "ab")
-  room.apply(Splice { from: 5, to: 5, marks: page.to_marks(cells_of(added)), skipped: 2 }, none)
+  marks = page.to_marks(cells_of(added))
+  room.apply(Splice { from: 5, to: 5, marks, kind: :words, skipped: 2 }, none)
   expect display(room, "ann") == shown
 }

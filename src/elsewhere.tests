@@ -114,6 +114,10 @@ fn check_display(before: Classroom, take after: Classroom, name: Str, rewrite: R
   expect row.cells(after.page) == shown
   expect row.cursor - row.start == was.cursor - was.start
 
+  has_earlier_change = after.reader(name).notices.waiting.any(notice => {
+    notice.focus(after.page) < row.cursor or notice.removals.any(removal => removal <= row.cursor)
+  })
+
   after.strike(name, :cells([probe]))
   line = lines_of(after.page).first_where(line => line.id == rewrite.line.id) else panic("no line")
   words = line.words().map(word => word.cells)
@@ -125,9 +129,7 @@ fn check_display(before: Classroom, take after: Classroom, name: Str, rewrite: R
     // The typing runs into no later word, and doesn't end the wait for a change to an earlier one.
     expect words[typed].last() == probe
     if earlier.is_empty() { expect typed == 0 }
-    if earlier.any(word => not rewrite.words.has(word.cells)) {
-      expect after.reader(name).notice_count(after.page) > 0
-    }
+    if has_earlier_change { expect after.reader(name).notice_count(after.page) > 0 }
   }
 
   // Nothing comes between the pupil's last word and what they type, unless the display has moved on
@@ -171,7 +173,7 @@ fn other_lines(page: Page, line: Line) -> List<List<Cell>> {
 fn filled_to(take room: Classroom, size: Int) -> Classroom {
   end = room.page.marks.size
   marks = [room.page.next_new_line()] + List.filled(size - end - 1, Mark.cell(probe))
-  room.rewrite([Splice { from: end, to: end, marks }])
+  room.rewrite([Splice { from: end, to: end, marks, kind: :line }])
   room
 }
 

@@ -26,7 +26,7 @@ pub fn page_of(text: Str) -> Page {
   for index, line in text.split('\n').list() {
     var marks = to_marks(cells_of(line))
     if index > 0 { marks.insert(0, page.next_new_line()) }
-    page.apply(Splice { from: page.marks.size, to: page.marks.size, marks })
+    page.apply(Splice { from: page.marks.size, to: page.marks.size, marks, kind: :typing })
   }
 
   page

@@ -11,11 +11,18 @@ pub type LineId = Int
 
 pub type Mark = cell(Cell) | new_line(LineId)
 
+// What a splice does, which decides whether an empty row beside it takes it in.
+pub type SpliceKind =
+  | typing  // A pupil's stroke, or the `add` that fills an empty page.
+  | words   // A print edit changes the words of a line.
+  | line    // A print edit adds or removes a line.
+
 // Every edit is a splice, which puts `marks` in place of the page's marks in `from..to`.
 pub data Splice {
   from: Size,
   to: Size,
   marks: List<Mark>,
+  kind: SpliceKind,
   // How many blanks an added word was moved past, to keep it off a row that ends in them.
   // `Place.is_spared_by` says when it stays off a row that begins in them too.
   skipped: Size = 0,

@@ -24,13 +24,20 @@ pub spec fn Place.feels_like(self, page: Page, other: Place, other_page: Page) -
     and @cursor - @start == other.cursor - other.start
 }
 
-// The row has cells, and the splice is wholly before them or wholly after them. Or the row begins
-// among blanks that an insertion skipped, and the new marks end with the ones that it would lose.
+// The splice is wholly before the row's cells or wholly after them. Or the row begins among blanks
+// that an insertion skipped, and the new marks end with the ones that it would lose. An empty row
+// is spared by all but typing that touches it, and the removal of its line.
 pub spec fn Place.is_spared_by(self, page: Page, splice: Splice) -> Bool {
+  if @start == @end {
+    is_typed_at = splice.kind is :typing and splice.from <= @start <= splice.to
+    loses_its_line = splice.kind is :line and splice.from < @start <= splice.to
+    return not is_typed_at and not loses_its_line
+  }
+
   is_given_its_blanks = splice.from == splice.to
     and splice.from - splice.skipped <= @start <= splice.from <= page.marks.size
     and splice.marks.ends_with(page.marks[@start..splice.from])
-  @start < @end and (splice.to <= @start or splice.from >= @end or is_given_its_blanks)
+  splice.to <= @start or splice.from >= @end or is_given_its_blanks
 }
 
 // `position` is on the row, or there's nothing to feel between the two.
@@ -44,6 +51,8 @@ pub fn Place.cells(self, page: Page) -> List<Cell> {
 
   page.cells(@start, @end)
 }
+
+pub fn Place.is_empty(self) -> Bool { @start == @end }
 
 // Whether `position` is between two of the row's cells.
 pub fn Place.surrounds(self, position: Size) -> Bool { @start < position < @end }
@@ -126,15 +135,21 @@ pub fn Place.with_cursor(self, page: Page, width: Width, cursor: Size) -> Place 
 // ## Following an edit
 
 // A splice is elsewhere unless it removes one of the row's cells or comes between two of them. An
-// empty row has nothing to disturb, so it takes in a splice that touches it.
+// empty row takes in only typing that touches it, and the removal of its own line.
 // `page` may have the splice or not, since only the marks ahead of it are read.
 pub fn Place.is_clear_of(self, page: Page, splice: Splice) -> Bool {
-  first_skipped = splice.to - splice.skipped
-  if @start == @end { return first_skipped < @start or splice.from > @end }
+  if @is_empty() {
+    return match splice.kind {
+      :typing => splice.to < @start or splice.from > @start
+      :words => true
+      :line => splice.to < @start or splice.from >= @start
+    }
+  }
+
   if splice.to <= @start or splice.from >= @end { return true }
 
   splice.from == splice.to
-    and first_skipped <= @start
+    and splice.to - splice.skipped <= @start
     and splice.marks.ends_with(page.marks[@start..splice.from])
 }
 
@@ -149,7 +164,9 @@ pub fn Place.follow(self, page: Page, width: Width, splice: Splice) -> Place {
 
   if @is_clear_of(page, splice) {
     if splice.from >= @end { return self }
-    shift = splice.end() - splice.to
+
+    // Only an empty row can be among the replaced marks.
+    shift = if @is_empty() { splice.carry(@start) - @start } else { splice.growth() }
     return Place { start: @start + shift, cursor: @cursor + shift, end: @end + shift }
   }
 

@@ -33,10 +33,11 @@ fn splices_for(room: Classroom, braille: BrailleTable, print_edit: PrintEdit) ->
     :add(words) => {
       marks = spell(braille, words)
       fills_first_line = page.marks.size == 1 and not words.is_empty()
-      [insertion(page.marks.size, if fills_first_line { marks } else { as_line(page, marks) })]
+      if fills_first_line { return [Splice { from: 1, to: 1, marks, kind: :typing }] }
+      [line_insertion(page, page.marks.size, marks)]
     }
     :insert(id, words) => {
-      [insertion(find_line(page, id).start - 1, as_line(page, spell(braille, words)))]
+      [line_insertion(page, find_line(page, id).start - 1, spell(braille, words))]
     }
     :change(id, old_words, new_words) => {
       splices = change(find_line(page, id), braille, old_words, new_words)
@@ -49,7 +50,8 @@ fn splices_for(room: Classroom, braille: BrailleTable, print_edit: PrintEdit) ->
       // The page always has a line, so its only one is just emptied.
       if page.marks.size == 1 { return [] }
       is_only_line = line.start == 1 and line.end() == page.marks.size
-      [Splice { from: if is_only_line { 1 } else { line.start - 1 }, to: line.end(), marks: [] }]
+      from = if is_only_line { 1 } else { line.start - 1 }
+      [Splice { from, to: line.end(), marks: [], kind: :line }]
     }
   }
 }
@@ -58,9 +60,9 @@ fn find_line(page: Page, id: LineId) -> Line {
   lines_of(page).first_where(line => line.id == id) else fail Refusal.no_line
 }
 
-fn insertion(at: Size, take marks: List<Mark>) -> Splice { Splice { from: at, to: at, marks } }
-
-fn as_line(page: Page, marks: [Mark]) -> List<Mark> { [page.next_new_line()] + marks }
+fn line_insertion(page: Page, at: Size, marks: [Mark]) -> Splice {
+  Splice { from: at, to: at, marks: [page.next_new_line()] + marks, kind: :line }
+}
 
 fn spell(braille: BrailleTable, words: [Text]) -> List<Mark> {
   if words.size > max_words or words.any(word => word.char_count() > max_word_chars) {
@@ -87,16 +89,25 @@ fn change(line: Line, braille: BrailleTable, old_words: [Text], new_words: [Text
   alignment.changes(old_words, new_words).map(word_change => match word_change {
     :replaced(index, replacement) => {
       word = words[first + index]
-      Splice { from: word.start, to: word.end(), marks: spell(braille, [replacement]) }
+      Splice {
+        from: word.start,
+        to: word.end(),
+        marks: spell(braille, [replacement]),
+        kind: :words,
+      }
     }
     :removed(index) => {
       // It takes the blank after it, if there is one.
       word = words[first + index]
-      Splice { from: word.start, to: min(word.end() + 1, line.end()), marks: [] }
+      Splice { from: word.start, to: min(word.end() + 1, line.end()), marks: [], kind: :words }
     }
     :added(0, word) if first == 0 => insertion(words[0].start, spell(braille, [word]) + space)
     :added(index, word) => insertion(words[first + index - 1].end(), space + spell(braille, [word]))
   })
+}
+
+fn insertion(at: Size, take marks: List<Mark>) -> Splice {
+  Splice { from: at, to: at, marks, kind: :words }
 }
 
 fn find_once(words: [Text], wanted: [Text]) -> Size {

@@ -227,6 +227,60 @@ test "a pupil's cells don't run into a word that replaced the one just beyond th
   expect first_line(room) == "cat sat up"
 }
 
+// ## Empty displays
+
+// Ann has backspaced over the "s" of "cats", so her empty display stands right after "cat".
+fn after_a_split_word() -> Classroom {
+  var room = Classroom.new()
+  type_as(edit room, "ann", 3, "⠉⠁⠞⠎")
+  room.strike("ann", :backspace)
+  expect display(room, "ann") == "|"
+  room
+}
+
+test "typing on an empty display doesn't run into a word that replaced the one just before it" {
+  var room = after_a_split_word()
+  apply(edit room, english(), :change(1, words("cat"), words("dog")))
+  expect display(room, "ann") == "|"
+  type_as(edit room, "ann", 3, "⠎⠁⠞")
+  expect first_line(room) == "dog sat"
+}
+
+test "an empty display stays apart from the next word when those around it are removed" {
+  var room = after_a_split_word()
+  apply(edit room, english(), :change(1, [], words("go on")))
+  apply(edit room, english(), :change(1, words("cat go"), []))
+  expect display(room, "ann") == "|"
+  type_as(edit room, "ann", 3, "⠎⠁⠞")
+  expect first_line(room) == "sat on"
+}
+
+test "a remark on a line of blanks goes after what's typed on an empty display there" {
+  var room = Classroom.new()
+  type_as(edit room, "ann", 3, "    ")
+  apply(edit room, english(), :change(1, [], words("Good")))
+  expect display(room, "ann") == "|"
+  type_as(edit room, "ann", 3, "⠉⠁⠞")
+  expect first_line(room) == "cat Good"
+}
+
+test "a removal at an empty display waits while the pupil types ahead of a remark" {
+  var room = Classroom.new()
+  type_as(edit room, "ann", 6, "⠍⠽ ⠉⠁⠞ ")
+  edits = [PrintEdit.change(1, [], words("Good")), :change(1, words("cat"), [])]
+  for index in each([0, 1], [1, 0]) { apply(edit room, english(), edits[index]) }
+  type_as(edit room, "ann", 6, "⠎")
+  expect display(room, "ann") == "⠎| ⠠⠛⠙" and room.reader("ann").notice_count(room.page) == 1
+}
+
+test "another pupil's typing is shown on an empty display that has a remark waiting" {
+  var room = Classroom.new()
+  for name in ["ann", "bo"] { room.join(name, 12) }
+  apply(edit room, english(), :change(1, [], words("Good")))
+  type_as(edit room, "bo", 12, "⠉⠁⠞")
+  expect display(room, "ann") == "|⠉⠁⠞ ⠠⠛⠙"
+}
+
 // ## Notices at the end of a line
 
 // Ann has typed "my cat" and is still there. The line below hers has "hen".

@@ -160,11 +160,11 @@ fn Reader.move_cursor(edit self, page: Page, cursor: Int) {
 pub fn Reader.splice_for(self, page: Page, stroke: Stroke) -> Splice {
   cursor = @place.cursor
   match stroke {
-    :cells(cells) => Splice { from: cursor, to: cursor, marks: to_marks(cells) }
-    :enter => Splice { from: cursor, to: cursor, marks: [page.next_new_line()] }
+    :cells(cells) => Splice { from: cursor, to: cursor, marks: to_marks(cells), kind: :typing }
+    :enter => Splice { from: cursor, to: cursor, marks: [page.next_new_line()], kind: :typing }
     :backspace => {
       if cursor <= 1 { fail Refusal.edge }
-      Splice { from: cursor - 1, to: cursor, marks: [] }
+      Splice { from: cursor - 1, to: cursor, marks: [], kind: :typing }
     }
   }
 }
@@ -227,8 +227,13 @@ pub spec fn Reader.still_waits_after_edit(self, page: Page, splice: Splice, was:
 // between two cells of the display, which would then pass as read.
 fn Reader.are_notices_pushed(self, page: Page, splice: Splice, author: Author) -> Bool {
   match author {
+    // On an empty row, it's a pushed removal that would pass as read, if the line goes on.
+    :this_reader if @place.is_empty() => {
+      page.is_line_end(splice.end())
+        or not @notices.waiting.any(notice => notice.removals.has(splice.from))
+    }
     // What waits at the start of a row is about the words before it.
-    :this_reader => not (splice.from == @place.start < @place.end)
+    :this_reader => splice.from != @place.start
     // A slip that another pupil mends stays where it was, and is read along with their typing.
     :other_reader => false
     :print => page.is_line_end(splice.end()) and splice.marks.first() is some(:cell(_))

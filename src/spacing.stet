@@ -21,7 +21,7 @@ pub fn make_way(page: Page, rows: [Place], splices: [Splice]) -> List<Splice> {
   var spaced = join_touching(splices)
   for edit splice in spaced {
     if splice.marks.is_empty() {
-      keep_shown_blank(edit splice, spared)
+      keep_last_blank(edit splice, page, spared)
     } else {
       space_words(edit splice, page, rows, spared)
     }
@@ -57,9 +57,11 @@ fn join_touching(splices: [Splice]) -> List<Splice> {
   joined
 }
 
-// A removed word leaves the blank after it, if a row begins with that.
-fn keep_shown_blank(edit removal: Splice, spared: [Place]) {
-  if spared.any(row => row.start == removal.to - 1) { removal.to -= 1 }
+// Removed words leave the blank after them, if a row begins with that. They also leave it for an
+// empty row among them, whose cursor would otherwise touch the next word.
+fn keep_last_blank(edit removal: Splice, page: Page, spared: [Place]) {
+  is_needed = spared.any(row => removal.from < row.start < removal.to)
+  if is_needed and page.is_blank(removal.to - 1) { removal.to -= 1 }
 }
 
 fn space_words(edit splice: Splice, page: Page, rows: [Place], spared: [Place]) {
@@ -83,26 +85,28 @@ fn space_words(edit splice: Splice, page: Page, rows: [Place], spared: [Place]) 
   pad_end(edit splice, page, rows, spared)
 }
 
-// Words that are added after another go beyond each row that ends in the blanks there.
+// Words that are added after another go beyond each row that ends in the blanks there. So do the
+// first words on a line of blanks, if an empty row stands on it.
 fn skip_shown_blanks(edit splice: Splice, page: Page, spared: [Place]) {
-  word_end = splice.from
-  if not page.is_raised(word_end - 1) { return }
-
-  var gap_end = word_end, at = word_end
+  gap_start = splice.from
+  var gap_end = gap_start, at = gap_start
   while page.is_blank(gap_end) {
-    invariant every position in word_end..gap_end { page.is_blank(position) }
+    invariant every position in gap_start..gap_end { page.is_blank(position) }
 
     gap_end += 1
   }
 
+  has_empty_row = spared.any(row => row.is_empty() and gap_start < row.start <= gap_end)
+  if not page.is_raised(gap_start - 1) and not has_empty_row { return }
+
   for index, row in spared {
-    invariant word_end <= at <= gap_end
+    invariant gap_start <= at <= gap_end
     invariant every earlier in spared[..index] { earlier.end <= at or earlier.end > gap_end }
 
     if at < row.end <= gap_end { at = row.end }
   }
 
-  splice = Splice { ..splice, from: at, to: at, skipped: at - word_end }
+  splice = Splice { ..splice, from: at, to: at, skipped: at - gap_start }
 }
 
 // Keeps the new words apart from a cursor that's just ahead of them.
@@ -127,7 +131,8 @@ fn pad_end(edit splice: Splice, page: Page, rows: [Place], spared: [Place]) {
 
   if splice.skipped == 0 and splice.marks.last() == :cell(blank) { return }
 
-  var blanks = if page.is_raised(splice.to) { 1 } else { 0 }
+  ends_at_empty_row = spared.any(row => row.is_empty() and splice.from < row.start == splice.to)
+  var blanks = if page.is_raised(splice.to) or ends_at_empty_row { 1 } else { 0 }
   for row in rows {
     if splice.to - splice.skipped <= row.start <= splice.to < row.end {
       apart = if row.cursor == row.start and spared.has(row) { 1 } else { 0 }
