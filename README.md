@@ -104,6 +104,10 @@ start once a request has been parsed, and end before a reply is written or anyth
   past, if the word ends with the same blanks, and the spacing is proved to write those. This is
   proved a stretch at a time. That a whole print edit elsewhere keeps its stretches off a display is
   only tested. So are rule 9, and where an edit on the display leaves the cursor.
+- **Empty displays (8).** No `change`, `insert` or `add` puts anything on an empty display, or on an
+  empty place that `back` returns to, except the `add` that fills an empty page. Nor does removing a
+  line that lies wholly before or after it. That `remove` picks just its line, and where among the
+  words an empty display ends up, are only tested.
 - **Notices (3).** Each new cell with a dot is on every other pupil's display, or has a notice there.
   No key, edit or sign-in takes that notice away unless the cell is on the display or is replaced.
   Each removal is between two cells of the display, or has a notice. It keeps that until it's between

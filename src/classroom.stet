@@ -97,12 +97,30 @@ pub fn Classroom.strike(edit self, name: Str, stroke: Stroke) {
   @apply(splice, name)
 }
 
+// Each display that was empty still is, and so is each such place to go back to.
+pub spec fn Classroom.keeps_empty_rows(self, before: Classroom) -> Bool {
+  every name, was in before.readers {
+    @readers.get(name) is some(reader)
+      and (not was.place.is_empty() or reader.place.is_empty())
+      and if was.bookmark is some(row) and row.is_empty() {
+        reader.bookmark is some(kept) and kept.is_empty()
+      }
+  }
+}
+
 // The splices are those of one print edit. They're in the order of the page, and don't overlap.
 pub fn Classroom.rewrite(edit self, splices: [Splice]) {
   // It's refused only if the page would end up too large, and then nothing has changed.
   spec new_size = (old @page).marks.size + splices.sum(splice => splice.growth())
   claim succeeds == (new_size <= 20_000)
   claim if succeeds { @page.marks.size == new_size } else { identical(self, old self) }
+
+  // No change of words fills an empty row, and nor does a new line.
+  spec only_changes_words_or_adds_lines = every splice in splices {
+    splice.kind is :words or (splice.kind is :line and splice.from == splice.to)
+  }
+
+  claim if only_changes_words_or_adds_lines { @keeps_empty_rows(old self) }
 
   @page.check_room(splices)
 

@@ -37,6 +37,10 @@ pub fn Splice.growth(self) -> Int { @end() - @to }
 // Whether it takes marks away, and puts none in their place.
 pub fn Splice.is_removal(self) -> Bool { @from < @to and @marks.is_empty() }
 
+pub spec fn are_of_words(splices: [Splice]) -> Bool {
+  every splice in splices { splice.kind is :words }
+}
+
 // The splice keeps the mark at `position`, which ends up at `moved`.
 pub spec fn Splice.moves(self, position: Int, moved: Int) -> Bool {
   (position < @from and moved == position)

@@ -4,7 +4,7 @@ import ./braille_table { BrailleTable }
 import ./cells { blank }
 import ./classroom { Classroom }
 import ./lines { Line, lines_of }
-import ./page { LineId, Mark, Page, Splice, to_marks }
+import ./page { are_of_words, LineId, Mark, Page, Splice, to_marks }
 import ./refusal { Refusal }
 import ./spacing
 import ./translate { to_cells, to_print }
@@ -22,6 +22,11 @@ pub type PrintEdit =
 
 pub fn apply(edit room: Classroom, braille: BrailleTable, print_edit: PrintEdit) {
   claim if fails { identical(room, old room) }
+
+  // Only a `remove`, or the `add` that fills an empty page, can put anything on an empty display.
+  claim room.keeps_empty_rows(old room)
+    or print_edit is :remove(_, _)
+    or (print_edit is :add(words) and words.size > 0 and (old room).page.marks.size == 1)
 
   room.rewrite(splices_for(room, braille, print_edit))
 }
@@ -77,6 +82,8 @@ fn spell(braille: BrailleTable, words: [Text]) -> List<Mark> {
 
 // A word that's quoted and then repeated gets no splice, so it keeps the cells that it has.
 fn change(line: Line, braille: BrailleTable, old_words: [Text], new_words: [Text]) -> List<Splice> {
+  claim if succeeds { are_of_words(result) }
+
   if max(old_words.size, new_words.size) > max_words { fail Refusal.too_long }
 
   words = line.words()

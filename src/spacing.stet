@@ -3,13 +3,15 @@
 // Print has one space between two words, but the page may have many blanks there, and a row may
 // begin or end at any of them. So may a cursor, where a pupil is about to carry on typing.
 import ./cells { blank }
-import ./page { Mark, Page, Splice }
+import ./page { are_of_words, Mark, Page, Splice }
 import ./place { Place }
 
 // `splices` are one edit's changes to the words of a line, in order. The result changes the same
 // words, and differs only in its blanks.
 pub fn make_way(page: Page, rows: [Place], splices: [Splice]) -> List<Splice> {
   proved require every row in rows { row.is_within(page) }
+
+  claim if are_of_words(splices) { are_of_words(result) }
 
   // The edit is judged as a whole. If it turns the "kat" on a display into "black cat", then "cat"
   // belongs ahead of the cursor too.
@@ -44,6 +46,8 @@ fn without_outer_blanks(page: Page, row: Place) -> Place {
 
 // Words that replace another go in as one splice, which carries a cursor after it past them all.
 fn join_touching(splices: [Splice]) -> List<Splice> {
+  claim if are_of_words(splices) { are_of_words(result) }
+
   var joined = List<Splice>()
   for splice in splices {
     if edit joined.last() is some(last) and last.to == splice.from {
