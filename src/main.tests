@@ -298,6 +298,17 @@ test "a removal in braille waits beside an unread change on the display" {
   })
 }
 
+test "a short form is read and written before an apostrophe" {
+  with_server(() => {
+    begin_lesson(12, "6-1346-3-234-0-14-3-2345-0-13456-3-1235-15-0-124-1235-3-234-0-24-2345-3-234")
+    expect join_print("parent") == "line 1 after 0 | It's can't you're friend's it's\nok"
+    _ = send("teacher", "add it's can't.")
+    expect receive("asha") == "notices 1"
+    expect send("asha", "bottom") == "row 8 ⠭⠄⠎\u{2800}⠉⠄⠞⠲\nnotices 0\nok"
+    expect send("teacher", "add x's") == "line 3 after 2 | x's\nok"
+  })
+}
+
 test "lines keep their ids as others come and go" {
   with_server(() => {
     _ = join_print("teacher")
