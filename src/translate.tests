@@ -63,6 +63,50 @@ test "print that no cells would read as is refused" {
   expect to_cells(english(), each("café", "भारत", "a[0]b", "[1]", "[654]", "[", "a|b")) is none
 }
 
+const apostrophe_words = """
+  it's it'd it'll that's that'll can't you'd you'll you're you've child's people's friend's today's
+  """
+
+// The cells of English letters, with no contractions.
+fn spelled_out(braille: BrailleTable, letters: Str) -> List<Cell> {
+  letters.bytes.flat_map(letter => {
+    rule =
+      braille.spellings([letter]).first_where(rule => rule.kind is :letter) else panic("no letter")
+    copy rule.cells
+  })
+}
+
+test "a word keeps its short form before an apostrophe, with or without capitals and punctuation" {
+  braille = english()
+  (opening, opening_cells) = each(("", List<Cell>()), ("\"", dots("236")), ("a-", dots("1-36")))
+  (closing, closing_cells) =
+    each(("", List<Cell>()), ("?\"", dots("236-356")), ("-a", dots("36-1")))
+  is_capital = each(false, true)
+  for word in apostrophe_words.words() {
+    (stem, letters) = word.cut('\'')
+    short_form = to_cells(braille, stem) else panic("no short form")
+    start = opening_cells + if is_capital { dots("6") } else { List<Cell>() }
+    end = dots("3") + spelled_out(braille, letters else "") + closing_cells
+    first_letter = if is_capital { word[..1].upper_ascii() } else { word[..1].lower_ascii() }
+    print = "{opening}{first_letter}{word[1..]}{closing}"
+
+    expect to_print(braille, start + short_form + end) == print
+    expect to_cells(braille, print) == start + short_form + end
+    expect to_print(braille, start + spelled_out(braille, stem) + end) == print
+  }
+}
+
+test "letters that look like a short form can still be written before an apostrophe" {
+  braille = english()
+  for stem in "x X t T c C y Y ch Ch p P fr Fr td Td".words() {
+    for letters in "s d ll t re ve".words() {
+      for word in ["{stem}'{letters}", "\"{stem}'{letters}?\"", "a-{stem}'{letters}-a"] {
+        expect to_cells(braille, word).map(cells => to_print(braille, cells)) == word
+      }
+    }
+  }
+}
+
 type Pick = Int where 0 <= it < 48
 
 const pieces = """
