@@ -88,6 +88,10 @@ The signs are `number_sign DOTS`, `capital_sign DOTS` and `letter_sign DOTS`, an
 `inherent_vowel DOTS` and `virama PRINT DOTS`. Cells are read by the longest entry that applies, and
 a tie goes to the kind that's listed first. Print is written with the longest entries that read back.
 
+A `word` entry doesn't apply before an apostrophe, so each word such as "it's" needs its own entry in
+the school's table, as in `word it's 1346-3-234`. The English sample has fourteen. Any other is written
+without its short form, and a pupil's short form there reads as letters, such as "w's" for "will's".
+
 ## What's proved
 The numbers are those of the rules in NOTES.md. The proofs are about the classroom in memory. They
 start once a request has been parsed, and end before a reply is written or anything is saved.

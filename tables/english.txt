@@ -152,3 +152,19 @@ suffix ment 56-2345
 
 # The longest entry wins, so this has "hear" written with "ar" and not with "ea".
 contraction ear 15-345
+
+# A short form applies only as a whole word, so each word with an apostrophe needs its own entry.
+word it's 1346-3-234
+word it'd 1346-3-145
+word it'll 1346-3-123-123
+word that's 2345-3-234
+word that'll 2345-3-123-123
+word can't 14-3-2345
+word you'd 13456-3-145
+word you'll 13456-3-123-123
+word you're 13456-3-1235-15
+word you've 13456-3-1236-15
+word child's 16-3-234
+word people's 1234-3-234
+word friend's 124-1235-3-234
+word today's 2345-145-3-234
