@@ -95,12 +95,35 @@ def largest_print_edits(teacher, pupils):
     print_client().send("add " + "a" * (256 << 10), "bye request_too_long")
 
 
+def edits_that_cant_fit(teacher, pupils):
+    def seconds(command, word_count, expected):
+        began = time.monotonic()
+        teacher.send(f"{command} " + " ".join(["." * 100] * word_count), expected)
+        return time.monotonic() - began
+
+    clear_page(teacher)
+    full_page = seconds("add", 195, "ok")
+
+    # Spelling all 1,000 words takes five times as long. A second try allows for a busy machine.
+    line_id = clear_page(teacher)
+    for command in ["add", f"insert {line_id} |", f"change {line_id} | |"]:
+        tries = (seconds(command, 1_000, "error page_full") for _ in range(2))
+        assert any(refusal < 2.5 * full_page for refusal in tries), command
+    assert page() == {line_id: ""}
+    seconds("add", 195, "ok")
+
+
 def main():
     server = start_server()
     try:
         teacher = print_client()
         pupils = [Client(f"braille {token(name)} {n + 1}") for n, name in enumerate(PUPILS)]
-        for lesson in [everyone_types_at_once, one_word_fills_the_page, largest_print_edits]:
+        for lesson in [
+            everyone_types_at_once,
+            one_word_fills_the_page,
+            edits_that_cant_fit,
+            largest_print_edits,
+        ]:
             began = time.monotonic()
             lesson(teacher, pupils)
             print(f"{lesson.__name__}: {time.monotonic() - began:.2f} s")
