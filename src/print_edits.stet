@@ -20,6 +20,11 @@ pub type PrintEdit =
   | change(line: LineId, old_words: List<Text>, new_words: List<Text>)
   | remove(line: LineId, words: List<Text>)
 
+// How many cells the words that have been spelled so far came to.
+spec fn cells_spelled() -> Int {
+  to_cells.calls.sum(call => if call.result is some(some(cells)) { cells.size } else { 0 })
+}
+
 pub fn apply(edit room: Classroom, braille: BrailleTable, print_edit: PrintEdit) {
   claim if fails { identical(room, old room) }
 
@@ -27,6 +32,9 @@ pub fn apply(edit room: Classroom, braille: BrailleTable, print_edit: PrintEdit)
   claim room.keeps_empty_rows(old room)
     or print_edit is :remove(_, _)
     or (print_edit is :add(words) and words.size > 0 and (old room).page.marks.size == 1)
+
+  // Everyone waits while words are spelled, so that stops after a page's worth.
+  claim before to_cells(_, _) { cells_spelled() <= 20_000 }
 
   room.rewrite(splices_for(room, braille, print_edit))
 }
