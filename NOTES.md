@@ -43,6 +43,8 @@
 - A print edit writes extra blanks beside its words where rules 8 and 9 need them. They count toward
   the page's limit.
 - Print that the table can't write is refused, and the refusal names the word.
+- A print edit that can't fit takes about as long as a page's worth of its words, at most. If it also
+  has a word that can't be written, it may get either refusal.
 - Everyone who has a token may edit any word, from either side.
 - If the school changes its table, the cells stay, and the print is read from them by the new table.
   That goes for words that were written in print too.

@@ -102,6 +102,8 @@ start once a request has been parsed, and end before a reply is written or anyth
   outside the stretches that it replaces. That it picks only the changed words is tested.
 - **Refusals.** A stroke or a print edit that's refused changes nothing. Once a print edit's cells have
   been worked out, it's refused only if the page would end up too large.
+- **Waiting.** A print edit spells no further word once it has more cells than a page holds. How long
+  that takes, and that it never stops an edit that would fit, are only tested.
 - **Displays (2, 8).** When someone else replaces a stretch before or after the cells on a pupil's
   display, those cells and the cursor stay as they were. So do those of the place that `back` returns
   to, whoever edits. That includes a display that begins among blanks which an added word was moved

@@ -1,10 +1,10 @@
 // Turns an edit in print into splices, which touch only the words that it changes.
 import ./alignment
 import ./braille_table { BrailleTable }
-import ./cells { blank }
+import ./cells { blank, Cell }
 import ./classroom { Classroom }
 import ./lines { Line, lines_of }
-import ./page { are_of_words, LineId, Mark, Page, Splice, to_marks }
+import ./page { are_of_words, LineId, Mark, max_page_size, Page, Splice, to_marks }
 import ./refusal { Refusal }
 import ./spacing
 import ./translate { to_cells, to_print }
@@ -42,18 +42,19 @@ pub fn apply(edit room: Classroom, braille: BrailleTable, print_edit: PrintEdit)
 // The splices are in the order of the page, and don't overlap.
 fn splices_for(room: Classroom, braille: BrailleTable, print_edit: PrintEdit) -> List<Splice> {
   page = room.page
+  var speller = Speller { braille }
   match print_edit {
     :add(words) => {
-      marks = spell(braille, words)
+      marks = speller.spell(words)
       fills_first_line = page.marks.size == 1 and not words.is_empty()
       if fills_first_line { return [Splice { from: 1, to: 1, marks, kind: :typing }] }
       [line_insertion(page, page.marks.size, marks)]
     }
     :insert(id, words) => {
-      [line_insertion(page, find_line(page, id).start - 1, spell(braille, words))]
+      [line_insertion(page, find_line(page, id).start - 1, speller.spell(words))]
     }
     :change(id, old_words, new_words) => {
-      splices = change(find_line(page, id), braille, old_words, new_words)
+      splices = change(find_line(page, id), edit speller, old_words, new_words)
       spacing.make_way(page, room.rows(), splices)
     }
     :remove(id, words) => {
@@ -77,48 +78,75 @@ fn line_insertion(page: Page, at: Size, marks: [Mark]) -> Splice {
   Splice { from: at, to: at, marks: [page.next_new_line()] + marks, kind: :line }
 }
 
-fn spell(braille: BrailleTable, words: [Text]) -> List<Mark> {
+// Spells the words of one edit. They all end up on the page, so once they have more cells than it
+// holds, the edit can't fit, whatever it removes.
+type Speller { braille: read BrailleTable, cell_count: Size = 0 } where cell_count <= max_page_size
+
+fn Speller.spell(edit self, words: [Text]) -> List<Mark> {
+  claim before to_cells(_, _) { old @cell_count + cells_spelled() <= max_page_size }
+  claim if succeeds { @cell_count == old @cell_count + cells_spelled() }
+
   if words.size > max_words or words.any(word => word.char_count() > max_word_chars) {
     fail Refusal.too_long
   }
 
-  spelled = words.map(word => to_cells(braille, word) else fail Refusal.no_braille(word))
+  var spelled = List<List<Cell>>()
+  for word in words {
+    invariant @cell_count == old @cell_count + cells_spelled()
+
+    cells = to_cells(@braille, word) else fail Refusal.no_braille(word)
+    if @cell_count + cells.size > max_page_size { fail Refusal.page_full }
+    @cell_count += cells.size
+    spelled.push(cells)
+  }
+
   to_marks(spelled.join([blank]))
 }
 
 // ## Changing words
 
 // A word that's quoted and then repeated gets no splice, so it keeps the cells that it has.
-fn change(line: Line, braille: BrailleTable, old_words: [Text], new_words: [Text]) -> List<Splice> {
+fn change(line: Line, edit speller: Speller, old_words: [Text], new_words: [Text]) -> List<Splice> {
   claim if succeeds { are_of_words(result) }
+  claim before to_cells(_, _) { old speller.cell_count + cells_spelled() <= max_page_size }
 
   if max(old_words.size, new_words.size) > max_words { fail Refusal.too_long }
 
   words = line.words()
-  first = if old_words.is_empty() { words.size } else { find_once(line.print(braille), old_words) }
+  first = if old_words.is_empty() {
+    words.size
+  } else {
+    find_once(line.print(speller.braille), old_words)
+  }
+
   if words.is_empty() and not new_words.is_empty() {
-    return [insertion(line.start, spell(braille, new_words))]
+    return [insertion(line.start, speller.spell(new_words))]
   }
 
   space = to_marks([blank])
-  alignment.changes(old_words, new_words).map(word_change => match word_change {
-    :replaced(index, replacement) => {
-      word = words[first + index]
-      Splice {
-        from: word.start,
-        to: word.end(),
-        marks: spell(braille, [replacement]),
-        kind: :words,
+  var splices = List<Splice>()
+  for word_change in alignment.changes(old_words, new_words) {
+    invariant speller.cell_count == old speller.cell_count + cells_spelled()
+
+    splices.push(match word_change {
+      :replaced(index, replacement) => {
+        word = words[first + index]
+        marks = speller.spell([replacement])
+        Splice { from: word.start, to: word.end(), marks, kind: :words }
       }
-    }
-    :removed(index) => {
-      // It takes the blank after it, if there is one.
-      word = words[first + index]
-      Splice { from: word.start, to: min(word.end() + 1, line.end()), marks: [], kind: :words }
-    }
-    :added(0, word) if first == 0 => insertion(words[0].start, spell(braille, [word]) + space)
-    :added(index, word) => insertion(words[first + index - 1].end(), space + spell(braille, [word]))
-  })
+      :removed(index) => {
+        // It takes the blank after it, if there is one.
+        word = words[first + index]
+        Splice { from: word.start, to: min(word.end() + 1, line.end()), marks: [], kind: :words }
+      }
+      :added(0, word) if first == 0 => insertion(words[0].start, speller.spell([word]) + space)
+      :added(index, word) => {
+        insertion(words[first + index - 1].end(), space + speller.spell([word]))
+      }
+    })
+  }
+
+  splices
 }
 
 fn insertion(at: Size, take marks: List<Mark>) -> Splice {

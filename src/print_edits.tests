@@ -155,6 +155,15 @@ test "a full page takes an edit that shortens one word by more than it lengthens
   expect row(room) == "⠕⠭ ⠁⠝"
 }
 
+test "one edit can fill the page to its last cell, and another can replace all of it" {
+  var room = Classroom.new()
+  first = List.filled(250, "x".repeat(79))
+  second = List.filled(250, "y".repeat(79))
+  apply(edit room, english(), :add(first))
+  apply(edit room, english(), :change(1, first, second))
+  expect room.page.marks.size == 20_000 and first_line(room) == second.join(" ")
+}
+
 // ## Blanks at the edges of a display
 
 fn type_as(edit room: Classroom, name: Str, width: Int, patterns: Str) {
