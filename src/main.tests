@@ -298,6 +298,19 @@ test "a removal in braille waits beside an unread change on the display" {
   })
 }
 
+test "a removal goes on waiting when a word is written in print where it was" {
+  with_server(() => {
+    _ = join_print("teacher")
+    _ = join_braille("asha", 12)
+    _ = send("teacher", "add Pets\nadd big cat")
+    _ = send("asha", "visit\nback")
+    _ = send("teacher", "change 2 | big |\nchange 2 | cat | my cat")
+    expect receive("asha") == "notices 1"
+    expect send("asha", "next") == "row 0 ⠍⠽\u{2800}⠉⠁⠞\nok"
+    expect send("asha", "visit") == "notices 0\nok"
+  })
+}
+
 test "a short form is read and written before an apostrophe" {
   with_server(() => {
     begin_lesson(12, "6-1346-3-234-0-14-3-2345-0-13456-3-1235-15-0-124-1235-3-234-0-24-2345-3-234")
