@@ -24,6 +24,7 @@
    and waits as a notice.
 9. When I carry on typing after such an edit, my cells follow my own words, and don't run into a
    word that it added.
+10. Words that are written in print where others were removed don't take away my notice of the removal.
 
 ## Other rules
 - "Under a reader's fingers" means all of the display. An edit that's on the display is shown at

@@ -118,10 +118,13 @@ start once a request has been parsed, and end before a reply is written or anyth
   No key, edit or sign-in takes that notice away unless the cell is on the display or is replaced.
   Each removal is between two cells of the display, or has a notice. It keeps that until it's between
   two cells of the display, or a visit shows the cells next to it, or it becomes part of a change
-  that lies on both sides of it. One at the end of a line stays at its end when the pupil types there
-  or words are added there in print. The count is 0 only if all of these are on the display. Notices
+  that lies on both sides of it. The count is 0 only if all of these are on the display. Notices
   of added blanks and line breaks, the order of visits, that visits come to an end, and that no
   notice leads to nothing are only tested.
+- **Writing at a removal (10).** Cells that are inserted at the very spot of a removal go after it,
+  except where NOTES.md says that they go ahead, and there they do. So one at the end of a line stays at
+  its end when the pupil types there or words are added in print, and one ahead of a line's first cell
+  stays at its start when words are added in print.
 - **Going back (3).** The place that a pupil left for a visit is kept until `back` or `stay`, and
   `back` always returns to it.
 - **Rows (6).** A row is never wider than its display, and lies within one line, so reading its cells

@@ -207,18 +207,30 @@ pub spec fn Reader.is_told_of_all(self, page: Page, splice: Splice) -> Bool {
 }
 
 // Each cell or removal that was waiting still is, wherever the splice moved it, unless it's shown.
-// A removal at the very spot of an insertion may be at either end of that.
-pub spec fn Reader.still_waits_after_edit(self, page: Page, splice: Splice, was: Reader) -> Bool {
+pub spec fn Reader.still_waits_after_edit(
+  self,
+  page: Page,
+  splice: Splice,
+  author: Author,
+  was: Reader,
+) -> Bool {
   keeps_cells = every position: Size, moved: Size {
     if was.notices.cover(position) and splice.moves(position, moved) and page.is_raised(moved) {
       @is_told_of(moved)
     }
   }
 
+  // A removal at the very spot of an insertion stays ahead of it, except where NOTES.md says. This
+  // mustn't call `are_notices_pushed`, which it checks.
+  ends_line = page.marks.get(splice.from + splice.marks.size) is none | some(:new_line(_))
+  is_typed_ahead = author is :this_reader
+    and if was.place.start == was.place.end { ends_line } else { splice.from != was.place.start }
+  lengthens_line = author is :print and ends_line and splice.marks.first() is some(:cell(_))
+  goes_ahead = is_typed_ahead or lengthens_line
+
   keeps_cells and every position: Size, moved: Size {
-    if was.notices.have_removal(position) and splice.moves_gap(position, moved, false) {
+    if was.notices.have_removal(position) and splice.moves_gap(position, moved, goes_ahead) {
       @is_told_of_removal(page, moved)
-        or (splice.from == position == splice.to and @is_told_of_removal(page, splice.end()))
     }
   }
 }
@@ -252,13 +264,8 @@ pub fn Reader.follow(edit self, page: Page, splice: Splice, author: Author) {
 
   claim author is :this_reader or @is_told_of_all(page, splice)
 
-  claim @still_waits_after_edit(page, splice, old self)
+  claim @still_waits_after_edit(page, splice, author, old self)
   claim if author is :this_reader { @place.cursor == splice.from + splice.marks.size }
-
-  // A removal that's pushed waits after the new marks.
-  claim if (old self).are_notices_pushed(page, splice, author) and 0 < splice.from == splice.to {
-    if (old @notices).have_removal(splice.from) { @is_told_of_removal(page, splice.end()) }
-  }
 
   @bookmark = @bookmark.map(row => row.follow(page, @width, splice))
   @notices.follow(splice, @are_notices_pushed(page, splice, author))
