@@ -1,16 +1,9 @@
 # Notes
 
 ## Open questions
-- **What if rules 8 and 9 clash?** In the middle of a line, a pupil's space can move their display
-  on to the words after the cursor. A word that's added at that spot can't go after the cursor
-  without changing the display, so it goes ahead of the cursor, and apart from it.
-- **Does a removal in the middle of a longer change need a visit of its own?** It's taken not to, and
-  is read along with the cells on both sides of it. Otherwise each slip that a pupil mends as they
-  type could leave the others a notice. A removal at either end of a change does wait. But if another
-  pupil types on at the spot, it's soon between two cells, and is read there. That goes for the
-  removal of the line below theirs too, since a notice doesn't record what was removed.
-- **Should pupils be able to read while the disk is full?** Each key saves their place, so today they
-  can't, and only print clients can. The alternative is a place that a restart could lose.
+- **Does rule 10 ask for more in the middle of a line?** If "big" is removed from "a big cat" and "my" is
+  written there, the notice stays just ahead of "cat". It's taken to be read once a row shows "my cat",
+  like any removal between two cells. The alternative is that such a removal always needs a visit.
 
 ## Rules that must always hold
 1. My cells stay exactly as I typed them, mistakes included, until someone edits that word.
@@ -21,7 +14,7 @@
 6. What I'm sent fits my display, and reading on never skips a word.
 7. An edit that the server has confirmed is never lost, even in a power cut.
 8. A print edit elsewhere leaves my display, my cursor and the place that I go back to as they were,
-   and waits as a notice.
+   even if they're empty, and waits as a notice.
 9. When I carry on typing after such an edit, my cells follow my own words, and don't run into a
    word that it added.
 10. Words that are written in print where others were removed don't take away my notice of the removal.
@@ -43,6 +36,8 @@
 - A cursor in or after a word that's replaced ends up after all of the words that replace it.
 - A print edit writes extra blanks beside its words where rules 8 and 9 need them. They count toward
   the page's limit.
+- Where rules 8 and 9 clash, the display is kept. If a pupil's space has moved their display on to the
+  words after the cursor, a word that's added at that spot goes ahead of the cursor, and apart from it.
 - Print that the table can't write is refused, and the refusal names the word.
 - A print edit that can't fit takes about as long as a page's worth of its words, at most. If it also
   has a word that can't be written, it may get either refusal.
@@ -51,6 +46,7 @@
   That goes for words that were written in print too.
 - A pupil starts at the top of the page, and notices wait for them from their first sign-in on.
 - Signing in for braille again ends that person's older braille connection.
+- Pupils can't read while the disk is full.
 - Changes that touch count as one notice. But one that only adds blanks or line breaks isn't joined
   to a change on the display if it would then pass as read. Past 100 notices, a new one is joined to
   the nearest.
@@ -59,6 +55,8 @@
 - A change that's been wholly replaced or removed has no notice of its own any more.
 - A removal waits until it's visited, or is read between two cells of a row. A visit to a change takes
   in the removals at its ends. If that change is only read, each of them is then a notice by itself.
+- A removal in the middle of a longer change is read along with it, also where another pupil has typed
+  on at its spot. That includes the removal of the line below theirs.
 - What a pupil types goes ahead of a notice that waits at their cursor, except at the start of a row
   that has cells. On an empty display, it goes ahead of a removal only at the end of a line. Words that
   are added to the end of a line in print go ahead of a notice there. No other new cells do.

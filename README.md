@@ -13,6 +13,8 @@ Give each person a name and a token. In real use, make each token from 16 random
 The page and each pupil's place are saved in `./data`, or in the folder that `DATA` names. Traffic
 isn't encrypted, so use a tunnel beyond the school's own network.
 
+Pupils can't read while the disk is full, since each key saves their place. Print clients still can.
+
 Here are two connections, such as `nc 127.0.0.1 7000` makes. `>` marks what's sent.
 
     Teacher                              Pupil
