@@ -113,9 +113,8 @@ start once a request has been parsed, and end before a reply is written or anyth
   proved a stretch at a time. That a whole print edit elsewhere keeps its stretches off a display is
   only tested. So are rule 9, and where an edit on the display leaves the cursor.
 - **Empty displays (8).** No `change`, `insert` or `add` puts anything on an empty display, or on an
-  empty place that `back` returns to, except the `add` that fills an empty page. Nor does removing a
-  line that lies wholly before or after it. That `remove` picks just its line, and where among the
-  words an empty display ends up, are only tested.
+  empty place that `back` returns to, except the `add` that fills an empty page. That `remove` of
+  another line doesn't either, and where among the words an empty display ends up, are only tested.
 - **Notices (3).** Each new cell with a dot is on every other pupil's display, or has a notice there.
   No key, edit or sign-in takes that notice away unless the cell is on the display or is replaced.
   Each removal is between two cells of the display, or has a notice. It keeps that until it's between
@@ -123,10 +122,10 @@ start once a request has been parsed, and end before a reply is written or anyth
   that lies on both sides of it. The count is 0 only if all of these are on the display. Notices
   of added blanks and line breaks, the order of visits, that visits come to an end, and that no
   notice leads to nothing are only tested.
-- **Writing at a removal (10).** Cells that are inserted at the very spot of a removal go after it,
-  except where NOTES.md says that they go ahead, and there they do. So one at the end of a line stays at
-  its end when the pupil types there or words are added in print, and one ahead of a line's first cell
-  stays at its start when words are added in print.
+- **Writing at a removal (10).** Cells that are inserted at the very spot of a removal go ahead of it
+  where NOTES.md says so, and otherwise after it. So one at the end of a line stays at its end when the
+  pupil types there or words are added there in print, and one ahead of a line's first cell stays at
+  its start when words are added there in print. Where an edit puts its words is only tested.
 - **Going back (3).** The place that a pupil left for a visit is kept until `back` or `stay`, and
   `back` always returns to it.
 - **Rows (6).** A row is never wider than its display, and lies within one line, so reading its cells

@@ -101,9 +101,9 @@ pub fn Classroom.strike(edit self, name: Str, stroke: Stroke) {
 pub spec fn Classroom.keeps_empty_rows(self, before: Classroom) -> Bool {
   every name, was in before.readers {
     @readers.get(name) is some(reader)
-      and (not was.place.is_empty() or reader.place.is_empty())
-      and if was.bookmark is some(row) and row.is_empty() {
-        reader.bookmark is some(kept) and kept.is_empty()
+      and (was.place.start < was.place.end or reader.place.start == reader.place.end)
+      and if was.bookmark is some(row) and row.start == row.end {
+        reader.bookmark is some(kept) and kept.start == kept.end
       }
   }
 }
