@@ -1,9 +1,9 @@
 # Notes
 
 ## Open questions
-- **Does rule 10 ask for more in the middle of a line?** If "big" is removed from "a big cat" and "my" is
-  written there, the notice stays just ahead of "cat". It's taken to be read once a row shows "my cat",
-  like any removal between two cells. The alternative is that such a removal always needs a visit.
+- **Should `add` on an empty page leave its line with its owner?** It fills that line and adds none, so
+  I took "no print edit changes an owner" to apply. A new question may then be on a pupil's line until
+  it's given to someone else.
 
 ## Rules that must always hold
 1. My cells stay exactly as I typed them, mistakes included, until someone edits that word.
@@ -18,6 +18,9 @@
 9. When I carry on typing after such an edit, my cells follow my own words, and don't run into a
    word that it added.
 10. Words that are written in print where others were removed don't take away my notice of the removal.
+11. No other pupil's keys change the cells of my line, or take it from me.
+12. A change on my line waits until I've read it, and `visit` takes me there first.
+13. Giving a line changes no cell, moves nobody's display or cursor, and loses no waiting change.
 
 ## Other rules
 - "Under a reader's fingers" means all of the display. An edit that's on the display is shown at
@@ -41,7 +44,13 @@
 - Print that the table can't write is refused, and the refusal names the word.
 - A print edit that can't fit takes about as long as a page's worth of its words, at most. If it also
   has a word that can't be written, it may get either refusal.
-- Everyone who has a token may edit any word, from either side.
+- Everyone who has a token may edit any word in print, and give any line. In braille, they write only
+  on free lines and their own.
+- No print edit changes an owner, and the lines that print adds are free. The page's only line keeps
+  its owner when `remove` empties it or `add` fills it.
+- A line keeps its owner if their token is withdrawn. A page that was saved before there were owners
+  opens with every line free.
+- The very end of a line, where `enter` begins an answer, is after any blanks that it ends with.
 - If the school changes its table, the cells stay, and the print is read from them by the new table.
   That goes for words that were written in print too.
 - A pupil starts at the top of the page, and notices wait for them from their first sign-in on.
@@ -50,11 +59,22 @@
 - Changes that touch count as one notice. But one that only adds blanks or line breaks isn't joined
   to a change on the display if it would then pass as read. Past 100 notices, a new one is joined to
   the nearest.
+- A change on one of my lines never shares a notice with one on a line that isn't mine, and no notice
+  reaches across both kinds of line. Where that leaves nothing to join, there may be more than 100.
+- A removal or a line break counts for the line where a visit shows it. So a break counts for the line
+  that it begins, and a removed line for the one above, or else for the new first line.
+- Giving, freeing or beginning a line may split a notice. Its parts keep its turn, in page order, and
+  the pupil's own `enter` isn't one of them. A notice that was joined past the limit counts for every
+  line that it reaches across.
+- Giving or freeing a line joins no notices. Parts that touch are joined at the pupil's next stroke, or
+  by a change that touches them.
 - Reading through a change ends its notice, and a long one waits until all of it has been read. Blanks
   and line breaks at its ends are read with it.
 - A change that's been wholly replaced or removed has no notice of its own any more.
 - A removal waits until it's visited, or is read between two cells of a row. A visit to a change takes
   in the removals at its ends. If that change is only read, each of them is then a notice by itself.
+- A removal in mid-line is read once a row shows cells on both sides of it, even if they were written
+  since. If "big" is removed from "a big cat" and "my" is written there, a row with "my cat" reads it.
 - A removal in the middle of a longer change is read along with it, also where another pupil has typed
   on at its spot. That includes the removal of the line below theirs.
 - What a pupil types goes ahead of a notice that waits at their cursor, except at the start of a row
