@@ -65,8 +65,10 @@ may not have been saved, so look before sending it again.
 | `insert ID \| WORDS` | Add a line above line ID |
 | `change ID \| OLD \| NEW` | Replace whole words, which must occur once in that line. With no OLD, add to its end |
 | `remove ID \| WORDS` | Remove the line, if those are still all of its words |
+| `give IDS \| NAME` | Give these lines to anyone who has a token. Spaces separate the ids. With no NAME, free them |
 | ← `line ID after PREVIOUS \| WORDS` | A new or changed line. The first line is after 0 |
 | ← `gone ID` | A line has been removed |
+| ← `owner ID NAME` | The line has a new owner, or with no NAME is now free. At sign-in, it follows each owned line |
 
 The page holds 20,000 cells, less one for each line. A request may have 256 KB. A print edit may
 write or change 1,000 words, and a word that it writes may have 100 characters.
@@ -146,6 +148,6 @@ power cuts (7).
 | In src/ | |
 |-|-|
 | cells, braille_table, table_file, translate | Translating a word |
-| page, place, notices, reader, classroom | The page, and each pupil's place on it |
+| page, owners, place, notices, reader, classroom | The page, whose its lines are, and each pupil's place on it |
 | lines, alignment, print_edits, spacing | Turning print edits into edits of cells |
 | main, talk, protocol, refusal, braille_side, print_side, state | Connections and saving |

@@ -1,11 +1,17 @@
 // The page and its braille readers. Every edit goes through `apply`, which keeps each one's place.
 import bytes { Bytes }
-import ./page { Page, Splice }
+import ./owners { Owners }
+import ./page { LineId, Page, Splice }
 import ./place { Place, Width }
 import ./reader { Author, Move, Reader, Stroke }
+import ./refusal { Refusal }
 
 // A reader is kept while they're away, so that they come back to the same words.
-pub type Classroom { pub readonly page: Page = Page.new(), readers: Map<Text, Reader> = Map() }
+pub type Classroom {
+  pub readonly page: Page = Page.new(),
+  readers: Map<Text, Reader> = Map(),
+  pub readonly owners: Owners = Owners.new(),
+}
   claim every _, reader in @readers { reader.is_within(@page) }
 
 pub Classroom is Bytes
@@ -97,6 +103,15 @@ pub fn Classroom.strike(edit self, name: Str, stroke: Stroke) {
   @apply(splice, name)
 }
 
+// Gives the lines to `owner`, who has to be one of `people`, or with none frees them.
+pub fn Classroom.give(edit self, lines: [LineId], owner: Str?, people: [Text]) {
+  on_page = @page.line_ids()
+  if not lines.all(line => on_page.has(line)) { fail Refusal.no_line }
+  if owner is some(name) and not people.has(name) { fail Refusal.no_person }
+
+  @owners.give(lines, owner)
+}
+
 // Each display that was empty still is, and so is each such place to go back to.
 pub spec fn Classroom.keeps_empty_rows(self, before: Classroom) -> Bool {
   every name, was in before.readers {
@@ -172,6 +187,7 @@ fn Classroom.apply(edit self, splice: Splice, typist: Str?) {
     }
   }
 
+  @owners.follow(@page, splice)
   @page.apply(splice)
   for name, edit reader in @readers { reader.follow(@page, splice, author(name, typist)) }
 }

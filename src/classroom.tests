@@ -1,3 +1,5 @@
+import bytes
+import codec
 import ./helpers { cells_of, classroom_of, display, type_text }
 
 test "the display follows a pupil's typing onto the next row, and back" {
@@ -83,4 +85,14 @@ test "a word that skipped a row's first blanks stays off it only by ending with 
   marks = page.to_marks(cells_of(added))
   room.apply(Splice { from: 5, to: 5, marks, kind: :words, skipped: 2 }, none)
   expect display(room, "ann") == shown
+}
+
+test "a classroom that was saved before there were owners opens with every line free" {
+  hex = "822b7b53c0823b865fe10266c1395901c169f41861c169f41862c1395902c169f41863c169f418646442626f"
+    + "844252e2df2afa98fb8172e860e083241ff46139d10604060543616e6e844252e2df2afa98fb8172e860e083"
+    + "241ff46139d103010105"
+  saved = codec.from_hex(hex) else panic("not hex")
+  room = bytes.try_decode<Classroom>(saved) else panic("it doesn't open")
+  expect display(room, "ann") == "|ab" and display(room, "bo") == "cd|"
+  expect room.owners == Owners.new()
 }

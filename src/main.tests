@@ -9,8 +9,10 @@ with scenarios
 
 fn token(name: Str) -> Text { "{name}-0123456789abcdef" }
 
+fn tokens_for(names: [Str]) -> Text { names.map(name => "{name}:{token(name)}").join(",") }
+
 fn with_server(scenario: fn()) {
-  tokens = ["asha", "ravi", "teacher", "parent"].map(name => "{name}:{token(name)}").join(",")
+  tokens = tokens_for(["asha", "ravi", "pupil1", "pupil2", "teacher", "parent"])
   scenarios.run(
     main,
     settings: ["--listen", "127.0.0.1:8090", "--table", "table.txt", "TOKENS={tokens}"],
@@ -494,5 +496,90 @@ test "a shutdown doesn't wait for idle clients" {
     send_sigterm()
     expect since.exit_codes() == [0]
     expect checkpoint().at - since.at < 1000
+  })
+}
+
+// ## Worksheets
+
+const question = "⠠⠐⠝\u{2800}⠁\u{2800}⠏⠑⠞⠲"
+
+// The teacher has line 1, which is the question, and each pupil has a line below it.
+fn with_worksheet(scenario: fn()) {
+  with_server(() => {
+    _ = join_print("teacher")
+    _ = send("teacher", "add Name a pet.\nadd 1.\nadd 2.")
+    for index, name in ["teacher", "pupil1", "pupil2"] {
+      expect send("teacher", "give {index + 1} | {name}") == "owner {index + 1} {name}\nok"
+    }
+
+    for name in ["pupil1", "pupil2"] {
+      expect join_braille(name, 12) == "row 0 {question}\nnotices 0\nok"
+    }
+
+    scenario()
+  })
+}
+
+// What a print client gets when it signs in to that worksheet.
+const worksheet = """
+  line 1 after 0 | Name a pet.
+  owner 1 teacher
+  line 2 after 1 | 1.
+  owner 2 pupil1
+  line 3 after 2 | 2.
+  owner 3 pupil2
+  ok
+  """
+
+test "owners survive a restart" {
+  with_worksheet(() => {
+    restart(each(Stop.all))
+    expect join_print("parent") == worksheet
+  })
+}
+
+test "a line keeps its owner when their token is withdrawn" {
+  with_worksheet(() => {
+    start(["TOKENS={tokens_for(["parent"])}"])
+    expect join_print("parent") == worksheet
+    expect send("parent", "give 3 | pupil1") == "error no_person"
+  })
+}
+
+test "a refused give changes no owner, and nor does a print edit" {
+  with_worksheet(() => {
+    for request in ["give 2 9 | pupil2", "give 9 | nobody", "give 2 0 |"] {
+      expect send("teacher", request) == "error no_line"
+    }
+
+    expect send("teacher", "give 2 | nobody") == "error no_person"
+    for request in ["give 2", "give | pupil1", "give", "give 9 x | nobody", "give 2 | pupil2 |"] {
+      expect send("teacher", request) == "error bad_arguments"
+    }
+
+    expect send("pupil2", "give 2 | pupil2") == "error unknown_command"
+    expect join_print("parent") == worksheet
+    expect send("teacher", "give 2 | pupil1") == "ok"
+    expect send("teacher", "change 2 | | Good") == "line 2 after 1 | 1. Good\nok"
+  })
+}
+
+test "every print client is told of new owners in page order" {
+  with_worksheet(() => {
+    _ = join_print("parent")
+    expect send("teacher", "insert 2 | Pets") == "line 4 after 1 | Pets\nok"
+    _ = receive("parent")
+    expect send("teacher", "give 3  2 4 3 | asha") == "owner 4 asha\nowner 2 asha\nowner 3 asha\nok"
+    expect receive("parent") == "owner 4 asha\nowner 2 asha\nowner 3 asha"
+    expect send("teacher", "give 3 2 |") == "owner 2\nowner 3\nok"
+    expect send("teacher", "remove 4 | Pets") == "gone 4\nok"
+  })
+}
+
+test "the page's only line keeps its owner when it's emptied and filled" {
+  with_server(() => {
+    _ = join_print("teacher")
+    _ = send("teacher", "give 1 | asha\nadd one\nremove 1 | one\nadd two")
+    expect join_print("parent") == "line 1 after 0 | two\nowner 1 asha\nok"
   })
 }

@@ -95,6 +95,15 @@ pub fn Page.apply(edit self, splice: Splice) {
 // The mark that begins a line, if the next splice adds one.
 pub fn Page.next_new_line(self) -> Mark { :new_line(@last_line_id + 1) }
 
+pub fn Page.line_ids(self) -> Set<LineId> {
+  var ids = Set<LineId>()
+  for mark in @marks {
+    if mark is :new_line(id) { ids.add(id) }
+  }
+
+  ids
+}
+
 pub fn to_marks(cells: [Cell]) -> List<Mark> { cells.map(cell => Mark.cell(cell)) }
 
 // The stretch is on the page, and has no line break.

@@ -3,7 +3,7 @@ import ./classroom { Classroom }
 import ./helpers { english }
 
 // A client's copy of the page, which it keeps as README.md says.
-type Copied { lines: List<(Int, Text)> = [] }
+type Copied { lines: List<(Int, Text)> = [], owners: Map<Int, Text> = Map() }
 
 fn Copied.position(self, id: Int) -> Size? { @lines.find_where(line => line.0 == id) }
 
@@ -12,7 +12,12 @@ fn number(text: Str) -> Int { text.to_int() else panic("not a number") }
 fn Copied.receive(edit self, message: Str) {
   (head, words) = message.cut('|')
   match head.words().list() {
-    ["gone", id] => _ = @lines.remove(@position(number(id)) else panic("no such line"))
+    ["gone", id] => {
+      _ = @lines.remove(@position(number(id)) else panic("no such line"))
+      @owners.swap_remove(number(id))
+    }
+    ["owner", id, name] if @position(number(id)) is not none => @owners[number(id)] = name
+    ["owner", id] if @owners.has(number(id)) => @owners.swap_remove(number(id))
     ["line", id, "after", previous] => {
       if @position(number(id)) is some(at) { _ = @lines.remove(at) }
       above = if previous == "0" {
@@ -37,6 +42,8 @@ type Event =
   | next
   | inserts(line: Few)
   | removes(line: Few)
+  | gives(line: Few)
+  | frees(line: Few)
   | catches_up
 
 fn happen(edit room: Classroom, braille: BrailleTable, event: Event) {
@@ -52,6 +59,8 @@ fn happen(edit room: Classroom, braille: BrailleTable, event: Event) {
       line = lines[at % lines.size]
       print_edits.apply(edit room, braille, :remove(line.id, line.print(braille)))
     }
+    :gives(at) => room.give([lines[at % lines.size].id], "ann", ["ann"])
+    :frees(at) => room.give([lines[at % lines.size].id], none, [])
     :catches_up => {}
   }
 }
@@ -64,7 +73,10 @@ test "a print client has the whole page, however many edits it skips" (events: L
     happen(edit room, braille, event)
     if event is not :catches_up { continue }
 
-    for message in session.updates(braille, room.page).lines() { copied.receive(message) }
+    for message in session.updates(braille, room).lines() { copied.receive(message) }
     expect copied.lines == lines_of(room.page).map(line => (line.id, line.print(braille).join(" ")))
+
+    // A line that has gone keeps no owner.
+    for id in 0..=events.size + 1 { expect copied.owners.get(id) == room.owners.of(id) }
   }
 }

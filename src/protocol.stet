@@ -1,6 +1,7 @@
 // Parses requests. README.md lists them.
 import unicode
 import ./cells
+import ./page { LineId }
 import ./place { Width }
 import ./print_edits { PrintEdit }
 import ./reader { Move, Stroke }
@@ -10,6 +11,9 @@ pub type Side = braille(Width) | print
 pub data SignIn { token: Text, side: Side }
 
 pub type Key = move(Move) | stroke(Stroke)
+
+// A `give` that has no owner frees its lines.
+pub type PrintRequest = edits(PrintEdit) | give(lines: List<LineId>, owner: Text?)
 
 pub fn parse_sign_in(request: Str) -> SignIn? {
   match request.words().list() {
@@ -44,7 +48,16 @@ pub fn parse_key(request: Str) -> Key {
   key
 }
 
-pub fn parse_print_edit(request: Str) -> PrintEdit {
+pub fn parse_print_request(request: Str) -> PrintRequest {
+  (command, argument) = split_command(request)
+  if command != "give" { return :edits(parse_print_edit(request)) }
+
+  [ids, name] = argument.split('|').list() else fail Refusal.bad_arguments
+  if ids.is_blank() { fail Refusal.bad_arguments }
+  :give(ids.words().map(id => parse_number(id)), if name.is_blank() { none } else { name.trim() })
+}
+
+fn parse_print_edit(request: Str) -> PrintEdit {
   (command, argument) = split_command(request)
   match (command, argument.split('|').list()) {
     ("add", [words]) => :add(parse_words(words))

@@ -7,6 +7,7 @@ pub type Refusal =
   | not_visiting      // There is no place to go back to.
   | page_full         // The edit would make the page too large.
   | no_line           // No line has that id.
+  | no_person         // Nobody of that name has a token.
   | no_match          // The line doesn't have the quoted words.
   | ambiguous         // The line has the quoted words more than once.
   | too_long          // A print edit has too many words, or too long a word.

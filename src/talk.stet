@@ -59,7 +59,7 @@ fn serve(edit connection: listener.Connection, school: School) -> Goodbye {
   }
 
   connection.idle_timeout = forever  // A reader may stay on one row. TCP keepalive drops the dead.
-  converse(edit connection, school.braille, match sign_in.side {
+  converse(edit connection, school, match sign_in.side {
     :braille(width) => :braille(BrailleSession.open(name, width))
     :print => :print(PrintSession.new())
   })
@@ -68,7 +68,7 @@ fn serve(edit connection: listener.Connection, school: School) -> Goodbye {
 // Updates are worked out from the saved state, so a slow client skips ahead and holds up nobody.
 fn converse(
   edit connection: listener.Connection,
-  braille: BrailleTable,
+  school: School,
   take session: Session,
 ) -> Goodbye {
   var reply = "ok\n"
@@ -78,13 +78,13 @@ fn converse(
     updates = match edit session {
       :braille(display) if display.is_replaced(saved.value) => return :replaced
       :braille(display) => display.updates(saved.value)
-      :print(mirror) => mirror.updates(braille, saved.classroom.page)
+      :print(mirror) => mirror.updates(school.braille, saved.classroom)
     }
 
     connection.send(updates + replace(edit reply, ""))
 
     request = next_request(edit connection, revision) else continue
-    session.perform(braille, request) catch Refusal(reason) {
+    session.perform(school, request) catch Refusal(reason) {
       reply = "error {reason.message()}\n"
       continue
     }
@@ -93,10 +93,10 @@ fn converse(
   }
 }
 
-fn Session.perform(self, braille: BrailleTable, request: Str) {
+fn Session.perform(self, school: School, request: Str) {
   match self {
     :braille(display) => display.perform(request)
-    :print(_) => print_side.perform(braille, request)
+    :print(_) => print_side.perform(school.braille, school.tokens.names(), request)
   }
 }
 
