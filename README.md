@@ -70,6 +70,12 @@ may not have been saved, so look before sending it again.
 | ← `gone ID` | A line has been removed |
 | ← `owner ID NAME` | The line has a new owner, or with no NAME is now free. At sign-in, it follows each owned line |
 
+A line has one owner, or is free. Pupils read anywhere, and write on free lines and their own. On
+someone else's line a stroke gets `error not_yours`, except that `enter` at its very end begins a line
+of the pupil's own below it. Any other `enter` leaves both parts the pupil's, or both free. `backspace`
+joins two lines only if both are the pupil's or both are free. Print may edit any line. So owners guard
+against slips, and not against mischief, since anyone with a token can sign in for print.
+
 The page holds 20,000 cells, less one for each line. A request may have 256 KB. A print edit may
 write or change 1,000 words, and a word that it writes may have 100 characters.
 

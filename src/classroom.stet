@@ -98,8 +98,12 @@ pub fn Classroom.strike(edit self, name: Str, stroke: Stroke) {
     }
   }
 
+  at = @reader(name).place.cursor
+  if not @owners.allow(@page, name, at, stroke) { fail Refusal.not_yours }
   splice = @reader(name).splice_for(@page, stroke)
   @page.check_room([splice])
+
+  if stroke is :enter { @owners.begin_line(@page, name, at) }
   @apply(splice, name)
 }
 

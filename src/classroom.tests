@@ -96,3 +96,18 @@ test "a classroom that was saved before there were owners opens with every line 
   expect display(room, "ann") == "|ab" and display(room, "bo") == "cd|"
   expect room.owners == Owners.new()
 }
+
+test "a stroke on someone else's line is refused as that, even on a full page or at the edge" {
+  var room = classroom_of("a".repeat(19_999), 5)
+  room.give([1], "bo", ["bo"])
+  expect room.strike(
+    "ann",
+    each(Stroke.cells([1]), Stroke.enter, Stroke.backspace),
+  ) fails :not_yours
+
+  room.move("ann", :bottom)
+  expect room.strike("ann", :enter) fails :page_full
+  expect room.owners.of(2) is none
+  room.move("bo", :top)
+  expect room.strike("bo", :backspace) fails :edge
+}

@@ -583,3 +583,76 @@ test "the page's only line keeps its owner when it's emptied and filled" {
     expect join_print("parent") == "line 1 after 0 | two\nowner 1 asha\nok"
   })
 }
+
+test "a pupil who holds backspace down empties their own line, and no other" {
+  with_worksheet(() => {
+    for key in ["type 1", "enter", "backspace"] { expect send("pupil1", key) == "error not_yours" }
+    expect send("pupil1", "next\nroute 3").ends_with("row 3 ⠼⠁⠲\nok")
+    _ = send("pupil1", "type 0-13-1-2345")
+    expect receive("teacher") == "line 2 after 1 | 1. kat"
+
+    for _ in 0..7 { expect send("pupil1", "backspace").ends_with("\nok") }
+    expect send("pupil1", "backspace") == "error not_yours"
+    expect join_print("parent") == worksheet.replace("| 1.", "|")
+  })
+}
+
+test "a pupil begins a line of their own under a question, and can split it and join it" {
+  with_worksheet(() => {
+    _ = send("pupil1", "route 9")
+    expect send("pupil1", "enter") == "error not_yours"
+    _ = send("pupil1", "route 10")
+    expect send("pupil1", "enter") == "row 0\nok"
+    expect receive("teacher") == "line 4 after 1 |\nowner 4 pupil1"
+    expect send("pupil1", "backspace") == "error not_yours"
+
+    _ = send("pupil1", "type 14-1-2345\nleft")
+    _ = receive("teacher")
+    _ = send("pupil1", "enter")
+    expect receive("teacher") == "line 4 after 1 | ca\nline 5 after 4 | that\nowner 5 pupil1"
+    _ = send("pupil1", "backspace")
+    expect receive("teacher") == "gone 5\nline 4 after 1 | cat"
+  })
+}
+
+test "free lines are split and joined, but not joined to one that has an owner" {
+  with_worksheet(() => {
+    expect send("teacher", "give 3 2 |") == "owner 2\nowner 3\nok"
+    _ = send("pupil1", "bottom\nenter")
+    expect receive("teacher") == "line 4 after 3 |"
+    expect send("pupil1", "backspace") == "row 3 ⠼⠃⠲\nok"
+    expect send("pupil1", "previous") == "row 0 ⠼⠁⠲\nok"
+    expect send("pupil1", "backspace") == "error not_yours"
+
+    // Nor is a free line joined to the pupil's own, whichever is above.
+    _ = send("teacher", "give {each(2, 3)} | pupil1")
+    _ = send("pupil1", "next")
+    expect send("pupil1", "backspace") == "error not_yours"
+  })
+}
+
+test "two pupils who answer under one question at once each get a line" {
+  with_worksheet(() => {
+    answers = [("pupil1", "14-1-2345"), ("pupil2", "125-15-1345")]
+    _ = simulate(only: [], () => {
+      tasks.map(answers, ((name, dots)) => send(name, "route 10\nenter\ntype {dots}"))
+    })
+
+    page = join_print("parent")
+    expect page.starts_with("line 1 after 0 | Name a pet.\nowner 1 teacher\n")
+    expect [(4, 5), (5, 4)].any(((first, second)) => {
+      page.contains("| cat\nowner {first} pupil1") and page.contains("| hen\nowner {second} pupil2")
+    })
+  })
+}
+
+test "a stroke that races a give is either saved or refused" {
+  with_worksheet(() => {
+    _ = send("pupil2", "bottom")
+    requests = [("pupil2", "type 0-14-1-2345"), ("teacher", "give 3 | pupil1")]
+    replies =
+      simulate(only: [], () => tasks.map(requests, ((name, request)) => send(name, request)))
+    words = if replies[0] == "error not_yours" { "2." } else { "2. cat" }
+    expect join_print("parent").ends_with("line 3 after 2 | {words}\nowner 3 pupil1\nok")
+  })
+}

@@ -1,6 +1,7 @@
 // Whose each line is. Owners guard against slips, since anyone with a token can sign in for print.
 import bytes { Bytes }
 import ./page { LineId, Page, Splice }
+import ./reader { Stroke }
 
 // A line that isn't listed is free.
 pub type Owners { names: Map<LineId, Text> = Map() }
@@ -16,6 +17,23 @@ pub fn Owners.give(edit self, lines: [LineId], owner: Str?) {
   for line in lines {
     if owner is some(name) { @names[line] = name } else { @names.swap_remove(line) }
   }
+}
+
+pub fn Owners.allow(self, page: Page, name: Str, cursor: Size, stroke: Stroke) -> Bool {
+  owner = @of(page.line_at(cursor))
+  may_write = owner is none or owner == name
+  match stroke {
+    :cells(_) => may_write
+    :enter => may_write or page.is_line_end(cursor)
+    :backspace => may_write and (cursor <= 1 or @of(page.line_at(cursor - 1)) == owner)
+  }
+}
+
+// The line that `enter` is about to begin is its typist's, unless the cursor's line is free.
+pub fn Owners.begin_line(edit self, page: Page, name: Str, cursor: Size) {
+  require @of(page.next_line_id()) is none
+
+  if @of(page.line_at(cursor)) is not none { @names[page.next_line_id()] = name }
 }
 
 // Forgets the lines that the splice removes. `page` doesn't have it yet.

@@ -92,8 +92,9 @@ pub fn Page.apply(edit self, splice: Splice) {
   @last_line_id += splice.marks.count(mark => mark is :new_line(_))
 }
 
-// The mark that begins a line, if the next splice adds one.
-pub fn Page.next_new_line(self) -> Mark { :new_line(@last_line_id + 1) }
+// The id of a line, and the mark that begins it, if the next splice adds one.
+pub fn Page.next_line_id(self) -> LineId { @last_line_id + 1 }
+pub fn Page.next_new_line(self) -> Mark { :new_line(@next_line_id()) }
 
 pub fn Page.line_ids(self) -> Set<LineId> {
   var ids = Set<LineId>()
@@ -140,4 +141,9 @@ pub fn Page.line_start(self, position: Size) -> Size {
   found = @marks[..position].find_last_where(mark => mark is :new_line(_))
     else panic("the page begins with a line")
   found + 1
+}
+
+pub fn Page.line_at(self, position: Size) -> LineId {
+  :new_line(id) = @marks[@line_start(position) - 1] else panic("a line begins with its id")
+  id
 }

@@ -51,7 +51,7 @@ fn happen(edit room: Classroom, braille: BrailleTable, event: Event) {
   match event {
     :types(cell) => room.strike("ann", :cells([u8(cell)]))
     :enter => room.strike("ann", :enter)
-    :backspace => room.strike("ann", :backspace) catch :edge {}
+    :backspace => room.strike("ann", :backspace) catch :edge | :not_yours {}
     :top => room.move("ann", :top)
     :next => room.move("ann", :next) catch :edge {}
     :inserts(at) => print_edits.apply(edit room, braille, :insert(lines[at % lines.size].id, ["a"]))

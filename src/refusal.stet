@@ -6,6 +6,7 @@ pub type Refusal =
   | no_notices        // There is nothing to visit.
   | not_visiting      // There is no place to go back to.
   | page_full         // The edit would make the page too large.
+  | not_yours         // It would change someone else's line, or join lines whose owners differ.
   | no_line           // No line has that id.
   | no_person         // Nobody of that name has a token.
   | no_match          // The line doesn't have the quoted words.
