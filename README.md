@@ -53,6 +53,7 @@ may not have been saved, so look before sending it again.
 | `enter`, `backspace` | Break the line, or remove what's before the cursor |
 | `next`, `previous` | Show the next or the previous row |
 | `left`, `right`, `top`, `bottom`, `route COLUMN` | Move the cursor. Columns count from 0 |
+| `mine` | Move the cursor to the end of your next line below, going round to the top |
 | `visit` | Go to the oldest notice |
 | `back`, `stay` | Return to where you were before visiting, or give that place up |
 | ← `row COLUMN CELLS` | The cursor's column, and what the display should show |
@@ -154,6 +155,6 @@ power cuts (7).
 | In src/ | |
 |-|-|
 | cells, braille_table, table_file, translate | Translating a word |
-| page, owners, place, notices, reader, classroom | The page, whose its lines are, and each pupil's place on it |
+| page, owners, territory, place, notices, reader, classroom | The page, whose its lines are, and each pupil's place on it |
 | lines, alignment, print_edits, spacing | Turning print edits into edits of cells |
 | main, talk, protocol, refusal, braille_side, print_side, state | Connections and saving |

@@ -5,6 +5,7 @@ import ./page { LineId, Page, Splice }
 import ./place { Place, Width }
 import ./reader { Author, Move, Reader, Stroke }
 import ./refusal { Refusal }
+import ./territory { Territory }
 
 // A reader is kept while they're away, so that they come back to the same words.
 pub type Classroom {
@@ -38,6 +39,10 @@ pub fn Classroom.reader(self, name: Str) -> read Reader {
   @readers.get(name) else panic("the reader has joined")
 }
 
+pub fn Classroom.territory(self, name: Str) -> Territory {
+  @owners.territories(@page).get(name) else Territory()
+}
+
 // The row on each reader's display, and each one that a reader can go back to.
 pub fn Classroom.rows(self) -> List<Place> {
   @readers.map((_, reader) => reader.place) + @readers.filter_map((_, reader) => reader.bookmark)
@@ -61,8 +66,9 @@ pub fn Classroom.move(edit self, name: Str, move: Move) {
       and (move is not :back or succeeds == (was.bookmark is not none))
   }
 
+  own = @territory(name)
   edit reader = @readers.get(name) else panic("the reader has joined")
-  reader.move(@page, move)
+  reader.move(@page, own, move)
 }
 
 pub fn Classroom.strike(edit self, name: Str, stroke: Stroke) {

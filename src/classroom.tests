@@ -111,3 +111,25 @@ test "a stroke on someone else's line is refused as that, even on a full page or
   room.move("bo", :top)
   expect room.strike("bo", :backspace) fails :edge
 }
+
+test "mine goes to the end of each of a pupil's lines in turn, and round to the top" {
+  var room = classroom_of("one two\nx\nab\n\ncd\ny", 4)
+  room.give([1, 3, 4, 5], "ann", ["ann"])
+  room.give([2], "bo", ["bo"])
+  for shown in ["ab|", "|", "cd|", "two|", "ab|"] {
+    room.move("ann", :mine)
+    expect display(room, "ann") == shown
+  }
+}
+
+test "mine can go round to the same line, and keeps the place to go back to" {
+  var room = classroom_of("one\ntwo", 9)
+  type_text(edit room, "bo", " up")
+  room.give([2], "ann", ["ann"])
+  room.move("ann", :visit)
+  expect display(room, "ann") == "two |up"
+  room.move("ann", :mine)
+  expect display(room, "ann") == "two up|"
+  room.move("ann", :back)
+  expect display(room, "ann") == "|one"
+}

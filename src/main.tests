@@ -79,7 +79,7 @@ test "nothing is shown or run without a token" {
 test "a bad request is refused, and the connection carries on" {
   with_server(() => {
     _ = join_braille("asha", 20)
-    for request in ["type", "type abc", "type 19", "next 2", "route -1", "route 21"] {
+    for request in ["type", "type abc", "type 19", "next 2", "mine 2", "route -1", "route 21"] {
       expect send("asha", request) == "error bad_arguments"
     }
 
@@ -587,7 +587,7 @@ test "the page's only line keeps its owner when it's emptied and filled" {
 test "a pupil who holds backspace down empties their own line, and no other" {
   with_worksheet(() => {
     for key in ["type 1", "enter", "backspace"] { expect send("pupil1", key) == "error not_yours" }
-    expect send("pupil1", "next\nroute 3").ends_with("row 3 ⠼⠁⠲\nok")
+    expect send("pupil1", "mine") == "row 3 ⠼⠁⠲\nok"
     _ = send("pupil1", "type 0-13-1-2345")
     expect receive("teacher") == "line 2 after 1 | 1. kat"
 
@@ -606,7 +606,10 @@ test "a pupil begins a line of their own under a question, and can split it and 
     expect receive("teacher") == "line 4 after 1 |\nowner 4 pupil1"
     expect send("pupil1", "backspace") == "error not_yours"
 
-    _ = send("pupil1", "type 14-1-2345\nleft")
+    _ = send("pupil1", "type 14-1-2345")
+    expect send("pupil1", "mine") == "row 3 ⠼⠁⠲\nok"
+    expect send("pupil1", "mine") == "row 3 ⠉⠁⠞\nok"
+    _ = send("pupil1", "left")
     _ = receive("teacher")
     _ = send("pupil1", "enter")
     expect receive("teacher") == "line 4 after 1 | ca\nline 5 after 4 | that\nowner 5 pupil1"
@@ -618,6 +621,7 @@ test "a pupil begins a line of their own under a question, and can split it and 
 test "free lines are split and joined, but not joined to one that has an owner" {
   with_worksheet(() => {
     expect send("teacher", "give 3 2 |") == "owner 2\nowner 3\nok"
+    expect send("pupil1", "mine") == "error none_yours"
     _ = send("pupil1", "bottom\nenter")
     expect receive("teacher") == "line 4 after 3 |"
     expect send("pupil1", "backspace") == "row 3 ⠼⠃⠲\nok"

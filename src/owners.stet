@@ -2,6 +2,7 @@
 import bytes { Bytes }
 import ./page { LineId, Page, Splice }
 import ./reader { Stroke }
+import ./territory { Territory, Zone }
 
 // A line that isn't listed is free.
 pub type Owners { names: Map<LineId, Text> = Map() }
@@ -11,6 +12,23 @@ pub Owners is Bytes
 pub fn Owners.new() -> Owners { Owners {} }
 
 pub fn Owners.of(self, line: LineId) -> Str? { try @names.get(line) }
+
+// Each owner's lines, found in one pass, since every splice needs them for every reader.
+pub fn Owners.territories(self, page: Page) -> Map<Text, Territory> {
+  var territories = Map<Text, Territory>(), from = 0
+  if @names.is_empty() { return territories }
+
+  for to in 1..page.marks.size + 1 {
+    if not page.is_line_end(to) { continue }
+    if page.marks[from] is :new_line(line) and @names.get(line) is some(name) {
+      territories.get_or_insert(name, Territory()).add_line(Zone { from, to })
+    }
+
+    from = to
+  }
+
+  territories
+}
 
 // With no `owner`, the lines are freed.
 pub fn Owners.give(edit self, lines: [LineId], owner: Str?) {

@@ -36,6 +36,7 @@ pub fn parse_key(request: Str) -> Key {
     "previous" => :move(:previous)
     "top" => :move(:top)
     "bottom" => :move(:bottom)
+    "mine" => :move(:mine)
     "left" => :move(:left)
     "right" => :move(:right)
     "visit" => :move(:visit)

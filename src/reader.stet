@@ -5,6 +5,7 @@ import ./notices { Notice, Notices }
 import ./page { Page, Splice, to_marks }
 import ./place { around, Place, Width }
 import ./refusal { Refusal }
+import ./territory { Territory }
 
 // A key that moves the display or the cursor.
 pub type Move =
@@ -12,6 +13,7 @@ pub type Move =
   | previous
   | top
   | bottom
+  | mine
   | left
   | right
   | route(column: Size)
@@ -115,7 +117,7 @@ pub spec fn Reader.still_waits_after_move(self, page: Page, move: Move, was: Rea
   }
 }
 
-pub fn Reader.move(edit self, page: Page, move: Move) {
+pub fn Reader.move(edit self, page: Page, own: Territory, move: Move) {
   claim if succeeds { @has_made(page, move, old self) }
   claim @still_waits_after_move(page, move, old self)
   claim if (old self).is_within(page) { @is_within(page) }
@@ -130,6 +132,10 @@ pub fn Reader.move(edit self, page: Page, move: Move) {
     :previous => @place = @place.previous(page, @width) else fail Refusal.edge
     :top => @move_cursor(page, 1)
     :bottom => @move_cursor(page, page.marks.size)
+    :mine => {
+      end = own.next_line_end(page, @place.cursor) else fail Refusal.none_yours
+      @move_cursor(page, end)
+    }
     :left => @move_cursor(page, @place.cursor - 1)
     :right => @move_cursor(page, @place.cursor + 1)
     :route(column) => {

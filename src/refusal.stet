@@ -4,6 +4,7 @@ pub type Refusal =
   | bad_arguments     // An argument is missing, malformed or out of range.
   | edge              // The page goes no further that way.
   | no_notices        // There is nothing to visit.
+  | none_yours        // The pupil has no line of their own.
   | not_visiting      // There is no place to go back to.
   | page_full         // The edit would make the page too large.
   | not_yours         // It would change someone else's line, or join lines whose owners differ.

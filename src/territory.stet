@@ -1,0 +1,38 @@
+// Where one reader's own lines are on the page, as it is now.
+import ./page { Page }
+
+// Lines that follow one another. Their marks are `from..to`, so position `from` is the end of the
+// line above them.
+pub data Zone { from: Size, to: Size }
+
+pub fn Zone.has(self, position: Size) -> Bool { @from < position <= @to }
+
+pub type Territory { zones: List<Zone> = [] }
+
+pub fn Territory.new() -> Territory { Territory {} }
+
+// Lines are added in the order of the page.
+pub fn Territory.add_line(edit self, line: Zone) {
+  if edit @zones.last() is some(last) and last.to == line.from {
+    last.to = line.to
+  } else {
+    @zones.push(line)
+  }
+}
+
+pub fn Territory.has(self, position: Size) -> Bool {
+  next = @zones.partition_point(zone => zone.to < position)
+  @zones.get(next) is some(zone) and zone.has(position)
+}
+
+// The end of the reader's next line below the cursor's, or else of their first.
+pub fn Territory.next_line_end(self, page: Page, cursor: Size) -> Size? {
+  var first: Size? = none
+  for end in 1..page.marks.size + 1 {
+    if not page.is_line_end(end) or not @has(end) { continue }
+    if page.line_start(end) > cursor { return end }
+    if first is none { first = end }
+  }
+
+  first
+}
