@@ -120,6 +120,10 @@ pub fn Classroom.give(edit self, lines: [LineId], owner: Str?, people: [Text]) {
   if owner is some(name) and not people.has(name) { fail Refusal.no_person }
 
   @owners.give(lines, owner)
+  territories = @owners.territories(@page)
+  for name, edit reader in @readers {
+    reader.separate_notices(territories.get(name) else Territory())
+  }
 }
 
 // Each display that was empty still is, and so is each such place to go back to.
@@ -199,7 +203,10 @@ fn Classroom.apply(edit self, splice: Splice, typist: Str?) {
 
   @owners.follow(@page, splice)
   @page.apply(splice)
-  for name, edit reader in @readers { reader.follow(@page, splice, author(name, typist)) }
+  territories = @owners.territories(@page)
+  for name, edit reader in @readers {
+    reader.follow(@page, territories.get(name) else Territory(), splice, author(name, typist))
+  }
 }
 
 fn author(name: Str, typist: Str?) -> Author {

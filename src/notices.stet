@@ -2,8 +2,10 @@
 import bytes { Bytes }
 import ./page { Page, Splice }
 import ./place { around, Place, Width }
+import ./territory { Territory, Zone }
 
-// Beyond this many, a new notice is joined to the nearest one, so that no change is dropped.
+// Beyond this many, a new notice is joined to the nearest one in its zone, so that no change is
+// dropped.
 const max_notices = 100
 
 // How far in from each end of a change to look for a cell, for each reader at each splice. Giving
@@ -160,6 +162,22 @@ fn Notice.follow(edit self, splice: Splice, pushes: Bool) {
   }
 }
 
+// Cuts it wherever it passes between the reader's own lines and others. A visit shows a line break
+// on the line that it begins, so a mark belongs with the position after it.
+fn Notice.parts(self, own: Territory) -> List<Notice> {
+  var parts = List<Notice>(), rest = self
+  while rest.from < rest.to {
+    cut = own.zone_at(if rest.removals.has(rest.from) { rest.from } else { rest.from + 1 }).to
+    if rest.to <= cut { break }
+
+    parts.push(Notice { from: rest.from, to: cut, removals: rest.removals.filter(at => at <= cut) })
+    rest = Notice { from: cut, to: rest.to, removals: rest.removals.filter(at => at > cut) }
+  }
+
+  parts.push(rest)
+  parts
+}
+
 // Notices that touch are joined, unless one of them would then pass as read by `row`.
 fn Notice.can_join(self, other: Notice, page: Page, row: Place) -> Bool {
   if @distance(other) > 0 { return false }
@@ -196,7 +214,7 @@ pub spec fn Notices.lead_to_removal(self, page: Page, position: Size) -> Bool {
 }
 
 // `row` is what's on the reader's display.
-pub fn Notices.add(edit self, page: Page, row: Place, change: Notice) {
+pub fn Notices.add(edit self, page: Page, own: Territory, row: Place, change: Notice) {
   claim every position: Size {
     if change.removals.has(position) or (old self).have_removal(position) {
       @lead_to_removal(page, position)
@@ -207,12 +225,12 @@ pub fn Notices.add(edit self, page: Page, row: Place, change: Notice) {
     if change.covers(position) or (old self).cover(position) { @cover(position) }
   }
 
-  @join(page, row, change)
+  @join(page, own, row, change)
   @waiting[@waiting.size - 1].absorb_inner_removals(page)
 }
 
 // Changes that touch are joined, so a word that's typed a cell at a time makes one notice.
-fn Notices.join(edit self, page: Page, row: Place, change: Notice) {
+fn Notices.join(edit self, page: Page, own: Territory, row: Place, change: Notice) {
   claim every position: Int {
     if change.covers(position) or (old self).cover(position) { @cover(position) }
   }
@@ -223,12 +241,13 @@ fn Notices.join(edit self, page: Page, row: Place, change: Notice) {
     }
   }
 
+  zone = own.zone_at(change.to)
   var joined = change
   loop {
     next = if @waiting.size < max_notices {
-      @waiting.find_where(notice => notice.can_join(joined, page, row))
+      @waiting.find_where(notice => zone.has(notice.to) and notice.can_join(joined, page, row))
     } else {
-      @waiting.find_min_by(notice => notice.distance(joined))
+      @find_nearest(zone, joined)
     }
 
     joined = joined.joined_to(@waiting.remove(next else break))
@@ -237,8 +256,27 @@ fn Notices.join(edit self, page: Page, row: Place, change: Notice) {
   @waiting.push(joined)
 }
 
+fn Notices.find_nearest(self, zone: Zone, change: Notice) -> Size? {
+  nearest = try @waiting.find_min_by(notice => (not zone.has(notice.to), notice.distance(change)))
+  if zone.has(@waiting[nearest].to) { nearest } else { none }
+}
+
+// Splits each notice that's partly on the reader's own lines. Its parts keep its turn.
+pub fn Notices.separate(edit self, own: Territory) {
+  if not own.is_empty() { @waiting = @waiting.flat_map(notice => notice.parts(own)) }
+}
+
+// A notice takes in what's typed in the middle of it. If the reader began a line of their own
+// there, its break has since been split off, and is no news to them.
+pub fn Notices.forget_stroke(edit self, stroke: Splice) {
+  @waiting = @waiting.flat_map(notice => {
+    is_stroke = notice.from == stroke.from and notice.to == stroke.end()
+    if is_stroke { notice.rest(none, notice.removals) } else { [notice] }
+  })
+}
+
 // Joins any that have come to touch, as when the reader backspaces over what was between them.
-pub fn Notices.join_touching(edit self, page: Page, row: Place) {
+pub fn Notices.join_touching(edit self, page: Page, own: Territory, row: Place) {
   claim every position: Int {
     if (old self).cover(position) { @cover(position) }
   }
@@ -247,7 +285,7 @@ pub fn Notices.join_touching(edit self, page: Page, row: Place) {
     if (old self).have_removal(position) { @have_removal(position) }
   }
 
-  for notice in replace(edit @waiting, []) { @join(page, row, notice) }
+  for notice in replace(edit @waiting, []) { @join(page, own, row, notice) }
 }
 
 // `pushes` says whether an insertion goes ahead of a notice that's waiting at the same spot.

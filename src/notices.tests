@@ -1,5 +1,7 @@
 import ./classroom { Classroom }
-import ./helpers { classroom_of, display, type_text }
+import ./helpers { classroom_of, display, english, type_text }
+import ./print_edits { PrintEdit }
+import ./reader { Move }
 
 fn waiting(room: Classroom, name: Str) -> Size { room.reader(name).notice_count(room.page) }
 
@@ -130,6 +132,7 @@ test "past the limit, a change joins the nearest notice" {
   for index in 0..=100 {
     notices.add(
       Page.new(),
+      Territory(),
       Place { start: 1, cursor: 1, end: 1 },
       Notice { from: 10 * index, to: 10 * index + 1 },
     )
@@ -137,4 +140,72 @@ test "past the limit, a change joins the nearest notice" {
 
   expect notices.waiting.size == 100
   expect notices.waiting.last() == Notice { from: 990, to: 1001 }
+}
+
+// ## Notices on a pupil's own lines
+
+fn give_ann(edit room: Classroom, lines: [Int]) { room.give(lines, "ann", ["ann"]) }
+
+fn in_print(edit room: Classroom, print_edit: PrintEdit) {
+  print_edits.apply(edit room, english(), print_edit)
+}
+
+// Where each of Ann's notices begins and ends, oldest first.
+fn stretches(room: Classroom) -> List<(Int, Int)> {
+  room.reader("ann").notices.waiting.map(notice => (notice.from, notice.to))
+}
+
+test "giving a line splits a notice, and its parts keep its turn" {
+  var room = classroom_of("a\nb", 7)
+  type_text(edit room, "bo", "\nc\nd\ne\nf")
+  room.move("bo", :top)
+  room.move("bo", :next)
+  type_text(edit room, "bo", "x")
+  expect stretches(room) == [(5, 13), (3, 4)]
+  give_ann(edit room, [4, 5])
+  expect stretches(room) == [(5, 7), (7, 11), (11, 13), (3, 4)]
+  room.give([5], none, [])
+  expect stretches(room) == [(5, 7), (7, 9), (9, 11), (11, 13), (3, 4)]
+}
+
+test "a line that's begun below a pupil's own doesn't share a notice with a change at its end" {
+  var room = classroom_of("one\ntwo", 7)
+  give_ann(edit room, [2])
+  in_print(edit room, :change(2, [], ["cat"]))
+  room.move("bo", :bottom)
+  type_text(edit room, "bo", "\nthree")
+  expect stretches(room) == [(8, 12), (12, 18)]
+}
+
+test "a removal at the end of a line is split from the line that was added below it" {
+  var room = classroom_of("one\ntwo", 7)
+  room.strike("bo", :backspace)
+  type_text(edit room, "bo", "\nthree")
+  expect waiting(room, "ann") == 1
+  give_ann(edit room, [each(2, 3)])
+  expect visit_all(edit room).sorted() == ["tw|", "|three"]
+}
+
+test "a pupil who begins a line in the middle of a change isn't told of their own enter" {
+  var room = classroom_of("a", 7)
+  type_text(edit room, "bo", "\nb\nc\nd")
+  room.give([2, 3, 4], "bo", ["bo"])
+  for move in [Move.bottom, :previous, :right] { room.move("ann", move) }
+  type_text(edit room, "ann", "\n")
+  expect visit_all(edit room) == ["|b", "|c", "|d"]
+}
+
+test "past the limit, no notice is joined across a pupil's own line" {
+  var room = classroom_of("ab".repeat(101) + "\nmine\nlast", 3)
+  give_ann(edit room, [2])
+  room.move("ann", :mine)
+  for _ in 0..10 { room.move("bo", :left) }
+  for _ in 0..100 {
+    room.strike("bo", :backspace)
+    room.move("bo", :left)
+  }
+
+  room.move("bo", :bottom)
+  type_text(edit room, "bo", "s")
+  expect waiting(room, "ann") == 101 and stretches(room).last() == (113, 114)
 }

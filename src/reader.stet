@@ -258,8 +258,10 @@ fn Reader.are_notices_pushed(self, page: Page, splice: Splice, author: Author) -
   }
 }
 
-// `page` already has the splice.
-pub fn Reader.follow(edit self, page: Page, splice: Splice, author: Author) {
+pub fn Reader.separate_notices(edit self, own: Territory) { @notices.separate(own) }
+
+// `page` and `own` already have the splice.
+pub fn Reader.follow(edit self, page: Page, own: Territory, splice: Splice, author: Author) {
   claim every before: Page {
     if page.results_from(before, splice) and (old self).is_within(before) {
       @is_within(page)
@@ -275,14 +277,16 @@ pub fn Reader.follow(edit self, page: Page, splice: Splice, author: Author) {
 
   @bookmark = @bookmark.map(row => row.follow(page, @width, splice))
   @notices.follow(splice, @are_notices_pushed(page, splice, author))
+  @notices.separate(own)
 
   if author is :this_reader {
     @place = @place.rewrap(page, @width, splice.end())
+    @notices.forget_stroke(splice)
     @notices.mark_read(page, @place)
-    @notices.join_touching(page, @place)
+    @notices.join_touching(page, own, @place)
   } else {
     @place = @place.follow(page, @width, splice)
 
-    @notices.add(page, @place, Notice.of(splice))
+    @notices.add(page, own, @place, Notice.of(splice))
   }
 }

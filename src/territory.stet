@@ -25,6 +25,15 @@ pub fn Territory.has(self, position: Size) -> Bool {
   @zones.get(next) is some(zone) and zone.has(position)
 }
 
+pub fn Territory.is_empty(self) -> Bool { @zones.is_empty() }
+
+// The lines around `position` that are all the reader's, or else none of them.
+pub fn Territory.zone_at(self, position: Size) -> Zone {
+  next = @zones.partition_point(zone => zone.to < position)
+  if @zones.get(next) is some(zone) and zone.has(position) { return zone }
+  Zone { from: @zones.get(next - 1)?.to else 0, to: @zones.get(next)?.from else Size.largest() }
+}
+
 // The end of the reader's next line below the cursor's, or else of their first.
 pub fn Territory.next_line_end(self, page: Page, cursor: Size) -> Size? {
   var first: Size? = none
