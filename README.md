@@ -54,10 +54,11 @@ may not have been saved, so look before sending it again.
 | `next`, `previous` | Show the next or the previous row |
 | `left`, `right`, `top`, `bottom`, `route COLUMN` | Move the cursor. Columns count from 0 |
 | `mine` | Move the cursor to the end of your next line below, going round to the top |
-| `visit` | Go to the oldest notice |
+| `visit` | Go to the oldest notice on your own lines, or else to the oldest of the others |
 | `back`, `stay` | Return to where you were before visiting, or give that place up |
 | ← `row COLUMN CELLS` | The cursor's column, and what the display should show |
 | ← `notices COUNT` | How many changes are waiting elsewhere |
+| ← `yours COUNT` | How many of those are on your own lines. At sign-in, it's left out if it's 0 |
 
 | Print | |
 |-|-|

@@ -5,8 +5,14 @@ import ./protocol
 import ./refusal { Refusal }
 import ./state { change, State }
 
-// `row` and `notices` are the last messages of those kinds that were sent.
-pub type BrailleSession { name: Text, sign_in: Int, row: Text = "", notices: Text = "" }
+// `row`, `notices` and `yours` are the last messages of those kinds that were sent.
+pub type BrailleSession {
+  name: Text,
+  sign_in: Int,
+  row: Text = "",
+  notices: Text = "",
+  yours: Text = "yours 0",  // That isn't sent at sign-in.
+}
 
 pub fn BrailleSession.open(name: Str, width: Width) -> BrailleSession {
   change(state => {
@@ -39,8 +45,10 @@ pub fn BrailleSession.updates(edit self, state: State) -> Text {
   reader = state.classroom.reader(@name)
   place = reader.place
   patterns = cells.to_patterns(place.cells(state.classroom.page))
+  yours = reader.own_notice_count(state.classroom.page, state.classroom.territory(@name))
   if_changed(edit @row, "row {place.cursor - place.start} {patterns}".trim_end())
     + if_changed(edit @notices, "notices {reader.notice_count(state.classroom.page)}")
+    + if_changed(edit @yours, "yours {yours}")
 }
 
 fn if_changed(edit last_sent: Text, message: Str) -> Text {

@@ -660,3 +660,72 @@ test "a stroke that races a give is either saved or refused" {
     expect join_print("parent").ends_with("line 3 after 2 | {words}\nowner 3 pupil1\nok")
   })
 }
+
+test "a pupil's own correction is visited before an older change elsewhere" {
+  with_worksheet(() => {
+    _ = send("pupil1", "mine\ntype 0-13-1-2345\ntop")
+    _ = send("pupil2", "mine\ntype 0-14-1-2345")
+    expect receive("pupil1") == "notices 1"
+    _ = send("teacher", "change 2 | kat | cat")
+    expect receive("pupil1") == "notices 2\nyours 1"
+    expect send("pupil1", "visit") == "row 4 ⠼⠁⠲\u{2800}⠉⠁⠞\nnotices 1\nyours 0\nok"
+    expect send("pupil1", "visit") == "row 4 ⠼⠃⠲\u{2800}⠉⠁⠞\nnotices 0\nok"
+    expect send("pupil1", "back") == "row 0 {question}\nok"
+  })
+}
+
+test "a line that's given out of a longer change is visited first, and then the rest in order" {
+  with_worksheet(() => {
+    _ = send("teacher", "add 3.\nadd 4.\nadd 5.")
+    for name in ["pupil1", "pupil2"] { expect receive(name) == "notices 1" }
+    _ = send("teacher", "give 5 | pupil1")
+    expect receive("pupil1") == "notices 3\nyours 1"
+    expect receive("pupil2") == ""
+    expect send("pupil1", "visit") == "row 0 ⠼⠙⠲\nnotices 2\nyours 0\nok"
+    expect send("pupil1", "visit") == "row 0 ⠼⠉⠲\nnotices 1\nok"
+    expect send("pupil1", "visit") == "row 0 ⠼⠑⠲\nnotices 0\nok"
+  })
+}
+
+test "a change on a pupil's line has its own notice when a hundred others are waiting" {
+  with_worksheet(() => {
+    for _ in 0..110 { _ = send("teacher", "add a cat") }
+    for _ in 0..110 { _ = send("pupil1", "visit") }
+    expect send("pupil1", "visit") == "error no_notices"
+    _ = send("pupil1", "back")
+    for id in 4..114 { _ = send("teacher", "change {id} | cat | dog") }
+    expect receive("pupil1").ends_with("notices 100")
+
+    _ = send("teacher", "change 2 | | Good")
+    expect receive("pupil1") == "notices 101\nyours 1"
+    expect send("pupil1", "visit") == "row 4 ⠼⠁⠲\u{2800}⠠⠛⠙\nnotices 100\nyours 0\nok"
+  })
+}
+
+test "yours is sent at sign-in, and follows a line from one owner to the next" {
+  with_worksheet(() => {
+    _ = send("teacher", "change 2 | | Good")
+    restart(each(Stop.all))
+    greeting = "row 0 {question}\nnotices 1"
+    expect send("first", "braille {token("pupil1")} 12") == "{greeting}\nyours 1\nok"
+    expect send("second", "braille {token("pupil2")} 12") == "{greeting}\nok"
+
+    _ = join_print("parent")
+    _ = send("parent", "give 2 | pupil2")
+    expect receive("first") == "yours 0" and receive("second") == "yours 1"
+  })
+}
+
+test "a removed line counts for the line above it, and a new one for itself" {
+  with_worksheet(() => {
+    _ = send("teacher", "remove 3 | 2.")
+    expect receive("pupil1") == "notices 1\nyours 1"
+    expect receive("pupil2") == "notices 1"
+    _ = send("teacher", "add")
+    expect receive("pupil1") == "notices 2"
+    _ = send("teacher", "give 4 | pupil2")
+    expect receive("pupil2") == "notices 2\nyours 1"
+    expect send("pupil1", "visit") == "row 3 ⠼⠁⠲\nnotices 1\nyours 0\nok"
+    expect send("pupil2", "visit") == "row 0\nnotices 1\nyours 0\nok"
+  })
+}

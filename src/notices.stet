@@ -100,6 +100,10 @@ fn Notice.left_after(self, page: Page, row: Place) -> List<Notice> {
   @rest(@unread_from(page, row), @removals.filter(removal => not row.surrounds(removal)))
 }
 
+fn Notice.count_beyond(self, page: Page, row: Place) -> Size {
+  if @touches(row) { @left_after(page, row).size } else { 1 }
+}
+
 // A removal in the middle of a change is read along with it. So a pupil who mends their typing as
 // they go leaves no more for the others to visit, and the list stays short.
 fn Notice.absorb_inner_removals(edit self, page: Page) {
@@ -336,18 +340,25 @@ pub fn Notices.count_beyond(self, page: Page, row: Place) -> Size {
     if @have_removal(position) and not (row.start < position < row.end) { result > 0 }
   }
 
-  @waiting.sum(notice => if notice.touches(row) { notice.left_after(page, row).size } else { 1 })
+  @waiting.sum(notice => notice.count_beyond(page, row))
 }
 
-// Returns the row that the first notice leads to. Unlike reading, a visit takes in the removals at
-// the ends of what it shows, and ends a change that has nothing to feel.
-pub fn Notices.visit_first(edit self, page: Page, width: Width) -> Place? {
+// How many of those are on the reader's own lines.
+pub fn Notices.count_own_beyond(self, page: Page, own: Territory, row: Place) -> Size {
+  @waiting.sum(notice => if own.has(notice.to) { notice.count_beyond(page, row) } else { 0 })
+}
+
+// Returns the row for the oldest notice on the reader's own lines, or else for the oldest of all.
+// Unlike reading, a visit takes in the removals at the ends of what it shows, and ends a change
+// that has nothing to feel.
+pub fn Notices.visit_first(edit self, page: Page, own: Territory, width: Width) -> Place? {
   claim (result is none) == (old @waiting).is_empty()
   claim if result is none { identical(self, old self) }
 
-  // The cursor is at the first cell of the oldest change, or at its end if it has none.
+  // The cursor is at the first cell of that change, or at its end if it has none.
   claim if result is some(row) {
-    row.fits(page, width) and row.cursor == (old @waiting)[0].focus(page)
+    oldest = (old @waiting).first_where(notice => own.has(notice.to)) else (old @waiting)[0]
+    row.fits(page, width) and row.cursor == oldest.focus(page)
   }
 
   claim every position: Size {
@@ -362,12 +373,13 @@ pub fn Notices.visit_first(edit self, page: Page, width: Width) -> Place? {
     }
   }
 
-  first = try @waiting.first()
+  turn = @waiting.find_where(notice => own.has(notice.to)) else 0
+  first = try @waiting.get(turn)
   focus = first.focus(page)
   row = around(page, width, focus)
 
   unread_from = if focus == first.to { none } else { first.unread_from(page, row) }
   unvisited = first.removals.filter(removal => unread_from is some(from) and removal > from)
-  @waiting = first.rest(unread_from, unvisited) + @waiting[1..]
+  @waiting = @waiting[..turn] + first.rest(unread_from, unvisited) + @waiting[turn + 1..]
   row
 }

@@ -182,8 +182,9 @@ test "a removal at the end of a line is split from the line that was added below
   room.strike("bo", :backspace)
   type_text(edit room, "bo", "\nthree")
   expect waiting(room, "ann") == 1
-  give_ann(edit room, [each(2, 3)])
-  expect visit_all(edit room).sorted() == ["tw|", "|three"]
+  (line, rows) = each((2, "tw| |three"), (3, "|three tw|"))
+  give_ann(edit room, [line])
+  expect visit_all(edit room).join(" ") == rows
 }
 
 test "a pupil who begins a line in the middle of a change isn't told of their own enter" {

@@ -75,6 +75,10 @@ pub fn Reader.notice_count(self, page: Page) -> Size {
   @notices.count_beyond(page, @place)
 }
 
+pub fn Reader.own_notice_count(self, page: Page, own: Territory) -> Size {
+  @notices.count_own_beyond(page, own, @place)
+}
+
 pub fn Reader.set_width(edit self, page: Page, width: Width) {
   claim @width == width and identical(@notices, old @notices)
   claim @place.cursor == old @place.cursor and @bookmark?.cursor == (old @bookmark)?.cursor
@@ -144,7 +148,7 @@ pub fn Reader.move(edit self, page: Page, own: Territory, move: Move) {
       // A routing key beyond the last cell puts the cursor after that cell.
       @move_cursor(page, min(@place.start + column, @place.end))
     }
-    :visit => @visit(page)
+    :visit => @visit(page, own)
     :back => @place = @bookmark.take() else fail Refusal.not_visiting
     :stay => if @bookmark.take() is none { fail Refusal.not_visiting }
   }
@@ -152,8 +156,8 @@ pub fn Reader.move(edit self, page: Page, own: Territory, move: Move) {
   @notices.mark_read(page, @place)
 }
 
-fn Reader.visit(edit self, page: Page) {
-  row = @notices.visit_first(page, @width) else fail Refusal.no_notices
+fn Reader.visit(edit self, page: Page, own: Territory) {
+  row = @notices.visit_first(page, own, @width) else fail Refusal.no_notices
   if @bookmark is none { @bookmark = @place }
   @place = row
 }
