@@ -1,0 +1,221 @@
+// Draws lessons on a shared worksheet, and checks each step against a plain list of who has which
+// line. Nothing here asks a Territory.
+import random
+import ./braille_table { BrailleTable }
+import ./cells { blank, Cell }
+import ./classroom { Classroom }
+import ./helpers { english, type_text }
+import ./lines { Line, lines_of }
+import ./print_edits { PrintEdit }
+import ./reader { Move }
+import ./translate { to_print }
+
+const pupils: List<Text> = ["ann", "bo", "cy"]
+const moves: List<Move> = [:next, :previous, :top, :bottom, :left, :right, :route(1), :visit, :back]
+
+type Worksheet {
+  room: Classroom = Classroom.new(),
+  rng: random.Rng,
+  owners: Map<LineId, Text> = Map(),
+  // No cell above 128 is written twice. These are the ones that each pupil has had on their
+  // display.
+  last_cell: Cell = 128,
+  felt: Set<(Text, Cell)> = Set(),
+}
+
+fn Worksheet.new_cell(edit self) -> Cell {
+  @last_cell += 1
+  @last_cell
+}
+
+fn line_around(lines: [Line], position: Size) -> Line {
+  lines.last_where(line => line.start <= position) else panic("no line")
+}
+
+fn Worksheet.is_theirs(self, name: Str, line: Line) -> Bool { @owners.get(line.id) == name }
+
+fn Worksheet.cursor_line(self, name: Str) -> Line {
+  line_around(lines_of(@room.page), @room.reader(name).place.cursor)
+}
+
+fn Worksheet.yours(self, name: Str) -> Size {
+  @room.reader(name).own_notice_count(@room.page, @room.territory(name))
+}
+
+fn Worksheet.strike(edit self, name: Str, stroke: Stroke) {
+  before = lines_of(@room.page)
+  was = copy @room.reader(name)
+  cursor = was.place.cursor
+  line = line_around(before, cursor)
+  is_free = not @owners.has(line.id)
+
+  var is_allowed = is_free or @is_theirs(name, line) or (stroke is :enter and cursor == line.end())
+  if stroke is :backspace and cursor == line.start and cursor > 1 {
+    above = line_around(before, cursor - 1)
+    is_allowed = (is_free and not @owners.has(above.id))
+      or (@is_theirs(name, line) and @is_theirs(name, above))
+  }
+
+  if not is_allowed {
+    expect @room.strike(name, stroke) fails :not_yours
+    return
+  }
+
+  has_own_news = was.notices.waiting.any(notice => {
+    @is_theirs(name, line_around(before, notice.to)) or notice.removals.has(cursor)
+  })
+
+  @room.strike(name, stroke) catch :edge { return }
+  if stroke is :enter and not is_free { @owners[@cursor_line(name).id] = name }
+  if not has_own_news { expect @yours(name) == 0 }
+
+  after = lines_of(@room.page)
+  for other in before.filter(other => @owners.has(other.id) and not @is_theirs(name, other)) {
+    expect after.any(kept => kept.id == other.id and kept.cells == other.cells)
+  }
+}
+
+fn Worksheet.press_mine(edit self, name: Str) {
+  own = lines_of(@room.page).filter(line => @is_theirs(name, line))
+  if own.is_empty() {
+    expect @room.move(name, :mine) fails :none_yours
+    return
+  }
+
+  start = @cursor_line(name).start
+  @room.move(name, :mine)
+  next = own.first_where(line => line.start > start) else own[0]
+  expect @room.reader(name).place.cursor == next.end()
+}
+
+// The marks that notices cover, and the removals that they have, in the order of their turns.
+fn Worksheet.news(self, name: Str) -> (List<Int>, List<Size>) {
+  var marks = List<Int>()
+  waiting = @room.reader(name).notices.waiting
+  for notice in waiting {
+    for position in notice.from..notice.to { marks.push(position) }
+  }
+
+  (marks, waiting.flat_map(notice => notice.removals))
+}
+
+fn Worksheet.give(edit self, lines: [LineId], owner: Str?) {
+  before = copy self
+  @room.give(lines, owner, pupils)
+  for line in lines {
+    if owner is some(name) { @owners[line] = name } else { @owners.swap_remove(line) }
+  }
+
+  expect @room.page.marks == before.room.page.marks and @room.rows() == before.room.rows()
+  for name in pupils { expect @news(name) == before.news(name) }
+}
+
+fn Worksheet.take_step(edit self, braille: BrailleTable) {
+  name = pupils[@rng.below(pupils.size)]
+  lines = lines_of(@room.page)
+  line = lines[@rng.below(lines.size)]
+  other = lines[@rng.below(lines.size)]
+  cell = @new_cell()
+  word = to_print(braille, [cell])
+  words = line.print(braille)
+
+  var print_edit: PrintEdit? = none
+  match @rng.below(24) {
+    0..=2 => @strike(name, :enter)
+    3..=5 => @strike(name, :backspace)
+    6 => @strike(name, :cells([blank]))
+    7 | 8 => {
+      @felt.add((name, cell))
+      @strike(name, :cells([cell]))
+    }
+    9 | 10 => @press_mine(name)
+    11..=14 => @room.move(name, moves[@rng.below(moves.size)]) catch _ {}
+    15 | 16 => @give([line.id], name)
+    17 => @give([line.id, other.id], if @rng.below(2) == 0 { name } else { none })
+    18 => print_edit = :add([word])
+    19 => print_edit = :insert(line.id, [word].first_items(@rng.below(2)))
+    20 => print_edit = :remove(line.id, words)
+    21 => print_edit = :change(line.id, [], [word])
+    else => {
+      var new_words = words
+      at = @rng.between(0, words.size)
+      new_words.remove_range(at, min(at + @rng.below(3), words.size))
+      if @rng.below(2) == 0 { new_words.insert(at, word) }
+      print_edit = :change(line.id, words, new_words)
+    }
+  }
+
+  if print_edit is some(drawn) { print_edits.apply(edit @room, braille, drawn) }
+}
+
+// No notice is partly on the pupil's lines, and a new cell there that they haven't felt is counted.
+fn Worksheet.check_notices(edit self, name: Str) {
+  lines = lines_of(@room.page)
+  for notice in @room.reader(name).notices.waiting {
+    is_theirs = @is_theirs(name, line_around(lines, notice.focus(@room.page)))
+    expect notice.from < notice.to or not notice.removals.is_empty()
+    for removal in notice.removals {
+      expect @is_theirs(name, line_around(lines, removal)) == is_theirs
+    }
+
+    for mark in notice.from..notice.to {
+      expect @is_theirs(name, line_around(lines, mark + 1)) == is_theirs
+    }
+  }
+
+  for cell in @room.reader(name).place.cells(@room.page) { @felt.add((name, cell)) }
+  if @has_unfelt_cell(name) { expect @yours(name) > 0 }
+}
+
+fn Worksheet.has_unfelt_cell(self, name: Str) -> Bool {
+  lines_of(@room.page).any(line => {
+    @is_theirs(name, line) and line.cells.any(cell => cell > 128 and not @felt.has((name, cell)))
+  })
+}
+
+// Visits go to the pupil's own lines for just as long as `yours` says, and show all that's new.
+fn Worksheet.check_visits(take self, name: Str) {
+  for _ in 0..1_000 {
+    yours = @yours(name)
+    @room.move(name, :visit) catch :no_notices { break }
+    expect @is_theirs(name, @cursor_line(name)) == (yours > 0)
+    for cell in @room.reader(name).place.cells(@room.page) { @felt.add((name, cell)) }
+    if yours == 0 { break }
+  }
+
+  expect @yours(name) == 0 and not @has_unfelt_cell(name)
+}
+
+fn Worksheet.run(edit self, braille: BrailleTable) {
+  for _ in 0..100 {
+    @take_step(braille)
+    for line in lines_of(@room.page) { expect @room.owners.of(line.id) == @owners.get(line.id) }
+    for name in pupils {
+      @check_notices(name)
+      (copy self).check_visits(name)
+    }
+  }
+}
+
+test "on any worksheet, pupils keep their lines and are taken first to changes there" (seed: u32) {
+  braille = english()
+  for index in 0..5 {
+    var sheet = Worksheet { rng: random.stream(seed, index) }
+    for name in pupils { sheet.room.join(name, sheet.rng.between(1, 8)) }
+    sheet.run(braille)
+  }
+}
+
+test "the same holds when pupils begin with as many notices as they may have" (seed: u32) {
+  var sheet = Worksheet { rng: random.stream(seed, 0) }
+  sheet.room.join("dee", 8)
+  type_text(edit sheet.room, "dee", "{"a".repeat(25)}\n".repeat(8))
+  for name in pupils { sheet.room.join(name, sheet.rng.between(4, 8)) }
+  for _ in 0..100 {
+    type_text(edit sheet.room, "dee", " ")
+    for _ in 0..3 { sheet.room.move("dee", :left) }
+  }
+
+  expect sheet.room.reader("ann").notices.waiting.size == 100
+  sheet.run(english())
+}
