@@ -11,6 +11,7 @@ PORT = int(os.environ["PORT"])
 TABLE = Path(__file__).resolve().parent.parent / "tables" / "english.txt"
 PUPILS = [f"pupil{number}" for number in range(60)]
 MAX_CELLS = 19_999  # The page holds 20,000 marks, and its first line takes one.
+UPDATES = ("row", "notices", "yours", "line", "gone", "owner")
 
 
 def token(name):
@@ -38,7 +39,7 @@ class Client:
         """Checks the reply, and returns the updates that came before it."""
         self.socket.sendall(f"{request}\n".encode())
         updates = []
-        while (line := self.input.readline().rstrip()).startswith(("row", "notices", "line", "gone")):
+        while (line := self.input.readline().rstrip()).startswith(UPDATES):
             updates.append(line)
         assert line == expected, (request[:80], line)
         return updates
@@ -50,7 +51,13 @@ def print_client():
 
 def page():
     """Each line's print, by its id."""
-    return {line.split()[1]: line.split("|")[1].strip() for line in print_client().greeting}
+    lines = [message for message in print_client().greeting if message.startswith("line")]
+    return {line.split()[1]: line.split("|")[1].strip() for line in lines}
+
+
+def owners():
+    """Each owner's name, by their line's id."""
+    return dict(line.split()[1:] for line in print_client().greeting if line.startswith("owner"))
 
 
 def clear_page(teacher):
@@ -113,6 +120,32 @@ def edits_that_cant_fit(teacher, pupils):
     seconds("add", 195, "ok")
 
 
+def everyone_has_lines(teacher, pupils):
+    long_line = clear_page(teacher)
+    teacher.send(f"add {' '.join(['x' * 17] * 1_000)}")
+    for _ in range(5 * len(pupils)):
+        teacher.send("add a")
+    answers = list(page())[1:]
+
+    # The largest request names the question's line tens of thousands of times.
+    teacher.send(f"give {f'{long_line} ' * ((255 << 10) // (len(long_line) + 1))}| teacher")
+    for number, name in enumerate(PUPILS):
+        teacher.send(f"give {' '.join(answers[number::len(PUPILS)])} | {name}")
+    teacher.send(f"change {long_line} | {' '.join(['x' * 17] * 1_000)} | {' '.join(['y' * 17] * 1_000)}")
+
+    def answer(pupil):
+        pupil.send("top")
+        pupil.send("type 1", "error not_yours")
+        pupil.send("mine")
+        pupil.send("backspace")
+        pupil.send("backspace", "error not_yours")
+
+    with ThreadPoolExecutor(len(pupils)) as pool:
+        list(pool.map(answer, pupils))
+    assert list(page().values())[1:] == [""] * len(pupils) + ["a"] * 4 * len(pupils)
+    assert list(owners().values()) == ["teacher"] + PUPILS * 5
+
+
 def main():
     server = start_server()
     try:
@@ -123,16 +156,17 @@ def main():
             one_word_fills_the_page,
             edits_that_cant_fit,
             largest_print_edits,
+            everyone_has_lines,
         ]:
             began = time.monotonic()
             lesson(teacher, pupils)
             print(f"{lesson.__name__}: {time.monotonic() - began:.2f} s")
 
-        confirmed = page()
+        confirmed = page(), owners()
         server.kill()
         server.wait()
         server = start_server()
-        assert page() == confirmed
+        assert (page(), owners()) == confirmed
         server.terminate()
         assert server.wait(10) == 0
     finally:
