@@ -71,6 +71,20 @@ pub fn Classroom.move(edit self, name: Str, move: Move) {
   reader.move(@page, own, move)
 }
 
+// The stroke is on a free line or the pupil's own, and joins only two of a kind. Or else it's
+// `enter` at the very end of a line. This mustn't call `Owners.allow`, which it checks.
+spec fn Classroom.lets_strike(self, name: Str, cursor: Size, stroke: Stroke) -> Bool {
+  here = @owners.of(@page.line_at(cursor))
+  if stroke is :backspace and cursor > 1 {
+    before = @owners.of(@page.line_at(cursor - 1))
+    return (here is none and before is none) or (here == name and before == name)
+  }
+
+  here is none
+    or here == name
+    or (stroke is :enter and @page.marks.get(cursor) is none | some(:new_line(_)))
+}
+
 pub fn Classroom.strike(edit self, name: Str, stroke: Stroke) {
   claim if fails { identical(self, old self) }
 
@@ -94,14 +108,40 @@ pub fn Classroom.strike(edit self, name: Str, stroke: Stroke) {
     }
   }
 
-  // It's refused only if the page is full, or there's nothing to remove.
+  // Each line of someone else's is still theirs, and has just the cells that it had.
+  claim every id: LineId, start: Size, end: Size {
+    is_whole_line = (old @page).has_line(id, start, end) and (old @page).is_line_end(end)
+    if is_whole_line and (old @owners).of(id) is some(owner) and owner != name {
+      growth = @page.marks.size - old @page.marks.size
+      shift = if (old @readers).get(name) is some(was) and was.place.cursor < start {
+        growth
+      } else {
+        0
+      }
+
+      @owners.of(id) == owner
+        and @page.marks[start - 1 + shift..end + shift] == (old @page).marks[start - 1..end]
+        and @page.is_line_end(end + shift)
+    }
+  }
+
+  // A new line is the typist's, unless it was begun from a free one.
+  claim if succeeds and stroke is :enter and (old @readers).get(name) is some(was) {
+    was_free = (old @owners).of((old @page).line_at(was.place.cursor)) is none
+    @page.marks.get(was.place.cursor) is some(:new_line(id))
+      and if was_free { @owners.of(id) is none } else { @owners.of(id) == name }
+  }
+
+  // It's refused only because of an owner, or if the page is full, or there's nothing to remove.
   claim if (old @readers).get(name) is some(was) {
     size = old @page.marks.size
-    succeeds == match stroke {
+    can_be_made = match stroke {
       :cells(typed) => size + typed.size <= 20_000
       :enter => size + 1 <= 20_000
       :backspace => was.place.cursor > 1 and size - 1 <= 20_000
     }
+
+    succeeds == (can_be_made and (old self).lets_strike(name, was.place.cursor, stroke))
   }
 
   at = @reader(name).place.cursor
@@ -115,6 +155,23 @@ pub fn Classroom.strike(edit self, name: Str, stroke: Stroke) {
 
 // Gives the lines to `owner`, who has to be one of `people`, or with none frees them.
 pub fn Classroom.give(edit self, lines: [LineId], owner: Str?, people: [Text]) {
+  claim succeeds
+    == ((every line in lines { @page.marks.has(:new_line(line)) })
+      and if owner is some(name) { people.has(name) })
+  claim if fails { identical(self, old self) }
+  claim every line: LineId {
+    @owners.of(line) == if succeeds and lines.has(line) { owner } else { (old @owners).of(line) }
+  }
+
+  // No cell changes, nobody is moved, and just the same changes are waiting.
+  claim identical(@page, old @page)
+  claim every name, was in old @readers {
+    @readers.get(name) is some(reader)
+      and reader.place == was.place
+      and reader.bookmark == was.bookmark
+      and reader.notices.have_same_changes(was.notices)
+  }
+
   on_page = @page.line_ids()
   if not lines.all(line => on_page.has(line)) { fail Refusal.no_line }
   if owner is some(name) and not people.has(name) { fail Refusal.no_person }
@@ -160,6 +217,10 @@ pub fn Classroom.rewrite(edit self, splices: [Splice]) {
 // `typist` is the reader who made the edit, or none if it was made in print.
 fn Classroom.apply(edit self, splice: Splice, typist: Str?) {
   claim @page.results_from(old @page, splice)
+  claim every line: LineId {
+    @owners.of(line) == (old @owners).of(line)
+      or (old @page).marks[splice.from..splice.to].has(:new_line(line))
+  }
 
   // Everyone else keeps the words under their fingers, and is told of the change. The typist too
   // can get back to their place.

@@ -169,6 +169,14 @@ fn Notice.follow(edit self, splice: Splice, pushes: Bool) {
 // Cuts it wherever it passes between the reader's own lines and others. A visit shows a line break
 // on the line that it begins, so a mark belongs with the position after it.
 fn Notice.parts(self, own: Territory) -> List<Notice> {
+  claim every position: Int {
+    @covers(position) == any part in result { part.covers(position) }
+  }
+
+  claim every position: Size {
+    @removals.has(position) == any part in result { part.removals.has(position) }
+  }
+
   var parts = List<Notice>(), rest = self
   while rest.from < rest.to {
     cut = own.zone_at(if rest.removals.has(rest.from) { rest.from } else { rest.from + 1 }).to
@@ -215,6 +223,11 @@ pub spec fn Notices.have_removal(self, position: Size) -> Bool {
 // A removal at `position` waits, either by itself or in the middle of a longer change.
 pub spec fn Notices.lead_to_removal(self, page: Page, position: Size) -> Bool {
   @have_removal(position) or any notice in @waiting { notice.encloses(page, position) }
+}
+
+pub spec fn Notices.have_same_changes(self, other: Notices) -> Bool {
+  (every position: Int { @cover(position) == other.cover(position) })
+    and every position: Size { @have_removal(position) == other.have_removal(position) }
 }
 
 // `row` is what's on the reader's display.
@@ -267,12 +280,22 @@ fn Notices.find_nearest(self, zone: Zone, change: Notice) -> Size? {
 
 // Splits each notice that's partly on the reader's own lines. Its parts keep its turn.
 pub fn Notices.separate(edit self, own: Territory) {
+  claim @have_same_changes(old self)
+
   if not own.is_empty() { @waiting = @waiting.flat_map(notice => notice.parts(own)) }
 }
 
 // A notice takes in what's typed in the middle of it. If the reader began a line of their own
 // there, its break has since been split off, and is no news to them.
 pub fn Notices.forget_stroke(edit self, stroke: Splice) {
+  claim every position: Int {
+    if (old self).cover(position) { @cover(position) or stroke.from <= position < stroke.end() }
+  }
+
+  claim every position: Size {
+    if (old self).have_removal(position) { @have_removal(position) }
+  }
+
   @waiting = @waiting.flat_map(notice => {
     is_stroke = notice.from == stroke.from and notice.to == stroke.end()
     if is_stroke { notice.rest(none, notice.removals) } else { [notice] }

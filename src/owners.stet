@@ -32,6 +32,10 @@ pub fn Owners.territories(self, page: Page) -> Map<Text, Territory> {
 
 // With no `owner`, the lines are freed.
 pub fn Owners.give(edit self, lines: [LineId], owner: Str?) {
+  claim every line: LineId {
+    @of(line) == if lines.has(line) { owner } else { (old self).of(line) }
+  }
+
   for line in lines {
     if owner is some(name) { @names[line] = name } else { @names.swap_remove(line) }
   }
@@ -56,6 +60,10 @@ pub fn Owners.begin_line(edit self, page: Page, name: Str, cursor: Size) {
 
 // Forgets the lines that the splice removes. `page` doesn't have it yet.
 pub fn Owners.follow(edit self, page: Page, splice: Splice) {
+  claim every line: LineId {
+    @of(line) == (old self).of(line) or page.marks[splice.from..splice.to].has(:new_line(line))
+  }
+
   for mark in page.marks[splice.from..splice.to] {
     if mark is :new_line(line) { @names.swap_remove(line) }
   }

@@ -97,6 +97,8 @@ pub fn Page.next_line_id(self) -> LineId { @last_line_id + 1 }
 pub fn Page.next_new_line(self) -> Mark { :new_line(@next_line_id()) }
 
 pub fn Page.line_ids(self) -> Set<LineId> {
+  claim every id: LineId { result.has(id) == @marks.has(:new_line(id)) }
+
   var ids = Set<LineId>()
   for mark in @marks {
     if mark is :new_line(id) { ids.add(id) }
@@ -110,6 +112,11 @@ pub fn to_marks(cells: [Cell]) -> List<Mark> { cells.map(cell => Mark.cell(cell)
 // The stretch is on the page, and has no line break.
 pub spec fn Page.has_one_line_at(self, from: Size, to: Size) -> Bool {
   from <= to <= @marks.size and every position in from..to { @marks[position] is :cell(_) }
+}
+
+// The cells of line `id` begin at `start`, and reach at least as far as `position`.
+pub spec fn Page.has_line(self, id: LineId, start: Size, position: Size) -> Bool {
+  @marks.get(start - 1) == :new_line(id) and @has_one_line_at(start, position)
 }
 
 pub fn Page.cells(self, from: Size, to: Size) -> List<Cell> {
@@ -136,7 +143,7 @@ pub fn Page.is_line_end(self, position: Size) -> Bool { @marks.get(position) is 
 
 // Where the cells of the line around `position` begin.
 pub fn Page.line_start(self, position: Size) -> Size {
-  claim result >= 1 and @has_one_line_at(result, position)
+  claim result >= 1 and @has_one_line_at(result, position) and @marks[result - 1] is :new_line(_)
 
   found = @marks[..position].find_last_where(mark => mark is :new_line(_))
     else panic("the page begins with a line")
@@ -144,6 +151,10 @@ pub fn Page.line_start(self, position: Size) -> Size {
 }
 
 pub fn Page.line_at(self, position: Size) -> LineId {
+  claim every id: LineId, start: Size {
+    if @has_line(id, start, position) { result == id }
+  }
+
   :new_line(id) = @marks[@line_start(position) - 1] else panic("a line begins with its id")
   id
 }

@@ -262,7 +262,12 @@ fn Reader.are_notices_pushed(self, page: Page, splice: Splice, author: Author) -
   }
 }
 
-pub fn Reader.separate_notices(edit self, own: Territory) { @notices.separate(own) }
+pub fn Reader.separate_notices(edit self, own: Territory) {
+  claim @place == old @place and @bookmark == old @bookmark
+  claim @notices.have_same_changes(old @notices)
+
+  @notices.separate(own)
+}
 
 // `page` and `own` already have the splice.
 pub fn Reader.follow(edit self, page: Page, own: Territory, splice: Splice, author: Author) {
