@@ -19,7 +19,17 @@ pub Classroom is Bytes
 
 pub fn Classroom.new() -> Classroom { Classroom {} }
 
+// No notice is shared by a change on its reader's own lines and a change on another.
+spec fn Classroom.has_unmixed_notices(self) -> Bool {
+  territories = @owners.territories(@page)
+  every name, reader in @readers {
+    if territories.get(name) is some(own) { reader.notices.are_unmixed(own) }
+  }
+}
+
 pub fn Classroom.join(edit self, name: Str, width: Width) {
+  claim if (old self).has_unmixed_notices() { @has_unmixed_notices() }
+
   // Signing in again keeps a reader's cursor and notices. On the same display it changes nothing.
   claim identical(@page, old @page)
   claim every other, was in old @readers {
@@ -40,6 +50,10 @@ pub fn Classroom.reader(self, name: Str) -> read Reader {
 }
 
 pub fn Classroom.territory(self, name: Str) -> Territory {
+  claim every id: LineId, start: Size, position: Size {
+    if @page.has_line(id, start, position) { result.holds(position) == (@owners.of(id) == name) }
+  }
+
   @owners.territories(@page).get(name) else Territory()
 }
 
@@ -66,6 +80,18 @@ pub fn Classroom.move(edit self, name: Str, move: Move) {
       and (move is not :back or succeeds == (was.bookmark is not none))
   }
 
+  // While a change on the reader's own lines is waiting, a visit goes to one of those lines.
+  claim if (old self).has_unmixed_notices() { @has_unmixed_notices() }
+  claim if move is :visit
+      and (old self).has_unmixed_notices()
+      and (old @readers).get(name) is some(was) {
+    if was.notices.have_own_news(@page, @territory(name), was.place) {
+      succeeds
+        and @readers.get(name) is some(reader)
+        and @owners.of(@page.line_at(reader.place.cursor)) == name
+    }
+  }
+
   own = @territory(name)
   edit reader = @readers.get(name) else panic("the reader has joined")
   reader.move(@page, own, move)
@@ -86,7 +112,7 @@ spec fn Classroom.lets_strike(self, name: Str, cursor: Size, stroke: Stroke) -> 
 }
 
 pub fn Classroom.strike(edit self, name: Str, stroke: Stroke) {
-  claim if fails { identical(self, old self) }
+  claim if fails { identical(self, old self) } else { @has_unmixed_notices() }
 
   // A stroke changes the page at the cursor and nowhere else, and the cursor ends up just after it.
   claim if succeeds and (old @readers).get(name) is some(was) {
@@ -158,7 +184,7 @@ pub fn Classroom.give(edit self, lines: [LineId], owner: Str?, people: [Text]) {
   claim succeeds
     == ((every line in lines { @page.marks.has(:new_line(line)) })
       and if owner is some(name) { people.has(name) })
-  claim if fails { identical(self, old self) }
+  claim if fails { identical(self, old self) } else { @has_unmixed_notices() }
   claim every line: LineId {
     @owners.of(line) == if succeeds and lines.has(line) { owner } else { (old @owners).of(line) }
   }
@@ -179,6 +205,12 @@ pub fn Classroom.give(edit self, lines: [LineId], owner: Str?, people: [Text]) {
   @owners.give(lines, owner)
   territories = @owners.territories(@page)
   for name, edit reader in @readers {
+    invariant every done, followed in @readers {
+      if not _rest.has(done) and territories.get(done) is some(own) {
+        followed.notices.are_unmixed(own)
+      }
+    }
+
     reader.separate_notices(territories.get(name) else Territory())
   }
 }
@@ -201,6 +233,8 @@ pub fn Classroom.rewrite(edit self, splices: [Splice]) {
   claim succeeds == (new_size <= 20_000)
   claim if succeeds { @page.marks.size == new_size } else { identical(self, old self) }
 
+  claim if (old self).has_unmixed_notices() { @has_unmixed_notices() }
+
   // No change of words fills an empty row, and nor does a new line.
   spec only_changes_words_or_adds_lines = every splice in splices {
     splice.kind is :words or (splice.kind is :line and splice.from == splice.to)
@@ -216,7 +250,9 @@ pub fn Classroom.rewrite(edit self, splices: [Splice]) {
 
 // `typist` is the reader who made the edit, or none if it was made in print.
 fn Classroom.apply(edit self, splice: Splice, typist: Str?) {
-  claim @page.results_from(old @page, splice)
+  require splice.is_of_one_line()
+
+  claim @page.results_from(old @page, splice) and @has_unmixed_notices()
   claim every line: LineId {
     @owners.of(line) == (old @owners).of(line)
       or (old @page).marks[splice.from..splice.to].has(:new_line(line))
@@ -266,6 +302,12 @@ fn Classroom.apply(edit self, splice: Splice, typist: Str?) {
   @page.apply(splice)
   territories = @owners.territories(@page)
   for name, edit reader in @readers {
+    invariant every done, followed in @readers {
+      if not _rest.has(done) and territories.get(done) is some(own) {
+        followed.notices.are_unmixed(own)
+      }
+    }
+
     reader.follow(@page, territories.get(name) else Territory(), splice, author(name, typist))
   }
 }

@@ -42,9 +42,16 @@ pub spec fn Notice.encloses(self, page: Page, position: Size) -> Bool {
   @from < position < @to and is_after_some and is_before_some
 }
 
+// It's wholly on the reader's own lines, or wholly on others.
+pub spec fn Notice.is_unmixed(self, own: Territory) -> Bool {
+  (every position: Int {
+    if @from < position <= @to { own.holds(position) == own.holds(@to) }
+  }) and every removal in @removals { own.holds(removal) == own.holds(@to) }
+}
+
 // Where a visit goes, which is to the first cell that can be felt, if there is one.
 pub fn Notice.focus(self, page: Page) -> Size {
-  claim @from <= result <= @to
+  claim @from <= result <= @to and (result == @to or page.is_raised(result))
   claim every position in @from..result { not page.is_raised(position) }
 
   for position in @from..@to {
@@ -169,6 +176,7 @@ fn Notice.follow(edit self, splice: Splice, pushes: Bool) {
 // Cuts it wherever it passes between the reader's own lines and others. A visit shows a line break
 // on the line that it begins, so a mark belongs with the position after it.
 fn Notice.parts(self, own: Territory) -> List<Notice> {
+  claim every part in result { part.is_unmixed(own) }
   claim every position: Int {
     @covers(position) == any part in result { part.covers(position) }
   }
@@ -230,8 +238,31 @@ pub spec fn Notices.have_same_changes(self, other: Notices) -> Bool {
     and every position: Size { @have_removal(position) == other.have_removal(position) }
 }
 
+pub spec fn Notices.are_unmixed(self, own: Territory) -> Bool {
+  every notice in @waiting { notice.is_unmixed(own) }
+}
+
+pub spec fn Notices.have_own(self, own: Territory) -> Bool {
+  any notice in @waiting { own.holds(notice.to) }
+}
+
+// A changed cell or a removal is waiting on the reader's own lines, and isn't on `row`.
+pub spec fn Notices.have_own_news(self, page: Page, own: Territory, row: Place) -> Bool {
+  has_cell = any position: Size {
+    @cover(position)
+      and page.is_raised(position)
+      and own.holds(position + 1)
+      and not (row.start <= position < row.end)
+  }
+
+  has_cell or any position: Size {
+    @have_removal(position) and own.holds(position) and not (row.start < position < row.end)
+  }
+}
+
 // `row` is what's on the reader's display.
 pub fn Notices.add(edit self, page: Page, own: Territory, row: Place, change: Notice) {
+  claim if (old self).are_unmixed(own) and change.is_unmixed(own) { @are_unmixed(own) }
   claim every position: Size {
     if change.removals.has(position) or (old self).have_removal(position) {
       @lead_to_removal(page, position)
@@ -248,6 +279,7 @@ pub fn Notices.add(edit self, page: Page, own: Territory, row: Place, change: No
 
 // Changes that touch are joined, so a word that's typed a cell at a time makes one notice.
 fn Notices.join(edit self, page: Page, own: Territory, row: Place, change: Notice) {
+  claim if (old self).are_unmixed(own) and change.is_unmixed(own) { @are_unmixed(own) }
   claim every position: Int {
     if change.covers(position) or (old self).cover(position) { @cover(position) }
   }
@@ -261,6 +293,11 @@ fn Notices.join(edit self, page: Page, own: Territory, row: Place, change: Notic
   zone = own.zone_at(change.to)
   var joined = change
   loop {
+    invariant joined.to == change.to or zone.has(joined.to)
+    invariant if (old self).are_unmixed(own) and change.is_unmixed(own) {
+      @are_unmixed(own) and joined.is_unmixed(own)
+    }
+
     next = if @waiting.size < max_notices {
       @waiting.find_where(notice => zone.has(notice.to) and notice.can_join(joined, page, row))
     } else {
@@ -274,13 +311,15 @@ fn Notices.join(edit self, page: Page, own: Territory, row: Place, change: Notic
 }
 
 fn Notices.find_nearest(self, zone: Zone, change: Notice) -> Size? {
+  claim if result is some(index) { index < @waiting.size and zone.has(@waiting[index].to) }
+
   nearest = try @waiting.find_min_by(notice => (not zone.has(notice.to), notice.distance(change)))
   if zone.has(@waiting[nearest].to) { nearest } else { none }
 }
 
 // Splits each notice that's partly on the reader's own lines. Its parts keep its turn.
 pub fn Notices.separate(edit self, own: Territory) {
-  claim @have_same_changes(old self)
+  claim @have_same_changes(old self) and @are_unmixed(own)
 
   if not own.is_empty() { @waiting = @waiting.flat_map(notice => notice.parts(own)) }
 }
@@ -288,6 +327,10 @@ pub fn Notices.separate(edit self, own: Territory) {
 // A notice takes in what's typed in the middle of it. If the reader began a line of their own
 // there, its break has since been split off, and is no news to them.
 pub fn Notices.forget_stroke(edit self, stroke: Splice) {
+  claim every own: Territory {
+    if (old self).are_unmixed(own) { @are_unmixed(own) }
+  }
+
   claim every position: Int {
     if (old self).cover(position) { @cover(position) or stroke.from <= position < stroke.end() }
   }
@@ -304,6 +347,7 @@ pub fn Notices.forget_stroke(edit self, stroke: Splice) {
 
 // Joins any that have come to touch, as when the reader backspaces over what was between them.
 pub fn Notices.join_touching(edit self, page: Page, own: Territory, row: Place) {
+  claim if (old self).are_unmixed(own) { @are_unmixed(own) }
   claim every position: Int {
     if (old self).cover(position) { @cover(position) }
   }
@@ -333,6 +377,14 @@ pub fn Notices.follow(edit self, splice: Splice, pushes: Bool) {
 }
 
 pub fn Notices.mark_read(edit self, page: Page, row: Place) {
+  claim every own: Territory {
+    if (old self).are_unmixed(own) { @are_unmixed(own) }
+  }
+
+  claim every own: Territory {
+    if (old self).are_unmixed(own) and (old self).have_own_news(page, own, row) { @have_own(own) }
+  }
+
   // A changed cell stops waiting only if it's on the display.
   claim every position: Size {
     if (old self).cover(position) and page.is_raised(position) {
@@ -368,6 +420,8 @@ pub fn Notices.count_beyond(self, page: Page, row: Place) -> Size {
 
 // How many of those are on the reader's own lines.
 pub fn Notices.count_own_beyond(self, page: Page, own: Territory, row: Place) -> Size {
+  claim if @are_unmixed(own) and @have_own_news(page, own, row) { result > 0 }
+
   @waiting.sum(notice => if own.has(notice.to) { notice.count_beyond(page, row) } else { 0 })
 }
 
@@ -377,6 +431,12 @@ pub fn Notices.count_own_beyond(self, page: Page, own: Territory, row: Place) ->
 pub fn Notices.visit_first(edit self, page: Page, own: Territory, width: Width) -> Place? {
   claim (result is none) == (old @waiting).is_empty()
   claim if result is none { identical(self, old self) }
+
+  claim if (old self).are_unmixed(own) { @are_unmixed(own) }
+
+  claim if own.has_whole_lines(page) and (old self).are_unmixed(own) and (old self).have_own(own) {
+    result is some(row) and own.holds(row.cursor)
+  }
 
   // The cursor is at the first cell of that change, or at its end if it has none.
   claim if result is some(row) {
@@ -399,6 +459,10 @@ pub fn Notices.visit_first(edit self, page: Page, own: Territory, width: Width) 
   turn = @waiting.find_where(notice => own.has(notice.to)) else 0
   first = try @waiting.get(turn)
   focus = first.focus(page)
+  prove if own.has_whole_lines(page) and first.is_unmixed(own) and own.holds(first.to) {
+    own.holds(min(focus + 1, first.to)) and own.holds(focus)
+  }
+
   row = around(page, width, focus)
 
   unread_from = if focus == first.to { none } else { first.unread_from(page, row) }

@@ -15,10 +15,26 @@ pub fn Owners.of(self, line: LineId) -> Str? { try @names.get(line) }
 
 // Each owner's lines, found in one pass, since every splice needs them for every reader.
 pub fn Owners.territories(self, page: Page) -> Map<Text, Territory> {
+  claim every _, own in result { own.has_whole_lines(page) }
+  claim every name: Text, id: LineId, start: Size, position: Size {
+    if page.has_line(id, start, position) {
+      (result.get(name) is some(own) and own.holds(position)) == (@of(id) == name)
+    }
+  }
+
   var territories = Map<Text, Territory>(), from = 0
   if @names.is_empty() { return territories }
 
   for to in 1..page.marks.size + 1 {
+    invariant from < to and page.is_line_end(from)
+    invariant every position in from + 1..to { page.marks.get(position) is some(:cell(_)) }
+    invariant every _, own in territories { own.ends_by(from) and own.has_whole_lines(page) }
+    invariant every name: Text, id: LineId, start: Size, position: Size {
+      if page.has_line(id, start, position) and position <= from {
+        (territories.get(name) is some(own) and own.holds(position)) == (@of(id) == name)
+      }
+    }
+
     if not page.is_line_end(to) { continue }
     if page.marks[from] is :new_line(line) and @names.get(line) is some(name) {
       territories.get_or_insert(name, Territory()).add_line(Zone { from, to })

@@ -37,6 +37,11 @@ pub fn Splice.growth(self) -> Int { @end() - @to }
 // Whether it takes marks away, and puts none in their place.
 pub fn Splice.is_removal(self) -> Bool { @from < @to and @marks.is_empty() }
 
+// Only its first mark may begin a line, so all that it writes has one owner.
+pub fn Splice.is_of_one_line(self) -> Bool {
+  every index in 1..@marks.size { @marks[index] is :cell(_) }
+}
+
 pub spec fn are_of_words(splices: [Splice]) -> Bool {
   every splice in splices { splice.kind is :words }
 }

@@ -76,6 +76,8 @@ pub fn Reader.notice_count(self, page: Page) -> Size {
 }
 
 pub fn Reader.own_notice_count(self, page: Page, own: Territory) -> Size {
+  claim if @notices.are_unmixed(own) and @notices.have_own_news(page, own, @place) { result > 0 }
+
   @notices.count_own_beyond(page, own, @place)
 }
 
@@ -125,6 +127,15 @@ pub fn Reader.move(edit self, page: Page, own: Territory, move: Move) {
   claim if succeeds { @has_made(page, move, old self) }
   claim @still_waits_after_move(page, move, old self)
   claim if (old self).is_within(page) { @is_within(page) }
+
+  // While a change on the reader's own lines is waiting, a visit goes to one of those lines.
+  claim if (old @notices).are_unmixed(own) { @notices.are_unmixed(own) }
+  claim if move is :visit
+      and own.has_whole_lines(page)
+      and (old @notices).are_unmixed(own)
+      and (old @notices).have_own_news(page, own, old @place) {
+    succeeds and own.holds(@place.cursor)
+  }
 
   // Reading on is refused only at the end of the page, and going back only with nowhere to go.
   claim if move is :next { succeeds == (old @place.end < page.marks.size) }
@@ -264,7 +275,7 @@ fn Reader.are_notices_pushed(self, page: Page, splice: Splice, author: Author) -
 
 pub fn Reader.separate_notices(edit self, own: Territory) {
   claim @place == old @place and @bookmark == old @bookmark
-  claim @notices.have_same_changes(old @notices)
+  claim @notices.have_same_changes(old @notices) and @notices.are_unmixed(own)
 
   @notices.separate(own)
 }
@@ -280,6 +291,12 @@ pub fn Reader.follow(edit self, page: Page, own: Territory, splice: Splice, auth
   }
 
   claim author is :this_reader or @is_told_of_all(page, splice)
+
+  claim every before: Page {
+    if page.results_from(before, splice) and splice.is_of_one_line() and own.has_whole_lines(page) {
+      @notices.are_unmixed(own)
+    }
+  }
 
   claim @still_waits_after_edit(page, splice, author, old self)
   claim if author is :this_reader { @place.cursor == splice.from + splice.marks.size }
