@@ -64,8 +64,8 @@
 - A removal or a line break counts for the line where a visit shows it. So a break counts for the line
   that it begins, and a removed line for the one above, or else for the new first line.
 - Giving, freeing or beginning a line may split a notice. Its parts keep its turn, in page order, and
-  the pupil's own `enter` isn't one of them. A notice that was joined past the limit counts for every
-  line that it reaches across.
+  the pupil's own `enter` isn't one of them. A removal that was in its middle is read along with the
+  part on its line. A notice that was joined past the limit counts for every line that it reaches across.
 - Giving or freeing a line joins no notices. Parts that touch are joined at the pupil's next stroke, or
   by a change that touches them.
 - Reading through a change ends its notice, and a long one waits until all of it has been read. Blanks

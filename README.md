@@ -10,8 +10,8 @@ Give each person a name and a token. In real use, make each token from 16 random
     TOKENS=asha:asha-0123456789abcdef,teacher:teacher-0123456789abcdef \
       tmp/main --listen 127.0.0.1:7000 --table tables/english.txt
 
-The page and each pupil's place are saved in `./data`, or in the folder that `DATA` names. Traffic
-isn't encrypted, so use a tunnel beyond the school's own network.
+The page, its owners and each pupil's place are saved in `./data`, or in the folder that `DATA` names.
+Traffic isn't encrypted, so use a tunnel beyond the school's own network.
 
 Pupils can't read while the disk is full, since each key saves their place. Print clients still can.
 
@@ -110,10 +110,19 @@ start once a request has been parsed, and end before a reply is written or anyth
 
 - **Cells (1).** Typed cells go in at the cursor exactly as given. `enter` adds one line break there,
   and `backspace` removes the one cell or line break before it. Nothing else on the page changes, and
-  a stroke is refused only on a full page or with nothing to remove. A print edit keeps every cell
-  outside the stretches that it replaces. That it picks only the changed words is tested.
-- **Refusals.** A stroke or a print edit that's refused changes nothing. Once a print edit's cells have
-  been worked out, it's refused only if the page would end up too large.
+  a stroke is refused only because of an owner, on a full page or with nothing to remove. A print edit
+  keeps every cell outside the stretches that it replaces. That it picks only the changed words is tested.
+- **Owners (11).** No key changes the cells of someone else's line, or its owner. Owners refuse just
+  the strokes that are described above, and a line that `enter` begins is its typist's unless it was
+  begun from a free one. That its id has no owner yet is checked on every call. That print edits change
+  no owner, and where `mine` goes, are only tested.
+- **Giving (13).** `give` is refused only for a line that isn't on the page or a name with no token, and
+  sets the owners of just the lines that it names. It changes no cell, display, cursor or place to go
+  back to, and just the same cells and removals are waiting afterward. That a split notice's parts keep
+  its turn is only tested.
+- **Refusals.** A stroke, a print edit or a `give` that's refused changes nothing. Once a print edit's
+  cells have been worked out, it's refused only if the page would end up too large. Which reason a
+  refusal gives is only tested.
 - **Waiting.** A print edit spells no further word once it has more cells than a page holds. How long
   that takes, and that it never stops an edit that would fit, are only tested.
 - **Displays (2, 8).** When someone else replaces a stretch before or after the cells on a pupil's
@@ -132,6 +141,11 @@ start once a request has been parsed, and end before a reply is written or anyth
   that lies on both sides of it. The count is 0 only if all of these are on the display. Notices
   of added blanks and line breaks, the order of visits, that visits come to an end, and that no
   notice leads to nothing are only tested.
+- **My own notices (12).** No key, edit or `give` leaves a notice partly on a pupil's own lines and
+  partly on others. While a cell with a dot or a removal is waiting on their lines and off their
+  display, `visit` goes to one of their lines, and the count for `yours` isn't 0. Its exact value, and
+  that blanks and line breaks come first too, are only tested. That each stretch of an edit writes on
+  just one line is checked on every call.
 - **Writing at a removal (10).** Cells that are inserted at the very spot of a removal go ahead of it
   where NOTES.md says so, and otherwise after it. So one at the end of a line stays at its end when the
   pupil types there or words are added there in print, and one ahead of a line's first cell stays at
@@ -149,8 +163,8 @@ start once a request has been parsed, and end before a reply is written or anyth
 refused.
 
 **Only tested:** all the rest, including the table's format, the protocol, sign-in, simultaneous edits
-and a restart with another table. So is that confirmed edits, notices and places survive crashes and
-power cuts (7).
+and a restart with another table. So is that confirmed edits, owners, notices and places survive crashes
+and power cuts (7).
 
 ## The code
 | In src/ | |

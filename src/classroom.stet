@@ -31,7 +31,7 @@ pub fn Classroom.join(edit self, name: Str, width: Width) {
   claim if (old self).has_unmixed_notices() { @has_unmixed_notices() }
 
   // Signing in again keeps a reader's cursor and notices. On the same display it changes nothing.
-  claim identical(@page, old @page)
+  claim identical(@page, old @page) and identical(@owners, old @owners)
   claim every other, was in old @readers {
     @readers.get(other) is some(reader)
       and identical(reader.notices, was.notices)
@@ -63,8 +63,8 @@ pub fn Classroom.rows(self) -> List<Place> {
 }
 
 pub fn Classroom.move(edit self, name: Str, move: Move) {
-  // Reading changes neither the page nor anyone else's display.
-  claim identical(@page, old @page)
+  // Reading changes neither the page, nor an owner, nor anyone else's display.
+  claim identical(@page, old @page) and identical(@owners, old @owners)
   claim every other: Text {
     other == name or @readers.get(other) == (old @readers).get(other)
   }
