@@ -1,9 +1,12 @@
 # Notes
 
 ## Open questions
-- **Should `add` on an empty page leave its line with its owner?** It fills that line and adds none, so
-  I took "no print edit changes an owner" to apply. A new question may then be on a pupil's line until
-  it's given to someone else.
+- **Should `restore` work on a line that has since been given to someone else?** The ticket names no
+  such refusal, but rule 11 forbids it, so it gets `error not_yours` and keeps the run. That includes
+  cells after a line break, since their new line would be that person's too. Line breaks alone, at
+  the very end of the line, change nobody's cells, so they do come back.
+- **Should `remove` of the page's only line forget a run there?** That line is emptied and not taken
+  away, so I keep the run.
 
 ## Rules that must always hold
 1. My cells stay exactly as I typed them, mistakes included, until someone edits that word.
@@ -21,6 +24,8 @@
 11. No other pupil's keys change the cells of my line, or take it from me.
 12. A change on my line waits until I've read it, and `visit` takes me there first.
 13. Giving a line changes no cell, moves nobody's display or cursor, and loses no waiting change.
+14. `restore` gives me back exactly the cells that I erased, mistakes included, and only once.
+15. `restore` removes nothing that anyone has written since.
 
 ## Other rules
 - "Under a reader's fingers" means all of the display. An edit that's on the display is shown at
@@ -47,7 +52,8 @@
 - Everyone who has a token may edit any word in print, and give any line. In braille, they write only
   on free lines and their own.
 - No print edit changes an owner, and the lines that print adds are free. The page's only line keeps
-  its owner when `remove` empties it or `add` fills it.
+  its owner when `remove` empties it.
+- The `add` that fills an empty page leaves its line with its owner.
 - A line keeps its owner if their token is withdrawn. A page that was saved before there were owners
   opens with every line free.
 - The very end of a line, where `enter` begins an answer, is after any blanks that it ends with.
@@ -87,3 +93,17 @@
 - Print shows one space between words, however many blank cells there are.
 - Dot numbers may be written in print, as in `Ca[456]t`, wherever they would read back the same.
 - A capital sign applies to one letter, so a word in capitals has one for each.
+- Only a pupil's own keys end their run. Signing in, a restart and other people's edits don't. If an
+  edit moves their cursor in mid-run, all of the run comes back where its last `backspace` was, with
+  what was erased last coming first.
+- A run's spot moves along with the cells around it, and stays ahead of anything that's written exactly
+  there. Inside or at the end of a word that print replaces, it ends up after the new words and any
+  extra blanks that are written with them. Words are paired off one by one, as they are for a cursor,
+  and a spot in a word that's only removed ends up where that word was.
+- If `remove` takes away the line of a run's spot, the run is forgotten. A page that was saved before
+  there was `restore` opens with no runs.
+- `restore` adds no blanks, so its cells may touch a word that has been written at the spot since.
+- A line that `restore` begins has a new id, and the owner of the line that it's split from, if any.
+- `restore` reads the row that it ends on, and the one that it leaves if the cursor wasn't at the spot.
+  It reads none in between.
+- A `restore` that's on someone else's line and also wouldn't fit gets `not_yours`, as a stroke does.
