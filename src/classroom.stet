@@ -5,6 +5,7 @@ import ./page { LineId, Page, Splice }
 import ./place { Place, Width }
 import ./reader { Author, Move, Reader, Stroke }
 import ./refusal { Refusal }
+import ./runs { Runs }
 import ./territory { Territory }
 
 // A reader is kept while they're away, so that they come back to the same words.
@@ -12,6 +13,7 @@ pub type Classroom {
   pub readonly page: Page = Page.new(),
   readers: Map<Text, Reader> = Map(),
   pub readonly owners: Owners = Owners.new(),
+  pub readonly runs: Runs = Runs.new(),
 }
   claim every _, reader in @readers { reader.is_within(@page) }
 
@@ -95,6 +97,7 @@ pub fn Classroom.move(edit self, name: Str, move: Move) {
   own = @territory(name)
   edit reader = @readers.get(name) else panic("the reader has joined")
   reader.move(@page, own, move)
+  @runs.close(name)
 }
 
 // The stroke is on a free line or the pupil's own, and joins only two of a kind. Or else it's
@@ -176,7 +179,9 @@ pub fn Classroom.strike(edit self, name: Str, stroke: Stroke) {
   @page.check_room([splice])
 
   if stroke is :enter { @owners.begin_line(@page, name, at) }
+  before_cursor = @page.marks[at - 1]
   @apply(splice, name)
+  if stroke is :backspace { @runs.record(name, at - 1, before_cursor) } else { @runs.close(name) }
 }
 
 // Gives the lines to `owner`, who has to be one of `people`, or with none frees them.
@@ -299,6 +304,7 @@ fn Classroom.apply(edit self, splice: Splice, typist: Str?) {
   }
 
   @owners.follow(@page, splice)
+  @runs.follow(@page, splice)
   @page.apply(splice)
   territories = @owners.territories(@page)
   for name, edit reader in @readers {

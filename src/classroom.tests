@@ -87,14 +87,14 @@ test "a word that skipped a row's first blanks stays off it only by ending with 
   expect display(room, "ann") == shown
 }
 
-test "a classroom that was saved before there were owners opens with every line free" {
+test "a classroom that was saved before there were owners opens with every line free, and no runs" {
   hex = "822b7b53c0823b865fe10266c1395901c169f41861c169f41862c1395902c169f41863c169f418646442626f"
     + "844252e2df2afa98fb8172e860e083241ff46139d10604060543616e6e844252e2df2afa98fb8172e860e083"
     + "241ff46139d103010105"
   saved = codec.from_hex(hex) else panic("not hex")
   room = bytes.try_decode<Classroom>(saved) else panic("it doesn't open")
   expect display(room, "ann") == "|ab" and display(room, "bo") == "cd|"
-  expect room.owners == Owners.new()
+  expect room.owners == Owners.new() and room.runs == Runs.new()
 }
 
 test "a stroke on someone else's line is refused as that, even on a full page or at the edge" {
