@@ -35,6 +35,7 @@ pub fn BrailleSession.perform(self, request: Str) {
     match key {
       :move(move) => state.classroom.move(@name, move)
       :stroke(stroke) => state.classroom.strike(@name, stroke)
+      :restore => state.classroom.restore(@name)
     }
   })
 }

@@ -47,8 +47,10 @@ pub fn Classroom.join(edit self, name: Str, width: Width) {
   @readers.get_or_insert(name, Reader(@page, width)).set_width(@page, width)
 }
 
-pub fn Classroom.reader(self, name: Str) -> read Reader {
-  @readers.get(name) else panic("the reader has joined")
+pub fn Classroom.reader(self, name: Str) -> read Reader { joined(@readers, name) }
+
+fn joined(readers: Map<Text, Reader>, name: Str) -> edit Reader {
+  readers.get(name) else panic("the reader has joined")
 }
 
 pub fn Classroom.territory(self, name: Str) -> Territory {
@@ -95,8 +97,7 @@ pub fn Classroom.move(edit self, name: Str, move: Move) {
   }
 
   own = @territory(name)
-  edit reader = @readers.get(name) else panic("the reader has joined")
-  reader.move(@page, own, move)
+  joined(edit @readers, name).move(@page, own, move)
   @runs.close(name)
 }
 
@@ -184,6 +185,21 @@ pub fn Classroom.strike(edit self, name: Str, stroke: Stroke) {
   if stroke is :backspace { @runs.record(name, at - 1, before_cursor) } else { @runs.close(name) }
 }
 
+// Puts back what the pupil's latest run of `backspace` keys erased.
+pub fn Classroom.restore(edit self, name: Str) {
+  run = @runs.of(name) else fail Refusal.nothing_erased
+  splice = run.splice(@page)
+  if not @owners.allow_restoring(@page, name, splice) { fail Refusal.not_yours }
+  @page.check_room([splice])
+
+  @runs.forget(name)
+  @owners.split_line(@page, splice)
+  joined(edit @readers, name).go_to_spot(@page, splice.from)
+  for part in splice.as_typed() { @apply(part, name) }
+  own = @territory(name)
+  joined(edit @readers, name).finish_writing(@page, own)
+}
+
 // Gives the lines to `owner`, who has to be one of `people`, or with none frees them.
 pub fn Classroom.give(edit self, lines: [LineId], owner: Str?, people: [Text]) {
   claim succeeds
@@ -255,7 +271,9 @@ pub fn Classroom.rewrite(edit self, splices: [Splice]) {
 
 // `typist` is the reader who made the edit, or none if it was made in print.
 fn Classroom.apply(edit self, splice: Splice, typist: Str?) {
+  // All that it writes has one owner.
   require splice.is_of_one_line()
+    or @owners.have_lines_of(splice, @owners.of(@page.line_at(splice.from)))
 
   claim @page.results_from(old @page, splice) and @has_unmixed_notices()
   claim every line: LineId {

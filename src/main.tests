@@ -729,3 +729,136 @@ test "a removed line counts for the line above it, and a new one for itself" {
     expect send("pupil2", "visit") == "row 0\nnotices 1\nyours 0\nok"
   })
 }
+
+// ## Restoring
+
+const full_row = "row 11 ⠼⠁⠲\u{2800}⠞⠓⠑\u{2800}⠅⠁⠞"
+
+// Only line 2 has an owner, who is pupil1, and has answered "the kat" there.
+fn with_answer(scenario: fn()) {
+  with_server(() => {
+    _ = join_print("teacher")
+    _ = send("teacher", "add Name a pet.\nadd 1.\nadd 2.\ngive 2 | pupil1")
+    for name in ["pupil1", "pupil2"] { _ = join_braille(name, 12) }
+    _ = send("pupil1", "mine")
+    expect send("pupil1", "type 0-2345-125-15-0-13-1-2345") == "{full_row}\nok"
+    expect receive("teacher") == "line 2 after 1 | 1. the kat"
+    scenario()
+  })
+}
+
+// Afterward, the teacher has seen what pupil1 erased.
+fn erase(count: Int) {
+  for _ in 0..count { expect send("pupil1", "backspace").ends_with("\nok") }
+  _ = receive("teacher")
+}
+
+test "a pupil who held backspace down gets their own cells back, once" {
+  with_answer(() => {
+    expect send("pupil1", "restore") == "error nothing_erased"
+    expect send("pupil1", "restore 1") == "error bad_arguments"
+    erase(11)
+    expect send("pupil1", "backspace") == "error not_yours"
+    expect send("pupil2", "restore").ends_with("error nothing_erased")
+    expect send("teacher", "restore") == "error unknown_command"
+    expect send("pupil1", "restore") == "{full_row}\nok"
+    expect receive("teacher") == "line 2 after 1 | 1. the kat"
+    expect send("pupil1", "restore") == "error nothing_erased"
+  })
+}
+
+test "a run survives a restart, and is restored from wherever the pupil has gone" {
+  with_answer(() => {
+    erase(4)
+    _ = send("pupil1", "top")
+    restart(each(Stop.all))
+    _ = send("later", "braille {token("pupil1")} 12")
+    expect send("later", "restore") == "{full_row}\nok"
+  })
+}
+
+test "a run carries on after a restart" {
+  with_answer(() => {
+    erase(4)
+    restart(each(Stop.all))
+    _ = send("later", "braille {token("pupil1")} 12\nbackspace")
+    expect send("later", "restore") == "{full_row}\nok"
+  })
+}
+
+test "only the latest run is restored" {
+  with_answer(() => {
+    erase(3)
+    _ = send("pupil1", "left")
+    erase(1)
+    expect send("pupil1", "restore") == "row 7 ⠼⠁⠲\u{2800}⠞⠓⠑\u{2800}\nok"
+    expect send("pupil1", "restore") == "error nothing_erased"
+  })
+}
+
+test "a run comes back ahead of what was typed in its place" {
+  with_answer(() => {
+    erase(4)
+    _ = send("pupil1", "type 0-234-1-2345")
+    _ = receive("teacher")
+    expect send("pupil1", "restore") == "{full_row}\nok"
+    expect receive("teacher") == "line 2 after 1 | 1. the kat sat"
+  })
+}
+
+test "a run follows print edits, until its line is removed" {
+  with_answer(() => {
+    erase(4)
+    _ = send("teacher", "insert 1 | Animals\nchange 2 | the | my")
+    _ = receive("pupil1")
+    expect send("pupil1", "restore") == "row 10 ⠼⠁⠲\u{2800}⠍⠽\u{2800}⠅⠁⠞\nok"
+    erase(4)
+    expect send("teacher", "remove 2 | 1. my") == "gone 2\nok"
+    _ = receive("pupil1")
+    expect send("pupil1", "restore") == "error nothing_erased"
+  })
+}
+
+test "a line break comes back with a new id, and the owner of the line that it splits" {
+  with_answer(() => {
+    _ = send("pupil1", "enter\ntype 234-1-2345")
+    erase(7)
+    expect join_print("parent").contains("| 1. the\nowner 2 pupil1\nline 3 after 2")
+    expect send("pupil1", "restore") == "row 3 ⠎⠁⠞\nok"
+    expect receive("teacher") == "line 2 after 1 | 1. the kat\nline 5 after 2 | sat\nowner 5 pupil1"
+  })
+}
+
+test "another pupil gets a notice of what was restored" {
+  with_answer(() => {
+    erase(4)
+    expect send("pupil2", "visit").ends_with("notices 0\nok")
+    _ = send("pupil2", "back")
+    _ = send("pupil1", "restore")
+    expect receive("pupil2") == "notices 1"
+    expect send("pupil2", "visit") == "row 8 ⠼⠁⠲\u{2800}⠞⠓⠑\u{2800}⠅⠁⠞\nnotices 0\nok"
+  })
+}
+
+test "a run that doesn't fit is kept until it does" {
+  with_answer(() => {
+    erase(4)
+    expect send("pupil2", "bottom\ntype {"⠁".repeat(19_974)}").ends_with("\nok")
+    for name in ["pupil1", "teacher"] { _ = receive(name) }
+    expect send("pupil1", "restore") == "error page_full"
+    expect receive("teacher") == ""
+    _ = send("pupil2", "backspace")
+    expect send("pupil1", "restore") == "{full_row}\nok"
+  })
+}
+
+test "a run on a line that has been given away is kept until the pupil may write there" {
+  with_answer(() => {
+    erase(4)
+    _ = send("teacher", "give 2 | pupil2")
+    expect send("pupil1", "restore") == "error not_yours"
+    expect receive("teacher") == ""
+    _ = send("teacher", "give 2 | {each("pupil1", "")}")
+    expect send("pupil1", "restore") == "{full_row}\nok"
+  })
+}

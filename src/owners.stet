@@ -74,6 +74,30 @@ pub fn Owners.begin_line(edit self, page: Page, name: Str, cursor: Size) {
   if @of(page.line_at(cursor)) is not none { @names[page.next_line_id()] = name }
 }
 
+// A run's line may have been given away since. Then only line breaks at its very end leave its
+// owner's cells as they are.
+pub fn Owners.allow_restoring(self, page: Page, name: Str, splice: Splice) -> Bool {
+  owner = @of(page.line_at(splice.from))
+  owner is none
+    or owner == name
+    or (page.is_line_end(splice.from) and splice.marks.all(mark => mark is :new_line(_)))
+}
+
+// The lines that `restore` is about to begin have the owner of the one that they're split from.
+pub fn Owners.split_line(edit self, page: Page, splice: Splice) {
+  require @have_lines_of(splice, none)
+
+  owner: Text = @of(page.line_at(splice.from)) else return
+  for mark in splice.marks {
+    if mark is :new_line(line) { @names[line] = owner }
+  }
+}
+
+// Whether each line that the splice begins is `owner`'s, or with none is free.
+pub fn Owners.have_lines_of(self, splice: Splice, owner: Str?) -> Bool {
+  not splice.marks.any(mark => mark is :new_line(line) and @of(line) != owner)
+}
+
 // Forgets the lines that the splice removes. `page` doesn't have it yet.
 pub fn Owners.follow(edit self, page: Page, splice: Splice) {
   claim every line: LineId {

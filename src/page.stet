@@ -13,9 +13,10 @@ pub type Mark = cell(Cell) | new_line(LineId)
 
 // What a splice does, which decides whether an empty row beside it takes it in.
 pub type SpliceKind =
-  | typing  // A pupil's stroke, or the `add` that fills an empty page.
-  | words   // A print edit changes the words of a line.
-  | line    // A print edit adds or removes a line.
+  | typing     // A pupil's stroke, or the `add` that fills an empty page.
+  | restoring  // A part of what a pupil restores, which others take as typing.
+  | words      // A print edit changes the words of a line.
+  | line       // A print edit adds or removes a line.
 
 // Every edit is a splice, which puts `marks` in place of the page's marks in `from..to`.
 pub data Splice {
@@ -40,6 +41,23 @@ pub fn Splice.is_removal(self) -> Bool { @from < @to and @marks.is_empty() }
 // Only its first mark may begin a line, so all that it writes has one owner.
 pub fn Splice.is_of_one_line(self) -> Bool {
   every index in 1..@marks.size { @marks[index] is :cell(_) }
+}
+
+// Cuts an insertion on both sides of its first line break. A row follows those parts as it would
+// the strokes that type them. The last is off every row, so it needn't be cut, however many lines
+// it has.
+pub fn Splice.as_typed(self) -> List<Splice> {
+  first_break = @marks.find_where(mark => mark is :new_line(_)) else return [self]
+  var parts = List<Splice>()
+  if first_break > 0 { parts.push(@part(0, first_break)) }
+  parts.push(@part(first_break, first_break + 1))
+  if first_break + 1 < @marks.size { parts.push(@part(first_break + 1, @marks.size)) }
+  parts
+}
+
+// Inserts the marks in `start..end`, once those ahead of them are in.
+fn Splice.part(self, start: Size, end: Size) -> Splice {
+  Splice { from: @from + start, to: @from + start, marks: @marks[start..end], kind: @kind }
 }
 
 pub spec fn are_of_words(splices: [Splice]) -> Bool {

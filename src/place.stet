@@ -29,7 +29,7 @@ pub spec fn Place.feels_like(self, page: Page, other: Place, other_page: Page) -
 // is spared by all but typing that touches it, and the removal of its line.
 pub spec fn Place.is_spared_by(self, page: Page, splice: Splice) -> Bool {
   if @start == @end {
-    is_typed_at = splice.kind is :typing and splice.from <= @start <= splice.to
+    is_typed_at = splice.kind is :typing | :restoring and splice.from <= @start <= splice.to
     loses_its_line = splice.kind is :line and splice.from < @start <= splice.to
     return not is_typed_at and not loses_its_line
   }
@@ -140,7 +140,7 @@ pub fn Place.with_cursor(self, page: Page, width: Width, cursor: Size) -> Place 
 pub fn Place.is_clear_of(self, page: Page, splice: Splice) -> Bool {
   if @is_empty() {
     return match splice.kind {
-      :typing => splice.to < @start or splice.from > @start
+      :typing | :restoring => splice.to < @start or splice.from > @start
       :words => true
       :line => splice.to < @start or splice.from >= @start
     }

@@ -10,7 +10,7 @@ import ./refusal { Refusal }
 pub type Side = braille(Width) | print
 pub data SignIn { token: Text, side: Side }
 
-pub type Key = move(Move) | stroke(Stroke)
+pub type Key = move(Move) | stroke(Stroke) | restore
 
 // A `give` that has no owner frees its lines.
 pub type PrintRequest = edits(PrintEdit) | give(lines: List<LineId>, owner: Text?)
@@ -32,6 +32,7 @@ pub fn parse_key(request: Str) -> Key {
     "route" => return :move(:route(parse_number(argument)))
     "enter" => :stroke(:enter)
     "backspace" => :stroke(:backspace)
+    "restore" => :restore
     "next" => :move(:next)
     "previous" => :move(:previous)
     "top" => :move(:top)

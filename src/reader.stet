@@ -178,6 +178,13 @@ fn Reader.move_cursor(edit self, page: Page, cursor: Int) {
   @place = @place.with_cursor(page, @width, cursor)
 }
 
+// Unlike a move, this doesn't read the row that it reaches, which `restore` is about to change.
+pub fn Reader.go_to_spot(edit self, page: Page, spot: Size) {
+  if spot == @place.cursor { return }
+  @notices.mark_read(page, @place)
+  @place = @place.with_cursor(page, @width, spot)
+}
+
 pub fn Reader.splice_for(self, page: Page, stroke: Stroke) -> Splice {
   cursor = @place.cursor
   match stroke {
@@ -262,15 +269,20 @@ fn Reader.are_notices_pushed(self, page: Page, splice: Splice, author: Author) -
   match author {
     // On an empty row, it's a pushed removal that would pass as read, if the line goes on.
     :this_reader if @place.is_empty() => {
-      page.is_line_end(splice.end())
-        or not @notices.waiting.any(notice => notice.removals.has(splice.from))
+      page.is_line_end(splice.end()) or not @has_removal_at(splice.from)
     }
+    // What has been written at a run's spot may be unread, and its notice mustn't take the run in.
+    :this_reader if splice.kind is :restoring and not @has_removal_at(splice.from) => true
     // What waits at the start of a row is about the words before it.
     :this_reader => splice.from != @place.start
     // A slip that another pupil mends stays where it was, and is read along with their typing.
     :other_reader => false
     :print => page.is_line_end(splice.end()) and splice.marks.first() is some(:cell(_))
   }
+}
+
+fn Reader.has_removal_at(self, position: Size) -> Bool {
+  @notices.waiting.any(notice => notice.removals.has(position))
 }
 
 pub fn Reader.separate_notices(edit self, own: Territory) {
@@ -308,11 +320,18 @@ pub fn Reader.follow(edit self, page: Page, own: Territory, splice: Splice, auth
   if author is :this_reader {
     @place = @place.rewrap(page, @width, splice.end())
     @notices.forget_stroke(splice)
-    @notices.mark_read(page, @place)
-    @notices.join_touching(page, own, @place)
+
+    // The rows that `restore` passes through are never shown.
+    if splice.kind is not :restoring { @finish_writing(page, own) }
   } else {
     @place = @place.follow(page, @width, splice)
 
     @notices.add(page, own, @place, Notice.of(splice))
   }
+}
+
+// The reader is shown the row that their writing ended on.
+pub fn Reader.finish_writing(edit self, page: Page, own: Territory) {
+  @notices.mark_read(page, @place)
+  @notices.join_touching(page, own, @place)
 }

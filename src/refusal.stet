@@ -6,6 +6,7 @@ pub type Refusal =
   | no_notices        // There is nothing to visit.
   | none_yours        // The pupil has no line of their own.
   | not_visiting      // There is no place to go back to.
+  | nothing_erased    // The pupil has no run of `backspace` keys to restore.
   | page_full         // The edit would make the page too large.
   | not_yours         // It would change someone else's line, or join lines whose owners differ.
   | no_line           // No line has that id.

@@ -11,6 +11,21 @@ pub data Run {
   is_open: Bool,
 }
 
+// Puts it all back at its spot.
+pub fn Run.splice(self, page: Page) -> Splice {
+  var marks = List<Mark>(), id = page.next_line_id()
+  for erased in @erased {
+    if erased is some(cell) {
+      marks.push(:cell(cell))
+    } else {
+      marks.push(:new_line(id))
+      id += 1
+    }
+  }
+
+  Splice { from: @spot, to: @spot, marks, kind: :restoring }
+}
+
 pub type Runs { latest: Map<Text, Run> = Map() }
 
 pub Runs is Bytes
@@ -29,6 +44,8 @@ pub fn Runs.record(edit self, name: Str, spot: Size, mark: Mark) {
 pub fn Runs.close(edit self, name: Str) {
   if edit @latest.get(name) is some(run) { run.is_open = false }
 }
+
+pub fn Runs.forget(edit self, name: Str) { @latest.swap_remove(name) }
 
 // Moves each spot, and forgets a run whose line print removes. `page` doesn't have the splice yet.
 pub fn Runs.follow(edit self, page: Page, splice: Splice) {
