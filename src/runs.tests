@@ -1,8 +1,12 @@
+import random
+import ./braille_table { BrailleTable }
+import ./cells { blank }
 import ./classroom { Classroom }
-import ./helpers { classroom_of, english, text_of, type_text }
+import ./helpers { classroom_of, display, english, text_of, type_text }
 import ./lines { lines_of }
 import ./print_edits { PrintEdit }
 import ./reader { Move, Stroke }
+import ./translate { to_print }
 
 fn erase(edit room: Classroom, name: Str, count: Int) {
   for _ in 0..count { room.strike(name, :backspace) }
@@ -92,4 +96,227 @@ test "a run is kept when the page's only line is emptied and filled" {
   in_print(edit room, :remove(1, lines_of(room.page)[0].print(english())))
   in_print(edit room, :add(["cat"]))
   expect erased(room) == "two" and spot(room) == (1, 0)
+}
+
+// ## Restoring
+
+fn waiting(room: Classroom, name: Str) -> Size { room.reader(name).notice_count(room.page) }
+
+test "on someone else's line, only line breaks at its very end come back" {
+  (text, is_at_end, is_allowed) =
+    each(("\n\n", true, true), ("\n", false, false), ("\nx", true, false), (" \n", true, false))
+  var room = classroom_of("one", 9)
+  if not is_at_end { room.move("bo", :left) }
+  type_text(edit room, "bo", text)
+  erase(edit room, "bo", text.size)
+  room.give([1], "ann", ["ann"])
+  if is_allowed {
+    room.restore("bo")
+    expect room.owners.of(4) == "ann" and room.owners.of(5) == "ann"
+  } else {
+    expect room.restore("bo") fails :not_yours
+    expect erased(room) == text
+  }
+}
+
+test "a change beside the spot goes on waiting if restore never shows it" {
+  var room = classroom_of("top\n", 9)
+  in_print(edit room, :change(2, [], ["a", "kat"]))
+  room.move("bo", :bottom)
+  for _ in 0..4 { room.move("bo", :left) }
+  text = each(" abcdefgh", "x\nabcdefgh")
+  type_text(edit room, "bo", text)
+  erase(edit room, "bo", text.size)
+  room.move("bo", :top)
+  in_print(edit room, :change(2, ["kat"], ["cat"]))
+  room.restore("bo")
+  expect display(room, "bo") == "abcdefgh|" and waiting(room, "bo") == 1
+}
+
+test "a pupil isn't told of their own run when an unread change is at its spot" {
+  var room = classroom_of("top\none two", 5)
+  erase(edit room, "bo", 7)
+  room.move("bo", :top)
+  room.move("ann", :bottom)
+  type_text(edit room, "ann", " good")
+  room.restore("bo")
+  room.move("bo", :visit)
+  expect display(room, "bo") == "|good" and waiting(room, "bo") == 0
+}
+
+test "restore reads the row that it leaves, and keeps the place to go back to" {
+  var room = classroom_of("top\none\ntwo", 9)
+  erase(edit room, "bo", 2)
+  room.move("bo", :previous)
+  type_text(edit room, "ann", "a")
+  room.move("bo", :visit)
+  type_text(edit room, "ann", "b")
+  room.restore("bo")
+  expect display(room, "bo") == "two|" and waiting(room, "bo") == 0
+  room.move("bo", :back)
+  expect display(room, "bo") == "|one"
+}
+
+// ## Drawn lessons
+
+const pupils: List<Text> = ["ann", "bo", "cy"]
+const moves: List<Move> = [:next, :previous, :top, :bottom, :left, :right, :route(1), :visit, :back]
+
+// A run, as the strokes that would type it again, and the marks on each side of where it ended.
+data PlainRun { strokes: List<Stroke>, ahead: List<Mark>, behind: List<Mark> }
+
+type Lesson {
+  room: Classroom = Classroom.new(),
+  rng: random.Rng,
+  runs: Map<Text, PlainRun> = Map(),
+  // Those whose last key was `backspace`.
+  erasing: Set<Text> = Set(),
+  // No cell with a dot is written twice.
+  last_cell: Cell = 128,
+}
+
+fn Lesson.backspace(edit self, name: Str) {
+  marks = copy @room.page.marks
+  cursor = @room.reader(name).place.cursor
+  @room.strike(name, :backspace) catch _ { return }
+
+  // If this mark is restored, it's written afresh, and may be on the other side of a spot.
+  mark = marks[cursor - 1]
+  for _, edit run in @runs {
+    run.ahead.retain(other => other != mark)
+    run.behind.retain(other => other != mark)
+  }
+
+  var strokes: List<Stroke> = [if mark is :cell(cell) { :cells([cell]) } else { :enter }]
+  if not @erasing.add(name) and @runs.get(name) is some(run) { strokes.extend(run.strokes) }
+  if strokes is [:cells(first), :cells(second), ..] {
+    strokes = [Stroke.cells(first + second)] + strokes[2..]
+  }
+
+  @runs[name] = PlainRun { strokes, ahead: marks[..cursor - 1], behind: marks[cursor..] }
+}
+
+fn spot_of(room: Classroom, name: Str) -> Size { room.runs.of(name)?.spot else panic("no run") }
+
+// Each cell that's left is on the side of the spot where it was.
+fn PlainRun.check_spot(self, page: Page, at: Size) {
+  for position, mark in page.marks {
+    if not page.is_raised(position) { continue }
+    expect not (if position < at { @behind.has(mark) } else { @ahead.has(mark) })
+  }
+}
+
+// Restoring does what walking to the spot and typing the run would do.
+fn Lesson.restore(edit self, name: Str) {
+  run = copy @runs.get(name) else {
+    expect @room.restore(name) fails :nothing_erased
+    return
+  }
+
+  before = copy @room
+  was = before.reader(name)
+  at = spot_of(before, name)
+  run.check_spot(before.page, at)
+  if before.owners.of(before.page.line_at(at)) is some(owner) and owner != name {
+    if before.page.is_line_end(at) and run.strokes.all(stroke => stroke is :enter) { return }
+    expect @room.restore(name) fails :not_yours
+    expect @room == before
+    return
+  }
+
+  var typed = copy before
+  for _ in 0..(at - was.place.cursor).abs() {
+    typed.move(name, if at < was.place.cursor { :left } else { :right })
+  }
+
+  for stroke in run.strokes { typed.strike(name, stroke) }
+  @room.restore(name)
+  @runs.swap_remove(name)
+
+  expect @room.page == typed.page and @room.owners == typed.owners
+  for other in pupils.filter(other => other != name) {
+    expect @room.reader(other) == typed.reader(other)
+    expect @room.runs.of(other) == typed.runs.of(other)
+  }
+
+  pupil = @room.reader(name)
+  typist = typed.reader(name)
+  expect pupil.place.cursor == typist.place.cursor and pupil.bookmark == typist.bookmark
+  if was.place.start <= at <= was.place.end { expect pupil.place == typist.place }
+  check_unread_cells(before, @room, name)
+}
+
+// A changed cell that was on neither of the pupil's rows is still waiting.
+fn check_unread_cells(before: Classroom, after: Classroom, name: Str) {
+  shown = before.reader(name).place.cells(before.page) + after.reader(name).place.cells(after.page)
+  for cell in unread_cells(before, name) {
+    expect shown.has(cell) or unread_cells(after, name).has(cell)
+  }
+}
+
+fn unread_cells(room: Classroom, name: Str) -> List<Cell> {
+  room.reader(name).notices.waiting
+    .flat_map(notice => copy room.page.marks[notice.from..notice.to])
+    .filter_map(mark => if mark is :cell(cell) and cell != blank { cell } else { none })
+}
+
+fn Lesson.edit_in_print(edit self, braille: BrailleTable) {
+  lines = lines_of(@room.page)
+  line = lines[@rng.below(lines.size)]
+  words = line.print(braille)
+  word = to_print(braille, [@last_cell])
+  print_edit: PrintEdit = match @rng.below(6) {
+    0 => :add([word])
+    1 => :insert(line.id, [word])
+    2 => :remove(line.id, words)
+    else => :change(line.id, words.first_items(@rng.below(3)), [word].first_items(@rng.below(3)))
+  }
+
+  if print_edit is :remove(_, _) and lines.size > 1 {
+    @runs.retain((name, _) => @room.page.line_at(spot_of(@room, name)) != line.id)
+  }
+
+  print_edits.apply(edit @room, braille, print_edit)
+}
+
+fn Lesson.press_other_key(edit self, name: Str) {
+  match @rng.below(8) {
+    0 | 1 => @room.strike(name, :cells([@last_cell]))
+    2 => @room.strike(name, :cells([blank]))
+    3 => @room.strike(name, :enter)
+    else => @room.move(name, moves[@rng.below(moves.size)])
+  }
+
+  @erasing.swap_remove(name)
+}
+
+fn Lesson.take_step(edit self, braille: BrailleTable) {
+  name = pupils[@rng.below(pupils.size)]
+  @last_cell += 1
+  match @rng.below(30) {
+    0..=2 => for _ in 0..@rng.between(1, 6) { @backspace(name) }
+    3..=5 => @restore(name)
+    6..=8 => @edit_in_print(braille)
+    9 => @room.join(name, @rng.between(1, 8))
+    10 => {
+      lines = @room.page.line_ids().keys().last_items(@rng.between(1, 4))
+      @room.give(lines, if @rng.below(2) == 0 { name } else { none }, pupils)
+    }
+    else => @press_other_key(name) catch _ {}
+  }
+}
+
+test "in any lesson, restore does what typing the erased cells at their spot would" (seed: u32) {
+  braille = english()
+  for index in 0..10 {
+    var lesson = Lesson { rng: random.stream(seed, index) }
+    for name in pupils { lesson.room.join(name, lesson.rng.between(1, 8)) }
+    for _ in 0..120 {
+      lesson.take_step(braille)
+      for name in pupils {
+        var trial = copy lesson
+        trial.restore(name)
+      }
+    }
+  }
 }
