@@ -862,3 +862,29 @@ test "a run on a line that has been given away is kept until the pupil may write
     expect send("pupil1", "restore") == "{full_row}\nok"
   })
 }
+
+test "a restore that races a correction and another pupil's restore loses nothing" {
+  with_answer(() => {
+    erase(4)
+    _ = send("pupil2", "route 10\nbackspace\nbackspace")
+    requests = [("pupil1", "restore"), ("pupil2", "restore"), ("teacher", "change 2 | the | my")]
+    _ = simulate(only: [], () => tasks.map(requests, ((name, request)) => send(name, request)))
+    expect join_print("parent")
+      .starts_with("line 1 after 0 | Name a pet.\nline 2 after 1 | 1. my kat\n")
+  })
+}
+
+test "whatever fails, a run comes back just once" {
+  with_answer(() => {
+    erase(4)
+    is_confirmed = simulate(() => send("pupil1", "restore")).ends_with("ok")
+    if not is_confirmed { wait(10s) }  // It may still be on its way to the disk.
+
+    restart(:power_cut)
+    was_saved = send("later", "braille {token("pupil1")} 12").starts_with(full_row)
+    expect was_saved or not is_confirmed
+    expect send("later", "restore")
+      == if was_saved { "error nothing_erased" } else { "{full_row}\nok" }
+    expect join_print("parent").contains("\nline 2 after 1 | 1. the kat\n")
+  })
+}

@@ -146,6 +146,19 @@ def everyone_has_lines(teacher, pupils):
     assert list(owners().values()) == ["teacher"] + PUPILS * 5
 
 
+def everyone_restores_at_once(teacher, pupils):
+    """Each pupil has just erased their answer, in everyone_has_lines."""
+
+    def restore(pupil):
+        pupil.send("top")
+        pupil.send("restore")
+        pupil.send("restore", "error nothing_erased")
+
+    with ThreadPoolExecutor(len(pupils)) as pool:
+        list(pool.map(restore, pupils))
+    assert list(page().values())[1:] == ["a"] * 5 * len(pupils)
+
+
 def main():
     server = start_server()
     try:
@@ -157,6 +170,7 @@ def main():
             edits_that_cant_fit,
             largest_print_edits,
             everyone_has_lines,
+            everyone_restores_at_once,
         ]:
             began = time.monotonic()
             lesson(teacher, pupils)
