@@ -10,7 +10,8 @@ Give each person a name and a token. In real use, make each token from 16 random
     TOKENS=asha:asha-0123456789abcdef,teacher:teacher-0123456789abcdef \
       tmp/main --listen 127.0.0.1:7000 --table tables/english.txt
 
-The page, its owners and each pupil's place are saved in `./data`, or in the folder that `DATA` names.
+The page, its owners, and each pupil's place and latest run of `backspace` keys are saved in `./data`,
+or in the folder that `DATA` names.
 Traffic isn't encrypted, so use a tunnel beyond the school's own network.
 
 Pupils can't read while the disk is full, since each key saves their place. Print clients still can.
@@ -51,6 +52,7 @@ may not have been saved, so look before sending it again.
 | `braille TOKEN WIDTH` | Sign in, with a display of 1 to 255 cells |
 | `type CELLS` | Insert at the cursor, as Unicode (`⠓⠊`) or as dots (`125-24`, with `0` for a blank) |
 | `enter`, `backspace` | Break the line, or remove what's before the cursor |
+| `restore` | Put back what your latest run of `backspace` keys removed, and move the cursor to just after it |
 | `next`, `previous` | Show the next or the previous row |
 | `left`, `right`, `top`, `bottom`, `route COLUMN` | Move the cursor. Columns count from 0 |
 | `mine` | Move the cursor to the end of your next line below, going round to the top |
@@ -77,6 +79,12 @@ someone else's line a stroke gets `error not_yours`, except that `enter` at its 
 of the pupil's own below it. Any other `enter` leaves both parts the pupil's, or both free. `backspace`
 joins two lines only if both are the pupil's or both are free. Print may edit any line. So owners guard
 against slips, and not against mischief, since anyone with a token can sign in for print.
+
+A run is one or more `backspace` keys with none of that pupil's other keys in between, apart from
+refused ones. `restore` puts it back once, at the spot where it ended, and everyone else is told as if
+it had been typed. It keeps the place for `back`. With no run it gets `error nothing_erased`. It gets
+`error page_full` if it wouldn't all fit, and `error not_yours` if it would write cells on someone
+else's line or split theirs. Both keep the run. NOTES.md says how the spot follows edits.
 
 The page holds 20,000 cells, less one for each line. A request may have 256 KB. A print edit may
 write or change 1,000 words, and a word that it writes may have 100 characters.
@@ -114,15 +122,22 @@ start once a request has been parsed, and end before a reply is written or anyth
   keeps every cell outside the stretches that it replaces. That it picks only the changed words is tested.
 - **Owners (11).** No key changes the cells of someone else's line, or its owner. Owners refuse just
   the strokes that are described above, and a line that `enter` begins is its typist's unless it was
-  begun from a free one. That its id has no owner yet is checked on every call. That print edits change
-  no owner, and where `mine` goes, are only tested.
+  begun from a free one. One that `restore` begins has the owner of the line that it splits. That a new
+  line's id has no owner yet is checked on every call. That print edits change no owner, and where
+  `mine` goes, are only tested.
+- **Restoring (14, 15).** A run has just what its `backspace` keys removed, and only its pupil's next
+  other key that isn't refused ends it. `restore` puts exactly that in at the run's spot, keeps every
+  other cell and line, leaves the cursor just after it, and forgets the run. It's refused only as
+  described above. Nobody else's key or edit changes what a run has. A stretch at a time, its spot stays
+  by the cells around it, and just the removal of its line forgets it. That others are told just as
+  they are of typing, which row the pupil gets, and that restored lines' ids are new are only tested.
 - **Giving (13).** `give` is refused only for a line that isn't on the page or a name with no token, and
   sets the owners of just the lines that it names. It changes no cell, display, cursor or place to go
   back to, and just the same cells and removals are waiting afterward. That a split notice's parts keep
   its turn is only tested.
-- **Refusals.** A stroke, a print edit or a `give` that's refused changes nothing. Once a print edit's
-  cells have been worked out, it's refused only if the page would end up too large. Which reason a
-  refusal gives is only tested.
+- **Refusals.** A stroke, a `restore`, a print edit or a `give` that's refused changes nothing. Once a
+  print edit's cells have been worked out, it's refused only if the page would end up too large. Which
+  reason a refusal gives is only tested.
 - **Waiting.** A print edit spells no further word once it has more cells than a page holds. How long
   that takes, and that it never stops an edit that would fit, are only tested.
 - **Displays (2, 8).** When someone else replaces a stretch before or after the cells on a pupil's
@@ -145,7 +160,7 @@ start once a request has been parsed, and end before a reply is written or anyth
   partly on others. While a cell with a dot or a removal is waiting on their lines and off their
   display, `visit` goes to one of their lines, and the count for `yours` isn't 0. Its exact value, and
   that blanks and line breaks come first too, are only tested. That each stretch of an edit writes on
-  just one line is checked on every call.
+  just one line, or on lines that have one owner, is checked on every call.
 - **Writing at a removal (10).** Cells that are inserted at the very spot of a removal go ahead of it
   where NOTES.md says so, and otherwise after it. So one at the end of a line stays at its end when the
   pupil types there or words are added there in print, and one ahead of a line's first cell stays at
@@ -163,13 +178,13 @@ start once a request has been parsed, and end before a reply is written or anyth
 refused.
 
 **Only tested:** all the rest, including the table's format, the protocol, sign-in, simultaneous edits
-and a restart with another table. So is that confirmed edits, owners, notices and places survive crashes
-and power cuts (7).
+and a restart with another table. So is that confirmed edits, owners, notices, places and runs survive
+crashes and power cuts (7).
 
 ## The code
 | In src/ | |
 |-|-|
 | cells, braille_table, table_file, translate | Translating a word |
-| page, owners, territory, place, notices, reader, classroom | The page, whose its lines are, and each pupil's place on it |
+| page, owners, territory, place, notices, reader, runs, classroom | The page, whose its lines are, each pupil's place on it, and what they erased |
 | lines, alignment, print_edits, spacing | Turning print edits into edits of cells |
 | main, talk, protocol, refusal, braille_side, print_side, state | Connections and saving |

@@ -1,11 +1,12 @@
 // The page and its braille readers. Every edit goes through `apply`, which keeps each one's place.
 import bytes { Bytes }
+import ./notices { Notice }
 import ./owners { Owners }
 import ./page { LineId, Page, Splice }
 import ./place { Place, Width }
 import ./reader { Author, Move, Reader, Stroke }
 import ./refusal { Refusal }
-import ./runs { Runs }
+import ./runs { Run, Runs }
 import ./territory { Territory }
 
 // A reader is kept while they're away, so that they come back to the same words.
@@ -34,6 +35,7 @@ pub fn Classroom.join(edit self, name: Str, width: Width) {
 
   // Signing in again keeps a reader's cursor and notices. On the same display it changes nothing.
   claim identical(@page, old @page) and identical(@owners, old @owners)
+  claim identical(@runs, old @runs)
   claim every other, was in old @readers {
     @readers.get(other) is some(reader)
       and identical(reader.notices, was.notices)
@@ -95,6 +97,11 @@ pub fn Classroom.move(edit self, name: Str, move: Move) {
         and @owners.of(@page.line_at(reader.place.cursor)) == name
     }
   }
+
+  // A move ends the reader's run, unless it's refused.
+  claim if fails { identical(@runs, old @runs) } else { @runs.have_closed(old @runs, name) }
+  claim every other: Text { other == name or @runs.keep(old @runs, other) }
+  claim every pupil: Text { @runs.of(pupil)?.spot == (old @runs).of(pupil)?.spot }
 
   own = @territory(name)
   joined(edit @readers, name).move(@page, own, move)
@@ -174,6 +181,23 @@ pub fn Classroom.strike(edit self, name: Str, stroke: Stroke) {
     succeeds == (can_be_made and (old self).lets_strike(name, was.place.cursor, stroke))
   }
 
+  // What `backspace` removes goes at the front of the pupil's run, which any other stroke ends.
+  claim if succeeds and stroke is :backspace and (old @readers).get(name) is some(was) {
+    @runs.of(name) is some(run)
+      and run.is_open
+      and run.spot == was.place.cursor - 1
+      and run.erased.size >= 1
+      and runs.stands_for(run.erased[0], (old @page).marks[run.spot])
+      and if (old @runs).of(name) is some(earlier) and earlier.is_open {
+        run.erased[1..] == earlier.erased
+      } else {
+        run.erased.size == 1
+      }
+  }
+
+  claim if succeeds and stroke is not :backspace { @runs.have_closed(old @runs, name) }
+  claim every other: Text { other == name or @runs.keep(old @runs, other) }
+
   at = @reader(name).place.cursor
   if not @owners.allow(@page, name, at, stroke) { fail Refusal.not_yours }
   splice = @reader(name).splice_for(@page, stroke)
@@ -185,8 +209,58 @@ pub fn Classroom.strike(edit self, name: Str, stroke: Stroke) {
   if stroke is :backspace { @runs.record(name, at - 1, before_cursor) } else { @runs.close(name) }
 }
 
+// The run is on a free line or the pupil's own, or else is only line breaks at the very end of one.
+// This mustn't call `Owners.allow_restoring`, which it checks.
+spec fn Classroom.lets_restore(self, name: Str, run: Run) -> Bool {
+  here = @owners.of(@page.line_at(run.spot))
+  is_at_end = @page.marks.get(run.spot) is none | some(:new_line(_))
+  here is none or here == name or (is_at_end and every erased in run.erased { erased is none })
+}
+
 // Puts back what the pupil's latest run of `backspace` keys erased.
 pub fn Classroom.restore(edit self, name: Str) {
+  claim if fails { identical(self, old self) }
+  claim if (old self).has_unmixed_notices() { @has_unmixed_notices() }
+
+  // Just what was erased goes in at the spot, with the cursor after it, and nothing is removed.
+  claim if succeeds and (old @runs).of(name) is some(run) {
+    end = run.spot + run.erased.size
+    run.is_of(@page.marks[run.spot..end])
+      and @page.marks[..run.spot] + @page.marks[end..] == old @page.marks
+      and @readers.get(name)?.place.cursor == end
+  }
+
+  // It comes back only once, and everyone else can still restore theirs.
+  claim if succeeds { @runs.of(name) is none }
+  claim every other: Text { other == name or @runs.keep(old @runs, other) }
+
+  // It's refused only with no run, on a full page, or to keep cells off someone else's line.
+  claim succeeds
+    == ((old @runs).of(name) is some(run)
+      and old @page.marks.size + run.erased.size <= 20_000
+      and (old self).lets_restore(name, run))
+
+  // Each line of someone else's is still theirs, and has just the cells that it had.
+  claim every id: LineId, start: Size, end: Size {
+    is_whole_line = (old @page).has_line(id, start, end) and (old @page).is_line_end(end)
+    if is_whole_line and (old @owners).of(id) is some(owner) and owner != name {
+      growth = @page.marks.size - old @page.marks.size
+      shift = if (old @runs).of(name) is some(run) and run.spot < start { growth } else { 0 }
+      @owners.of(id) == owner
+        and @page.marks[start - 1 + shift..end + shift] == (old @page).marks[start - 1..end]
+        and @page.is_line_end(end + shift)
+    }
+  }
+
+  // A line that it begins has the owner of the one that it's split from.
+  claim if succeeds and (old @runs).of(name) is some(run) {
+    every position in run.spot..run.spot + run.erased.size {
+      if @page.marks[position] is :new_line(id) {
+        @owners.of(id) == (old @owners).of((old @page).line_at(run.spot))
+      }
+    }
+  }
+
   run = @runs.of(name) else fail Refusal.nothing_erased
   splice = run.splice(@page)
   if not @owners.allow_restoring(@page, name, splice) { fail Refusal.not_yours }
@@ -195,9 +269,30 @@ pub fn Classroom.restore(edit self, name: Str) {
   @runs.forget(name)
   @owners.split_line(@page, splice)
   joined(edit @readers, name).go_to_spot(@page, splice.from)
-  for part in splice.as_typed() { @apply(part, name) }
+  @apply_as_typed(splice, name)
   own = @territory(name)
   joined(edit @readers, name).finish_writing(@page, own)
+}
+
+// Cuts an insertion on both sides of its first line break, so that rows follow it as they would the
+// strokes that type it. The rest is off every row, so it goes in whole, however many lines it has.
+fn Classroom.apply_as_typed(edit self, splice: Splice, typist: Str) {
+  proved require splice.from == splice.to
+
+  claim @page.results_from(old @page, splice) and @has_unmixed_notices()
+  claim every line: LineId { @owners.of(line) == (old @owners).of(line) }
+  claim every name: Text { @runs.keep(old @runs, name) }
+  claim if (old @readers).has(typist) { @readers.get(typist)?.place.cursor == splice.end() }
+
+  size = splice.marks.size
+  first_break = splice.marks.find_where(mark => mark is :new_line(_)) else {
+    @apply(splice, typist)
+    return
+  }
+
+  if first_break > 0 { @apply(splice.part(0, first_break), typist) }
+  @apply(splice.part(first_break, first_break + 1), typist)
+  if first_break + 1 < size { @apply(splice.part(first_break + 1, size), typist) }
 }
 
 // Gives the lines to `owner`, who has to be one of `people`, or with none frees them.
@@ -211,7 +306,7 @@ pub fn Classroom.give(edit self, lines: [LineId], owner: Str?, people: [Text]) {
   }
 
   // No cell changes, nobody is moved, and just the same changes are waiting.
-  claim identical(@page, old @page)
+  claim identical(@page, old @page) and identical(@runs, old @runs)
   claim every name, was in old @readers {
     @readers.get(name) is some(reader)
       and reader.place == was.place
@@ -263,6 +358,11 @@ pub fn Classroom.rewrite(edit self, splices: [Splice]) {
 
   claim if only_changes_words_or_adds_lines { @keeps_empty_rows(old self) }
 
+  // It makes no run and changes none, and only the removal of a line can forget one.
+  claim every name: Text {
+    @runs.keep(old @runs, name) or (@runs.of(name) is none and not only_changes_words_or_adds_lines)
+  }
+
   @page.check_room(splices)
 
   // Going backward leaves the positions in the earlier splices valid.
@@ -272,14 +372,15 @@ pub fn Classroom.rewrite(edit self, splices: [Splice]) {
 // `typist` is the reader who made the edit, or none if it was made in print.
 fn Classroom.apply(edit self, splice: Splice, typist: Str?) {
   // All that it writes has one owner.
-  require splice.is_of_one_line()
-    or @owners.have_lines_of(splice, @owners.of(@page.line_at(splice.from)))
+  require splice.is_of_one_line() or @owners.have_split_line(@page, splice)
 
   claim @page.results_from(old @page, splice) and @has_unmixed_notices()
   claim every line: LineId {
     @owners.of(line) == (old @owners).of(line)
       or (old @page).marks[splice.from..splice.to].has(:new_line(line))
   }
+
+  claim every name: Text { @runs.have_followed(old @runs, old @page, splice, name) }
 
   // Everyone else keeps the words under their fingers, and is told of the change. The typist too
   // can get back to their place.
@@ -325,6 +426,12 @@ fn Classroom.apply(edit self, splice: Splice, typist: Str?) {
   @runs.follow(@page, splice)
   @page.apply(splice)
   territories = @owners.territories(@page)
+  prove if not splice.is_of_one_line() {
+    every _, own in territories { Notice.of(splice).is_unmixed(own) }
+  } by {
+    owners.split_line_is_unmixed(@owners, old @page, @page, splice)
+  }
+
   for name, edit reader in @readers {
     invariant every done, followed in @readers {
       if not _rest.has(done) and territories.get(done) is some(own) {

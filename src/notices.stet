@@ -238,6 +238,19 @@ pub spec fn Notices.have_same_changes(self, other: Notices) -> Bool {
     and every position: Size { @have_removal(position) == other.have_removal(position) }
 }
 
+// Each cell with a dot and each removal that was waiting still is, unless `row` shows it.
+pub spec fn Notices.still_wait_beyond(self, page: Page, row: Place, was: Notices) -> Bool {
+  keeps_cells = every position: Size {
+    if was.cover(position) and page.is_raised(position) {
+      @cover(position) or row.start <= position < row.end
+    }
+  }
+
+  keeps_cells and every position: Size {
+    if was.have_removal(position) { @have_removal(position) or row.start < position < row.end }
+  }
+}
+
 pub spec fn Notices.are_unmixed(self, own: Territory) -> Bool {
   every notice in @waiting { notice.is_unmixed(own) }
 }

@@ -1,5 +1,6 @@
 // Whose each line is. Owners guard against slips, since anyone with a token can sign in for print.
 import bytes { Bytes }
+import ./notices { Notice }
 import ./page { LineId, Page, Splice }
 import ./reader { Stroke }
 import ./territory { Territory, Zone }
@@ -87,14 +88,36 @@ pub fn Owners.allow_restoring(self, page: Page, name: Str, splice: Splice) -> Bo
 pub fn Owners.split_line(edit self, page: Page, splice: Splice) {
   require @have_lines_of(splice, none)
 
+  claim every line: LineId {
+    source = if splice.marks.has(:new_line(line)) { page.line_at(splice.from) } else { line }
+    @of(line) == (old self).of(source)
+  }
+
   owner: Text = @of(page.line_at(splice.from)) else return
   for mark in splice.marks {
     if mark is :new_line(line) { @names[line] = owner }
   }
 }
 
+// The splice only inserts, and each line that it begins has the owner of the one that it splits.
+pub fn Owners.have_split_line(self, page: Page, splice: Splice) -> Bool {
+  0 < splice.from == splice.to and @have_lines_of(splice, @of(page.line_at(splice.from)))
+}
+
+// Such a splice is wholly on a reader's own lines, or wholly on others.
+pub proof fn split_line_is_unmixed(owners: Owners, before: Page, page: Page, splice: Splice) {
+  require page.results_from(before, splice) and owners.have_split_line(before, splice)
+
+  claim every _, own in owners.territories(page) { Notice.of(splice).is_unmixed(own) }
+
+  prove every position in splice.from + 1..splice.end() + 1 {
+    page.has_line(page.line_at(position), page.line_start(position), position)
+      and owners.of(page.line_at(position)) == owners.of(before.line_at(splice.from))
+  }
+}
+
 // Whether each line that the splice begins is `owner`'s, or with none is free.
-pub fn Owners.have_lines_of(self, splice: Splice, owner: Str?) -> Bool {
+fn Owners.have_lines_of(self, splice: Splice, owner: Str?) -> Bool {
   not splice.marks.any(mark => mark is :new_line(line) and @of(line) != owner)
 }
 

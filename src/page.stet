@@ -43,20 +43,8 @@ pub fn Splice.is_of_one_line(self) -> Bool {
   every index in 1..@marks.size { @marks[index] is :cell(_) }
 }
 
-// Cuts an insertion on both sides of its first line break. A row follows those parts as it would
-// the strokes that type them. The last is off every row, so it needn't be cut, however many lines
-// it has.
-pub fn Splice.as_typed(self) -> List<Splice> {
-  first_break = @marks.find_where(mark => mark is :new_line(_)) else return [self]
-  var parts = List<Splice>()
-  if first_break > 0 { parts.push(@part(0, first_break)) }
-  parts.push(@part(first_break, first_break + 1))
-  if first_break + 1 < @marks.size { parts.push(@part(first_break + 1, @marks.size)) }
-  parts
-}
-
-// Inserts the marks in `start..end`, once those ahead of them are in.
-fn Splice.part(self, start: Size, end: Size) -> Splice {
+// Puts in `start..end` of an insertion's marks, once those ahead of them are in.
+pub fn Splice.part(self, start: Size, end: Size) -> Splice {
   Splice { from: @from + start, to: @from + start, marks: @marks[start..end], kind: @kind }
 }
 

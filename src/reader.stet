@@ -180,6 +180,9 @@ fn Reader.move_cursor(edit self, page: Page, cursor: Int) {
 
 // Unlike a move, this doesn't read the row that it reaches, which `restore` is about to change.
 pub fn Reader.go_to_spot(edit self, page: Page, spot: Size) {
+  claim @place.cursor == spot and @bookmark == old @bookmark
+  claim @notices.still_wait_beyond(page, old @place, old @notices)
+
   if spot == @place.cursor { return }
   @notices.mark_read(page, @place)
   @place = @place.with_cursor(page, @width, spot)
@@ -310,8 +313,19 @@ pub fn Reader.follow(edit self, page: Page, own: Territory, splice: Splice, auth
     }
   }
 
+  claim if Notice.of(splice).is_unmixed(own) { @notices.are_unmixed(own) }
+
   claim @still_waits_after_edit(page, splice, author, old self)
   claim if author is :this_reader { @place.cursor == splice.from + splice.marks.size }
+
+  // The rows that `restore` passes through are never shown, so no cell on them is read.
+  claim every position: Size, moved: Size {
+    if splice.kind is :restoring
+        and (old @notices).cover(position)
+        and splice.moves(position, moved) {
+      @notices.cover(moved)
+    }
+  }
 
   @bookmark = @bookmark.map(row => row.follow(page, @width, splice))
   @notices.follow(splice, @are_notices_pushed(page, splice, author))
@@ -320,8 +334,6 @@ pub fn Reader.follow(edit self, page: Page, own: Territory, splice: Splice, auth
   if author is :this_reader {
     @place = @place.rewrap(page, @width, splice.end())
     @notices.forget_stroke(splice)
-
-    // The rows that `restore` passes through are never shown.
     if splice.kind is not :restoring { @finish_writing(page, own) }
   } else {
     @place = @place.follow(page, @width, splice)
@@ -332,6 +344,10 @@ pub fn Reader.follow(edit self, page: Page, own: Territory, splice: Splice, auth
 
 // The reader is shown the row that their writing ended on.
 pub fn Reader.finish_writing(edit self, page: Page, own: Territory) {
+  claim @place == old @place and @bookmark == old @bookmark
+  claim @notices.still_wait_beyond(page, @place, old @notices)
+  claim if (old @notices).are_unmixed(own) { @notices.are_unmixed(own) }
+
   @notices.mark_read(page, @place)
   @notices.join_touching(page, own, @place)
 }

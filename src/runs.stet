@@ -11,8 +11,19 @@ pub data Run {
   is_open: Bool,
 }
 
+// `marks` are just these cells and line breaks, in this order.
+pub spec fn Run.is_of(self, marks: [Mark]) -> Bool {
+  marks.size == @erased.size and every index, mark in marks { stands_for(@erased[index], mark) }
+}
+
+pub spec fn stands_for(erased: Cell?, mark: Mark) -> Bool {
+  if erased is some(cell) { mark == :cell(cell) } else { mark is :new_line(_) }
+}
+
 // Puts it all back at its spot.
 pub fn Run.splice(self, page: Page) -> Splice {
+  claim result.from == result.to == @spot and result.kind is :restoring and @is_of(result.marks)
+
   var marks = List<Mark>(), id = page.next_line_id()
   for erased in @erased {
     if erased is some(cell) {
@@ -34,6 +45,37 @@ pub fn Runs.new() -> Runs { Runs {} }
 
 pub fn Runs.of(self, name: Str) -> read Run? { @latest.get(name) }
 
+// The pupil has the run that they had, wherever its spot now is, or else still has none.
+pub spec fn Runs.keep(self, before: Runs, name: Str) -> Bool {
+  was = before.of(name) else return @of(name) is none
+  @of(name) is some(run) and run.erased == was.erased and run.is_open == was.is_open
+}
+
+// Likewise, but no `backspace` will add to it.
+pub spec fn Runs.have_closed(self, before: Runs, name: Str) -> Bool {
+  was = before.of(name) else return @of(name) is none
+  @of(name) is some(run) and run.erased == was.erased and not run.is_open
+}
+
+// Just the runs on a removed line are forgotten. Every other spot stays by the marks that are kept,
+// and ahead of an insertion. This mustn't call `Splice.carry`, which it checks.
+pub spec fn Runs.have_followed(self, before: Runs, page: Page, splice: Splice, name: Str) -> Bool {
+  was = before.of(name) else return @of(name) is none
+  is_replaced = splice.from < was.spot <= splice.to
+  removes_line = splice.kind is :line and page.marks.get(splice.from) is some(:new_line(_))
+  if is_replaced and removes_line { return @of(name) is none }
+
+  @keep(before, name)
+    and @of(name) is some(run)
+    and if is_replaced {
+      run.spot == splice.from + splice.marks.size
+    } else if was.spot <= splice.from {
+      run.spot == was.spot
+    } else {
+      splice.moves(was.spot, run.spot)
+    }
+}
+
 // The pupil's `backspace` has removed `mark`, which was at `spot`.
 pub fn Runs.record(edit self, name: Str, spot: Size, mark: Mark) {
   var erased: List<Cell?> = [if mark is :cell(cell) { cell } else { none }]
@@ -49,6 +91,10 @@ pub fn Runs.forget(edit self, name: Str) { @latest.swap_remove(name) }
 
 // Moves each spot, and forgets a run whose line print removes. `page` doesn't have the splice yet.
 pub fn Runs.follow(edit self, page: Page, splice: Splice) {
+  claim every name: Text {
+    if splice.to <= page.marks.size { @have_followed(old self, page, splice, name) }
+  }
+
   // The page's only line is just emptied, so that splice begins at a cell.
   if splice.kind is :line and page.is_line_end(splice.from) {
     @latest.retain((_, run) => not (splice.from < run.spot <= splice.to))
