@@ -188,3 +188,5 @@ crashes and power cuts (7).
 | page, owners, territory, place, notices, reader, runs, classroom | The page, whose its lines are, each pupil's place on it, and what they erased |
 | lines, alignment, print_edits, spacing | Turning print edits into edits of cells |
 | main, talk, protocol, refusal, braille_side, print_side, state | Connections and saving |
+
+slow/longest_run.py erases and restores a full page. It takes minutes, so `stet test` leaves it out.
