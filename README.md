@@ -113,24 +113,33 @@ the school's table, as in `word it's 1346-3-234`. The English sample has fourtee
 without its short form, and a pupil's short form there reads as letters, such as "w's" for "will's".
 
 ## What's proved
-The numbers are those of the rules in NOTES.md. The proofs are about the classroom in memory. They
-start once a request has been parsed, and end before a reply is written or anything is saved.
+The numbers are those of the rules in NOTES.md. The proofs share two gaps, and REVIEWS.md has bugs in both:
+
+- They're about the classroom in memory, and not about parsing, replies or saving. So "on the display"
+  means on the row that the server holds for a pupil, which may not have been sent. A change there
+  passes as read, unseen, if the pupil moves on at the same moment.
+- A print edit or a `restore` may change several *stretches* of the page, one after another. What's said
+  of a stretch is proved of each by itself. Which stretches a print edit picks, and so which words and
+  blanks it touches, is only tested.
+
+Within those limits:
 
 - **Cells (1).** Typed cells go in at the cursor exactly as given. `enter` adds one line break there,
   and `backspace` removes the one cell or line break before it. Nothing else on the page changes, and
-  a stroke is refused only because of an owner, on a full page or with nothing to remove. A print edit
-  keeps every cell outside the stretches that it replaces. That it picks only the changed words is tested.
-- **Owners (11).** No key changes the cells of someone else's line, or its owner. Owners refuse just
-  the strokes that are described above, and a line that `enter` begins is its typist's unless it was
-  begun from a free one. One that `restore` begins has the owner of the line that it splits. That a new
-  line's id has no owner yet is checked on every call. That print edits change no owner, and where
-  `mine` goes, are only tested.
-- **Restoring (14, 15).** A run has just what its `backspace` keys removed, and only its pupil's next
-  other key that isn't refused ends it. `restore` puts exactly that in at the run's spot, keeps every
-  other cell and line, leaves the cursor just after it, and forgets the run. It's refused only as
-  described above. Nobody else's key or edit changes what a run has. A stretch at a time, its spot stays
-  by the cells around it, and just the removal of its line forgets it. That others are told just as
-  they are of typing, which row the pupil gets, and that restored lines' ids are new are only tested.
+  these keys are refused only because of an owner, on a full page or with nothing to remove. A print
+  edit keeps every cell outside its stretches.
+- **Owners (11).** No key changes the cells of someone else's line, or its owner. Owners block just the
+  keys that "The protocol" says. A line that `enter` begins is its typist's, unless it was begun from a
+  free one. One that `restore` begins has the owner of the line that it splits. That a new line's id has
+  no owner yet is checked on every call. That print edits change no owner, and where `mine` goes, are
+  only tested.
+- **Restoring (14, 15).** A run has just what its `backspace` keys removed, and nobody else can change
+  that, except by removing its line. `restore` puts exactly that in at the run's spot, keeps every other
+  cell and line, leaves the cursor just after it, and forgets the run. It's refused only as "The
+  protocol" says. The spot stays by its cells when a stretch elsewhere changes. That it's by the right
+  word after a print edit isn't proved, and isn't always so: restored words can run into the next word,
+  or land after a teacher's remark. That others are told just as they are of typing, which row the pupil
+  gets, and that restored lines' ids are new are only tested.
 - **Giving (13).** `give` is refused only for a line that isn't on the page or a name with no token, and
   sets the owners of just the lines that it names. It changes no cell, display, cursor or place to go
   back to, and just the same cells and removals are waiting afterward. That a split notice's parts keep
@@ -140,33 +149,30 @@ start once a request has been parsed, and end before a reply is written or anyth
   reason a refusal gives is only tested.
 - **Waiting.** A print edit spells no further word once it has more cells than a page holds. How long
   that takes, and that it never stops an edit that would fit, are only tested.
-- **Displays (2, 8).** When someone else replaces a stretch before or after the cells on a pupil's
+- **Displays (2, 8).** When someone else changes a stretch before or after the cells on a pupil's
   display, those cells and the cursor stay as they were. So do those of the place that `back` returns
-  to, whoever edits. That includes a display that begins among blanks which an added word was moved
-  past, if the word ends with the same blanks, and the spacing is proved to write those. This is
-  proved a stretch at a time. That a whole print edit elsewhere keeps its stretches off a display is
-  only tested. So are rule 9, and where an edit on the display leaves the cursor.
+  to, whoever edits. That a whole print edit elsewhere leaves a display alone is only tested. So are
+  rule 9, and where an edit on the display leaves the cursor.
 - **Empty displays (8).** No `change`, `insert` or `add` puts anything on an empty display, or on an
   empty place that `back` returns to, except the `add` that fills an empty page. That `remove` of
   another line doesn't either, and where among the words an empty display ends up, are only tested.
-- **Notices (3).** Each new cell with a dot is on every other pupil's display, or has a notice there.
-  No key, edit or sign-in takes that notice away unless the cell is on the display or is replaced.
-  Each removal is between two cells of the display, or has a notice. It keeps that until it's between
-  two cells of the display, or a visit shows the cells next to it, or it becomes part of a change
-  that lies on both sides of it. The count is 0 only if all of these are on the display. Notices
-  of added blanks and line breaks, the order of visits, that visits come to an end, and that no
-  notice leads to nothing are only tested.
+- **Notices (3).** When a stretch changes, every other pupil who has ever signed in has each new cell
+  with a dot on their display, or has a notice of it. That notice stays until the cell is on the display
+  or is replaced. A removal has a notice too, unless it's between two cells of the display. That stays
+  until it is, or until the removal is visited or becomes part of a change that lies on both sides of
+  it. The count is 0 only if all of these are on the display. Notices of added blanks and line breaks,
+  the order of visits, that visits come to an end, and that every notice leads to a change are only tested.
 - **My own notices (12).** No key, edit or `give` leaves a notice partly on a pupil's own lines and
   partly on others. While a cell with a dot or a removal is waiting on their lines and off their
   display, `visit` goes to one of their lines, and the count for `yours` isn't 0. Its exact value, and
   that blanks and line breaks come first too, are only tested. That each stretch of an edit writes on
   just one line, or on lines that have one owner, is checked on every call.
-- **Writing at a removal (10).** Cells that are inserted at the very spot of a removal go ahead of it
-  where NOTES.md says so, and otherwise after it. So one at the end of a line stays at its end when the
-  pupil types there or words are added there in print, and one ahead of a line's first cell stays at
-  its start when words are added there in print. Where an edit puts its words is only tested.
+- **Writing at a removal (10).** The notice of a removal at a line's end stays at its end when the pupil
+  types there, or print adds a stretch of words there. One at a line's start stays at its start when
+  print adds a stretch of words there. In mid-line, a removal is read once a row has cells on both sides
+  of it, even new ones.
 - **Going back (3).** The place that a pupil left for a visit is kept until `back` or `stay`, and
-  `back` always returns to it.
+  `back` always returns to it. Where it ends up if its own words are edited isn't proved.
 - **Rows (6).** A row is never wider than its display, and lies within one line, so reading its cells
   can't panic. The `next` key is refused only at the end of the page, always gets further, and passes
   over at most one blank or line break. `previous` and wrapping at whole words are only tested.
