@@ -888,3 +888,41 @@ test "whatever fails, a run comes back just once" {
     expect join_print("parent").contains("\nline 2 after 1 | 1. the kat\n")
   })
 }
+
+// ## Changes that cross a key
+
+const corrected = "⠼⠁⠲\u{2800}⠞⠓⠑\u{2800}⠉⠁⠞"
+
+// Each person sends their request after its delay, without waiting for anyone's reply. Returns what
+// each was sent.
+fn send_overlapping(requests: [(Duration, Text, Text)]) -> List<Text> {
+  set_disk_fault(:slow(20ms))
+  replies = tasks.map(requests, ((delay, name, request)) => {
+    _ = tasks.sleep(delay)
+    send(name, request)
+  })
+
+  set_disk_fault(:ok)
+  replies
+}
+
+// What pupil1 is sent for a key that arrives while the teacher's edit is being saved.
+fn cross(print_edit: Text, key: Text) -> Text {
+  send_overlapping([(0ms, "teacher", print_edit), (5ms, "pupil1", key)])[1]
+}
+
+test "a correction that crosses the key that leaves its row waits as a notice" {
+  with_answer(() => {
+    (key, row) = each(("next", "⠼⠃⠲"), ("top", question))
+    expect cross("change 2 | kat | cat", key) == "row 0 {row}\nnotices 1\nyours 1\nok"
+    expect send("pupil1", "visit") == "row 8 {corrected}\nnotices 0\nyours 0\nok"
+  })
+}
+
+test "a correction that was sent before the key is read" {
+  with_answer(() => {
+    _ = send("teacher", "change 2 | kat | cat")
+    expect receive("pupil1") == "row 11 {corrected}"
+    expect send("pupil1", "next") == "row 0 ⠼⠃⠲\nok"
+  })
+}
