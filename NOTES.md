@@ -26,6 +26,7 @@
 13. Giving a line changes no cell, moves nobody's display or cursor, and loses no waiting change.
 14. `restore` gives me back exactly the cells that I erased, mistakes included, and only once.
 15. `restore` removes nothing that anyone has written since.
+16. No change passes as read on a row that I wasn't sent.
 
 ## Other rules
 - "Under a reader's fingers" means all of the display. An edit that's on the display is shown at
@@ -74,6 +75,8 @@
   part on its line. A notice that was joined past the limit counts for every line that it reaches across.
 - Giving or freeing a line joins no notices. Parts that touch are joined at the pupil's next stroke, or
   by a change that touches them.
+- If a key crosses an edit on the display, a notice that was only partly on the last row sent waits
+  whole, and so does one that the edit was joined to.
 - Reading through a change ends its notice, and a long one waits until all of it has been read. Blanks
   and line breaks at its ends are read with it.
 - A change that's been wholly replaced or removed has no notice of its own any more.

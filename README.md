@@ -80,6 +80,11 @@ of the pupil's own below it. Any other `enter` leaves both parts the pupil's, or
 joins two lines only if both are the pupil's or both are free. Print may edit any line. So owners guard
 against slips, and not against mischief, since anyone with a token can sign in for print.
 
+A key reads the row that it reaches, which is sent with its reply. A change on the row that it leaves
+is read only if it was sent before the server took up the key, and otherwise waits as a notice. The
+server can't know what was felt, so being sent a row is enough, also at sign-in. Nor can it know what
+arrived, so a row that's lost to a broken connection or a crash counts as sent.
+
 A run is one or more `backspace` keys with none of that pupil's other keys in between, apart from
 refused ones. `restore` puts it back once, at the spot where it ended, and everyone else is told as if
 it had been typed. It keeps the place for `back`. With no run it gets `error nothing_erased`. It gets
@@ -116,8 +121,8 @@ without its short form, and a pupil's short form there reads as letters, such as
 The numbers are those of the rules in NOTES.md. The proofs share two gaps, and REVIEWS.md has bugs in both:
 
 - They're about the classroom in memory, and not about parsing, replies or saving. So "on the display"
-  means on the row that the server holds for a pupil, which may not have been sent. A change there
-  passes as read, unseen, if the pupil moves on at the same moment.
+  means on the row that the server holds for a pupil. That it was sent before a change on it passes
+  as read (16) is only tested.
 - A print edit or a `restore` may change several *stretches* of the page, one after another. What's said
   of a stretch is proved of each by itself. Which stretches a print edit picks, and so which words and
   blanks it touches, is only tested.

@@ -1,5 +1,6 @@
 // A connection to a braille keyboard and its one-line display.
 import ./cells
+import ./classroom { Classroom }
 import ./place { Width }
 import ./protocol
 import ./refusal { Refusal }
@@ -12,6 +13,7 @@ pub type BrailleSession {
   row: Text = "",
   notices: Text = "",
   yours: Text = "yours 0",  // That isn't sent at sign-in.
+  redraws: Size = 0,        // The reader's count, as of `row`.
 }
 
 pub fn BrailleSession.open(name: Str, width: Width) -> BrailleSession {
@@ -28,28 +30,40 @@ pub fn BrailleSession.is_replaced(self, state: State) -> Bool {
   state.sign_ins.get(@name) != @sign_in
 }
 
-pub fn BrailleSession.perform(self, request: Str) {
+// Returns the message for the row that the key reached. That row has been marked as read, so it has
+// to be sent even if a later edit has redrawn it by now.
+pub fn BrailleSession.perform(edit self, request: Str) -> Text {
   key = protocol.parse_key(request)
-  change(state => {
+  reached = change(state => {
     if @is_replaced(state) { fail Refusal.replaced }
+    missed = state.classroom.reader(@name).redraws - @redraws
     match key {
-      :move(move) => state.classroom.move(@name, move)
+      :move(move) => state.classroom.move(@name, move, missed)
       :stroke(stroke) => state.classroom.strike(@name, stroke)
-      :restore => state.classroom.restore(@name)
+      :restore => state.classroom.restore(@name, missed)
     }
+
+    @row_message(state.classroom)
   })
+
+  if_changed(edit @row, reached)
 }
 
 // The messages that bring the client up to date. A row that's the same isn't sent again, since a
 // display may lower its pins to redraw.
 pub fn BrailleSession.updates(edit self, state: State) -> Text {
   reader = state.classroom.reader(@name)
-  place = reader.place
-  patterns = cells.to_patterns(place.cells(state.classroom.page))
   yours = reader.own_notice_count(state.classroom.page, state.classroom.territory(@name))
-  if_changed(edit @row, "row {place.cursor - place.start} {patterns}".trim_end())
+  row = @row_message(state.classroom)
+  @redraws = reader.redraws
+  if_changed(edit @row, row)
     + if_changed(edit @notices, "notices {reader.notice_count(state.classroom.page)}")
     + if_changed(edit @yours, "yours {yours}")
+}
+
+fn BrailleSession.row_message(self, room: Classroom) -> Text {
+  place = room.reader(@name).place
+  "row {place.cursor - place.start} {cells.to_patterns(place.cells(room.page))}".trim_end()
 }
 
 fn if_changed(edit last_sent: Text, message: Str) -> Text {

@@ -68,7 +68,8 @@ pub fn Classroom.rows(self) -> List<Place> {
   @readers.map((_, reader) => reader.place) + @readers.filter_map((_, reader) => reader.bookmark)
 }
 
-pub fn Classroom.move(edit self, name: Str, move: Move) {
+// `missed` is how many redraws of the reader's row hadn't been sent when their key was taken up.
+pub fn Classroom.move(edit self, name: Str, move: Move, missed: Size = 0) {
   // Reading changes neither the page, nor an owner, nor anyone else's display.
   claim identical(@page, old @page) and identical(@owners, old @owners)
   claim every other: Text {
@@ -104,7 +105,7 @@ pub fn Classroom.move(edit self, name: Str, move: Move) {
   claim every pupil: Text { @runs.of(pupil)?.spot == (old @runs).of(pupil)?.spot }
 
   own = @territory(name)
-  joined(edit @readers, name).move(@page, own, move)
+  joined(edit @readers, name).move(@page, own, move, missed)
   @runs.close(name)
 }
 
@@ -217,8 +218,8 @@ spec fn Classroom.lets_restore(self, name: Str, run: Run) -> Bool {
   here is none or here == name or (is_at_end and every erased in run.erased { erased is none })
 }
 
-// Puts back what the pupil's latest run of `backspace` keys erased.
-pub fn Classroom.restore(edit self, name: Str) {
+// Puts back what the pupil's latest run of `backspace` keys erased. `missed` is as for `move`.
+pub fn Classroom.restore(edit self, name: Str, missed: Size = 0) {
   claim if fails { identical(self, old self) }
   claim if (old self).has_unmixed_notices() { @has_unmixed_notices() }
 
@@ -268,7 +269,7 @@ pub fn Classroom.restore(edit self, name: Str) {
 
   @runs.forget(name)
   @owners.split_line(@page, splice)
-  joined(edit @readers, name).go_to_spot(@page, splice.from)
+  joined(edit @readers, name).go_to_spot(@page, splice.from, missed)
   @apply_as_typed(splice, name)
   own = @territory(name)
   joined(edit @readers, name).finish_writing(@page, own)

@@ -19,6 +19,9 @@ pub data Notice {
   // Where something was removed, in order. A row can show all of the stretch, and yet only border
   // one.
   removals: List<Size> = [],
+  // How many redraws of the reader's row it has stayed on that row through, unchanged. A pupil who
+  // has missed no more than that many has been sent it.
+  age: Size = 0,
 } where from <= to and every removal in removals { from <= removal <= to }
 
 pub fn Notice.of(splice: Splice) -> Notice {
@@ -65,12 +68,18 @@ fn Notice.distance(self, other: Notice) -> Int { max(@from, other.from) - min(@t
 
 fn Notice.touches(self, row: Place) -> Bool { @to >= row.start and @from <= row.end }
 
+fn Notice.is_wholly_on(self, row: Place) -> Bool {
+  row.start <= @from and @to <= row.end and @removals.all(removal => row.surrounds(removal))
+}
+
 fn Notice.joined_to(take self, other: Notice) -> Notice {
   var removals = (@removals + other.removals).sorted()
   removals.dedup()
 
+  age = min(@age, other.age)
+
   // allow(slow-guard): a notice keeps only the few removals at its ends.
-  Notice { from: min(@from, other.from), to: max(@to, other.to), removals }
+  Notice { from: min(@from, other.from), to: max(@to, other.to), removals, age }
 }
 
 // Where the stretch is still to be read from, once `row` has been on the display. It's read from
@@ -87,7 +96,7 @@ fn Notice.unread_from(self, page: Page, row: Place) -> Size? {
   if not (row.start <= focus <= row.end) { return @from }
   if @to <= row.end { return none }
 
-  rest = Notice { from: row.end, to: @to, removals: [] }
+  rest = Notice { ..self, from: row.end, removals: [] }
   if rest.focus(page) < rest.to { rest.from } else { none }
 }
 
@@ -96,7 +105,7 @@ fn Notice.unread_from(self, page: Page, row: Place) -> Size? {
 fn Notice.rest(self, unread_from: Size?, removals: [Size]) -> List<Notice> {
   from = unread_from else return removals.map(removal => Notice.of_removal(removal))
   passed = removals.filter(removal => removal < from).map(removal => Notice.of_removal(removal))
-  passed + [Notice { from, to: @to, removals: removals.filter(removal => removal >= from) }]
+  passed + [Notice { ..self, from, removals: removals.filter(removal => removal >= from) }]
 }
 
 fn Notice.left_after(self, page: Page, row: Place) -> List<Notice> {
@@ -167,6 +176,7 @@ fn Notice.follow(edit self, splice: Splice, pushes: Bool) {
   for edit removal in removals { removal = max(splice.carry(removal, pushes), 1) }
   removals.dedup()
   self = Notice {
+    ..self,
     from: splice.carry(@from, pushes),
     to: max(splice.carry(@to, has_end_pushed), 1),
     removals,
@@ -190,8 +200,8 @@ fn Notice.parts(self, own: Territory) -> List<Notice> {
     cut = own.zone_at(if rest.removals.has(rest.from) { rest.from } else { rest.from + 1 }).to
     if rest.to <= cut { break }
 
-    parts.push(Notice { from: rest.from, to: cut, removals: rest.removals.filter(at => at <= cut) })
-    rest = Notice { from: cut, to: rest.to, removals: rest.removals.filter(at => at > cut) }
+    parts.push(Notice { ..rest, to: cut, removals: rest.removals.filter(at => at <= cut) })
+    rest = Notice { ..rest, from: cut, removals: rest.removals.filter(at => at > cut) }
   }
 
   parts.push(rest)
@@ -389,7 +399,18 @@ pub fn Notices.follow(edit self, splice: Splice, pushes: Bool) {
   for edit notice in @waiting { notice.follow(splice, pushes) }
 }
 
-pub fn Notices.mark_read(edit self, page: Page, row: Place) {
+// Someone else's edit is about to redraw `row`, and may bring any other notice onto the display.
+pub fn Notices.count_redraw(edit self, row: Place) {
+  claim @have_same_changes(old self)
+
+  for edit notice in @waiting {
+    notice.age = if notice.is_wholly_on(row) { notice.age + 1 } else { 0 }
+  }
+}
+
+// The pupil wasn't sent the last `missed` redraws of `row`, so what came with those goes on
+// waiting.
+pub fn Notices.mark_read(edit self, page: Page, row: Place, missed: Size = 0) {
   claim every own: Territory {
     if (old self).are_unmixed(own) { @are_unmixed(own) }
   }
@@ -412,7 +433,9 @@ pub fn Notices.mark_read(edit self, page: Page, row: Place) {
     }
   }
 
-  @waiting = @waiting.flat_map(notice => notice.left_after(page, row))
+  @waiting = @waiting.flat_map(notice => {
+    if notice.age < missed { [notice] } else { notice.left_after(page, row) }
+  })
 }
 
 // How many would be left if `row` were marked as read.

@@ -33,6 +33,9 @@ pub type Reader {
   // Where they were before they went to visit notices.
   pub readonly bookmark: Place? = none,
   pub readonly notices: Notices = Notices.new(),
+  // How many of other people's splices have landed on their display. A connection keeps the count
+  // for the row that it last sent, and so knows how many the pupil has missed.
+  pub readonly redraws: Size = 0,
 }
   claim @place.end - @place.start <= @width
   claim if @bookmark is some(row) { row.end - row.start <= @width }
@@ -123,7 +126,7 @@ pub spec fn Reader.still_waits_after_move(self, page: Page, move: Move, was: Rea
   }
 }
 
-pub fn Reader.move(edit self, page: Page, own: Territory, move: Move) {
+pub fn Reader.move(edit self, page: Page, own: Territory, move: Move, missed: Size) {
   claim if succeeds { @has_made(page, move, old self) }
   claim @still_waits_after_move(page, move, old self)
   claim if (old self).is_within(page) { @is_within(page) }
@@ -141,7 +144,7 @@ pub fn Reader.move(edit self, page: Page, own: Territory, move: Move) {
   claim if move is :next { succeeds == (old @place.end < page.marks.size) }
   claim if move is :back { succeeds == (old @bookmark is not none) }
 
-  @notices.mark_read(page, @place)
+  @notices.mark_read(page, @place, missed)
   match move {
     :next => @place = @place.next(page, @width) else fail Refusal.edge
     :previous => @place = @place.previous(page, @width) else fail Refusal.edge
@@ -179,12 +182,12 @@ fn Reader.move_cursor(edit self, page: Page, cursor: Int) {
 }
 
 // Unlike a move, this doesn't read the row that it reaches, which `restore` is about to change.
-pub fn Reader.go_to_spot(edit self, page: Page, spot: Size) {
+pub fn Reader.go_to_spot(edit self, page: Page, spot: Size, missed: Size) {
   claim @place.cursor == spot and @bookmark == old @bookmark
   claim @notices.still_wait_beyond(page, old @place, old @notices)
 
   if spot == @place.cursor { return }
-  @notices.mark_read(page, @place)
+  @notices.mark_read(page, @place, missed)
   @place = @place.with_cursor(page, @width, spot)
 }
 
@@ -325,6 +328,11 @@ pub fn Reader.follow(edit self, page: Page, own: Territory, splice: Splice, auth
         and splice.moves(position, moved) {
       @notices.cover(moved)
     }
+  }
+
+  if author is not :this_reader and not @place.is_clear_of(page, splice) {
+    @redraws += 1
+    @notices.count_redraw(@place)
   }
 
   @bookmark = @bookmark.map(row => row.follow(page, @width, splice))

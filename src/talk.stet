@@ -71,20 +71,26 @@ fn converse(
   school: School,
   take session: Session,
 ) -> Goodbye {
-  var reply = "ok\n"
+  var reached_row = "", reply = "ok\n"
   loop {
     saved = database.state()
     revision = saved.revision
     updates = match edit session {
-      :braille(display) if display.is_replaced(saved.value) => return :replaced
+      :braille(display) if display.is_replaced(saved.value) => {
+        connection.send(reached_row)
+        return :replaced
+      }
       :braille(display) => display.updates(saved.value)
       :print(mirror) => mirror.updates(school.braille, saved.classroom)
     }
 
-    connection.send(updates + replace(edit reply, ""))
+    connection.send(replace(edit reached_row, "") + updates + replace(edit reply, ""))
 
     request = next_request(edit connection, revision) else continue
-    session.perform(school, request) catch Refusal(reason) {
+
+    // A key reads the row that it leaves, so `send` mustn't still be holding that back.
+    if session is :braille(_) { connection.flush() }
+    reached_row = session.perform(school, request) catch Refusal(reason) {
       reply = "error {reason.message()}\n"
       continue
     }
@@ -93,10 +99,14 @@ fn converse(
   }
 }
 
-fn Session.perform(self, school: School, request: Str) {
-  match self {
+// Returns the message for the row that a key reached, if there's one to send.
+fn Session.perform(edit self, school: School, request: Str) -> Text {
+  match edit self {
     :braille(display) => display.perform(request)
-    :print(_) => print_side.perform(school.braille, school.tokens.names(), request)
+    :print(_) => {
+      print_side.perform(school.braille, school.tokens.names(), request)
+      ""
+    }
   }
 }
 
