@@ -9,6 +9,8 @@ import ./table_file
 pub const english_file: Str = embed "../tables/english.txt"
 const hindi_file: Str = embed "../tables/hindi.txt"
 
+pub fn hindi_sums_file() -> Text { "{hindi_file}symbol + 56-235\nsymbol = 56-2356\n" }
+
 pub fn english() -> BrailleTable { table_file.parse(english_file) }
 pub fn hindi() -> BrailleTable { table_file.parse(hindi_file) }
 

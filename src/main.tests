@@ -6,7 +6,7 @@ import server/scenarios {
   write_file,
 }
 import ./cells { Cell, from_dots, to_dots, to_patterns }
-import ./helpers { english_file }
+import ./helpers { english_file, hindi_sums_file }
 
 with scenarios
 
@@ -476,6 +476,36 @@ test "after a restart with another table, the cells stay and the print is read b
     expect send("parent", "change 2 | kat | the") == "error no_braille the"
     expect send("parent", "change 2 | kat | rat") == "line 2 after 1 | [2346] rat\nok"
     expect send("later", "visit") == "row 0 ⠮\u{2800}⠸⠁⠞\nnotices 0\nok"
+  })
+}
+
+// Asha and the teacher have an empty page, and the Hindi table has + and =.
+fn with_hindi_sums(scenario: fn()) {
+  with_server(() => {
+    write_file("table.txt", hindi_sums_file())
+    restart(:shutdown)
+    _ = join_print("teacher")
+    _ = join_braille("asha", 12)
+    scenario()
+  })
+}
+
+test "a sum is read and written with a Hindi table" {
+  with_hindi_sums(() => {
+    _ = send("asha", "type 3456-12-56-235-3456-14-56-2356-3456-15")
+    expect receive("teacher") == "line 1 after 0 | 2+3=5"
+    expect send("teacher", "add 2+3") == "line 2 after 1 | 2+3\nok"
+    _ = receive("asha")
+    expect send("asha", "next") == "row 0 ⠼⠃⠰⠖⠼⠉\nnotices 0\nok"
+  })
+}
+
+test "with a Hindi table, the number sign is a letter once a word has had one" {
+  with_hindi_sums(() => {
+    words = ["2356-3456-15-2356", "1245-3456-15-146", "1234-56-3456-15", "13-56-235-3456-14"]
+    _ = send("asha", "type {words.join("-0-")}")
+    expect receive("teacher") == "line 1 after 0 | [2356]5[2356] गणेश पंणे क+णच"
+    expect send("teacher", "add क+3") == "error no_braille क+3"
   })
 }
 
