@@ -1,5 +1,6 @@
 import ./cells { from_dots }
-import ./helpers { english, hindi }
+import ./helpers { english, english_file, hindi, hindi_sums_file }
+import ./table_file
 
 fn dots(text: Str) -> List<Cell> { from_dots(text) else panic("bad dots") }
 
@@ -137,4 +138,57 @@ test "any two Hindi syllables can be written, unless their cells are a number" {
   words = syllables.flat_map(first => syllables.map(second => "{first}{second}"))
   expect words.filter(word => to_cells(braille, word) is none)
     == ["णअ", "णआ", "णइ", "णई", "णऋ", "णहं"]
+}
+
+// ## A number sign whose cells also stand for print
+
+type Piece = number | letter | joiner | mark
+
+// Pieces that read the same wherever they are, apart from the numbers. No letter has a digit's
+// cell.
+data Pieces { braille: BrailleTable, all: List<(Piece, Text, Text)> }
+
+fn ambiguous_pieces() -> Pieces {
+  shared_pieces: List<(Piece, Text, Text)> = [
+    (:number, "7", "3456-1245"),
+    (:number, "20", "3456-12-245"),
+    (:joiner, "-", "36"),
+    (:mark, "[178]", "178"),
+  ]
+  if each(true, false) {
+    return Pieces {
+      braille: table_file.parse(hindi_sums_file()),
+      all: shared_pieces + [(:letter, "क", "13"), (:mark, "+", "56-235"), (:mark, "\u{0901}", "3")],
+    }
+  }
+
+  Pieces {
+    braille: table_file.parse("{english_file}suffix ble 3456\n"),
+    all: shared_pieces
+      + [(:letter, "ox", "135-1346"), (:mark, "+", "5-235"), (:mark, "(", "5-126")],
+  }
+}
+
+type PieceIndex = Int where 0 <= it < 7
+
+test "a number is read and written wherever its word has had no letter, but not after a digit" (
+  picks: List<PieceIndex>,
+) {
+  Pieces { braille, all } = ambiguous_pieces()
+  var cells = List<Cell>(), print = "", has_letter = false, last = Piece.joiner
+  for pick in picks.first_items(12) {
+    (piece, piece_print, piece_dots) = all[pick]
+    longer = cells + dots(piece_dots)
+    if piece is :number and (has_letter or last is :number) {
+      expect not to_print(braille, longer).ends_with(piece_print)
+      continue
+    }
+
+    cells = longer
+    print += piece_print
+    has_letter = piece is :letter or (has_letter and piece is not :joiner)
+    last = piece
+    expect to_print(braille, cells) == print
+    expect to_cells(braille, print) is not none
+  }
 }
