@@ -113,6 +113,12 @@ The signs are `number_sign DOTS`, `capital_sign DOTS` and `letter_sign DOTS`, an
 `inherent_vowel DOTS` and `virama PRINT DOTS`. Cells are read by the longest entry that applies, and
 a tie goes to the kind that's listed first. Print is written with the longest entries that read back.
 
+If the number sign's cells also stand for print, as they do for ण in Hindi, they begin a number where a
+digit's cells follow and the word has had no letter, except straight after a digit or separator.
+Digits, separators, punctuation, symbols and dot numbers aren't letters, and a joiner begins a new word.
+After a letter the cells can't settle it, so they're read as that print. So "2+3" can be typed and
+written, but "क+3" reads as "क+णच", and is refused in print.
+
 A `word` entry doesn't apply before an apostrophe, so each word such as "it's" needs its own entry in
 the school's table, as in `word it's 1346-3-234`. The English sample has fourteen. Any other is written
 without its short form, and a pupil's short form there reads as letters, such as "w's" for "will's".

@@ -1,21 +1,31 @@
 // The school's table, as the rules that translation follows.
 import ./cells { Cell, to_dots }
 
-// What came just before, within a word.
-pub type Context = start | letter | consonant | digit
+// What came just before, within a word. A symbol or closing punctuation is a `mark`, unless a
+// letter has come since the last digit or joiner. Then it counts as a `letter`.
+pub type Context = start | letter | consonant | digit | mark
 
-pub type After = anything | start | letter | consonant | digit | no_digit | start_or_digit
+pub type After =
+  | anything
+  | start
+  | letter
+  | consonant
+  | digit
+  | no_digit
+  | start_or_digit
+  | start_or_mark
 
-table allows(after: After, context: Context) -> Bool {
-  :anything       | _                     => true
-  :start          | :start                => true
-  :letter         | :letter or :consonant => true
-  :consonant      | :consonant            => true
-  :digit          | :digit                => true
-  :no_digit       | :digit                => false
-  :no_digit       | _                     => true
-  :start_or_digit | :start or :digit      => true
-  _               | _                     => false
+pub table allows(after: After, context: Context) -> Bool {
+  :anything       | _                              => true
+  :start          | :start                         => true
+  :letter         | :letter or :consonant or :mark => true
+  :consonant      | :consonant                     => true
+  :digit          | :digit                         => true
+  :no_digit       | :digit                         => false
+  :no_digit       | _                              => true
+  :start_or_digit | :start or :digit               => true
+  :start_or_mark  | :start or :mark                => true
+  _               | _                              => false
 }
 
 pub type Ending = either | ends_word | continues
@@ -25,7 +35,7 @@ pub table Kind | after: After | ending: Ending | leaves: Context {
   digit        | :digit       | :either        | :digit
   separator    | :digit       | :continues     | :digit
   word         | :start       | :ends_word     | :letter
-  closing      | :anything    | :ends_word     | :letter
+  closing      | :anything    | :ends_word     | :mark
   opening      | :start       | :continues     | :start
   prefix       | :start       | :continues     | :letter
   middle       | :letter      | :continues     | :letter
@@ -36,7 +46,12 @@ pub table Kind | after: After | ending: Ending | leaves: Context {
   consonant    | :anything    | :either        | :consonant
   letter       | :anything    | :either        | :letter
   joiner       | :anything    | :either        | :start
-  symbol       | :anything    | :either        | :letter
+  symbol       | :anything    | :either        | :mark
+}
+
+// The context after an entry of this kind, if it was read in `context`.
+pub fn Kind.leads_to(self, context: Context) -> Context {
+  if @leaves is :mark and context is :letter | :consonant { :letter } else { @leaves }
 }
 
 // `print` is in Unicode's decomposed form. `after` is the kind's, unless a sign has been added.

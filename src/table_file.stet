@@ -89,10 +89,11 @@ fn with_sign(rule: Rule, sign: Sign, entry: SignEntry, is_ambiguous: Bool) -> Ru
     // Bharati braille puts the virama before its consonant, and print puts it after.
     (:virama, :consonant) => Rule { ..signed, kind: :letter, print: rule.print + entry.print }
     (:inherent_vowel, :vowel) => Rule { ..signed, after: :consonant }
-    // In Hindi the number sign is also the letter ण, so it only counts at the start of a word.
+    // In Hindi the number sign is also the letter ण, so it only counts before a word's first
+    // letter.
     (:number_sign, :digit) => Rule {
       ..signed,
-      after: if is_ambiguous { :start } else { :no_digit },
+      after: if is_ambiguous { :start_or_mark } else { :no_digit },
     }
     (:capital_sign, _) => Rule { ..signed, print: try capitalized(rule.print) }
     (:letter_sign, :letter | :consonant | :vowel) if rule.after is :anything => {

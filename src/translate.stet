@@ -1,6 +1,6 @@
 // Translates one word. Nothing carries over from word to word, so an edit can't affect another.
 import unicode
-import ./braille_table { BrailleTable, Context, Rule }
+import ./braille_table { allows, BrailleTable, Context, Rule }
 import ./cells { blank, Cell }
 
 // ## Braille to print
@@ -20,7 +20,7 @@ fn split_into_rules(braille: BrailleTable, word: [Cell]) -> List<Rule> {
   while done < word.size {
     rule = first_rule(braille, word[done..], context, closing)
     done += rule.cells.size
-    context = rule.kind.leaves
+    context = rule.kind.leads_to(context)
     rules.push(rule)
   }
 
@@ -74,10 +74,10 @@ fn spell(braille: BrailleTable, word: [u8]) -> List<Cell>? {
 
   for at in reverse 0..word.size {
     for rule in braille.spellings(word[at..]) {
-      rests = endings.get((at + rule.print.size, rule.kind.leaves)) else continue
-      candidates = rests.map(rest => rule.cells + rest)
       for context in Context.all {
-        ending = candidates.first_where(cells => {
+        if not allows(rule.after, context) { continue }
+        rests = endings.get((at + rule.print.size, rule.kind.leads_to(context))) else continue
+        ending = rests.map(rest => rule.cells + rest).first_where(cells => {
           first_rule(braille, cells, context, closing_size(braille, cells)) == rule
         }) else continue
 
