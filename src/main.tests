@@ -1144,3 +1144,25 @@ test "however keys and changes cross, each new word is sent to the pupil or wait
     }
   })
 }
+
+// ## Print edits where a pupil is writing
+
+// The print of a line, as a new client gets it.
+fn print_of(line: Int) -> Text {
+  page = join_print("parent")
+  close("parent")
+  message = page.lines().first_where(message => message.starts_with("line {line} "))
+  (message?.cut('|').1 else panic("no such line")).trim()
+}
+
+test "a remark goes after what's restored at the end of its line, wherever anyone is reading" {
+  with_answer(() => {
+    (count, remark) = each((3, "Finish this"), (11, "Good"))
+    erase(count)
+    _ = send("pupil1", "top")
+    if each(false, true) { _ = send("pupil2", "next") }
+    _ = send("teacher", "change 2 | | {remark}")
+    _ = send("pupil1", "restore")
+    expect print_of(2) == "1. the kat {remark}"
+  })
+}
