@@ -391,3 +391,64 @@ test "a stroke elsewhere waits, and a correction on the display doesn't end the 
     }
   }
 }
+
+// ## Writing on after a print edit
+
+// Calls `check` for every line, at many moments of some lessons in which pupils erase a lot.
+fn for_drawn_lines(seed: u32, check: fn(Classroom, Line)) {
+  braille = english()
+  for index in 0..5 {
+    var lesson = Lesson { rng: random.stream(seed, index) }
+    for name in pupils { lesson.room.join(name, lesson.rng.between(1, 8)) }
+    for _ in 0..20 {
+      for _ in 0..3 { lesson.press_key() }
+      name = pupils[lesson.rng.below(pupils.size)]
+      for _ in 0..lesson.rng.below(3) {
+        lesson.room.strike(name, :backspace) catch :edge {}
+      }
+
+      if lesson.rng.below(4) == 0 {
+        rewrite = lesson.draw_rewrite()
+        lesson.room = rewritten(lesson.room, braille, rewrite)
+      }
+
+      for line in lines_of(lesson.room.page) { check(lesson.room, line) }
+    }
+  }
+}
+
+fn rewritten(take room: Classroom, braille: BrailleTable, rewrite: Rewrite) -> Classroom {
+  written = rewrite.words.map(word => to_print(braille, word))
+  print_edit = PrintEdit.change(rewrite.line.id, rewrite.line.print(braille), written)
+  print_edits.apply(edit room, braille, print_edit)
+  room
+}
+
+// Words that no lesson gets as far as.
+const remark: List<List<Cell>> = [[253], [254]]
+
+// The remark is whole, and all of it comes after the pupil's cursor without touching that.
+fn check_ahead_of_remark(room: Classroom, name: Str) {
+  cursor = room.reader(name).place.cursor
+  words = lines_of(room.page).flat_map(line => line.words())
+  for cells in remark {
+    expect words.any(word => word.cells == cells and word.start > cursor)
+  }
+}
+
+test "whatever is restored on a line stays ahead of a later remark there, and apart from it" (
+  seed: u32,
+) {
+  braille = english()
+  for_drawn_lines(seed, (room, line) => {
+    words = line.words().map(word => word.cells) + remark
+    remarked = rewritten(room, braille, Rewrite { line, words })
+    for name in pupils {
+      run = room.runs.of(name) else continue
+      if run.spot < line.start or run.spot > line.end() { continue }
+      var after = copy remarked
+      after.restore(name)
+      check_ahead_of_remark(after, name)
+    }
+  })
+}
