@@ -27,6 +27,7 @@
 14. `restore` gives me back exactly the cells that I erased, mistakes included, and only once.
 15. `restore` removes nothing that anyone has written since.
 16. No change passes as read on a row that I wasn't sent.
+17. What I restore stays ahead of a later remark at my line's end, and apart from it.
 
 ## Other rules
 - "Under a reader's fingers" means all of the display. An edit that's on the display is shown at
@@ -43,7 +44,7 @@
   for a print edit and a display of blanks alone. A removed word takes the blank after it, unless
   rule 8 keeps that.
 - A cursor in or after a word that's replaced ends up after all of the words that replace it.
-- A print edit writes extra blanks beside its words where rules 8 and 9 need them. They count toward
+- A print edit writes extra blanks beside its words where rules 8, 9 and 17 need them. They count toward
   the page's limit.
 - Where rules 8 and 9 clash, the display is kept. If a pupil's space has moved their display on to the
   words after the cursor, a word that's added at that spot goes ahead of the cursor, and apart from it.
@@ -103,9 +104,12 @@
   there. Inside or at the end of a word that print replaces, it ends up after the new words and any
   extra blanks that are written with them. Words are paired off one by one, as they are for a cursor,
   and a spot in a word that's only removed ends up where that word was.
+- A remark is a `change` that only adds words at a line's end, whether or not it quotes any. They go
+  after every run's spot on that line. One that also changes other words takes no account of spots.
 - If `remove` takes away the line of a run's spot, the run is forgotten. A page that was saved before
   there was `restore` opens with no runs.
-- `restore` adds no blanks, so its cells may touch a word that has been written at the spot since.
+- `restore` adds no blanks, so its cells may touch a word that has been written at the spot since,
+  unless that's a remark.
 - A line that `restore` begins has a new id, and the owner of the line that it's split from, if any.
 - `restore` reads the row that it ends on, and the one that it leaves if the cursor wasn't at the spot.
   It reads none in between.

@@ -55,7 +55,7 @@ fn splices_for(room: Classroom, braille: BrailleTable, print_edit: PrintEdit) ->
     }
     :change(id, old_words, new_words) => {
       splices = change(find_line(page, id), edit speller, old_words, new_words)
-      spacing.make_way(page, room.rows(), splices)
+      spacing.make_way(page, room.rows(), room.runs.spots(), splices)
     }
     :remove(id, words) => {
       line = find_line(page, id)

@@ -45,6 +45,8 @@ pub fn Runs.new() -> Runs { Runs {} }
 
 pub fn Runs.of(self, name: Str) -> read Run? { @latest.get(name) }
 
+pub fn Runs.spots(self) -> List<Size> { @latest.map((_, run) => run.spot) }
+
 // The pupil has the run that they had, wherever its spot now is, or else still has none.
 pub spec fn Runs.keep(self, before: Runs, name: Str) -> Bool {
   was = before.of(name) else return @of(name) is none

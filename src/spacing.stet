@@ -1,26 +1,33 @@
 // Arranges the blanks around a print edit, so that it stays off each row where it's elsewhere.
 //
 // Print has one space between two words, but the page may have many blanks there, and a row may
-// begin or end at any of them. So may a cursor, where a pupil is about to carry on typing.
+// begin or end at any of them. So may a cursor, where a pupil is about to carry on typing, or
+// the spot where they can restore a run.
 import ./cells { blank }
 import ./page { are_of_words, Mark, Page, Splice }
 import ./place { Place }
 
 // `splices` are one edit's changes to the words of a line, in order. The result changes the same
 // words, and differs only in its blanks.
-pub fn make_way(page: Page, rows: [Place], splices: [Splice]) -> List<Splice> {
+pub fn make_way(page: Page, rows: [Place], spots: [Size], splices: [Splice]) -> List<Splice> {
   proved require every row in rows { row.is_within(page) }
 
   claim if are_of_words(splices) { are_of_words(result) }
 
   // The edit is judged as a whole. If it turns the "kat" on a display into "black cat", then "cat"
   // belongs ahead of the cursor too.
-  spared = rows.filter(row => {
+  var spared = rows.filter(row => {
     words = without_outer_blanks(page, row)
     splices.all(splice => words.is_clear_of(page, splice))
   })
 
   var spaced = join_touching(splices)
+
+  // A remark makes way for what's restored, as it does for what's typed on an empty row.
+  if spaced is [only] and is_remark(page, only) {
+    spared.extend(spots.map(spot => Place { start: spot, cursor: spot, end: spot }))
+  }
+
   for edit splice in spaced {
     if splice.marks.is_empty() {
       keep_last_blank(edit splice, page, spared)
@@ -30,6 +37,20 @@ pub fn make_way(page: Page, rows: [Place], splices: [Splice]) -> List<Splice> {
   }
 
   spaced
+}
+
+// Whether it only adds words, after all of those on its line.
+fn is_remark(page: Page, splice: Splice) -> Bool {
+  splice.from == splice.to and page.is_line_end(end_of_blanks(page, splice.to))
+}
+
+fn end_of_blanks(page: Page, start: Size) -> Size {
+  claim result >= start and not page.is_blank(result)
+  claim every position in start..result { page.is_blank(position) }
+
+  var end = start
+  while page.is_blank(end) { end += 1 }
+  end
 }
 
 // A row keeps its line's indent, and one that has no words is left whole.
@@ -93,16 +114,11 @@ fn space_words(edit splice: Splice, page: Page, rows: [Place], spared: [Place]) 
 // first words on a line of blanks, if an empty row stands on it.
 fn skip_shown_blanks(edit splice: Splice, page: Page, spared: [Place]) {
   gap_start = splice.from
-  var gap_end = gap_start, at = gap_start
-  while page.is_blank(gap_end) {
-    invariant every position in gap_start..gap_end { page.is_blank(position) }
-
-    gap_end += 1
-  }
-
+  gap_end = end_of_blanks(page, gap_start)
   has_empty_row = spared.any(row => row.is_empty() and gap_start < row.start <= gap_end)
   if not page.is_raised(gap_start - 1) and not has_empty_row { return }
 
+  var at = gap_start
   for index, row in spared {
     invariant gap_start <= at <= gap_end
     invariant every earlier in spared[..index] { earlier.end <= at or earlier.end > gap_end }
