@@ -1166,3 +1166,19 @@ test "a remark goes after what's restored at the end of its line, wherever anyon
     expect print_of(2) == "1. the kat {remark}"
   })
 }
+
+test "what's restored or typed after a word that print took away stays apart from the next" {
+  with_answer(() => {
+    erase(8)
+    _ = send("pupil1", "type 0-1-0-12-24-1245-0-13-1-2345-0-234-1-2345\nleft\nleft\nleft\nleft")
+    erase(4)
+    expect print_of(2) == "1. a big sat"
+
+    (before, after) = each(("", "restore"), ("top", "restore"), ("", "type 0-13-1-2345"))
+    (words, line) = each(("a big | my", "1. my kat sat"), ("big |", "1. a kat sat"))
+    if not before.is_empty() { _ = send("pupil1", before) }
+    _ = send("teacher", "change 2 | {words}")
+    _ = send("pupil1", after)
+    expect print_of(2) == line
+  })
+}
