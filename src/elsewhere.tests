@@ -452,3 +452,52 @@ test "whatever is restored on a line stays ahead of a later remark there, and ap
     }
   })
 }
+
+// Each way to put up to two new words in place of one or two that are side by side.
+fn replacements(line: Line) -> List<Rewrite> {
+  words = line.words().map(word => word.cells)
+  var rewrites = List<Rewrite>()
+  for from in 0..words.size {
+    for to in from + 1..=min(from + 2, words.size) {
+      for count in 0..=remark.size {
+        rewrites.push(Rewrite { line, words: words[..from] + remark[..count] + words[to..] })
+      }
+    }
+  }
+
+  rewrites
+}
+
+// Whether `position` is inside or at the end of a word that the edit replaces or removes.
+fn Rewrite.takes_word_at(self, position: Size) -> Bool {
+  @line.words().any(word => word.start < position <= word.end() and not @words.has(word.cells))
+}
+
+fn touches_next_word(room: Classroom, name: Str) -> Bool {
+  room.page.is_raised(room.reader(name).place.cursor)
+}
+
+test "nothing that's typed or restored where print took a word away runs into the next" (
+  seed: u32,
+) {
+  braille = english()
+  for_drawn_lines(seed, (room, line) => {
+    for rewrite in replacements(line) {
+      edited = rewritten(room, braille, rewrite)
+      for name in pupils {
+        var after = copy edited
+        was = room.reader(name)
+        if rewrite.takes_word_at(was.place.cursor) { expect not touches_next_word(after, name) }
+        if was.bookmark is some(row) and rewrite.takes_word_at(row.cursor) {
+          after.move(name, :back)
+          expect not touches_next_word(after, name)
+        }
+
+        if room.runs.of(name) is some(run) and rewrite.takes_word_at(run.spot) {
+          after.restore(name)
+          expect not touches_next_word(after, name)
+        }
+      }
+    }
+  })
+}
