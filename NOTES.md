@@ -28,6 +28,8 @@
 15. `restore` removes nothing that anyone has written since.
 16. No change passes as read on a row that I wasn't sent.
 17. What I restore stays ahead of a later remark at my line's end, and apart from it.
+18. When print takes away the word that I was writing, what I type or restore there doesn't run into
+    the next word.
 
 ## Other rules
 - "Under a reader's fingers" means all of the display. An edit that's on the display is shown at
@@ -42,9 +44,11 @@
 - A print edit is judged as a whole, so it's on a display if any part of it is.
 - A braille edit is on a display if it removes one of its cells or comes between two. The same goes
   for a print edit and a display of blanks alone. A removed word takes the blank after it, unless
-  rule 8 keeps that.
+  rule 8 or 18 keeps that.
 - A cursor in or after a word that's replaced ends up after all of the words that replace it.
-- A print edit writes extra blanks beside its words where rules 8, 9 and 17 need them. They count toward
+- Rule 18 is for any cursor, place to go back to or run's spot that's inside or at the end of a word
+  that a `change` replaces or removes. One at the word's start isn't in it.
+- A print edit writes extra blanks beside its words where rules 8, 9, 17 and 18 need them. They count toward
   the page's limit.
 - Where rules 8 and 9 clash, the display is kept. If a pupil's space has moved their display on to the
   words after the cursor, a word that's added at that spot goes ahead of the cursor, and apart from it.

@@ -28,9 +28,10 @@ pub fn make_way(page: Page, rows: [Place], spots: [Size], splices: [Splice]) -> 
     spared.extend(spots.map(spot => Place { start: spot, cursor: spot, end: spot }))
   }
 
+  writing_points = rows.map(row => row.cursor) + spots
   for edit splice in spaced {
     if splice.marks.is_empty() {
-      keep_last_blank(edit splice, page, spared)
+      keep_last_blank(edit splice, page, spared, writing_points)
     } else {
       space_words(edit splice, page, rows, spared)
     }
@@ -83,9 +84,13 @@ fn join_touching(splices: [Splice]) -> List<Splice> {
 }
 
 // Removed words leave the blank after them, if a row begins with that. They also leave it for an
-// empty row among them, whose cursor would otherwise touch the next word.
-fn keep_last_blank(edit removal: Splice, page: Page, spared: [Place]) {
+// empty row among them, and for a cursor or a spot that's inside or at the end of one of them. Any
+// of those would otherwise touch the next word.
+fn keep_last_blank(edit removal: Splice, page: Page, spared: [Place], writing_points: [Size]) {
+  is_written_at =
+    writing_points.any(point => removal.from < point <= removal.to and page.is_raised(point - 1))
   is_needed = spared.any(row => removal.from < row.start < removal.to)
+    or (is_written_at and page.is_raised(removal.to))
   if is_needed and page.is_blank(removal.to - 1) { removal.to -= 1 }
 }
 
