@@ -1182,3 +1182,26 @@ test "what's restored or typed after a word that print took away stays apart fro
     expect print_of(2) == line
   })
 }
+
+const indented_cat = "\u{2800}\u{2800}⠉⠁⠞"
+
+test "a remark goes after an indent, and after what the pupil types there" {
+  with_answer(() => {
+    _ = send("pupil1", "enter\ntype 0-0")
+    _ = send("teacher", "change 4 | | Good")
+    expect receive("pupil1") == "notices 1\nyours 1"
+    expect send("pupil1", "type 14-1-2345").starts_with("row 5 {indented_cat}\u{2800}")
+    expect print_of(4) == "cat Good"
+  })
+}
+
+test "a remark goes after an indent, and after what the pupil restores there" {
+  with_answer(() => {
+    _ = send("pupil1", "enter\ntype 0-0-14-1-2345")
+    erase(3)
+    if each(false, true) { _ = send("pupil1", "top") }
+    _ = send("teacher", "change 4 | | Good")
+    expect send("pupil1", "restore").contains("row 5 {indented_cat}\u{2800}")
+    expect print_of(4) == "cat Good"
+  })
+}
