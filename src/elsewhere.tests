@@ -501,3 +501,28 @@ test "nothing that's typed or restored where print took a word away runs into th
     }
   })
 }
+
+test "a remark on a line of blanks goes after them all, and after whatever is typed among them" (
+  seed: u32,
+) {
+  braille = english()
+  for_drawn_lines(seed, (room, line) => {
+    if line.cells.is_empty() or not line.words().is_empty() { return }
+
+    remarked = rewritten(room, braille, Rewrite { line, words: remark })
+    expect line_at(remarked.page, line.start).cells.starts_with(line.cells)
+    for name in pupils {
+      was = room.reader(name).place
+      if line.start <= was.cursor <= line.end() { expect remarked.reader(name).place == was }
+
+      // The pupil may be anywhere by now, and come back to their indent.
+      for cursor in line.start..=line.end() {
+        var after = copy remarked
+        after.move(name, :top)
+        for _ in 1..cursor { after.move(name, :right) }
+        after.strike(name, :cells([probe]))
+        check_ahead_of_remark(after, name)
+      }
+    }
+  })
+}
