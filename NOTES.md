@@ -50,6 +50,8 @@
   that a `change` replaces or removes. One at the word's start isn't in it.
 - A print edit writes extra blanks beside its words where rules 8, 9, 17 and 18 need them. They count toward
   the page's limit.
+- Words that print adds to a line of blanks go after them all and one more, whoever is on that line, so
+  that they're apart from what a pupil types there next.
 - Where rules 8 and 9 clash, the display is kept. If a pupil's space has moved their display on to the
   words after the cursor, a word that's added at that spot goes ahead of the cursor, and apart from it.
 - Print that the table can't write is refused, and the refusal names the word.

@@ -115,14 +115,12 @@ fn space_words(edit splice: Splice, page: Page, rows: [Place], spared: [Place]) 
   pad_end(edit splice, page, rows, spared)
 }
 
-// Words that are added after another go beyond each row that ends in the blanks there. So do the
-// first words on a line of blanks, if an empty row stands on it.
+// Words that are added after another go beyond each row that ends in the blanks there.
 fn skip_shown_blanks(edit splice: Splice, page: Page, spared: [Place]) {
   gap_start = splice.from
-  gap_end = end_of_blanks(page, gap_start)
-  has_empty_row = spared.any(row => row.is_empty() and gap_start < row.start <= gap_end)
-  if not page.is_raised(gap_start - 1) and not has_empty_row { return }
+  if not page.is_raised(gap_start - 1) { return }
 
+  gap_end = end_of_blanks(page, gap_start)
   var at = gap_start
   for index, row in spared {
     invariant gap_start <= at <= gap_end
