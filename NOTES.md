@@ -1,12 +1,9 @@
 # Notes
 
 ## Open questions
-- **Should `restore` work on a line that has since been given to someone else?** The ticket names no
-  such refusal, but rule 11 forbids it, so it gets `error not_yours` and keeps the run. That includes
-  cells after a line break, since their new line would be that person's too. Line breaks alone, at
-  the very end of the line, change nobody's cells, so they do come back.
-- **Should `remove` of the page's only line forget a run there?** That line is emptied and not taken
-  away, so I keep the run.
+- **Should rule 17 cover more than a `change` that only adds words at a line's end?** I've left two
+  other edits as they were. If a pupil erases all of a page and `add Good` fills it, `restore` gives
+  "catGd". And if one `change` both corrects a word and adds "Good", that can go ahead of the spot.
 
 ## Rules that must always hold
 1. My cells stay exactly as I typed them, mistakes included, until someone edits that word.
@@ -112,8 +109,11 @@
   and a spot in a word that's only removed ends up where that word was.
 - A remark is a `change` that only adds words at a line's end, whether or not it quotes any. They go
   after every run's spot on that line. One that also changes other words takes no account of spots.
-- If `remove` takes away the line of a run's spot, the run is forgotten. A page that was saved before
-  there was `restore` opens with no runs.
+- `remove` forgets each run whose spot is on its line, even if that's the page's only line, or is empty.
+  A page that was saved before there was `restore` opens with no runs.
+- `restore` on a line that has since been given to someone else gets `error not_yours`, and keeps the
+  run. That includes cells after a line break, since their new line would be that person's too. Line
+  breaks alone, at the very end of the line, change nobody's cells, so they do come back.
 - `restore` adds no blanks, so its cells may touch a word that has been written at the spot since,
   unless that's a remark.
 - A line that `restore` begins has a new id, and the owner of the line that it's split from, if any.

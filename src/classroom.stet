@@ -360,14 +360,21 @@ pub fn Classroom.rewrite(edit self, splices: [Splice]) {
   claim if only_changes_words_or_adds_lines { @keeps_empty_rows(old self) }
 
   // It makes no run and changes none, and only the removal of a line can forget one.
+  spec removes_line = any splice in splices { splice.kind is :line and splice.from < splice.to }
   claim every name: Text {
-    @runs.keep(old @runs, name) or (@runs.of(name) is none and not only_changes_words_or_adds_lines)
+    @runs.keep(old @runs, name) or (@runs.of(name) is none and removes_line)
   }
 
   @page.check_room(splices)
 
   // Going backward leaves the positions in the earlier splices valid.
   for splice in reverse splices { @apply(splice, none) }
+}
+
+pub fn Classroom.forget_runs(edit self) {
+  claim identical(self, Classroom { ..old self, runs: Runs.new() })
+
+  @runs = Runs.new()
 }
 
 // `typist` is the reader who made the edit, or none if it was made in print.

@@ -852,6 +852,16 @@ test "a run follows print edits, until its line is removed" {
   })
 }
 
+test "a run doesn't outlive a page that's cleared" {
+  with_answer(() => {
+    erase(4)
+    _ = send("teacher", "remove 1 | Name a pet.\nremove 3 | 2.\nremove 2 | 1. the")
+    expect send("teacher", "add Do you like it?") == "line 2 after 0 | Do you like it?\nok"
+    expect send("pupil1", "restore").ends_with("error nothing_erased")
+    expect print_of(2) == "Do you like it?"
+  })
+}
+
 test "a line break comes back with a new id, and the owner of the line that it splits" {
   with_answer(() => {
     _ = send("pupil1", "enter\ntype 234-1-2345")

@@ -36,7 +36,16 @@ pub fn apply(edit room: Classroom, braille: BrailleTable, print_edit: PrintEdit)
   // Everyone waits while words are spelled, so that stops after a page's worth.
   claim before to_cells(_, _) { cells_spelled() <= 20_000 }
 
+  // No other edit forgets a run, and none changes one.
+  claim every name: Text {
+    room.runs.keep((old room).runs, name)
+      or (room.runs.of(name) is none and print_edit is :remove(_, _))
+  }
+
+  // The page's only line stays, so no splice takes its runs along.
+  removes_only_line = print_edit is :remove(_, _) and room.page.line_ids().size == 1
   room.rewrite(splices_for(room, braille, print_edit))
+  if removes_only_line { room.forget_runs() }
 }
 
 // The splices are in the order of the page, and don't overlap.

@@ -90,10 +90,20 @@ test "a run is forgotten when its own line is removed, and not for the lines bes
   expect spot(room) == if line.id == 2 { none } else { (2, column) }
 }
 
-test "a run is kept when the page's only line is emptied and filled" {
+test "a run is forgotten when the page's only line is removed, even if that was empty" {
   var room = classroom_of("one two", 9)
-  erase(edit room, "bo", 3)
+  (lefts, count) = each((0, 3), (4, 3), (0, 7))
+  for _ in 0..lefts { room.move("bo", :left) }
+  erase(edit room, "bo", count)
+  expect in_print(edit room, :remove(1, ["other"])) fails :no_match
+  expect erased(room)?.size == count
   in_print(edit room, :remove(1, lines_of(room.page)[0].print(english())))
+  expect erased(room) is none
+}
+
+test "a run is kept when add fills the page that it emptied" {
+  var room = classroom_of("two", 9)
+  erase(edit room, "bo", 3)
   in_print(edit room, :add(["cat"]))
   expect erased(room) == "two" and spot(room) == (1, 0)
 }
@@ -272,7 +282,7 @@ fn Lesson.edit_in_print(edit self, braille: BrailleTable) {
     else => :change(line.id, words.first_items(@rng.below(3)), [word].first_items(@rng.below(3)))
   }
 
-  if print_edit is :remove(_, _) and lines.size > 1 {
+  if print_edit is :remove(_, _) {
     @runs.retain((name, _) => @room.page.line_at(spot_of(@room, name)) != line.id)
   }
 
