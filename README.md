@@ -124,11 +124,10 @@ the school's table, as in `word it's 1346-3-234`. The English sample has fourtee
 without its short form, and a pupil's short form there reads as letters, such as "w's" for "will's".
 
 ## What's proved
-The numbers are those of the rules in NOTES.md. The proofs share two gaps, and REVIEWS.md has bugs in both:
+The numbers are those of the rules in NOTES.md. The proofs share two gaps:
 
 - They're about the classroom in memory, and not about parsing, replies or saving. So "on the display"
-  means on the row that the server holds for a pupil. That it was sent before a change on it passes
-  as read (16) is only tested.
+  means on the row that the server holds for a pupil. That it's sent is only tested.
 - A print edit or a `restore` may change several *stretches* of the page, one after another. What's said
   of a stretch is proved of each by itself. Which stretches a print edit picks, and so which words and
   blanks it touches, is only tested.
@@ -148,9 +147,9 @@ Within those limits:
   that, except by removing its line. `restore` puts exactly that in at the run's spot, keeps every other
   cell and line, leaves the cursor just after it, and forgets the run. It's refused only as "The
   protocol" says. The spot stays by its cells when a stretch elsewhere changes. That it's by the right
-  word after a print edit isn't proved, and isn't always so: restored words can run into the next word,
-  or land after a teacher's remark. That others are told just as they are of typing, which row the pupil
-  gets, and that restored lines' ids are new are only tested.
+  word after a print edit (17, 18), that `remove` forgets the run on the page's only line, that others
+  are told just as they are of typing, which row the pupil gets, and that restored lines' ids are new
+  are only tested.
 - **Giving (13).** `give` is refused only for a line that isn't on the page or a name with no token, and
   sets the owners of just the lines that it names. It changes no cell, display, cursor or place to go
   back to, and just the same cells and removals are waiting afterward. That a split notice's parts keep
@@ -163,7 +162,7 @@ Within those limits:
 - **Displays (2, 8).** When someone else changes a stretch before or after the cells on a pupil's
   display, those cells and the cursor stay as they were. So do those of the place that `back` returns
   to, whoever edits. That a whole print edit elsewhere leaves a display alone is only tested. So are
-  rule 9, and where an edit on the display leaves the cursor.
+  rules 9 and 18, and where an edit on the display leaves the cursor.
 - **Empty displays (8).** No `change`, `insert` or `add` puts anything on an empty display, or on an
   empty place that `back` returns to, except the `add` that fills an empty page. That `remove` of
   another line doesn't either, and where among the words an empty display ends up, are only tested.
@@ -173,6 +172,11 @@ Within those limits:
   until it is, or until the removal is visited or becomes part of a change that lies on both sides of
   it. The count is 0 only if all of these are on the display. Notices of added blanks and line breaks,
   the order of visits, that visits come to an end, and that every notice leads to a change are only tested.
+- **Rows that weren't sent (16).** When someone else's stretch changes a pupil's row, that's counted, and
+  its new cells wait as newer than any earlier row. The row that a move leaves reads no cell with a dot
+  and no removal that's newer than the last row sent. That a change keeps the right age through later
+  edits, that a connection knows which row it sent last, and the same rule for a whole `restore` are
+  only tested.
 - **My own notices (12).** No key, edit or `give` leaves a notice partly on a pupil's own lines and
   partly on others. While a cell with a dot or a removal is waiting on their lines and off their
   display, `visit` goes to one of their lines, and the count for `yours` isn't 0. Its exact value, and

@@ -79,6 +79,7 @@ pub fn Classroom.move(edit self, name: Str, move: Move, missed: Size = 0) {
   claim if (old @readers).get(name) is some(was) {
     @readers.get(name) is some(reader)
       and reader.still_waits_after_move(@page, move, was)
+      and reader.keeps_unsent(@page, move, was, missed)
       and (fails or reader.has_made(@page, move, was))
   }
 

@@ -123,7 +123,7 @@ fn Notice.count_beyond(self, page: Page, row: Place) -> Size {
 // A removal in the middle of a change is read along with it. So a pupil who mends their typing as
 // they go leaves no more for the others to visit, and the list stays short.
 fn Notice.absorb_inner_removals(edit self, page: Page) {
-  claim @from == old @from and @to == old @to
+  claim @from == old @from and @to == old @to and @age == old @age
   claim every position: Size {
     if (old @removals).has(position) { @removals.has(position) or @encloses(page, position) }
   }
@@ -234,6 +234,15 @@ pub spec fn Notices.cover(self, position: Int) -> Bool {
   any notice in @waiting { notice.covers(position) }
 }
 
+// A change at `position` waits, and a pupil who has missed this many redraws wasn't sent it.
+pub spec fn Notices.cover_unsent(self, position: Int, missed: Int) -> Bool {
+  any notice in @waiting { notice.covers(position) and notice.age < missed }
+}
+
+pub spec fn Notices.have_unsent_removal(self, position: Size, missed: Int) -> Bool {
+  any notice in @waiting { notice.removals.has(position) and notice.age < missed }
+}
+
 pub spec fn Notices.have_removal(self, position: Size) -> Bool {
   any notice in @waiting { notice.removals.has(position) }
 }
@@ -296,6 +305,10 @@ pub fn Notices.add(edit self, page: Page, own: Territory, row: Place, change: No
     if change.covers(position) or (old self).cover(position) { @cover(position) }
   }
 
+  claim every position: Int {
+    if change.covers(position) and change.age == 0 { @cover_unsent(position, 1) }
+  }
+
   @join(page, own, row, change)
   @waiting[@waiting.size - 1].absorb_inner_removals(page)
 }
@@ -312,6 +325,11 @@ fn Notices.join(edit self, page: Page, own: Territory, row: Place, change: Notic
       @have_removal(position)
     }
   }
+
+  claim @waiting.last() is some(last)
+    and last.from <= change.from
+    and change.to <= last.to
+    and last.age <= change.age
 
   zone = own.zone_at(change.to)
   var joined = change
@@ -417,6 +435,11 @@ pub fn Notices.mark_read(edit self, page: Page, row: Place, missed: Size = 0) {
 
   claim every own: Territory {
     if (old self).are_unmixed(own) and (old self).have_own_news(page, own, row) { @have_own(own) }
+  }
+
+  claim every position: Size {
+    (not (old self).cover_unsent(position, missed) or @cover(position))
+      and (not (old self).have_unsent_removal(position, missed) or @have_removal(position))
   }
 
   // A changed cell stops waiting only if it's on the display.

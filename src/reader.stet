@@ -126,9 +126,28 @@ pub spec fn Reader.still_waits_after_move(self, page: Page, move: Move, was: Rea
   }
 }
 
+// What the pupil wasn't sent isn't read by the row that they left, but only by the one they
+// reached.
+pub spec fn Reader.keeps_unsent(self, page: Page, move: Move, was: Reader, missed: Size) -> Bool {
+  keeps_cells = every position: Size {
+    if was.notices.cover_unsent(position, missed) and page.is_raised(position) {
+      @is_told_of(position)
+    }
+  }
+
+  keeps_cells and every position: Size {
+    if was.notices.have_unsent_removal(position, missed) {
+      @notices.have_removal(position)
+        or @place.start < position < @place.end
+        or (move is :visit and @place.reaches(page, position))
+    }
+  }
+}
+
 pub fn Reader.move(edit self, page: Page, own: Territory, move: Move, missed: Size) {
   claim if succeeds { @has_made(page, move, old self) }
   claim @still_waits_after_move(page, move, old self)
+  claim @keeps_unsent(page, move, old self, missed)
   claim if (old self).is_within(page) { @is_within(page) }
 
   // While a change on the reader's own lines is waiting, a visit goes to one of those lines.
@@ -185,6 +204,12 @@ fn Reader.move_cursor(edit self, page: Page, cursor: Int) {
 pub fn Reader.go_to_spot(edit self, page: Page, spot: Size, missed: Size) {
   claim @place.cursor == spot and @bookmark == old @bookmark
   claim @notices.still_wait_beyond(page, old @place, old @notices)
+
+  claim every position: Size {
+    (not (old @notices).cover_unsent(position, missed) or @notices.cover(position))
+      and (not (old @notices).have_unsent_removal(position, missed)
+        or @notices.have_removal(position))
+  }
 
   if spot == @place.cursor { return }
   @notices.mark_read(page, @place, missed)
@@ -309,6 +334,19 @@ pub fn Reader.follow(edit self, page: Page, own: Territory, splice: Splice, auth
   }
 
   claim author is :this_reader or @is_told_of_all(page, splice)
+
+  // Someone else's splice that changes the row is counted, and no earlier row had its new cells.
+  claim every before: Page {
+    if page.results_from(before, splice)
+        and (old self).is_within(before)
+        and author is not :this_reader {
+      @redraws == old @redraws + 1 or @place.feels_like(page, old @place, before)
+    }
+  }
+
+  claim every position in splice.from..splice.end() {
+    author is :this_reader or @notices.cover_unsent(position, 1)
+  }
 
   claim every before: Page {
     if page.results_from(before, splice) and splice.is_of_one_line() and own.has_whole_lines(page) {
