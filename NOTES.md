@@ -45,8 +45,8 @@
 - A cursor in or after a word that's replaced ends up after all of the words that replace it.
 - Rule 18 is for any cursor, place to go back to or run's spot that's inside or at the end of a word
   that a `change` replaces or removes. One at the word's start isn't in it.
-- A print edit writes extra blanks beside its words where rules 8, 9, 17 and 18 need them. They count toward
-  the page's limit.
+- A print edit writes extra blanks beside its words where rules 8, 9, 17 and 18 need them. They
+  count toward the page's limit.
 - Words that print adds to a line of blanks go after them all and one more, whoever is on that line, so
   that they're apart from what a pupil types there next.
 - Where rules 8 and 9 clash, the display is kept. If a pupil's space has moved their display on to the

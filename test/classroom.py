@@ -99,6 +99,8 @@ def largest_print_edits(teacher, pupils):
     teacher.send(f"add {words('x' * 19)}")
     teacher.send(f"change {line_id} | {words('x' * 19)} | {words('y' * 19)}")
     assert page() == {line_id: words("y" * 19)}
+    teacher.send(f"change {line_id} | {words('y' * 19)} | z")
+    assert page() == {line_id: "z"}
     print_client().send("add " + "a" * (256 << 10), "bye request_too_long")
 
 
