@@ -1,32 +1,24 @@
 # Notes
 
-## Open questions
-- **Should rule 17 cover more than a `change` that only adds words at a line's end?** I've left two
-  other edits as they were. If a pupil erases all of a page and `add Good` fills it, `restore` gives
-  "catGd". And if one `change` both corrects a word and adds "Good", that can go ahead of the spot.
-
 ## Rules that must always hold
 1. My cells stay exactly as I typed them, mistakes included, until someone edits that word.
-2. An edit elsewhere never moves the words under my fingers.
-3. A change elsewhere waits as a notice until I've read it, and I can get back to my place.
+2. An edit elsewhere never moves the words under my fingers. One in print leaves my display, my cursor
+   and the place that I go back to as they were, even if they're empty.
+3. A change elsewhere waits as a notice until I've read it, and I can get back to my place. Words that
+   are written in print where others were removed don't take away my notice of the removal.
 4. The braille and the print say the same thing.
 5. No cell is hidden from print. One that can't be translated is shown by its dot numbers.
 6. What I'm sent fits my display, and reading on never skips a word.
 7. An edit that the server has confirmed is never lost, even in a power cut.
-8. A print edit elsewhere leaves my display, my cursor and the place that I go back to as they were,
-   even if they're empty, and waits as a notice.
-9. When I carry on typing after such an edit, my cells follow my own words, and don't run into a
-   word that it added.
-10. Words that are written in print where others were removed don't take away my notice of the removal.
-11. No other pupil's keys change the cells of my line, or take it from me.
-12. A change on my line waits until I've read it, and `visit` takes me there first.
-13. Giving a line changes no cell, moves nobody's display or cursor, and loses no waiting change.
-14. `restore` gives me back exactly the cells that I erased, mistakes included, and only once.
-15. `restore` removes nothing that anyone has written since.
-16. No change passes as read on a row that I wasn't sent.
-17. What I restore stays ahead of a later remark at my line's end, and apart from it.
-18. When print takes away the word that I was writing, what I type or restore there doesn't run into
-    the next word.
+8. My writing stays apart from words in print. What I type after a print edit elsewhere follows my own
+   words, and doesn't run into a word that it added. What I restore stays ahead of a later remark, and
+   apart from it. If print takes away the word that I was writing, neither runs into the next word.
+9. No other pupil's keys change the cells of my line, or take it from me.
+10. A change on my line waits until I've read it, and `visit` takes me there first.
+11. Giving a line changes no cell, moves nobody's display or cursor, and loses no waiting change.
+12. `restore` gives me back exactly the cells that I erased, mistakes included, and only once. It
+    removes nothing that anyone has written since.
+13. No change passes as read on a row that I wasn't sent.
 
 ## Other rules
 - "Under a reader's fingers" means all of the display. An edit that's on the display is shown at
@@ -41,15 +33,15 @@
 - A print edit is judged as a whole, so it's on a display if any part of it is.
 - A braille edit is on a display if it removes one of its cells or comes between two. The same goes
   for a print edit and a display of blanks alone. A removed word takes the blank after it, unless
-  rule 8 or 18 keeps that.
+  rule 2 or 8 keeps that.
 - A cursor in or after a word that's replaced ends up after all of the words that replace it.
-- Rule 18 is for any cursor, place to go back to or run's spot that's inside or at the end of a word
+- The last part of rule 8 is for any cursor, place to go back to or run's spot that's inside or at the end of a word
   that a `change` replaces or removes. One at the word's start isn't in it.
-- A print edit writes extra blanks beside its words where rules 8, 9, 17 and 18 need them. They
+- A print edit writes extra blanks beside its words where rules 2 and 8 need them. They
   count toward the page's limit.
 - Words that print adds to a line of blanks go after them all and one more, whoever is on that line, so
   that they're apart from what a pupil types there next.
-- Where rules 8 and 9 clash, the display is kept. If a pupil's space has moved their display on to the
+- Where rules 2 and 8 clash, the display is kept. If a pupil's space has moved their display on to the
   words after the cursor, a word that's added at that spot goes ahead of the cursor, and apart from it.
 - Print that the table can't write is refused, and the refusal names the word.
 - A print edit that can't fit takes about as long as a page's worth of its words, at most. If it also

@@ -138,19 +138,19 @@ Within those limits:
   and `backspace` removes the one cell or line break before it. Nothing else on the page changes, and
   these keys are refused only because of an owner, on a full page or with nothing to remove. A print
   edit keeps every cell outside its stretches.
-- **Owners (11).** No key changes the cells of someone else's line, or its owner. Owners block just the
+- **Owners (9).** No key changes the cells of someone else's line, or its owner. Owners block just the
   keys that "The protocol" says. A line that `enter` begins is its typist's, unless it was begun from a
   free one. One that `restore` begins has the owner of the line that it splits. That a new line's id has
   no owner yet is checked on every call. That print edits change no owner, and where `mine` goes, are
   only tested.
-- **Restoring (14, 15).** A run has just what its `backspace` keys removed, and nobody else can change
+- **Restoring (12).** A run has just what its `backspace` keys removed, and nobody else can change
   that, except by removing its line. `restore` puts exactly that in at the run's spot, keeps every other
   cell and line, leaves the cursor just after it, and forgets the run. It's refused only as "The
   protocol" says. The spot stays by its cells when a stretch elsewhere changes. That it's by the right
-  word after a print edit (17, 18), that `remove` forgets the run on the page's only line, that others
+  word after a print edit (8), that `remove` forgets the run on the page's only line, that others
   are told just as they are of typing, which row the pupil gets, and that restored lines' ids are new
   are only tested.
-- **Giving (13).** `give` is refused only for a line that isn't on the page or a name with no token, and
+- **Giving (11).** `give` is refused only for a line that isn't on the page or a name with no token, and
   sets the owners of just the lines that it names. It changes no cell, display, cursor or place to go
   back to, and just the same cells and removals are waiting afterward. That a split notice's parts keep
   its turn is only tested.
@@ -159,11 +159,11 @@ Within those limits:
   reason a refusal gives is only tested.
 - **Waiting.** A print edit spells no further word once it has more cells than a page holds. How long
   that takes, and that it never stops an edit that would fit, are only tested.
-- **Displays (2, 8).** When someone else changes a stretch before or after the cells on a pupil's
+- **Displays (2).** When someone else changes a stretch before or after the cells on a pupil's
   display, those cells and the cursor stay as they were. So do those of the place that `back` returns
   to, whoever edits. That a whole print edit elsewhere leaves a display alone is only tested. So are
-  rules 9 and 18, and where an edit on the display leaves the cursor.
-- **Empty displays (8).** No `change`, `insert` or `add` puts anything on an empty display, or on an
+  rule 8, and where an edit on the display leaves the cursor.
+- **Empty displays (2).** No `change`, `insert` or `add` puts anything on an empty display, or on an
   empty place that `back` returns to, except the `add` that fills an empty page. That `remove` of
   another line doesn't either, and where among the words an empty display ends up, are only tested.
 - **Notices (3).** When a stretch changes, every other pupil who has ever signed in has each new cell
@@ -172,17 +172,17 @@ Within those limits:
   until it is, or until the removal is visited or becomes part of a change that lies on both sides of
   it. The count is 0 only if all of these are on the display. Notices of added blanks and line breaks,
   the order of visits, that visits come to an end, and that every notice leads to a change are only tested.
-- **Rows that weren't sent (16).** When someone else's stretch changes a pupil's row, that's counted, and
+- **Rows that weren't sent (13).** When someone else's stretch changes a pupil's row, that's counted, and
   its new cells wait as newer than any earlier row. The row that a move leaves reads no cell with a dot
   and no removal that's newer than the last row sent. That a change keeps the right age through later
   edits, that a connection knows which row it sent last, and the same rule for a whole `restore` are
   only tested.
-- **My own notices (12).** No key, edit or `give` leaves a notice partly on a pupil's own lines and
+- **My own notices (10).** No key, edit or `give` leaves a notice partly on a pupil's own lines and
   partly on others. While a cell with a dot or a removal is waiting on their lines and off their
   display, `visit` goes to one of their lines, and the count for `yours` isn't 0. Its exact value, and
   that blanks and line breaks come first too, are only tested. That each stretch of an edit writes on
   just one line, or on lines that have one owner, is checked on every call.
-- **Writing at a removal (10).** The notice of a removal at a line's end stays at its end when the pupil
+- **Writing at a removal (3).** The notice of a removal at a line's end stays at its end when the pupil
   types there, or print adds a stretch of words there. One at a line's start stays at its start when
   print adds a stretch of words there. In mid-line, a removal is read once a row has cells on both sides
   of it, even new ones.
