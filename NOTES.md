@@ -58,7 +58,6 @@
   That goes for words that were written in print too.
 - A pupil starts at the top of the page, and notices wait for them from their first sign-in on.
 - Signing in for braille again ends that person's older braille connection.
-- Pupils can't read while the disk is full.
 - Changes that touch count as one notice. But one that only adds blanks or line breaks isn't joined
   to a change on the display if it would then pass as read. Past 100 notices, a new one is joined to
   the nearest.
@@ -91,7 +90,6 @@
 - The page always has a line. `add` fills an empty page's line, and `remove` empties the only one.
 - Print shows one space between words, however many blank cells there are.
 - Dot numbers may be written in print, as in `Ca[456]t`, wherever they would read back the same.
-- A capital sign applies to one letter, so a word in capitals has one for each.
 - Only a pupil's own keys end their run. Signing in, a restart and other people's edits don't. If an
   edit moves their cursor in mid-run, all of the run comes back where its last `backspace` was, with
   what was erased last coming first.
@@ -106,8 +104,6 @@
 - `restore` on a line that has since been given to someone else gets `error not_yours`, and keeps the
   run. That includes cells after a line break, since their new line would be that person's too. Line
   breaks alone, at the very end of the line, change nobody's cells, so they do come back.
-- `restore` adds no blanks, so its cells may touch a word that has been written at the spot since,
-  unless that's a remark.
 - A line that `restore` begins has a new id, and the owner of the line that it's split from, if any.
 - `restore` reads the row that it ends on, and the one that it leaves if the cursor wasn't at the spot.
   It reads none in between.

@@ -12,9 +12,6 @@ Give each person a name and a token. In real use, make each token from 16 random
 
 The page, its owners, and each pupil's place and latest run of `backspace` keys are saved in `./data`,
 or in the folder that `DATA` names.
-Traffic isn't encrypted, so use a tunnel beyond the school's own network.
-
-Pupils can't read while the disk is full, since each key saves their place. Print clients still can.
 
 Here are two connections, such as `nc 127.0.0.1 7000` makes. `>` marks what's sent.
 
@@ -77,13 +74,10 @@ may not have been saved, so look before sending it again.
 A line has one owner, or is free. Pupils read anywhere, and write on free lines and their own. On
 someone else's line a stroke gets `error not_yours`, except that `enter` at its very end begins a line
 of the pupil's own below it. Any other `enter` leaves both parts the pupil's, or both free. `backspace`
-joins two lines only if both are the pupil's or both are free. Print may edit any line. So owners guard
-against slips, and not against mischief, since anyone with a token can sign in for print.
+joins two lines only if both are the pupil's or both are free. Print may edit any line.
 
 A key reads the row that it reaches, which is sent with its reply. A change on the row that it leaves
-is read only if it was sent before the server took up the key, and otherwise waits as a notice. The
-server can't know what was felt, so being sent a row is enough, also at sign-in. Nor can it know what
-arrived, so a row that's lost to a broken connection or a crash counts as sent.
+is read only if it was sent before the server took up the key, and otherwise waits as a notice.
 
 A run is one or more `backspace` keys with none of that pupil's other keys in between, apart from
 refused ones. `restore` puts it back once, at the spot where it ended, and everyone else is told as if
@@ -91,12 +85,9 @@ it had been typed. It keeps the place for `back`. With no run it gets `error not
 `error page_full` if it wouldn't all fit, and `error not_yours` if it would write cells on someone
 else's line or split theirs. Both keep the run. NOTES.md says how the spot follows edits.
 
-The page holds 20,000 cells, less one for each line. A request may have 256 KB. A print edit may
-write or change 1,000 words, and a word that it writes may have 100 characters.
-
 ## The school's table
 Each line is `KIND PRINT DOTS`, such as `contraction the 2346`, or a sign, or a `#` comment. tables/
-has samples for English and Hindi, which are partial and haven't been checked by a braille teacher.
+has samples for English and Hindi.
 
 | Kind | Where it applies |
 |-|-|
@@ -116,12 +107,47 @@ a tie goes to the kind that's listed first. Print is written with the longest en
 If the number sign's cells also stand for print, as they do for ण in Hindi, they begin a number where a
 digit's cells follow and the word has had no letter, except straight after a digit or separator.
 Digits, separators, punctuation, symbols and dot numbers aren't letters, and a joiner begins a new word.
-After a letter the cells can't settle it, so they're read as that print. So "2+3" can be typed and
-written, but "क+3" reads as "क+णच", and is refused in print.
+After a letter the cells can't settle it, so they're read as that print.
 
 A `word` entry doesn't apply before an apostrophe, so each word such as "it's" needs its own entry in
-the school's table, as in `word it's 1346-3-234`. The English sample has fourteen. Any other is written
-without its short form, and a pupil's short form there reads as letters, such as "w's" for "will's".
+the school's table, as in `word it's 1346-3-234`. The English sample has fourteen.
+
+## Limits
+Running the server:
+- The page holds 20,000 cells, less one for each line, and a request may have 256 KB. A print edit may
+  write or change 1,000 words, and a word that it writes may have 100 characters.
+- Traffic isn't encrypted, so use a tunnel beyond the school's own network.
+- Owners guard against slips and not mischief, since anyone with a token can sign in for print.
+- Pupils can't read while the disk is full, since each key saves their place. Print clients still can.
+
+Reading and writing:
+- A row counts as read once it's sent, even if a broken connection or a crash loses it. That includes
+  the row at sign-in, so a correction that was made there while the pupil was away leaves no notice.
+- The removal of a pupil's own line counts for the line above, so `yours` may leave it out.
+- Without `stay`, `back` goes to where the pupil was before their first visit, however long ago.
+- When the first line is removed, a pupil there lands just ahead of the next line's first word.
+- If a line is removed while its pupil holds `backspace` down, the key goes on to erase the line above,
+  unless that's someone else's.
+- `enter` just ahead of a remark takes the remark down to the new line.
+- One `change` that both corrects a word and adds a remark can put the remark ahead of what the pupil
+  types or restores next, as in "The Good kat".
+
+Restoring:
+- Only the latest run is kept, so a move and one more `backspace` lose it. That includes a run that
+  can't come back yet because its line was given away.
+- `restore` adds no blanks, so it can touch words written since, unless they're a remark. If a pupil
+  erases all of a page that reads "cat" and `add Good` fills it, `restore` gives "catGd".
+- Two pupils' runs at one spot can come back swapped, since the later `restore` goes in ahead.
+
+Tables:
+- A table can't give two prints for the same cells in the same place, and has no sign for a word in
+  capitals, so each letter takes its own.
+- Where the number sign is also a letter, no number can follow a letter in one word. With a Hindi table
+  that has +, "2+3" works, but "क+3" reads as "क+णच" and is refused in print.
+- Before an apostrophe, a word that has no entry of its own is written in full, and a pupil's short form
+  reads as letters, such as "w's" for "will's".
+- The sample tables are partial, and no braille teacher has checked them. The English one refuses curly
+  quotes and apostrophes, and `a,b`. The Hindi one refuses `1.`, `(क)`, `१२` and `डॉक्टर`.
 
 ## What's proved
 The numbers are those of the rules in NOTES.md. The proofs share two gaps:
