@@ -1,48 +1,97 @@
 # Braille and print together
 
-A TCP server that mirrors one classroom page as braille cells and as print. Pupils edit it on braille
-keyboards and read it on one-line displays. Teachers and parents edit the same page in print.
+This is a server for a school where blind pupils write in braille, and some teachers and parents work in
+print. It keeps one classroom page, and shows it to each of them in their own form, using the school's
+table of letters and contractions. Anyone can edit the page while the others read. A pupil's cells stay
+as they typed them, mistakes included, and nobody's edit elsewhere makes a pupil lose their place.
 
-## Running it
-Give each person a name and a token. In real use, make each token from 16 random bytes.
+These words are used throughout:
+- A **cell** is one braille character. One with no dots is a **blank**, which is braille's space.
+- A **row** is the part of a line that's on a pupil's display. The display has one short line of cells,
+  so a long line of the page takes several rows.
+- A **notice** tells a pupil that the page has changed somewhere off their row. It waits until they read
+  that change, and they can *visit* it and then go back to where they were.
+- An **owner** is the person to whom a line has been given, such as the pupil who is to answer there.
+  Other pupils can read that line, but can't write on it. A line with no owner is **free**.
+- A **run** is what a pupil erased with one or more `backspace` keys in succession. They can *restore*
+  it, and its **spot** is where on the page it will go back.
+- A **remark** is a print edit that only adds words at the end of a line, such as a teacher's "Good".
+
+## Running a lesson
+Give each person a name and a token, and start the server from this folder. In real use, make each token
+from 16 random bytes.
 
     stet build
     TOKENS=asha:asha-0123456789abcdef,teacher:teacher-0123456789abcdef \
       tmp/main --listen 127.0.0.1:7000 --table tables/english.txt
 
-The page, its owners, and each pupil's place and latest run of `backspace` keys are saved in `./data`,
-or in the folder that `DATA` names.
+The server saves the page, its owners and each pupil's place, notices and run in `./data`, or in the
+folder that `DATA` names. This example begins with no such folder, and so with an empty page.
 
-Here are two connections, such as `nc 127.0.0.1 7000` makes. `>` marks what's sent.
+Open two connections, such as `nc 127.0.0.1 7000` makes in two more terminals. Below, `>` marks a line
+for you to type, without the `>`, and the other lines are what the server sends.
 
-    Teacher                              Pupil
+The teacher signs in, sets a question, and gives Asha a line for her answer.
+
     > print teacher-0123456789abcdef
     line 1 after 0 |
     ok
-                                         > braille asha-0123456789abcdef 5
-                                         row 0
-                                         notices 0
-                                         ok
-                                         > type 14-1-456-0-234-1-2345
-                                         row 3 ⠎⠁⠞
-                                         ok
-    line 1 after 0 | ca[456] sat
-    > change 1 | ca[456] | The cat
-    line 1 after 0 | The cat sat
+    > add Name a pet.
+    line 1 after 0 | Name a pet.
     ok
-                                         notices 1
-                                         > visit
-                                         row 0 ⠠⠮
-                                         ok
-                                         > back
-                                         row 3 ⠎⠁⠞
-                                         ok
+    > add 1.
+    line 2 after 1 | 1.
+    ok
+    > give 2 | asha
+    owner 2 asha
+    ok
+
+Asha signs in on the other connection, with a display of 12 cells. She goes to her line, types a blank
+and "kat" by their dot numbers, and goes back up to the question.
+
+    > braille asha-0123456789abcdef 12
+    row 0 ⠠⠐⠝⠀⠁⠀⠏⠑⠞⠲
+    notices 0
+    ok
+    > mine
+    row 3 ⠼⠁⠲
+    ok
+    > type 0-13-1-2345
+    row 7 ⠼⠁⠲⠀⠅⠁⠞
+    ok
+    > top
+    row 0 ⠠⠐⠝⠀⠁⠀⠏⠑⠞⠲
+    ok
+
+The teacher has been sent her answer in print, and corrects it.
+
+    line 2 after 1 | 1. kat
+    > change 2 | kat | cat
+    line 2 after 1 | 1. cat
+    ok
+
+Asha's row stays as it is, and she's told of one notice, which is on her own line. She visits the
+correction, and goes back to the question.
+
+    notices 1
+    yours 1
+    > visit
+    row 4 ⠼⠁⠲⠀⠉⠁⠞
+    notices 0
+    yours 0
+    ok
+    > back
+    row 0 ⠠⠐⠝⠀⠁⠀⠏⠑⠞⠲
+    ok
 
 ## The protocol
-Each message is a line of UTF-8, and the first one signs in. A request gets any updates, and then `ok`
-once it's on disk, or `error REASON` (listed in src/refusal.stet) if it changed nothing. Updates also
-arrive unasked. `bye REASON` ends the connection. After `bye save_failed` or no reply, an edit may or
-may not have been saved, so look before sending it again.
+Each message is a line of UTF-8 over TCP, and the first one signs in. A request gets any updates, and
+then `ok` once it's on disk, or `error REASON` (listed in src/refusal.stet) if it changed nothing. Updates,
+which are marked ← below, also arrive unasked. `bye REASON` ends the connection. After `bye save_failed`
+or no reply, an edit may or may not have been saved, so look before sending it again.
+
+A pupil's requests are called *keys*. `type`, `enter` and `backspace` are *strokes*, and the other keys,
+apart from `restore`, are *moves*.
 
 | Braille | |
 |-|-|
@@ -71,22 +120,23 @@ may not have been saved, so look before sending it again.
 | ← `gone ID` | A line has been removed |
 | ← `owner ID NAME` | The line has a new owner, or with no NAME is now free. At sign-in, it follows each owned line |
 
-A line has one owner, or is free. Pupils read anywhere, and write on free lines and their own. On
-someone else's line a stroke gets `error not_yours`, except that `enter` at its very end begins a line
+**Owners.** A line has one owner, or is free. Pupils read anywhere, and write on free lines and their own.
+On someone else's line a stroke gets `error not_yours`, except that `enter` at its very end begins a line
 of the pupil's own below it. Any other `enter` leaves both parts the pupil's, or both free. `backspace`
-joins two lines only if both are the pupil's or both are free. Print may edit any line.
+joins two lines only if both are the pupil's or both are free. Anyone in print may edit or give any line.
 
-A key reads the row that it reaches, which is sent with its reply. A change on the row that it leaves
-is read only if it was sent before the server took up the key, and otherwise waits as a notice.
+**Reading.** A key reads the row that it reaches, which is sent with its reply. A change on the row that
+it leaves is read only if it was sent before the server took up the key, and otherwise waits as a notice.
 
-A run is one or more `backspace` keys with none of that pupil's other keys in between, apart from
-refused ones. `restore` puts it back once, at the spot where it ended, and everyone else is told as if
-it had been typed. It keeps the place for `back`. With no run it gets `error nothing_erased`. It gets
-`error page_full` if it wouldn't all fit, and `error not_yours` if it would write cells on someone
-else's line or split theirs. Both keep the run. NOTES.md says how the spot follows edits.
+**Restoring.** Any of a pupil's other keys ends their run, unless it's refused, and their next
+`backspace` then begins a new one. `restore` puts the latest run back once, at the spot where it ended,
+and everyone else is told as if it had been typed. It keeps the place for `back`. With no run it gets
+`error nothing_erased`. It gets `error page_full` if it wouldn't all fit, and `error not_yours` if it
+would write cells on someone else's line or split theirs. Both keep the run. NOTES.md says how the spot
+follows edits.
 
 ## The school's table
-Each line is `KIND PRINT DOTS`, such as `contraction the 2346`, or a sign, or a `#` comment. tables/
+The table is a text file. Each line is `KIND PRINT DOTS`, such as `contraction the 2346`, or a sign, or a `#` comment. tables/
 has samples for English and Hindi.
 
 | Kind | Where it applies |
