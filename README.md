@@ -199,84 +199,117 @@ Tables:
 - The sample tables are partial, and no braille teacher has checked them. The English one refuses curly
   quotes and apostrophes, and `a,b`. The Hindi one refuses `1.`, `(क)`, `१२` and `डॉक्टर`.
 
-## What's proved
-The numbers are those of the rules in NOTES.md. The proofs share two gaps:
+## What's proved and what's only tested
+What's *proved* holds for every input, and the compiler has checked that. What's *checked on every call*
+is tested by the server as it runs. What's *only tested* has been tried on examples and random lessons.
 
+All of the proofs share two gaps:
 - They're about the classroom in memory, and not about parsing, replies or saving. So "on the display"
   means on the row that the server holds for a pupil. That it's sent is only tested.
 - A print edit or a `restore` may change several *stretches* of the page, one after another. What's said
   of a stretch is proved of each by itself. Which stretches a print edit picks, and so which words and
   blanks it touches, is only tested.
 
-Within those limits:
+The numbers below are those of the rules in NOTES.md.
 
-- **Cells (1).** Typed cells go in at the cursor exactly as given. `enter` adds one line break there,
-  and `backspace` removes the one cell or line break before it. Nothing else on the page changes, and
-  these keys are refused only because of an owner, on a full page or with nothing to remove. A print
-  edit keeps every cell outside its stretches.
-- **Owners (9).** No key changes the cells of someone else's line, or its owner. Owners block just the
-  keys that "The protocol" says. A line that `enter` begins is its typist's, unless it was begun from a
-  free one. One that `restore` begins has the owner of the line that it splits. That a new line's id has
-  no owner yet is checked on every call. That print edits change no owner, and where `mine` goes, are
-  only tested.
-- **Restoring (12).** A run has just what its `backspace` keys removed, and nobody else can change
-  that, except by removing its line. `restore` puts exactly that in at the run's spot, keeps every other
-  cell and line, leaves the cursor just after it, and forgets the run. It's refused only as "The
-  protocol" says. The spot stays by its cells when a stretch elsewhere changes. That it's by the right
-  word after a print edit (8), that `remove` forgets the run on the page's only line, that others
-  are told just as they are of typing, which row the pupil gets, and that restored lines' ids are new
-  are only tested.
-- **Giving (11).** `give` is refused only for a line that isn't on the page or a name with no token, and
-  sets the owners of just the lines that it names. It changes no cell, display, cursor or place to go
-  back to, and just the same cells and removals are waiting afterward. That a split notice's parts keep
-  its turn is only tested.
-- **Refusals.** A stroke, a `restore`, a print edit or a `give` that's refused changes nothing. Once a
-  print edit's cells have been worked out, it's refused only if the page would end up too large. Which
-  reason a refusal gives is only tested.
-- **Waiting.** A print edit spells no further word once it has more cells than a page holds. How long
-  that takes, and that it never stops an edit that would fit, are only tested.
-- **Displays (2).** When someone else changes a stretch before or after the cells on a pupil's
-  display, those cells and the cursor stay as they were. So do those of the place that `back` returns
-  to, whoever edits. That a whole print edit elsewhere leaves a display alone is only tested. So are
-  rule 8, and where an edit on the display leaves the cursor.
-- **Empty displays (2).** No `change`, `insert` or `add` puts anything on an empty display, or on an
-  empty place that `back` returns to, except the `add` that fills an empty page. That `remove` of
-  another line doesn't either, and where among the words an empty display ends up, are only tested.
-- **Notices (3).** When a stretch changes, every other pupil who has ever signed in has each new cell
-  with a dot on their display, or has a notice of it. That notice stays until the cell is on the display
-  or is replaced. A removal has a notice too, unless it's between two cells of the display. That stays
-  until it is, or until the removal is visited or becomes part of a change that lies on both sides of
-  it. The count is 0 only if all of these are on the display. Notices of added blanks and line breaks,
-  the order of visits, that visits come to an end, and that every notice leads to a change are only tested.
-- **Rows that weren't sent (13).** When someone else's stretch changes a pupil's row, that's counted, and
-  its new cells wait as newer than any earlier row. The row that a move leaves reads no cell with a dot
-  and no removal that's newer than the last row sent. That a change keeps the right age through later
-  edits, that a connection knows which row it sent last, and the same rule for a whole `restore` are
-  only tested.
-- **My own notices (10).** No key, edit or `give` leaves a notice partly on a pupil's own lines and
-  partly on others. While a cell with a dot or a removal is waiting on their lines and off their
-  display, `visit` goes to one of their lines, and the count for `yours` isn't 0. Its exact value, and
-  that blanks and line breaks come first too, are only tested. That each stretch of an edit writes on
-  just one line, or on lines that have one owner, is checked on every call.
-- **Writing at a removal (3).** The notice of a removal at a line's end stays at its end when the pupil
-  types there, or print adds a stretch of words there. One at a line's start stays at its start when
-  print adds a stretch of words there. In mid-line, a removal is read once a row has cells on both sides
-  of it, even new ones.
-- **Going back (3).** The place that a pupil left for a visit is kept until `back` or `stay`, and
-  `back` always returns to it. Where it ends up if its own words are edited isn't proved.
-- **Rows (6).** A row is never wider than its display, and lies within one line, so reading its cells
-  can't panic. The `next` key is refused only at the end of the page, always gets further, and passes
-  over at most one blank or line break. `previous` and wrapping at whole words are only tested.
-- **Print (5).** Splitting the page into lines, and a line into words, leaves out no cell with a dot.
-  Each cell of a word is read once, in order, by an entry that has some print. That the right entry or
-  the right dot numbers are chosen, and that a print client is sent every word, is only tested.
+### 1. Cells stay as they were typed
+- **Proved:** Typed cells go in at the cursor exactly as given. `enter` adds one line break there, and
+  `backspace` removes the one cell or line break before it. Nothing else on the page changes.
+- **Proved:** A stroke is refused only because of an owner, on a full page or with nothing to remove.
+- **Proved:** A print edit keeps every cell outside its stretches.
 
-**Checked on every call (4):** the cells for a word of print read back as that word, or the edit is
-refused.
+### 2. An edit elsewhere leaves a display alone
+- **Proved:** When someone else changes a stretch before or after the cells on a display, those cells
+  and the cursor stay as they were. So do those of the place that `back` returns to, whoever edits.
+- **Proved:** No `change`, `insert` or `add` puts anything on an empty display, or on an empty place that
+  `back` returns to, except the `add` that fills an empty page.
+- **Only tested:** A whole print edit elsewhere leaves a display alone, and `remove` of another line puts
+  nothing on an empty one.
+- **Only tested:** Where an edit on the display leaves the cursor, and where an empty display ends up.
 
-**Only tested:** all the rest, including the table's format, the protocol, sign-in, simultaneous edits
-and a restart with another table. So is that confirmed edits, owners, notices, places and runs survive
-crashes and power cuts (7).
+### 3. A change waits as a notice, and a pupil can get back
+- **Proved:** When a stretch changes, every other pupil who has ever signed in has each new cell with a
+  dot on their display, or has a notice of it. That stays until the cell is on the display or is replaced.
+- **Proved:** A removal has a notice too, unless it's between two cells of the display, even new ones.
+  That stays until it is, or until it's visited or becomes part of a change on both sides of it.
+- **Proved:** The count of notices is 0 only if all of those cells and removals are on the display.
+- **Proved:** The notice of a removal at a line's end stays at its end when the pupil types there, or
+  print adds a stretch of words there. One at a line's start stays there when print adds such a stretch.
+- **Proved:** The place that a pupil left for a visit is kept until `back` or `stay`, and `back` always
+  returns to it.
+- **Only tested:** Added blanks and line breaks have notices, visits are in order and come to an end, and
+  every notice leads to a change.
+- **Only tested:** Where the place to go back to ends up if its own words are edited.
+
+### 4. The braille and the print agree
+- **Checked on every call:** The cells for a word of print read back as that word, or the edit is refused.
+
+### 5. No cell is hidden from print
+- **Proved:** Splitting the page into lines, and a line into words, leaves out no cell with a dot. Each
+  cell of a word is read once, in order, by an entry that has some print.
+- **Only tested:** The right entry or dot numbers are chosen, and a print client is sent every word.
+
+### 6. A row fits, and reading on skips nothing
+- **Proved:** A row is never wider than its display, and lies within one line, so reading its cells can't
+  panic.
+- **Proved:** `next` is refused only at the end of the page, always gets further, and passes over at most
+  one blank or line break.
+- **Only tested:** `previous` skips nothing, and rows wrap at whole words.
+
+### 7. Nothing that's confirmed is lost
+- **Only tested:** Confirmed edits, owners, notices, places and runs survive crashes and power cuts.
+
+### 8. A pupil's writing stays apart from words in print
+- **Only tested:** All of this rule, both for typing and for `restore`.
+
+### 9. Other pupils can't change a pupil's line
+- **Proved:** No key changes the cells of someone else's line, or its owner. Owners block just the keys
+  that "The protocol" says.
+- **Proved:** A line that `enter` begins is its typist's, unless it was begun from a free one. One that
+  `restore` begins has the owner of the line that it splits.
+- **Checked on every call:** A new line's id has no owner yet.
+- **Only tested:** Print edits change no owner, and `mine` goes to the right line.
+
+### 10. Changes on a pupil's own lines come first
+- **Proved:** No key, edit or `give` leaves a notice partly on a pupil's own lines and partly on others.
+- **Proved:** While a cell with a dot or a removal is waiting on their lines and off their display,
+  `visit` goes to one of their lines, and the count for `yours` isn't 0.
+- **Checked on every call:** Each stretch writes on just one line, or on lines that have one owner.
+- **Only tested:** That count is exact, and blanks and line breaks come first too.
+
+### 11. Giving a line disturbs nobody
+- **Proved:** `give` is refused only for a line that isn't on the page or a name with no token, and sets
+  the owners of just the lines that it names.
+- **Proved:** It changes no cell, display, cursor or place to go back to, and just the same cells and
+  removals are waiting afterward.
+- **Only tested:** The parts of a notice that it splits keep that notice's turn.
+
+### 12. `restore` gives back just what was erased
+- **Proved:** A run has just what its `backspace` keys removed, and nobody else can change that, except by
+  removing its line. Its spot stays by its cells when a stretch elsewhere changes.
+- **Proved:** `restore` puts exactly that in at the spot, keeps every other cell and line, leaves the
+  cursor just after it, and forgets the run. It's refused only as "The protocol" says.
+- **Only tested:** The spot is by the right word after a print edit, and `remove` forgets the run on the
+  page's only line.
+- **Only tested:** Others are told just as they are of typing, the pupil gets the right row, and restored
+  lines have new ids.
+
+### 13. Nothing is read on a row that wasn't sent
+- **Proved:** When someone else's stretch changes a pupil's row, that's counted, and its new cells wait as
+  newer than any earlier row.
+- **Proved:** The row that a move leaves reads no cell with a dot, and no removal, that's newer than the
+  last row sent.
+- **Only tested:** A change stays as new as it should through later edits, a connection knows which row it
+  sent last, and the rule holds for a whole `restore`.
+
+### Refusals, and the rest
+- **Proved:** A stroke, a `restore`, a print edit or a `give` that's refused changes nothing. Once a print
+  edit's cells have been worked out, it's refused only if the page would end up too large.
+- **Proved:** A print edit spells no further word once it has more cells than a page holds.
+- **Only tested:** How long that takes, that it never stops an edit that would fit, and which reason a
+  refusal gives.
+- **Only tested:** Everything else, including the table's format, the protocol, sign-in, simultaneous
+  edits and a restart with another table.
 
 ## The code
 | In src/ | |
