@@ -6,33 +6,13 @@ import server/scenarios {
   write_file,
 }
 import ./cells { Cell, from_dots, to_dots, to_patterns }
-import ./helpers { english_file, hindi_sums_file }
+import ./helpers { hindi_sums_file }
+import ./scenes/clients {
+  begin_lesson, erase, full_row, join_braille, join_print, print_of, question, receive, rejoin,
+  restart, send, send_overlapping, send_together, Stop, token, tokens_for, with_answer, with_server,
+}
 
 with scenarios
-
-fn token(name: Str) -> Text { "{name}-0123456789abcdef" }
-
-fn tokens_for(names: [Str]) -> Text { names.map(name => "{name}:{token(name)}").join(",") }
-
-fn with_server(scenario: fn()) {
-  tokens = tokens_for(["asha", "ravi", "pupil1", "pupil2", "teacher", "parent"])
-  scenarios.run(
-    main,
-    settings: ["--listen", "127.0.0.1:8090", "--table", "table.txt", "TOKENS={tokens}"],
-    files: [("table.txt", english_file)],
-    scenario,
-  )
-}
-
-// Each person has a connection, which stays open. These return all that has arrived on it.
-fn exchange(name: Str, text: Str) -> Text {
-  write_bytes(name, text, 10s).bytes().utf8_lossy().trim_end()
-}
-
-fn send(name: Str, request: Str) -> Text { exchange(name, "{request}\n") }
-fn receive(name: Str) -> Text { exchange(name, "") }
-fn join_braille(name: Str, width: Int) -> Text { send(name, "braille {token(name)} {width}") }
-fn join_print(name: Str) -> Text { send(name, "print {token(name)}") }
 
 test "a pupil's cells and place survive a power failure" {
   with_server(() => {
@@ -41,10 +21,9 @@ test "a pupil's cells and place survive a power failure" {
     expect send("asha", "type 0-134-1") == "row 2 ⠍⠁\nok"
     expect send("asha", "left") == "row 1 ⠍⠁\nok"
 
-    power_loss()
-    start([])
-    expect send("later", "braille {token("asha")} 3") == "row 1 ⠍⠁\nnotices 0\nok"
-    expect send("later", "previous") == "row 0 ⠓⠊\nok"
+    restart(:power_cut)
+    expect rejoin("asha", 3) == "row 1 ⠍⠁\nnotices 0\nok"
+    expect send("asha", "previous") == "row 0 ⠓⠊\nok"
   })
 }
 
@@ -134,14 +113,6 @@ test "a teacher sets a question, and corrects the answer while the pupil reads e
     expect receive("asha") == "notices 1"
     expect send("asha", "visit") == "row 0 ⠉⠁⠞\u{2800}⠓⠑⠝\nnotices 0\nok"
   })
-}
-
-// Asha has typed these cells on an empty page, and the teacher has seen them.
-fn begin_lesson(width: Int, dots: Str) {
-  _ = join_print("teacher")
-  _ = join_braille("asha", width)
-  _ = send("asha", "type {dots}")
-  _ = receive("teacher")
 }
 
 test "a remark waits for a pupil who has paused after a space, and follows their sentence" {
@@ -359,12 +330,11 @@ test "pupils and a teacher who edit at once lose nothing" {
     for name in ["asha", "ravi"] { _ = join_braille(name, 20) }
     _ = send("ravi", "bottom")
 
-    requests = [
+    _ = send_together([
       ("asha", "type ⠓\ntype ⠊\ntype 0"),
       ("ravi", "type 0\ntype ⠥\ntype ⠏"),
       ("teacher", "insert 1 | title\nchange 2 | two | three"),
-    ]
-    _ = simulate(only: [], () => tasks.map(requests, ((name, request)) => send(name, request)))
+    ])
     expect join_print("parent")
       == "line 3 after 0 | title\nline 1 after 3 | hi one\nline 2 after 1 | three up\nok"
   })
@@ -372,12 +342,11 @@ test "pupils and a teacher who edit at once lose nothing" {
 
 test "when two people change the same word at once, one is refused" {
   with_server(() => {
-    names = ["teacher", "parent"]
+    names: List<Text> = ["teacher", "parent"]
     for name in names { _ = join_print(name) }
     _ = send("teacher", "add one")
 
-    replies =
-      simulate(only: [], () => tasks.map(names, name => send(name, "change 1 | one | {name}")))
+    replies = send_together(names.map(name => (name, "change 1 | one | {name}")))
     outcomes = replies.map(reply => "{reply.lines().last() else ""}")
     expect outcomes.sorted() == ["error no_match", "ok"]
   })
@@ -413,23 +382,10 @@ test "whatever fails, a pupil's confirmed cells are kept, in order and with thei
     confirmed = reply.lines().count(line => line == "ok")
     if confirmed < 2 { wait(10s) }  // A cell may still be on its way to the disk.
 
-    power_loss()
-    start([])
+    restart(:power_cut)
     greetings = ["row 0", "row 1 ⠓", "row 2 ⠓⠊"].map(row => "{row}\nnotices 0\nok")
-    expect greetings[confirmed..].has(send("later", "braille {token("asha")} 20"))
+    expect greetings[confirmed..].has(rejoin("asha", 20))
   })
-}
-
-type Stop = power_cut | crash | shutdown
-
-fn restart(stop: Stop) {
-  match stop {
-    :power_cut => power_loss()
-    :crash => kill()
-    :shutdown => send_sigterm()
-  }
-
-  start([])
 }
 
 test "waiting notices and the place to go back to survive a restart" {
@@ -443,12 +399,12 @@ test "waiting notices and the place to go back to survive a restart" {
     expect send("asha", "visit") == "row 0 ⠃⠁⠞\nnotices 1\nok"
 
     restart(each(Stop.all))
-    expect send("later", "braille {token("asha")} 6") == "row 0 ⠃⠁⠞\nnotices 1\nok"
+    expect rejoin("asha", 6) == "row 0 ⠃⠁⠞\nnotices 1\nok"
 
     // The removal was joined to the change before it, and still waits once that has been read.
-    expect send("later", "next") == "row 0 ⠍⠥⠛\nok"
-    expect send("later", "visit") == "row 3 ⠍⠥⠛\nnotices 0\nok"
-    expect send("later", "back") == "row 1 ⠍⠽\u{2800}⠅⠁⠞\nok"
+    expect send("asha", "next") == "row 0 ⠍⠥⠛\nok"
+    expect send("asha", "visit") == "row 3 ⠍⠥⠛\nnotices 0\nok"
+    expect send("asha", "back") == "row 1 ⠍⠽\u{2800}⠅⠁⠞\nok"
   })
 }
 
@@ -458,7 +414,7 @@ test "a change that's made after a restart waits for a pupil who hasn't come bac
     restart(each(Stop.all))
     _ = join_print("parent")
     expect send("parent", "insert 1 | Pets") == "line 2 after 0 | Pets\nok"
-    expect send("later", "braille {token("asha")} 6") == "row 6 ⠍⠽\u{2800}⠉⠁⠞\nnotices 1\nok"
+    expect rejoin("asha", 6) == "row 6 ⠍⠽\u{2800}⠉⠁⠞\nnotices 1\nok"
   })
 }
 
@@ -470,12 +426,12 @@ test "after a restart with another table, the cells stay and the print is read b
     write_file("table.txt", "letter k 14\nletter a 1\nletter t 2345\nletter r 456\n")
     restart(:shutdown)
     expect join_print("parent") == "line 1 after 0 | kar\nline 2 after 1 | [2346] kat\nok"
-    expect send("later", "braille {token("asha")} 5") == "row 3 ⠉⠁⠸\nnotices 1\nok"
+    expect rejoin("asha", 5) == "row 3 ⠉⠁⠸\nnotices 1\nok"
 
     expect send("parent", "change 2 | cat | rat") == "error no_match"
     expect send("parent", "change 2 | kat | the") == "error no_braille the"
     expect send("parent", "change 2 | kat | rat") == "line 2 after 1 | [2346] rat\nok"
-    expect send("later", "visit") == "row 0 ⠮\u{2800}⠸⠁⠞\nnotices 0\nok"
+    expect send("asha", "visit") == "row 0 ⠮\u{2800}⠸⠁⠞\nnotices 0\nok"
   })
 }
 
@@ -517,7 +473,7 @@ test "a cell that can't be saved ends the connection, and nobody sees it" {
     expect join_print("teacher") == "line 1 after 0 |\nok"
 
     set_disk_fault(:ok)
-    expect send("again", "braille {token("asha")} 20") == "row 0\nnotices 0\nok"
+    expect rejoin("asha", 20) == "row 0\nnotices 0\nok"
   })
 }
 
@@ -533,8 +489,6 @@ test "a shutdown doesn't wait for idle clients" {
 }
 
 // ## Worksheets
-
-const question = "⠠⠐⠝\u{2800}⠁\u{2800}⠏⠑⠞⠲"
 
 // The teacher has line 1, which is the question, and each pupil has a line below it.
 fn with_worksheet(scenario: fn()) {
@@ -670,10 +624,10 @@ test "free lines are split and joined, but not joined to one that has an owner" 
 
 test "two pupils who answer under one question at once each get a line" {
   with_worksheet(() => {
-    answers = [("pupil1", "14-1-2345"), ("pupil2", "125-15-1345")]
-    _ = simulate(only: [], () => {
-      tasks.map(answers, ((name, dots)) => send(name, "route 10\nenter\ntype {dots}"))
-    })
+    _ = send_together([
+      ("pupil1", "route 10\nenter\ntype 14-1-2345"),
+      ("pupil2", "route 10\nenter\ntype 125-15-1345"),
+    ])
 
     page = join_print("parent")
     expect page.starts_with("line 1 after 0 | Name a pet.\nowner 1 teacher\n")
@@ -686,9 +640,7 @@ test "two pupils who answer under one question at once each get a line" {
 test "a stroke that races a give is either saved or refused" {
   with_worksheet(() => {
     _ = send("pupil2", "bottom")
-    requests = [("pupil2", "type 0-14-1-2345"), ("teacher", "give 3 | pupil1")]
-    replies =
-      simulate(only: [], () => tasks.map(requests, ((name, request)) => send(name, request)))
+    replies = send_together([("pupil2", "type 0-14-1-2345"), ("teacher", "give 3 | pupil1")])
     words = if replies[0] == "error not_yours" { "2." } else { "2. cat" }
     expect join_print("parent").ends_with("line 3 after 2 | {words}\nowner 3 pupil1\nok")
   })
@@ -740,12 +692,12 @@ test "yours is sent at sign-in, and follows a line from one owner to the next" {
     _ = send("teacher", "change 2 | | Good")
     restart(each(Stop.all))
     greeting = "row 0 {question}\nnotices 1"
-    expect send("first", "braille {token("pupil1")} 12") == "{greeting}\nyours 1\nok"
-    expect send("second", "braille {token("pupil2")} 12") == "{greeting}\nok"
+    expect rejoin("pupil1", 12) == "{greeting}\nyours 1\nok"
+    expect rejoin("pupil2", 12) == "{greeting}\nok"
 
     _ = join_print("parent")
     _ = send("parent", "give 2 | pupil2")
-    expect receive("first") == "yours 0" and receive("second") == "yours 1"
+    expect receive("pupil1") == "yours 0" and receive("pupil2") == "yours 1"
   })
 }
 
@@ -764,27 +716,6 @@ test "a removed line counts for the line above it, and a new one for itself" {
 }
 
 // ## Restoring
-
-const full_row = "row 11 ⠼⠁⠲\u{2800}⠞⠓⠑\u{2800}⠅⠁⠞"
-
-// Only line 2 has an owner, who is pupil1, and has answered "the kat" there.
-fn with_answer(scenario: fn()) {
-  with_server(() => {
-    _ = join_print("teacher")
-    _ = send("teacher", "add Name a pet.\nadd 1.\nadd 2.\ngive 2 | pupil1")
-    for name in ["pupil1", "pupil2"] { _ = join_braille(name, 12) }
-    _ = send("pupil1", "mine")
-    expect send("pupil1", "type 0-2345-125-15-0-13-1-2345") == "{full_row}\nok"
-    expect receive("teacher") == "line 2 after 1 | 1. the kat"
-    scenario()
-  })
-}
-
-// Afterward, the teacher has seen what pupil1 erased.
-fn erase(count: Int) {
-  for _ in 0..count { expect send("pupil1", "backspace").ends_with("\nok") }
-  _ = receive("teacher")
-}
 
 test "a pupil who held backspace down gets their own cells back, once" {
   with_answer(() => {
@@ -805,8 +736,8 @@ test "a run survives a restart, and is restored from wherever the pupil has gone
     erase(4)
     _ = send("pupil1", "top")
     restart(each(Stop.all))
-    _ = send("later", "braille {token("pupil1")} 12")
-    expect send("later", "restore") == "{full_row}\nok"
+    _ = rejoin("pupil1", 12)
+    expect send("pupil1", "restore") == "{full_row}\nok"
   })
 }
 
@@ -814,8 +745,9 @@ test "a run carries on after a restart" {
   with_answer(() => {
     erase(4)
     restart(each(Stop.all))
-    _ = send("later", "braille {token("pupil1")} 12\nbackspace")
-    expect send("later", "restore") == "{full_row}\nok"
+    _ = rejoin("pupil1", 12)
+    _ = send("pupil1", "backspace")
+    expect send("pupil1", "restore") == "{full_row}\nok"
   })
 }
 
@@ -910,8 +842,11 @@ test "a restore that races a correction and another pupil's restore loses nothin
   with_answer(() => {
     erase(4)
     _ = send("pupil2", "route 10\nbackspace\nbackspace")
-    requests = [("pupil1", "restore"), ("pupil2", "restore"), ("teacher", "change 2 | the | my")]
-    _ = simulate(only: [], () => tasks.map(requests, ((name, request)) => send(name, request)))
+    _ = send_together([
+      ("pupil1", "restore"),
+      ("pupil2", "restore"),
+      ("teacher", "change 2 | the | my"),
+    ])
     expect join_print("parent")
       .starts_with("line 1 after 0 | Name a pet.\nline 2 after 1 | 1. my kat\n")
   })
@@ -924,9 +859,9 @@ test "whatever fails, a run comes back just once" {
     if not is_confirmed { wait(10s) }  // It may still be on its way to the disk.
 
     restart(:power_cut)
-    was_saved = send("later", "braille {token("pupil1")} 12").starts_with(full_row)
+    was_saved = rejoin("pupil1", 12).starts_with(full_row)
     expect was_saved or not is_confirmed
-    expect send("later", "restore")
+    expect send("pupil1", "restore")
       == if was_saved { "error nothing_erased" } else { "{full_row}\nok" }
     expect join_print("parent").contains("\nline 2 after 1 | 1. the kat\n")
   })
@@ -935,19 +870,6 @@ test "whatever fails, a run comes back just once" {
 // ## Changes that cross a key
 
 const corrected = "⠼⠁⠲\u{2800}⠞⠓⠑\u{2800}⠉⠁⠞"
-
-// Each person sends their request after its delay, without waiting for anyone's reply. Returns what
-// each was sent.
-fn send_overlapping(requests: [(Duration, Text, Text)]) -> List<Text> {
-  set_disk_fault(:slow(20ms))
-  replies = tasks.map(requests, ((delay, name, request)) => {
-    _ = tasks.sleep(delay)
-    send(name, request)
-  })
-
-  set_disk_fault(:ok)
-  replies
-}
 
 // What pupil1 is sent for a key that arrives while the teacher's edit is being saved.
 fn cross(print_edit: Text, key: Text) -> Text {
@@ -1019,13 +941,11 @@ test "a correction on the row that a key reaches is sent or waits, though an edi
     _ = send("pupil1", "top")
     _ = send("teacher", "change 2 | kat | cat")
     _ = join_print("parent")
-    requests = [
+    replies = send_together([
       ("pupil1", "next"),
       ("teacher", "change 2 | the | elephant"),
       ("parent", "give 3 | pupil2"),
-    ]
-    replies =
-      simulate(only: [], () => tasks.map(requests, ((name, request)) => send(name, request)))
+    ])
     expect replies[0].contains(corrected) or send("pupil1", "visit").contains("row 0 ⠉⠁⠞\n")
   })
 }
@@ -1156,14 +1076,6 @@ test "however keys and changes cross, each new word is sent to the pupil or wait
 }
 
 // ## Print edits where a pupil is writing
-
-// The print of a line, as a new client gets it.
-fn print_of(line: Int) -> Text {
-  page = join_print("parent")
-  close("parent")
-  message = page.lines().first_where(message => message.starts_with("line {line} "))
-  (message?.cut('|').1 else panic("no such line")).trim()
-}
 
 test "a remark goes after what's restored at the end of its line, wherever anyone is reading" {
   with_answer(() => {
