@@ -102,7 +102,7 @@ test "a teacher sets a question, and corrects the answer while the pupil reads e
     _ = join_print("teacher")
     _ = join_braille("asha", 12)
     expect send("teacher", "add Name 2 pets.") == "line 1 after 0 | Name 2 pets.\nok"
-    expect receive("asha") == "row 0 ⠠⠐⠝\u{2800}⠼⠃\u{2800}⠏⠑⠞⠎⠲"
+    expect receive("asha") == "row 0 ⠠⠐⠝␣⠼⠃␣⠏⠑⠞⠎⠲"
 
     _ = send("asha", "bottom\nenter")
     expect receive("teacher") == "line 2 after 1 |"
@@ -111,7 +111,7 @@ test "a teacher sets a question, and corrects the answer while the pupil reads e
 
     expect send("teacher", "change 2 | ca[456] | cat") == "line 2 after 1 | cat hen\nok"
     expect receive("asha") == "notices 1"
-    expect send("asha", "visit") == "row 0 ⠉⠁⠞\u{2800}⠓⠑⠝\nnotices 0\nok"
+    expect send("asha", "visit") == "row 0 ⠉⠁⠞␣⠓⠑⠝\nnotices 0\nok"
   })
 }
 
@@ -121,10 +121,10 @@ test "a remark waits for a pupil who has paused after a space, and follows their
     expect send("teacher", "change 1 | | Please add a verb")
       == "line 1 after 0 | my cat Please add a verb\nok"
     expect receive("asha") == "notices 1"
-    expect send("asha", "type 234-1-2345") == "row 10 ⠍⠽\u{2800}⠉⠁⠞\u{2800}⠎⠁⠞\nok"
+    expect send("asha", "type 234-1-2345") == "row 10 ⠍⠽␣⠉⠁⠞␣⠎⠁⠞\nok"
     expect receive("teacher") == "line 1 after 0 | my cat sat Please add a verb"
-    expect send("asha", "visit") == "row 0 ⠠⠏⠇⠂⠎⠑\u{2800}⠁⠙⠙\u{2800}⠁\nok"
-    expect send("asha", "back") == "row 10 ⠍⠽\u{2800}⠉⠁⠞\u{2800}⠎⠁⠞\nok"
+    expect send("asha", "visit") == "row 0 ⠠⠏⠇⠂⠎⠑␣⠁⠙⠙␣⠁\nok"
+    expect send("asha", "back") == "row 10 ⠍⠽␣⠉⠁⠞␣⠎⠁⠞\nok"
   })
 }
 
@@ -135,7 +135,7 @@ test "a remark leaves alone the place after a space that a pupil goes back to" {
     _ = send("asha", "visit")
     _ = send("teacher", "change 1 | | Please add a verb")
     expect receive("asha") == "notices 1"
-    expect send("asha", "back") == "row 7 ⠍⠽\u{2800}⠉⠁⠞\u{2800}\nok"
+    expect send("asha", "back") == "row 7 ⠍⠽␣⠉⠁⠞␣\nok"
   })
 }
 
@@ -143,7 +143,7 @@ test "a word that's added at two spaces stays off a display that ends between th
   with_server(() => {
     begin_lesson(7, "134-13456-0-14-1-2345-0-0-234-1-2345")
     _ = send("asha", "top")
-    expect send("asha", "route 7") == "row 7 ⠍⠽\u{2800}⠉⠁⠞\u{2800}\nok"
+    expect send("asha", "route 7") == "row 7 ⠍⠽␣⠉⠁⠞␣\nok"
     expect send("teacher", "change 1 | sat | also sat") == "line 1 after 0 | my cat also sat\nok"
     expect receive("asha") == "notices 1"
   })
@@ -153,9 +153,9 @@ test "a print edit among the words on a display is shown at once" {
   with_server(() => {
     begin_lesson(12, "134-13456-0-13-1-2345-0")
     _ = send("teacher", "change 1 | kat | cat")
-    expect receive("asha") == "row 7 ⠍⠽\u{2800}⠉⠁⠞\u{2800}"
+    expect receive("asha") == "row 7 ⠍⠽␣⠉⠁⠞␣"
     _ = send("teacher", "change 1 | cat | fat cat")
-    expect receive("asha") == "row 11 ⠍⠽\u{2800}⠋⠁⠞\u{2800}⠉⠁⠞\u{2800}"
+    expect receive("asha") == "row 11 ⠍⠽␣⠋⠁⠞␣⠉⠁⠞␣"
   })
 }
 
@@ -163,7 +163,7 @@ test "a word that's added after an indent on a display is shown at once" {
   with_server(() => {
     begin_lesson(12, "0-0-134-13456-0-14-1-2345")
     _ = send("teacher", "change 1 | my | 1. my")
-    expect receive("asha") == "row 12 \u{2800}\u{2800}⠼⠁⠲\u{2800}⠍⠽\u{2800}⠉⠁⠞"
+    expect receive("asha") == "row 12 ␣␣⠼⠁⠲␣⠍⠽␣⠉⠁⠞"
   })
 }
 
@@ -172,7 +172,7 @@ fn begin_answer() {
   _ = join_print("teacher")
   _ = join_braille("asha", 12)
   _ = send("teacher", "add Name a pet.")
-  expect receive("asha") == "row 0 ⠠⠐⠝\u{2800}⠁\u{2800}⠏⠑⠞⠲"
+  expect receive("asha") == "row 0 ⠠⠐⠝␣⠁␣⠏⠑⠞⠲"
   _ = send("asha", "bottom\nenter")
   _ = receive("teacher")
 }
@@ -227,7 +227,7 @@ test "a pupil whose empty line is removed lands at the end of the line above" {
   with_server(() => {
     begin_answer()
     _ = send("teacher", "remove 2 |")
-    expect receive("asha") == "row 10 ⠠⠐⠝\u{2800}⠁\u{2800}⠏⠑⠞⠲\nnotices 1"
+    expect receive("asha") == "row 10 ⠠⠐⠝␣⠁␣⠏⠑⠞⠲\nnotices 1"
   })
 }
 
@@ -246,7 +246,7 @@ test "a change to an empty page waits, though an add would be shown" {
 fn read_two_lines() {
   _ = join_print("teacher")
   _ = send("teacher", "add my kat\nadd second line")
-  expect join_braille("asha", 6) == "row 0 ⠍⠽\u{2800}⠅⠁⠞\nnotices 0\nok"
+  expect join_braille("asha", 6) == "row 0 ⠍⠽␣⠅⠁⠞\nnotices 0\nok"
   _ = send("asha", "next\nnext\ntop")
 }
 
@@ -256,9 +256,9 @@ test "a removal goes on waiting when a word beside it is corrected on the displa
     _ = send("teacher", "remove 2 | second line")
     expect receive("asha") == "notices 1"
     _ = send("teacher", "change 1 | kat | cat")
-    expect receive("asha") == "row 0 ⠍⠽\u{2800}⠉⠁⠞"
-    expect send("asha", "right") == "row 1 ⠍⠽\u{2800}⠉⠁⠞\nok"
-    expect send("asha", "visit") == "row 6 ⠍⠽\u{2800}⠉⠁⠞\nnotices 0\nok"
+    expect receive("asha") == "row 0 ⠍⠽␣⠉⠁⠞"
+    expect send("asha", "right") == "row 1 ⠍⠽␣⠉⠁⠞\nok"
+    expect send("asha", "visit") == "row 6 ⠍⠽␣⠉⠁⠞\nnotices 0\nok"
   })
 }
 
@@ -266,11 +266,11 @@ test "a removal in braille waits beside an unread change on the display" {
   with_server(() => {
     read_two_lines()
     _ = send("teacher", "change 1 | kat | cat")
-    expect receive("asha") == "row 0 ⠍⠽\u{2800}⠉⠁⠞"
+    expect receive("asha") == "row 0 ⠍⠽␣⠉⠁⠞"
     _ = join_braille("ravi", 6)
     _ = send("ravi", "next\nbackspace")
     expect receive("asha") == "notices 1"
-    expect send("asha", "right") == "row 1 ⠍⠽\u{2800}⠉⠁⠞\nok"
+    expect send("asha", "right") == "row 1 ⠍⠽␣⠉⠁⠞\nok"
   })
 }
 
@@ -282,7 +282,7 @@ test "a removal goes on waiting when a word is written in print where it was" {
     _ = send("asha", "visit\nback")
     _ = send("teacher", "change 2 | big |\nchange 2 | cat | my cat")
     expect receive("asha") == "notices 1"
-    expect send("asha", "next") == "row 0 ⠍⠽\u{2800}⠉⠁⠞\nok"
+    expect send("asha", "next") == "row 0 ⠍⠽␣⠉⠁⠞\nok"
     expect send("asha", "visit") == "notices 0\nok"
   })
 }
@@ -293,7 +293,7 @@ test "a short form is read and written before an apostrophe" {
     expect join_print("parent") == "line 1 after 0 | It's can't you're friend's it's\nok"
     _ = send("teacher", "add it's can't.")
     expect receive("asha") == "notices 1"
-    expect send("asha", "bottom") == "row 8 ⠭⠄⠎\u{2800}⠉⠄⠞⠲\nnotices 0\nok"
+    expect send("asha", "bottom") == "row 8 ⠭⠄⠎␣⠉⠄⠞⠲\nnotices 0\nok"
     expect send("teacher", "add x's") == "line 3 after 2 | x's\nok"
   })
 }
@@ -404,7 +404,7 @@ test "waiting notices and the place to go back to survive a restart" {
     // The removal was joined to the change before it, and still waits once that has been read.
     expect send("asha", "next") == "row 0 ⠍⠥⠛\nok"
     expect send("asha", "visit") == "row 3 ⠍⠥⠛\nnotices 0\nok"
-    expect send("asha", "back") == "row 1 ⠍⠽\u{2800}⠅⠁⠞\nok"
+    expect send("asha", "back") == "row 1 ⠍⠽␣⠅⠁⠞\nok"
   })
 }
 
@@ -414,7 +414,7 @@ test "a change that's made after a restart waits for a pupil who hasn't come bac
     restart(each(Stop.all))
     _ = join_print("parent")
     expect send("parent", "insert 1 | Pets") == "line 2 after 0 | Pets\nok"
-    expect rejoin("asha", 6) == "row 6 ⠍⠽\u{2800}⠉⠁⠞\nnotices 1\nok"
+    expect rejoin("asha", 6) == "row 6 ⠍⠽␣⠉⠁⠞\nnotices 1\nok"
   })
 }
 
@@ -431,7 +431,7 @@ test "after a restart with another table, the cells stay and the print is read b
     expect send("parent", "change 2 | cat | rat") == "error no_match"
     expect send("parent", "change 2 | kat | the") == "error no_braille the"
     expect send("parent", "change 2 | kat | rat") == "line 2 after 1 | [2346] rat\nok"
-    expect send("asha", "visit") == "row 0 ⠮\u{2800}⠸⠁⠞\nnotices 0\nok"
+    expect send("asha", "visit") == "row 0 ⠮␣⠸⠁⠞\nnotices 0\nok"
   })
 }
 
@@ -653,8 +653,8 @@ test "a pupil's own correction is visited before an older change elsewhere" {
     expect receive("pupil1") == "notices 1"
     _ = send("teacher", "change 2 | kat | cat")
     expect receive("pupil1") == "notices 2\nyours 1"
-    expect send("pupil1", "visit") == "row 4 ⠼⠁⠲\u{2800}⠉⠁⠞\nnotices 1\nyours 0\nok"
-    expect send("pupil1", "visit") == "row 4 ⠼⠃⠲\u{2800}⠉⠁⠞\nnotices 0\nok"
+    expect send("pupil1", "visit") == "row 4 ⠼⠁⠲␣⠉⠁⠞\nnotices 1\nyours 0\nok"
+    expect send("pupil1", "visit") == "row 4 ⠼⠃⠲␣⠉⠁⠞\nnotices 0\nok"
     expect send("pupil1", "back") == "row 0 {question}\nok"
   })
 }
@@ -683,7 +683,7 @@ test "a change on a pupil's line has its own notice when a hundred others are wa
 
     _ = send("teacher", "change 2 | | Good")
     expect receive("pupil1") == "notices 101\nyours 1"
-    expect send("pupil1", "visit") == "row 4 ⠼⠁⠲\u{2800}⠠⠛⠙\nnotices 100\nyours 0\nok"
+    expect send("pupil1", "visit") == "row 4 ⠼⠁⠲␣⠠⠛⠙\nnotices 100\nyours 0\nok"
   })
 }
 
@@ -756,7 +756,7 @@ test "only the latest run is restored" {
     erase(3)
     _ = send("pupil1", "left")
     erase(1)
-    expect send("pupil1", "restore") == "row 7 ⠼⠁⠲\u{2800}⠞⠓⠑\u{2800}\nok"
+    expect send("pupil1", "restore") == "row 7 ⠼⠁⠲␣⠞⠓⠑␣\nok"
     expect send("pupil1", "restore") == "error nothing_erased"
   })
 }
@@ -776,7 +776,7 @@ test "a run follows print edits, until its line is removed" {
     erase(4)
     _ = send("teacher", "insert 1 | Animals\nchange 2 | the | my")
     _ = receive("pupil1")
-    expect send("pupil1", "restore") == "row 10 ⠼⠁⠲\u{2800}⠍⠽\u{2800}⠅⠁⠞\nok"
+    expect send("pupil1", "restore") == "row 10 ⠼⠁⠲␣⠍⠽␣⠅⠁⠞\nok"
     erase(4)
     expect send("teacher", "remove 2 | 1. my") == "gone 2\nok"
     _ = receive("pupil1")
@@ -811,7 +811,7 @@ test "another pupil gets a notice of what was restored" {
     _ = send("pupil2", "back")
     _ = send("pupil1", "restore")
     expect receive("pupil2") == "notices 1"
-    expect send("pupil2", "visit") == "row 8 ⠼⠁⠲\u{2800}⠞⠓⠑\u{2800}⠅⠁⠞\nnotices 0\nok"
+    expect send("pupil2", "visit") == "row 8 ⠼⠁⠲␣⠞⠓⠑␣⠅⠁⠞\nnotices 0\nok"
   })
 }
 
@@ -869,7 +869,7 @@ test "whatever fails, a run comes back just once" {
 
 // ## Changes that cross a key
 
-const corrected = "⠼⠁⠲\u{2800}⠞⠓⠑\u{2800}⠉⠁⠞"
+const corrected = "⠼⠁⠲␣⠞⠓⠑␣⠉⠁⠞"
 
 // What pupil1 is sent for a key that arrives while the teacher's edit is being saved.
 fn cross(print_edit: Text, key: Text) -> Text {
@@ -1105,14 +1105,14 @@ test "what's restored or typed after a word that print took away stays apart fro
   })
 }
 
-const indented_cat = "\u{2800}\u{2800}⠉⠁⠞"
+const indented_cat = "␣␣⠉⠁⠞"
 
 test "a remark goes after an indent, and after what the pupil types there" {
   with_answer(() => {
     _ = send("pupil1", "enter\ntype 0-0")
     _ = send("teacher", "change 4 | | Good")
     expect receive("pupil1") == "notices 1\nyours 1"
-    expect send("pupil1", "type 14-1-2345").starts_with("row 5 {indented_cat}\u{2800}")
+    expect send("pupil1", "type 14-1-2345").starts_with("row 5 {indented_cat}␣")
     expect print_of(4) == "cat Good"
   })
 }
@@ -1123,7 +1123,7 @@ test "a remark goes after an indent, and after what the pupil restores there" {
     erase(3)
     if each(false, true) { _ = send("pupil1", "top") }
     _ = send("teacher", "change 4 | | Good")
-    expect send("pupil1", "restore").contains("row 5 {indented_cat}\u{2800}")
+    expect send("pupil1", "restore").contains("row 5 {indented_cat}␣")
     expect print_of(4) == "cat Good"
   })
 }

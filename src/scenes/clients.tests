@@ -37,9 +37,12 @@ pub fn restart(stop: Stop) {
 
 // ## Connections
 
-// Each person has a connection, which stays open. These return all that has arrived on it.
+// Each person has a connection, which stays open. These return all that has arrived on it, with ␣
+// for each blank cell, which would otherwise look like a space.
 fn exchange(name: Str, text: Str) -> Text {
-  write_bytes(name, text, 10s).bytes().utf8_lossy().trim_end()
+  arrived = write_bytes(name, text, 10s).bytes().utf8_lossy()
+  expect not arrived.contains("␣")
+  arrived.trim_end().replace("\u{2800}", "␣")
 }
 
 pub fn send(name: Str, request: Str) -> Text { exchange(name, "{request}\n") }
@@ -90,8 +93,8 @@ pub fn begin_lesson(width: Int, dots: Str) {
   _ = receive("teacher")
 }
 
-pub const question = "⠠⠐⠝\u{2800}⠁\u{2800}⠏⠑⠞⠲"
-pub const full_row = "row 11 ⠼⠁⠲\u{2800}⠞⠓⠑\u{2800}⠅⠁⠞"
+pub const question = "⠠⠐⠝␣⠁␣⠏⠑⠞⠲"
+pub const full_row = "row 11 ⠼⠁⠲␣⠞⠓⠑␣⠅⠁⠞"
 
 // Line 1 is the question, and lines 2 and 3 are for answers. Only line 2 has an owner, who is
 // pupil1.
