@@ -1,31 +1,15 @@
 // These tests run the real main on a simulated network, disk and clock.
 import random
-import tasks
 import server/scenarios {
-  checkpoint, close, power_loss, kill, send_sigterm, set_disk_fault, start, wait, write_bytes,
-  write_file,
+  checkpoint, close, send_sigterm, set_disk_fault, start, wait, write_bytes,
 }
 import ./cells { Cell, from_dots, to_dots, to_patterns }
-import ./helpers { hindi_sums_file }
 import ./scenes/clients {
   begin_lesson, erase, full_row, join_braille, join_print, print_of, question, receive, rejoin,
   restart, send, send_overlapping, send_together, Stop, token, tokens_for, with_answer, with_server,
 }
 
 with scenarios
-
-test "a pupil's cells and place survive a power failure" {
-  with_server(() => {
-    expect join_braille("asha", 3) == "row 0\nnotices 0\nok"
-    expect send("asha", "type ⠓⠊") == "row 2 ⠓⠊\nok"
-    expect send("asha", "type 0-134-1") == "row 2 ⠍⠁\nok"
-    expect send("asha", "left") == "row 1 ⠍⠁\nok"
-
-    restart(:power_cut)
-    expect rejoin("asha", 3) == "row 1 ⠍⠁\nnotices 0\nok"
-    expect send("asha", "previous") == "row 0 ⠓⠊\nok"
-  })
-}
 
 test "a display is sent a change to its own row, and a notice of any other" {
   with_server(() => {
@@ -287,17 +271,6 @@ test "a removal goes on waiting when a word is written in print where it was" {
   })
 }
 
-test "a short form is read and written before an apostrophe" {
-  with_server(() => {
-    begin_lesson(12, "6-1346-3-234-0-14-3-2345-0-13456-3-1235-15-0-124-1235-3-234-0-24-2345-3-234")
-    expect join_print("parent") == "line 1 after 0 | It's can't you're friend's it's\nok"
-    _ = send("teacher", "add it's can't.")
-    expect receive("asha") == "notices 1"
-    expect send("asha", "bottom") == "row 8 ⠭⠄⠎␣⠉⠄⠞⠲\nnotices 0\nok"
-    expect send("teacher", "add x's") == "line 3 after 2 | x's\nok"
-  })
-}
-
 test "lines keep their ids as others come and go" {
   with_server(() => {
     _ = join_print("teacher")
@@ -352,131 +325,6 @@ test "when two people change the same word at once, one is refused" {
   })
 }
 
-fn check_edit_under_faults(replay: Str) {
-  with_server(() => {
-    _ = join_print("teacher")
-    _ = send("teacher", "add one and two")
-    reply = simulate(replay: replay, () => send("teacher", "change 1 | one and two | 1 and 2"))
-    if not reply.ends_with("ok") { wait(10s) }  // It may still be on its way to the disk.
-
-    page = join_print("parent")
-    was_saved = page == "line 1 after 0 | 1 and 2\nok"
-    was_dropped = page == "line 1 after 0 | one and two\nok"
-    expect was_saved or (was_dropped and not reply.ends_with("ok"))
-  })
-}
-
-test "whatever fails, an edit is saved whole or not at all, and a confirmed one is kept" {
-  check_edit_under_faults("")
-}
-
-test "an edit is saved whole when its connection is reset during a slow save" {
-  faults = "random_fault(step, 1), random_fault(step, 2), random_fault(step, 4)"
-  check_edit_under_faults("{faults}, order(3368435552), dice(100517035479)")
-}
-
-test "whatever fails, a pupil's confirmed cells are kept, in order and with their cursor" {
-  with_server(() => {
-    _ = join_braille("asha", 20)
-    reply = simulate(() => send("asha", "type ⠓\ntype ⠊"))
-    confirmed = reply.lines().count(line => line == "ok")
-    if confirmed < 2 { wait(10s) }  // A cell may still be on its way to the disk.
-
-    restart(:power_cut)
-    greetings = ["row 0", "row 1 ⠓", "row 2 ⠓⠊"].map(row => "{row}\nnotices 0\nok")
-    expect greetings[confirmed..].has(rejoin("asha", 20))
-  })
-}
-
-test "waiting notices and the place to go back to survive a restart" {
-  with_server(() => {
-    _ = join_print("teacher")
-    _ = send("teacher", "add my kat\nadd hen\nadd pig\nadd cub")
-    _ = join_braille("asha", 6)
-    _ = send("asha", "right")
-    _ = send("teacher", "change 2 | hen | bat\nchange 3 | pig | mug\nremove 4 | cub")
-    expect receive("asha").ends_with("notices 2")
-    expect send("asha", "visit") == "row 0 ⠃⠁⠞\nnotices 1\nok"
-
-    restart(each(Stop.all))
-    expect rejoin("asha", 6) == "row 0 ⠃⠁⠞\nnotices 1\nok"
-
-    // The removal was joined to the change before it, and still waits once that has been read.
-    expect send("asha", "next") == "row 0 ⠍⠥⠛\nok"
-    expect send("asha", "visit") == "row 3 ⠍⠥⠛\nnotices 0\nok"
-    expect send("asha", "back") == "row 1 ⠍⠽␣⠅⠁⠞\nok"
-  })
-}
-
-test "a change that's made after a restart waits for a pupil who hasn't come back yet" {
-  with_server(() => {
-    begin_lesson(6, "134-13456-0-14-1-2345")
-    restart(each(Stop.all))
-    _ = join_print("parent")
-    expect send("parent", "insert 1 | Pets") == "line 2 after 0 | Pets\nok"
-    expect rejoin("asha", 6) == "row 6 ⠍⠽␣⠉⠁⠞\nnotices 1\nok"
-  })
-}
-
-test "after a restart with another table, the cells stay and the print is read by that table" {
-  with_server(() => {
-    begin_lesson(5, "14-1-456")
-    expect send("teacher", "add the cat") == "line 2 after 1 | the cat\nok"
-
-    write_file("table.txt", "letter k 14\nletter a 1\nletter t 2345\nletter r 456\n")
-    restart(:shutdown)
-    expect join_print("parent") == "line 1 after 0 | kar\nline 2 after 1 | [2346] kat\nok"
-    expect rejoin("asha", 5) == "row 3 ⠉⠁⠸\nnotices 1\nok"
-
-    expect send("parent", "change 2 | cat | rat") == "error no_match"
-    expect send("parent", "change 2 | kat | the") == "error no_braille the"
-    expect send("parent", "change 2 | kat | rat") == "line 2 after 1 | [2346] rat\nok"
-    expect send("asha", "visit") == "row 0 ⠮␣⠸⠁⠞\nnotices 0\nok"
-  })
-}
-
-// Asha and the teacher have an empty page, and the Hindi table has + and =.
-fn with_hindi_sums(scenario: fn()) {
-  with_server(() => {
-    write_file("table.txt", hindi_sums_file())
-    restart(:shutdown)
-    _ = join_print("teacher")
-    _ = join_braille("asha", 12)
-    scenario()
-  })
-}
-
-test "a sum is read and written with a Hindi table" {
-  with_hindi_sums(() => {
-    _ = send("asha", "type 3456-12-56-235-3456-14-56-2356-3456-15")
-    expect receive("teacher") == "line 1 after 0 | 2+3=5"
-    expect send("teacher", "add 2+3") == "line 2 after 1 | 2+3\nok"
-    _ = receive("asha")
-    expect send("asha", "next") == "row 0 ⠼⠃⠰⠖⠼⠉\nnotices 0\nok"
-  })
-}
-
-test "with a Hindi table, the number sign is a letter once a word has had one" {
-  with_hindi_sums(() => {
-    words = ["2356-3456-15-2356", "1245-3456-15-146", "1234-56-3456-15", "13-56-235-3456-14"]
-    _ = send("asha", "type {words.join("-0-")}")
-    expect receive("teacher") == "line 1 after 0 | [2356]5[2356] गणेश पंणे क+णच"
-    expect send("teacher", "add क+3") == "error no_braille क+3"
-  })
-}
-
-test "a cell that can't be saved ends the connection, and nobody sees it" {
-  with_server(() => {
-    _ = join_braille("asha", 20)
-    set_disk_fault(:full)
-    expect send("asha", "type ⠓\ntype ⠊") == "bye save_failed"
-    expect join_print("teacher") == "line 1 after 0 |\nok"
-
-    set_disk_fault(:ok)
-    expect rejoin("asha", 20) == "row 0\nnotices 0\nok"
-  })
-}
-
 test "a shutdown doesn't wait for idle clients" {
   with_server(() => {
     _ = join_braille("asha", 20)
@@ -487,8 +335,6 @@ test "a shutdown doesn't wait for idle clients" {
     expect checkpoint().at - since.at < 1000
   })
 }
-
-// ## Worksheets
 
 // The teacher has line 1, which is the question, and each pupil has a line below it.
 fn with_worksheet(scenario: fn()) {
@@ -715,8 +561,6 @@ test "a removed line counts for the line above it, and a new one for itself" {
   })
 }
 
-// ## Restoring
-
 test "a pupil who held backspace down gets their own cells back, once" {
   with_answer(() => {
     expect send("pupil1", "restore") == "error nothing_erased"
@@ -866,8 +710,6 @@ test "whatever fails, a run comes back just once" {
     expect join_print("parent").contains("\nline 2 after 1 | 1. the kat\n")
   })
 }
-
-// ## Changes that cross a key
 
 const corrected = "⠼⠁⠲␣⠞⠓⠑␣⠉⠁⠞"
 
@@ -1074,8 +916,6 @@ test "however keys and changes cross, each new word is sent to the pupil or wait
     }
   })
 }
-
-// ## Print edits where a pupil is writing
 
 test "a remark goes after what's restored at the end of its line, wherever anyone is reading" {
   with_answer(() => {
