@@ -3,8 +3,8 @@ import random
 import server/scenarios { checkpoint, close, send_sigterm, set_disk_fault, wait, write_bytes }
 import ./cells { Cell, from_dots, to_dots, to_patterns }
 import ./scenes/clients {
-  begin_lesson, erase, full_row, join_braille, join_print, print_of, question, receive, rejoin,
-  restart, send, send_overlapping, send_together, Stop, token, with_answer, with_server,
+  erase, full_row, join_braille, join_print, print_of, question, receive, rejoin, restart, send,
+  send_overlapping, send_together, Stop, token, with_answer, with_server,
 }
 
 with scenarios
@@ -94,178 +94,6 @@ test "a teacher sets a question, and corrects the answer while the pupil reads e
     expect send("teacher", "change 2 | ca[456] | cat") == "line 2 after 1 | cat hen\nok"
     expect receive("asha") == "notices 1"
     expect send("asha", "visit") == "row 0 ⠉⠁⠞␣⠓⠑⠝\nnotices 0\nok"
-  })
-}
-
-test "a remark waits for a pupil who has paused after a space, and follows their sentence" {
-  with_server(() => {
-    begin_lesson(12, "134-13456-0-14-1-2345-0")
-    expect send("teacher", "change 1 | | Please add a verb")
-      == "line 1 after 0 | my cat Please add a verb\nok"
-    expect receive("asha") == "notices 1"
-    expect send("asha", "type 234-1-2345") == "row 10 ⠍⠽␣⠉⠁⠞␣⠎⠁⠞\nok"
-    expect receive("teacher") == "line 1 after 0 | my cat sat Please add a verb"
-    expect send("asha", "visit") == "row 0 ⠠⠏⠇⠂⠎⠑␣⠁⠙⠙␣⠁\nok"
-    expect send("asha", "back") == "row 10 ⠍⠽␣⠉⠁⠞␣⠎⠁⠞\nok"
-  })
-}
-
-test "a remark leaves alone the place after a space that a pupil goes back to" {
-  with_server(() => {
-    begin_lesson(12, "134-13456-0-14-1-2345-0")
-    _ = send("teacher", "insert 1 | Pets")
-    _ = send("asha", "visit")
-    _ = send("teacher", "change 1 | | Please add a verb")
-    expect receive("asha") == "notices 1"
-    expect send("asha", "back") == "row 7 ⠍⠽␣⠉⠁⠞␣\nok"
-  })
-}
-
-test "a word that's added at two spaces stays off a display that ends between them" {
-  with_server(() => {
-    begin_lesson(7, "134-13456-0-14-1-2345-0-0-234-1-2345")
-    _ = send("asha", "top")
-    expect send("asha", "route 7") == "row 7 ⠍⠽␣⠉⠁⠞␣\nok"
-    expect send("teacher", "change 1 | sat | also sat") == "line 1 after 0 | my cat also sat\nok"
-    expect receive("asha") == "notices 1"
-  })
-}
-
-test "a print edit among the words on a display is shown at once" {
-  with_server(() => {
-    begin_lesson(12, "134-13456-0-13-1-2345-0")
-    _ = send("teacher", "change 1 | kat | cat")
-    expect receive("asha") == "row 7 ⠍⠽␣⠉⠁⠞␣"
-    _ = send("teacher", "change 1 | cat | fat cat")
-    expect receive("asha") == "row 11 ⠍⠽␣⠋⠁⠞␣⠉⠁⠞␣"
-  })
-}
-
-test "a word that's added after an indent on a display is shown at once" {
-  with_server(() => {
-    begin_lesson(12, "0-0-134-13456-0-14-1-2345")
-    _ = send("teacher", "change 1 | my | 1. my")
-    expect receive("asha") == "row 12 ␣␣⠼⠁⠲␣⠍⠽␣⠉⠁⠞"
-  })
-}
-
-// The teacher has set a question, and Asha has begun an empty line below it.
-fn begin_answer() {
-  _ = join_print("teacher")
-  _ = join_braille("asha", 12)
-  _ = send("teacher", "add Name a pet.")
-  expect receive("asha") == "row 0 ⠠⠐⠝␣⠁␣⠏⠑⠞⠲"
-  _ = send("asha", "bottom\nenter")
-  _ = receive("teacher")
-}
-
-test "a remark on a pupil's empty line waits, and goes after what they type" {
-  with_server(() => {
-    begin_answer()
-    expect send("teacher", "change 2 | | Good") == "line 2 after 1 | Good\nok"
-    expect receive("asha") == "notices 1"
-    _ = send("asha", "type 14-1-2345")
-    expect receive("teacher") == "line 2 after 1 | cat Good"
-  })
-}
-
-test "a remark leaves alone the empty line that a pupil goes back to" {
-  with_server(() => {
-    begin_lesson(12, "134-13456")
-    _ = send("asha", "enter")
-    _ = send("teacher", "insert 1 | Pets")
-    _ = send("asha", "visit")
-    _ = send("teacher", "change 2 | | Good")
-    expect receive("asha") == "notices 1"
-    expect send("asha", "back") == "row 0\nok"
-    _ = send("asha", "type 14-1-2345")
-    expect receive("teacher") == "line 2 after 1 | cat Good"
-  })
-}
-
-test "an empty display stays empty when the word before it is removed" {
-  with_server(() => {
-    begin_lesson(6, "134-13456-0-14-1-2345-0")
-    _ = send("teacher", "change 1 | cat |")
-    expect receive("asha") == "notices 1"
-    expect send("asha", "type 234-1-2345") == "row 3 ⠎⠁⠞\nok"
-    expect receive("teacher") == "line 1 after 0 | my sat"
-  })
-}
-
-test "an empty display stays empty when the line below it is removed" {
-  with_server(() => {
-    begin_lesson(6, "134-13456-0-14-1-2345-0")
-    _ = send("teacher", "add Pets")
-    expect receive("asha") == "notices 1"
-    _ = send("teacher", "change 1 | my |")
-    expect receive("asha") == "notices 2"
-    expect send("teacher", "remove 2 | Pets") == "gone 2\nok"
-    expect receive("asha") == ""
-  })
-}
-
-test "a pupil whose empty line is removed lands at the end of the line above" {
-  with_server(() => {
-    begin_answer()
-    _ = send("teacher", "remove 2 |")
-    expect receive("asha") == "row 10 ⠠⠐⠝␣⠁␣⠏⠑⠞⠲\nnotices 1"
-  })
-}
-
-test "a change to an empty page waits, though an add would be shown" {
-  with_server(() => {
-    _ = join_print("teacher")
-    _ = join_braille("asha", 12)
-    _ = send("teacher", "change 1 | | Good")
-    expect receive("asha") == "notices 1"
-    _ = send("asha", "type 14-1-2345")
-    expect receive("teacher") == "line 1 after 0 | cat Good"
-  })
-}
-
-// Asha's display of 6 cells has "my kat", and she has read the line below it too.
-fn read_two_lines() {
-  _ = join_print("teacher")
-  _ = send("teacher", "add my kat\nadd second line")
-  expect join_braille("asha", 6) == "row 0 ⠍⠽␣⠅⠁⠞\nnotices 0\nok"
-  _ = send("asha", "next\nnext\ntop")
-}
-
-test "a removal goes on waiting when a word beside it is corrected on the display" {
-  with_server(() => {
-    read_two_lines()
-    _ = send("teacher", "remove 2 | second line")
-    expect receive("asha") == "notices 1"
-    _ = send("teacher", "change 1 | kat | cat")
-    expect receive("asha") == "row 0 ⠍⠽␣⠉⠁⠞"
-    expect send("asha", "right") == "row 1 ⠍⠽␣⠉⠁⠞\nok"
-    expect send("asha", "visit") == "row 6 ⠍⠽␣⠉⠁⠞\nnotices 0\nok"
-  })
-}
-
-test "a removal in braille waits beside an unread change on the display" {
-  with_server(() => {
-    read_two_lines()
-    _ = send("teacher", "change 1 | kat | cat")
-    expect receive("asha") == "row 0 ⠍⠽␣⠉⠁⠞"
-    _ = join_braille("ravi", 6)
-    _ = send("ravi", "next\nbackspace")
-    expect receive("asha") == "notices 1"
-    expect send("asha", "right") == "row 1 ⠍⠽␣⠉⠁⠞\nok"
-  })
-}
-
-test "a removal goes on waiting when a word is written in print where it was" {
-  with_server(() => {
-    _ = join_print("teacher")
-    _ = join_braille("asha", 12)
-    _ = send("teacher", "add Pets\nadd big cat")
-    _ = send("asha", "visit\nback")
-    _ = send("teacher", "change 2 | big |\nchange 2 | cat | my cat")
-    expect receive("asha") == "notices 1"
-    expect send("asha", "next") == "row 0 ⠍⠽␣⠉⠁⠞\nok"
-    expect send("asha", "visit") == "notices 0\nok"
   })
 }
 
@@ -687,56 +515,5 @@ test "however keys and changes cross, each new word is sent to the pupil or wait
       for _ in 0..race.rng.between(1, 2) { race.run_round() }
       race.check_nothing_missed()
     }
-  })
-}
-
-test "a remark goes after what's restored at the end of its line, wherever anyone is reading" {
-  with_answer(() => {
-    (count, remark) = each((3, "Finish this"), (11, "Good"))
-    erase(count)
-    _ = send("pupil1", "top")
-    if each(false, true) { _ = send("pupil2", "next") }
-    _ = send("teacher", "change 2 | | {remark}")
-    _ = send("pupil1", "restore")
-    expect print_of(2) == "1. the kat {remark}"
-  })
-}
-
-test "what's restored or typed after a word that print took away stays apart from the next" {
-  with_answer(() => {
-    erase(8)
-    _ = send("pupil1", "type 0-1-0-12-24-1245-0-13-1-2345-0-234-1-2345\nleft\nleft\nleft\nleft")
-    erase(4)
-    expect print_of(2) == "1. a big sat"
-
-    (before, after) = each(("", "restore"), ("top", "restore"), ("", "type 0-13-1-2345"))
-    (words, line) = each(("a big | my", "1. my kat sat"), ("big |", "1. a kat sat"))
-    if not before.is_empty() { _ = send("pupil1", before) }
-    _ = send("teacher", "change 2 | {words}")
-    _ = send("pupil1", after)
-    expect print_of(2) == line
-  })
-}
-
-const indented_cat = "␣␣⠉⠁⠞"
-
-test "a remark goes after an indent, and after what the pupil types there" {
-  with_answer(() => {
-    _ = send("pupil1", "enter\ntype 0-0")
-    _ = send("teacher", "change 4 | | Good")
-    expect receive("pupil1") == "notices 1\nyours 1"
-    expect send("pupil1", "type 14-1-2345").starts_with("row 5 {indented_cat}␣")
-    expect print_of(4) == "cat Good"
-  })
-}
-
-test "a remark goes after an indent, and after what the pupil restores there" {
-  with_answer(() => {
-    _ = send("pupil1", "enter\ntype 0-0-14-1-2345")
-    erase(3)
-    if each(false, true) { _ = send("pupil1", "top") }
-    _ = send("teacher", "change 4 | | Good")
-    expect send("pupil1", "restore").contains("row 5 {indented_cat}␣")
-    expect print_of(4) == "cat Good"
   })
 }

@@ -96,6 +96,16 @@ pub fn begin_lesson(width: Int, dots: Str) {
 pub const question = "⠠⠐⠝␣⠁␣⠏⠑⠞⠲"
 pub const full_row = "row 11 ⠼⠁⠲␣⠞⠓⠑␣⠅⠁⠞"
 
+// The teacher has set a question, and Asha has begun an empty line below it.
+pub fn begin_answer() {
+  _ = join_print("teacher")
+  _ = join_braille("asha", 12)
+  _ = send("teacher", "add Name a pet.")
+  expect receive("asha") == "row 0 {question}"
+  _ = send("asha", "bottom\nenter")
+  _ = receive("teacher")
+}
+
 // Line 1 is the question, and lines 2 and 3 are for answers. Only line 2 has an owner, who is
 // pupil1.
 pub fn with_question(scenario: fn()) {
