@@ -2,10 +2,31 @@
 // subjects, these run the real main on a simulated network, disk and clock.
 import server/scenarios { checkpoint, send_sigterm, write_bytes }
 import ./scenes/clients {
-  join_braille, join_print, receive, send, send_together, token, with_server,
+  join_braille, join_print, question, receive, send, send_together, token, with_server,
 }
 
 with scenarios
+
+test "the lesson in README.md runs as shown" {
+  with_server(() => {
+    expect join_print("teacher") == "line 1 after 0 |\nok"
+    expect send("teacher", "add Name a pet.") == "line 1 after 0 | Name a pet.\nok"
+    expect send("teacher", "add 1.") == "line 2 after 1 | 1.\nok"
+    expect send("teacher", "give 2 | asha") == "owner 2 asha\nok"
+
+    expect join_braille("asha", 12) == "row 0 {question}\nnotices 0\nok"
+    expect send("asha", "mine") == "row 3 ⠼⠁⠲\nok"
+    expect send("asha", "type 0-13-1-2345") == "row 7 ⠼⠁⠲␣⠅⠁⠞\nok"
+    expect send("asha", "top") == "row 0 {question}\nok"
+
+    expect receive("teacher") == "line 2 after 1 | 1. kat"
+    expect send("teacher", "change 2 | kat | cat") == "line 2 after 1 | 1. cat\nok"
+
+    expect receive("asha") == "notices 1\nyours 1"
+    expect send("asha", "visit") == "row 4 ⠼⠁⠲␣⠉⠁⠞\nnotices 0\nyours 0\nok"
+    expect send("asha", "back") == "row 0 {question}\nok"
+  })
+}
 
 test "a display is sent a change to its own row, and a notice of any other" {
   with_server(() => {

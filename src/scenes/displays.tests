@@ -69,6 +69,36 @@ test "a pupil whose empty line is removed lands at the end of the line above" {
   })
 }
 
+test "an add with no words puts a line below an empty page's, which can then be removed" {
+  with_server(() => {
+    _ = join_print("teacher")
+    _ = join_braille("pupil1", 12)
+    expect send("teacher", "add") == "line 2 after 1 |\nok"
+    expect receive("pupil1") == "notices 1"
+    expect send("teacher", "remove 1 |") == "gone 1\nok"
+    _ = send("pupil1", "type 14-1-2345")
+    expect receive("teacher") == "line 2 after 0 | cat"
+  })
+}
+
+test "a removed word takes its blank along, if the cursor was at its start" {
+  with_answer(() => {
+    _ = send("pupil1", "route 4")
+    _ = send("teacher", "change 2 | the |")
+    expect receive("pupil1") == "row 4 ⠼⠁⠲␣⠅⠁⠞"
+  })
+}
+
+test "a removed word leaves its blank, if the cursor was inside it" {
+  with_answer(() => {
+    _ = send("pupil1", "route 5")
+    _ = send("teacher", "change 2 | the |")
+    expect receive("pupil1") == "row 4 ⠼⠁⠲␣␣⠅⠁⠞"
+    _ = send("pupil1", "type 134-13456")
+    expect print_of(2) == "1. my kat"
+  })
+}
+
 test "what's restored or typed after a word that print took away stays apart from the next" {
   with_answer(() => {
     erase(8)

@@ -1,8 +1,8 @@
 // Words that a teacher adds at the end of a line where a pupil is writing.
 import server/scenarios
 import ./clients {
-  begin_answer, begin_lesson, erase, join_braille, join_print, print_of, receive, send, with_answer,
-  with_server,
+  begin_answer, begin_lesson, erase, full_row, join_braille, join_print, print_of, receive, rejoin,
+  send, with_answer, with_question, with_server,
 }
 
 with scenarios
@@ -78,6 +78,51 @@ test "a remark goes after what's restored at the end of its line, wherever anyon
   })
 }
 
+test "a change that quotes a word and only adds to it is a remark" {
+  with_answer(() => {
+    erase(3)
+    _ = send("pupil1", "top")
+    _ = send("teacher", "change 2 | the | the Good")
+    _ = receive("pupil1")
+    expect send("pupil1", "restore").starts_with("{full_row}\n")
+    expect print_of(2) == "1. the kat Good"
+  })
+}
+
+test "a change that also corrects a word isn't a remark, and can go ahead of a run" {
+  with_answer(() => {
+    erase(3)
+    _ = send("pupil1", "top")
+    _ = send("teacher", "change 2 | the | The Good")
+    _ = send("pupil1", "restore")
+    expect print_of(2) == "1. The Good kat"
+  })
+}
+
+test "a remark goes after the runs of two pupils" {
+  with_question(() => {
+    _ = send("pupil1", "bottom\ntype 0-134-13456-0-14-1-2345")
+    erase(4)
+    _ = send("pupil1", "top")
+    _ = send("pupil2", "bottom\nbackspace\nbackspace\nbackspace\ntop")
+    _ = send("teacher", "change 3 | | Good")
+    _ = send("pupil1", "restore")
+    expect print_of(3) == "2. cat Good"
+    _ = send("pupil2", "restore")
+    expect print_of(3) == "2. my cat Good"
+  })
+}
+
+test "a remark that has been visited stays on the display when the pupil signs in with fewer cells" {
+  with_answer(() => {
+    _ = send("teacher", "change 3 | | Good")
+    expect receive("pupil1") == "notices 1"
+    expect send("pupil1", "visit") == "row 4 ⠼⠃⠲␣⠠⠛⠙\nnotices 0\nok"
+    expect rejoin("pupil1", 5) == "row 0 ⠠⠛⠙\nnotices 0\nok"
+    expect send("pupil1", "back") == "row 3 ⠅⠁⠞\nok"
+  })
+}
+
 // ## After an indent
 
 const indented_cat = "␣␣⠉⠁⠞"
@@ -100,5 +145,14 @@ test "a remark goes after an indent, and after what the pupil restores there" {
     _ = send("teacher", "change 4 | | Good")
     expect send("pupil1", "restore").contains("row 5 {indented_cat}␣")
     expect print_of(4) == "cat Good"
+  })
+}
+
+test "a remark goes after an indent and one more blank, though nobody is on that line" {
+  with_question(() => {
+    _ = send("pupil1", "mine\nenter\ntype 0-0\ntop")
+    _ = send("teacher", "change 4 | | Good")
+    _ = receive("pupil1")
+    expect send("pupil1", "visit") == "row 3 ␣␣␣⠠⠛⠙\nnotices 0\nyours 0\nok"
   })
 }

@@ -1,8 +1,8 @@
 // Getting back what `backspace` erased.
 import server/scenarios { wait }
 import ./clients {
-  erase, full_row, join_print, print_of, receive, rejoin, restart, send, send_together, Stop,
-  with_answer,
+  erase, full_row, join_braille, join_print, print_of, receive, rejoin, restart, send,
+  send_together, Stop, with_answer, with_server,
 }
 
 with scenarios
@@ -81,6 +81,41 @@ test "a run doesn't outlive a page that's cleared" {
     expect send("teacher", "add Do you like it?") == "line 2 after 0 | Do you like it?\nok"
     expect send("pupil1", "restore").ends_with("error nothing_erased")
     expect print_of(2) == "Do you like it?"
+  })
+}
+
+test "every run on the page's only line is forgotten when that's removed" {
+  with_server(() => {
+    _ = join_print("teacher")
+    for name in ["pupil1", "pupil2"] { _ = join_braille(name, 12) }
+    _ = send("pupil1", "type 14-1-2345-0-125-1-2345\nbackspace")
+    _ = send("pupil2", "right\nbackspace")
+    expect send("teacher", "remove 1 | at ha").ends_with("line 1 after 0 |\nok")
+    for name in ["pupil1", "pupil2"] {
+      _ = receive(name)
+      expect send(name, "restore") == "error nothing_erased"
+    }
+  })
+}
+
+test "a run outlives all of the other lines" {
+  with_answer(() => {
+    erase(4)
+    _ = send("teacher", "remove 1 | Name a pet.\nremove 3 | 2.")
+    _ = send("pupil1", "restore")
+    expect receive("teacher") == "line 2 after 0 | 1. the kat"
+  })
+}
+
+test "a run touches the word of an add that has filled the page since" {
+  with_server(() => {
+    _ = join_print("teacher")
+    _ = join_braille("pupil1", 12)
+    _ = send("pupil1", "type 14-1-2345")
+    erase(3)
+    _ = send("teacher", "add Good")
+    _ = send("pupil1", "restore")
+    expect print_of(1) == "catGd"
   })
 }
 
