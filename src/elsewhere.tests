@@ -4,7 +4,7 @@ import random
 import ./braille_table { BrailleTable, Rule }
 import ./cells { blank, Cell }
 import ./classroom { Classroom }
-import ./helpers { english }
+import ./helpers { english, line_around, waiting }
 import ./lines { Line, lines_of }
 import ./page { Mark, Page, Splice }
 import ./place { Place }
@@ -129,7 +129,7 @@ fn check_display(before: Classroom, take after: Classroom, name: Str, rewrite: R
     // The typing runs into no later word, and doesn't end the wait for a change to an earlier one.
     expect words[typed].last() == probe
     if earlier.is_empty() { expect typed == 0 }
-    if has_earlier_change { expect after.reader(name).notice_count(after.page) > 0 }
+    if has_earlier_change { expect waiting(after, name) > 0 }
   }
 
   // Nothing comes between the pupil's last word and what they type, unless the display has moved on
@@ -204,7 +204,7 @@ fn Lesson.edit_in_print(edit self, braille: BrailleTable) {
   for name in pupils {
     expect has_only_real_notices(after, name)
     if written != quoted and rewrite.is_elsewhere(before.page, before.reader(name).place) {
-      expect after.reader(name).notice_count(after.page) > 0
+      expect waiting(after, name) > 0
     }
 
     check_display(before, after, name, rewrite)
@@ -228,7 +228,7 @@ fn check_line_edits(room: Classroom, braille: BrailleTable, line: Line) {
       was = room.reader(name).place
       if line.start <= was.start <= line.end() { continue }
       expect after.reader(name).place.cells(after.page) == was.cells(room.page)
-      expect after.reader(name).notice_count(after.page) > 0
+      expect waiting(after, name) > 0
 
       // A removal has to go on waiting. An added line break is read with any change that it
       // touches.
@@ -247,7 +247,7 @@ fn check_empty_display(room: Classroom, braille: BrailleTable, name: Str) {
   if was.start < was.end { return }
 
   lines = lines_of(room.page)
-  own = line_at(room.page, was.cursor)
+  own = line_around(lines, was.cursor)
   var line_edits = lines
     .filter(line => line.id != own.id)
     .map(line => PrintEdit.remove(line.id, line.print(braille)))
@@ -260,15 +260,11 @@ fn check_empty_display(room: Classroom, braille: BrailleTable, name: Str) {
     var after = copy room
     print_edits.apply(edit after, braille, line_edit)
     row = after.reader(name).place
-    line = line_at(after.page, row.cursor)
+    line = line_around(lines_of(after.page), row.cursor)
     expect row.start == row.end
     expect line.id == own.id and row.cursor - line.start == was.cursor - own.start
-    expect after.reader(name).notice_count(after.page) > 0
+    expect waiting(after, name) > 0
   }
-}
-
-fn line_at(page: Page, position: Size) -> Line {
-  lines_of(page).last_where(line => line.start <= position) else panic("no line")
 }
 
 // In these two, a change to another line is waiting, and writing on the pupil's own doesn't end
@@ -276,17 +272,17 @@ fn line_at(page: Page, position: Size) -> Line {
 fn check_typing_on(take room: Classroom, name: Str) {
   for cell in [probe, blank, probe] {
     room.strike(name, :cells([cell]))
-    expect room.reader(name).notice_count(room.page) > 0
+    expect waiting(room, name) > 0
   }
 }
 
 fn check_lengthening(take room: Classroom, braille: BrailleTable, name: Str) {
-  line = line_at(room.page, room.reader(name).place.cursor)
+  line = line_around(lines_of(room.page), room.reader(name).place.cursor)
   print_edits.apply(edit room, braille, :change(line.id, [], [to_print(braille, [probe])]))
 
   // On a display that has room for all of the line.
   room.join(name, 255)
-  expect room.reader(name).notice_count(room.page) > 0
+  expect waiting(room, name) > 0
 }
 
 // Tries each kind of stroke by one pupil, which has to wait for the others if it's off their row.
@@ -302,7 +298,7 @@ fn check_strokes(room: Classroom, typist: Str) {
         continue
       }
 
-      expect after.reader(name).notice_count(after.page) > 0
+      expect waiting(after, name) > 0
     }
   }
 }
@@ -310,7 +306,7 @@ fn check_strokes(room: Classroom, typist: Str) {
 // Tries correcting each word that's wholly on a pupil's display, which mustn't end their wait.
 fn check_corrections(room: Classroom, braille: BrailleTable, line: Line, name: Str) {
   row = room.reader(name).place
-  if room.reader(name).notice_count(room.page) == 0 { return }
+  if waiting(room, name) == 0 { return }
 
   for word in line.words() {
     if word.start < row.start or word.end() > row.end { continue }
@@ -327,7 +323,7 @@ fn check_corrections(room: Classroom, braille: BrailleTable, line: Line, name: S
       continue
     }
 
-    expect after.reader(name).notice_count(after.page) > 0
+    expect waiting(after, name) > 0
   }
 }
 
@@ -510,7 +506,7 @@ test "a remark on a line of blanks goes after them all, and after whatever is ty
     if line.cells.is_empty() or not line.words().is_empty() { return }
 
     remarked = rewritten(room, braille, Rewrite { line, words: remark })
-    expect line_at(remarked.page, line.start).cells.starts_with(line.cells)
+    expect line_around(lines_of(remarked.page), line.start).cells.starts_with(line.cells)
     for name in pupils {
       was = room.reader(name).place
       if line.start <= was.cursor <= line.end() { expect remarked.reader(name).place == was }

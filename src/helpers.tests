@@ -1,9 +1,11 @@
 // Tables, pages and classrooms for tests.
 import ./braille_table { BrailleTable }
-import ./cells { blank, Cell }
+import ./cells { blank, Cell, from_patterns, to_patterns }
 import ./classroom { Classroom }
+import ./lines { Line }
 import ./page { Page, Splice, to_marks }
 import ./place { Width }
+import ./print_edits { PrintEdit }
 import ./table_file
 
 pub const english_file: Str = embed "../tables/english.txt"
@@ -14,13 +16,30 @@ pub fn hindi_sums_file() -> Text { "{hindi_file}symbol + 56-235\nsymbol = 56-235
 pub fn english() -> BrailleTable { table_file.parse(english_file) }
 pub fn hindi() -> BrailleTable { table_file.parse(hindi_file) }
 
-// Where a test doesn't translate, a letter stands for the cell that has its ASCII code.
+// A space stands for a blank, and a braille pattern for its cell. Where a test doesn't translate, a
+// letter stands for the cell that has its ASCII code, which is never one of six dots.
 pub fn cells_of(text: Str) -> List<Cell> {
-  text.bytes.map(byte => if byte == ' ' { blank } else { byte })
+  text.char_list().flat_map(char => {
+    if char == ' ' { return [blank] }
+    from_patterns("{char}") else [u8(Int(char))]
+  })
 }
 
 pub fn text_of(cells: [Cell]) -> Text {
-  cells.map(cell => if cell == blank { u8(' ') } else { cell }).utf8_lossy()
+  var text = ""
+  for cell in cells {
+    text.add(
+      if cell == blank {
+        " "
+      } else if cell.is_letter() {
+        "{Char(cell)}"
+      } else {
+        to_patterns([cell])
+      }
+    )
+  }
+
+  text
 }
 
 pub fn page_of(text: Str) -> Page {
@@ -34,11 +53,17 @@ pub fn page_of(text: Str) -> Page {
   page
 }
 
+// The page's only reader has typed all of it, and is at the bottom.
+pub fn typed_by(name: Str, text: Str, width: Width) -> Classroom {
+  var room = Classroom.new()
+  room.join(name, width)
+  type_text(edit room, name, text)
+  room
+}
+
 // Ann is at the top of the page, and Bo, who typed it, is at the bottom.
 pub fn classroom_of(text: Str, width: Width) -> Classroom {
-  var room = Classroom.new()
-  room.join("bo", width)
-  type_text(edit room, "bo", text)
+  var room = typed_by("bo", text, width)
   room.join("ann", width)
   room
 }
@@ -50,10 +75,21 @@ pub fn type_text(edit room: Classroom, name: Str, text: Str) {
   }
 }
 
+pub fn in_print(edit room: Classroom, print_edit: PrintEdit) {
+  print_edits.apply(edit room, english(), print_edit)
+}
+
 // What's on a reader's display, with a bar at the cursor.
 pub fn display(room: Classroom, name: Str) -> Text {
   place = room.reader(name).place
-  var text = text_of(place.cells(room.page))
-  text.insert(place.cursor - place.start, "|")
-  text
+  cells = place.cells(room.page)
+  column = place.cursor - place.start
+  "{text_of(cells[..column])}|{text_of(cells[column..])}"
+}
+
+// How many notices a reader is told of.
+pub fn waiting(room: Classroom, name: Str) -> Size { room.reader(name).notice_count(room.page) }
+
+pub fn line_around(lines: [Line], position: Size) -> Line {
+  lines.last_where(line => line.start <= position) else panic("no line")
 }

@@ -1,9 +1,6 @@
 import ./classroom { Classroom }
-import ./helpers { classroom_of, display, english, type_text }
-import ./print_edits { PrintEdit }
+import ./helpers { classroom_of, display, in_print, type_text, waiting }
 import ./reader { Move }
-
-fn waiting(room: Classroom, name: Str) -> Size { room.reader(name).notice_count(room.page) }
 
 // Visits all of Ann's notices, and returns the rows that she's shown.
 fn visit_all(edit room: Classroom) -> List<Text> {
@@ -145,10 +142,6 @@ test "past the limit, a change joins the nearest notice" {
 // ## Notices on a pupil's own lines
 
 fn give_ann(edit room: Classroom, lines: [Int]) { room.give(lines, "ann", ["ann"]) }
-
-fn in_print(edit room: Classroom, print_edit: PrintEdit) {
-  print_edits.apply(edit room, english(), print_edit)
-}
 
 // Where each of Ann's notices begins and ends, oldest first.
 fn stretches(room: Classroom) -> List<(Int, Int)> {

@@ -4,7 +4,7 @@ import random
 import ./braille_table { BrailleTable }
 import ./cells { blank, Cell }
 import ./classroom { Classroom }
-import ./helpers { english, type_text }
+import ./helpers { english, line_around, type_text }
 import ./lines { Line, lines_of }
 import ./print_edits { PrintEdit }
 import ./reader { Move }
@@ -26,10 +26,6 @@ type Worksheet {
 fn Worksheet.new_cell(edit self) -> Cell {
   @last_cell += 1
   @last_cell
-}
-
-fn line_around(lines: [Line], position: Size) -> Line {
-  lines.last_where(line => line.start <= position) else panic("no line")
 }
 
 fn Worksheet.is_theirs(self, name: Str, line: Line) -> Bool { @owners.get(line.id) == name }

@@ -1,25 +1,19 @@
-import ./cells { from_patterns, to_patterns }
-import ./helpers { english }
+import ./helpers { display, english, in_print, text_of, type_text, typed_by, waiting }
 import ./reader
 
 fn words(text: Str) -> List<Text> { text.words().map(word => "{word}") }
 
-// Ann has typed these lines, and is at the top.
-fn typed(patterns: Str, width: Int) -> Classroom {
-  var room = Classroom.new()
-  room.join("ann", width)
-  for index, line in patterns.replace(" ", "\u{2800}").lines() {
-    if index > 0 { room.strike("ann", :enter) }
-    room.strike("ann", :cells(from_patterns(line) else panic("not cells")))
-  }
-
+// Nobody else has a row for an edit to make way for.
+fn ann_alone_at_top(text: Str, width: Int) -> Classroom {
+  var room = typed_by("ann", text, width)
   room.move("ann", :top)
   room
 }
 
-fn row(room: Classroom) -> Text {
-  to_patterns(room.reader("ann").place.cells(room.page)).replace("\u{2800}", " ")
-}
+// What's on Ann's display, wherever her cursor is.
+fn row(room: Classroom) -> Text { display(room, "ann").replace("|", "") }
+
+fn first_line(room: Classroom) -> Text { lines_of(room.page)[0].print(english()).join(" ") }
 
 test "only the changed words lose the cells that a pupil typed" {
   // "the" is spelled out, there are two blanks after it, and "cat" has a stray cell.
@@ -30,113 +24,113 @@ test "only the changed words lose the cells that a pupil typed" {
     ("so the big ca[456]t sat up", "⠎ ⠞⠓⠑ ⠃⠊⠛  ⠉⠁⠸⠞ ⠎⠁⠞ ⠥⠏"),
     ("the sat", "⠞⠓⠑  ⠎⠁⠞"),
   )
-  var room = typed("⠞⠓⠑  ⠉⠁⠸⠞ ⠎⠁⠞", 40)
-  apply(edit room, english(), :change(1, words("the ca[456]t sat"), words(new_words)))
-  expect to_patterns(lines_of(room.page)[0].cells).replace("\u{2800}", " ") == cells
+  var room = ann_alone_at_top("⠞⠓⠑  ⠉⠁⠸⠞ ⠎⠁⠞", 40)
+  in_print(edit room, :change(1, words("the ca[456]t sat"), words(new_words)))
+  expect text_of(lines_of(room.page)[0].cells) == cells
 }
 
 test "editing the words on both sides of a row leaves it alone" {
-  var room = typed("⠁⠁⠁⠁ ⠉⠁⠞ ⠎⠁⠞", 6)
+  var room = ann_alone_at_top("⠁⠁⠁⠁ ⠉⠁⠞ ⠎⠁⠞", 6)
   room.move("ann", :next)
   new_words = each("cat", "a cat a", "aaaa a cat a sat", "a a a a a cat")
-  apply(edit room, english(), :change(1, words("aaaa cat sat"), words(new_words)))
+  in_print(edit room, :change(1, words("aaaa cat sat"), words(new_words)))
   expect row(room) == "⠉⠁⠞"
-  expect room.reader("ann").notice_count(room.page) > 0
+  expect waiting(room, "ann") > 0
 }
 
 test "a reader whose line is removed lands on the one above, or else on the new first line" {
-  var room = typed("⠁\n⠃\n⠉", 6)
+  var room = ann_alone_at_top("⠁\n⠃\n⠉", 6)
   room.move("ann", :next)
-  apply(edit room, english(), :remove(2, words("but")))
+  in_print(edit room, :remove(2, words("but")))
   expect row(room) == "⠁"
-  apply(edit room, english(), :remove(1, words("a")))
+  in_print(edit room, :remove(1, words("a")))
   expect row(room) == "⠉"
-  apply(edit room, english(), :remove(3, words("can")))
+  in_print(edit room, :remove(3, words("can")))
   expect row(room) == ""
 }
 
 test "the removal of the first line can be visited" {
-  var room = typed("⠁\n⠃\n⠉", 6)
+  var room = ann_alone_at_top("⠁\n⠃\n⠉", 6)
   room.move("ann", :bottom)
-  apply(edit room, english(), :remove(1, words("a")))
+  in_print(edit room, :remove(1, words("a")))
   room.move("ann", :visit)
   expect row(room) == "⠃" and room.reader("ann").notices.waiting.is_empty()
 }
 
 test "removals that end up at the top of the page are one notice" {
-  var room = typed("⠁\n⠃\n⠉", 6)
+  var room = ann_alone_at_top("⠁\n⠃\n⠉", 6)
   room.move("ann", :next)
-  apply(edit room, english(), :remove(1, words("a")))
+  in_print(edit room, :remove(1, words("a")))
   room.move("ann", :bottom)
-  apply(edit room, english(), :remove(2, words("but")))
+  in_print(edit room, :remove(2, words("but")))
   room.move("ann", :visit)
   expect row(room) == "⠉" and room.reader("ann").notices.waiting.is_empty()
 }
 
 test "removals that meet beside a change on the display are one notice" {
-  var room = typed("⠁\n⠃\n⠉", 6)
-  apply(edit room, english(), :remove(3, words("can")))
-  apply(edit room, english(), :change(1, words("a"), words("the")))
-  apply(edit room, english(), :remove(2, words("but")))
-  expect row(room) == "⠮" and room.reader("ann").notice_count(room.page) == 1
+  var room = ann_alone_at_top("⠁\n⠃\n⠉", 6)
+  in_print(edit room, :remove(3, words("can")))
+  in_print(edit room, :change(1, words("a"), words("the")))
+  in_print(edit room, :remove(2, words("but")))
+  expect row(room) == "⠮" and waiting(room, "ann") == 1
 }
 
 test "a removal that the reader has passed is joined by the next one at that spot" {
-  var room = typed("⠁\n⠃", 4)
-  apply(edit room, english(), :remove(1, words("a")))
-  apply(edit room, english(), :change(2, words("but"), words("big")))
-  apply(edit room, english(), :change(2, [], words("cat")))
+  var room = ann_alone_at_top("⠁\n⠃", 4)
+  in_print(edit room, :remove(1, words("a")))
+  in_print(edit room, :change(2, words("but"), words("big")))
+  in_print(edit room, :change(2, [], words("cat")))
   room.strike("ann", :enter)
-  expect row(room) == "⠃⠊⠛" and room.reader("ann").notice_count(room.page) == 2
-  apply(edit room, english(), :remove(2, []))
-  expect room.reader("ann").notice_count(room.page) == 2
+  expect row(room) == "⠃⠊⠛" and waiting(room, "ann") == 2
+  in_print(edit room, :remove(2, []))
+  expect waiting(room, "ann") == 2
 }
 
 test "a change that's pushed off the display before it's read gets a notice" {
-  var room = typed("⠁ ⠃", 5)
-  apply(edit room, english(), :change(1, words("but"), words("cat")))
-  expect room.reader("ann").notice_count(room.page) == 0
-  apply(edit room, english(), :change(1, words("a"), words("big")))
-  expect row(room) == "⠃⠊⠛" and room.reader("ann").notice_count(room.page) == 1
+  var room = ann_alone_at_top("⠁ ⠃", 5)
+  in_print(edit room, :change(1, words("but"), words("cat")))
+  expect waiting(room, "ann") == 0
+  in_print(edit room, :change(1, words("a"), words("big")))
+  expect row(room) == "⠃⠊⠛" and waiting(room, "ann") == 1
   room.move("ann", :visit)
   expect row(room) == "⠉⠁⠞"
 }
 
 test "the removal of the next line waits while the reader stays on their row" {
-  var room = typed("⠁\n⠃", 5)
-  apply(edit room, english(), :remove(2, words("but")))
+  var room = ann_alone_at_top("⠁\n⠃", 5)
+  in_print(edit room, :remove(2, words("but")))
   room.move("ann", :right)
-  expect room.reader("ann").notice_count(room.page) == 1
+  expect waiting(room, "ann") == 1
 }
 
 test "a removal elsewhere waits even if it touches a change that's on the display" {
-  var room = typed("⠉⠁⠞ ⠎⠁⠞", 5)
+  var room = ann_alone_at_top("⠉⠁⠞ ⠎⠁⠞", 5)
   room.move("ann", :next)
-  apply(edit room, english(), :change(1, words("sat"), words("ran")))
-  apply(edit room, english(), :change(1, words("cat"), []))
-  expect row(room) == "⠗⠁⠝" and room.reader("ann").notice_count(room.page) == 1
+  in_print(edit room, :change(1, words("sat"), words("ran")))
+  in_print(edit room, :change(1, words("cat"), []))
+  expect row(room) == "⠗⠁⠝" and waiting(room, "ann") == 1
   room.move("ann", :right)
-  expect room.reader("ann").notice_count(room.page) == 1
+  expect waiting(room, "ann") == 1
   room.move("ann", :visit)
   expect room.reader("ann").notices.waiting.is_empty()
 }
 
 test "a pupil who backspaces over a correction isn't told of their own removal" {
-  var room = typed("⠍⠽ ⠃", 12)
+  var room = ann_alone_at_top("⠍⠽ ⠃", 12)
   room.move("ann", :bottom)
-  apply(edit room, english(), :change(1, words("but"), words("a")))
+  in_print(edit room, :change(1, words("but"), words("a")))
   room.strike("ann", :backspace)
-  expect row(room) == "⠍⠽ " and room.reader("ann").notice_count(room.page) == 0
+  expect row(room) == "⠍⠽ " and waiting(room, "ann") == 0
 }
 
 test "emptying a page that's already empty gives no notice" {
-  var room = typed("", 12)
-  apply(edit room, english(), :remove(1, []))
-  expect room.reader("ann").notice_count(room.page) == 0
+  var room = ann_alone_at_top("", 12)
+  in_print(edit room, :remove(1, []))
+  expect waiting(room, "ann") == 0
 }
 
 test "an edit that can't be placed or translated is refused" {
-  var room = typed("⠁ ⠉⠁⠞ ⠁", 40)
+  var room = ann_alone_at_top("⠁ ⠉⠁⠞ ⠁", 40)
   braille = english()
   expect apply(edit room, braille, :insert(2, [])) fails :no_line
   expect apply(edit room, braille, :change(1, words("ca"), [])) fails :no_match
@@ -149,9 +143,9 @@ test "an edit that can't be placed or translated is refused" {
 }
 
 test "a full page takes an edit that shortens one word by more than it lengthens a later one" {
-  var room = typed("⠑⠇⠑⠏⠓⠁⠝⠞ ⠁\n" + "⠭".repeat(19_988), 12)
+  var room = ann_alone_at_top("⠑⠇⠑⠏⠓⠁⠝⠞ ⠁\n" + "⠭".repeat(19_988), 12)
   expect room.strike("ann", :cells([1])) fails :page_full
-  apply(edit room, english(), :change(1, words("elephant a"), words("ox an")))
+  in_print(edit room, :change(1, words("elephant a"), words("ox an")))
   expect row(room) == "⠕⠭ ⠁⠝"
 }
 
@@ -159,80 +153,59 @@ test "one edit can fill the page to its last cell, and another can replace all o
   var room = Classroom.new()
   first = List.filled(250, "x".repeat(79))
   second = List.filled(250, "y".repeat(79))
-  apply(edit room, english(), :add(first))
-  apply(edit room, english(), :change(1, first, second))
+  in_print(edit room, :add(first))
+  in_print(edit room, :change(1, first, second))
   expect room.page.marks.size == 20_000 and first_line(room) == second.join(" ")
 }
 
 // ## Blanks at the edges of a display
 
-fn type_as(edit room: Classroom, name: Str, width: Int, patterns: Str) {
-  room.join(name, width)
-  room.strike(
-    name,
-    :cells(from_patterns(patterns.replace(" ", "\u{2800}")) else panic("not cells")),
-  )
-}
-
-// What's on a pupil's display, with a bar at the cursor.
-fn display(room: Classroom, name: Str) -> Text {
-  place = room.reader(name).place
-  sides = [room.page.cells(place.start, place.cursor), room.page.cells(place.cursor, place.end)]
-  sides.map(side => to_patterns(side)).join("|").replace("\u{2800}", " ")
-}
-
-fn first_line(room: Classroom) -> Text { lines_of(room.page)[0].print(english()).join(" ") }
-
 test "a remark follows the sentence of a pupil whose space has left their display empty" {
-  var room = Classroom.new()
-  type_as(edit room, "ann", 6, "⠍⠽ ⠉⠁⠞ ")
-  apply(edit room, english(), :change(1, [], words("go on")))
-  expect display(room, "ann") == "|" and room.reader("ann").notice_count(room.page) == 1
-  type_as(edit room, "ann", 6, "⠎⠁⠞")
+  var room = typed_by("ann", "⠍⠽ ⠉⠁⠞ ", 6)
+  in_print(edit room, :change(1, [], words("go on")))
+  expect display(room, "ann") == "|" and waiting(room, "ann") == 1
+  type_text(edit room, "ann", "⠎⠁⠞")
   expect first_line(room) == "my cat sat go on"
 }
 
 test "when a word on a display is turned into two, both go ahead of the cursor" {
-  var room = Classroom.new()
-  type_as(edit room, "ann", 12, "⠍⠽ ⠅⠁⠞ ")
-  apply(edit room, english(), :change(1, words("kat"), words("fat cat")))
+  var room = typed_by("ann", "⠍⠽ ⠅⠁⠞ ", 12)
+  in_print(edit room, :change(1, words("kat"), words("fat cat")))
   expect display(room, "ann") == "⠍⠽ ⠋⠁⠞ ⠉⠁⠞ |"
 }
 
 test "a pupil carries on after both of the words that their last word was split into" {
-  var room = Classroom.new()
-  type_as(edit room, "ann", 12, "⠍⠽⠉⠁⠞")
-  apply(edit room, english(), :change(1, words("mycat"), words("my cat")))
+  var room = typed_by("ann", "⠍⠽⠉⠁⠞", 12)
+  in_print(edit room, :change(1, words("mycat"), words("my cat")))
   expect display(room, "ann") == "⠍⠽ ⠉⠁⠞|"
-  type_as(edit room, "ann", 12, " ⠎⠁⠞")
+  type_text(edit room, "ann", " ⠎⠁⠞")
   expect first_line(room) == "my cat sat"
 }
 
 test "an added word stays off two displays that share the blanks where it goes" {
-  var room = Classroom.new()
-  type_as(edit room, "bo", 5, "  ⠎⠁⠞")
-  type_as(edit room, "ann", 4, "⠉⠁⠞")
+  var room = typed_by("bo", "  ⠎⠁⠞", 5)
+  room.join("ann", 4)
+  type_text(edit room, "ann", "⠉⠁⠞")
   room.move("ann", :right)
-  apply(edit room, english(), :change(1, words("sat"), words("also sat")))
+  in_print(edit room, :change(1, words("sat"), words("also sat")))
   expect display(room, "ann") == "⠉⠁⠞ |" and display(room, "bo") == "  ⠎⠁⠞|"
 }
 
 test "a display that begins with a blank keeps it when the word before is removed" {
-  var room = Classroom.new()
-  type_as(edit room, "ann", 12, " ⠎⠁⠞")
-  type_as(edit room, "bo", 12, "⠉⠁⠞")
-  apply(edit room, english(), :change(1, words("cat"), []))
+  var room = typed_by("ann", " ⠎⠁⠞", 12)
+  room.join("bo", 12)
+  type_text(edit room, "bo", "⠉⠁⠞")
+  in_print(edit room, :change(1, words("cat"), []))
   expect display(room, "ann") == " ⠎⠁⠞|"
 }
 
 test "a pupil's cells don't run into a word that replaced the one just beyond their display" {
-  var room = Classroom.new()
-  type_as(edit room, "ann", 12, "⠉⠁⠞ ")
+  var room = typed_by("ann", "⠉⠁⠞ ", 12)
   room.join("bo", 12)
   room.move("bo", :bottom)
-  type_as(edit room, "bo", 12, "⠥⠃")
-  apply(edit room, english(), :change(1, words("ub"), words("up")))
-  type_as(edit room, "ann", 12, "⠎⠁⠞")
+  type_text(edit room, "bo", "⠥⠃")
+  in_print(edit room, :change(1, words("ub"), words("up")))
+  type_text(edit room, "ann", "⠎⠁⠞")
   expect first_line(room) == "cat sat up"
 }
 
@@ -240,8 +213,7 @@ test "a pupil's cells don't run into a word that replaced the one just beyond th
 
 // Ann has backspaced over the "s" of "cats", so her empty display stands right after "cat".
 fn after_a_split_word() -> Classroom {
-  var room = Classroom.new()
-  type_as(edit room, "ann", 3, "⠉⠁⠞⠎")
+  var room = typed_by("ann", "⠉⠁⠞⠎", 3)
   room.strike("ann", :backspace)
   expect display(room, "ann") == "|"
   room
@@ -249,44 +221,42 @@ fn after_a_split_word() -> Classroom {
 
 test "typing on an empty display doesn't run into a word that replaced the one just before it" {
   var room = after_a_split_word()
-  apply(edit room, english(), :change(1, words("cat"), words("dog")))
+  in_print(edit room, :change(1, words("cat"), words("dog")))
   expect display(room, "ann") == "|"
-  type_as(edit room, "ann", 3, "⠎⠁⠞")
+  type_text(edit room, "ann", "⠎⠁⠞")
   expect first_line(room) == "dog sat"
 }
 
 test "an empty display stays apart from the next word when those around it are removed" {
   var room = after_a_split_word()
-  apply(edit room, english(), :change(1, [], words("go on")))
-  apply(edit room, english(), :change(1, words("cat go"), []))
+  in_print(edit room, :change(1, [], words("go on")))
+  in_print(edit room, :change(1, words("cat go"), []))
   expect display(room, "ann") == "|"
-  type_as(edit room, "ann", 3, "⠎⠁⠞")
+  type_text(edit room, "ann", "⠎⠁⠞")
   expect first_line(room) == "sat on"
 }
 
 test "a remark on a line of blanks goes after what's typed on an empty display there" {
-  var room = Classroom.new()
-  type_as(edit room, "ann", 3, "    ")
-  apply(edit room, english(), :change(1, [], words("Good")))
+  var room = typed_by("ann", "    ", 3)
+  in_print(edit room, :change(1, [], words("Good")))
   expect display(room, "ann") == "|"
-  type_as(edit room, "ann", 3, "⠉⠁⠞")
+  type_text(edit room, "ann", "⠉⠁⠞")
   expect first_line(room) == "cat Good"
 }
 
 test "a removal at an empty display waits while the pupil types ahead of a remark" {
-  var room = Classroom.new()
-  type_as(edit room, "ann", 6, "⠍⠽ ⠉⠁⠞ ")
+  var room = typed_by("ann", "⠍⠽ ⠉⠁⠞ ", 6)
   edits = [PrintEdit.change(1, [], words("Good")), :change(1, words("cat"), [])]
-  for index in each([0, 1], [1, 0]) { apply(edit room, english(), edits[index]) }
-  type_as(edit room, "ann", 6, "⠎")
-  expect display(room, "ann") == "⠎| ⠠⠛⠙" and room.reader("ann").notice_count(room.page) == 1
+  for index in each([0, 1], [1, 0]) { in_print(edit room, edits[index]) }
+  type_text(edit room, "ann", "⠎")
+  expect display(room, "ann") == "⠎| ⠠⠛⠙" and waiting(room, "ann") == 1
 }
 
 test "another pupil's typing is shown on an empty display that has a remark waiting" {
   var room = Classroom.new()
   for name in ["ann", "bo"] { room.join(name, 12) }
-  apply(edit room, english(), :change(1, [], words("Good")))
-  type_as(edit room, "bo", 12, "⠉⠁⠞")
+  in_print(edit room, :change(1, [], words("Good")))
+  type_text(edit room, "bo", "⠉⠁⠞")
   expect display(room, "ann") == "|⠉⠁⠞ ⠠⠛⠙"
 }
 
@@ -294,17 +264,17 @@ test "another pupil's typing is shown on an empty display that has a remark wait
 
 // Ann has typed "my cat" and is still there. The line below hers has "hen".
 fn above_a_line(width: Int) -> Classroom {
-  var room = typed("⠍⠽ ⠉⠁⠞\n⠓⠢", width)
+  var room = ann_alone_at_top("⠍⠽ ⠉⠁⠞\n⠓⠢", width)
   room.move("ann", :route(6))
   room
 }
 
 test "a line that's removed or added below a pupil waits while they carry on typing" {
   var room = above_a_line(12)
-  apply(edit room, english(), each(PrintEdit.remove(2, words("hen")), PrintEdit.insert(2, [])))
+  in_print(edit room, each(PrintEdit.remove(2, words("hen")), PrintEdit.insert(2, [])))
   for pattern in ["⠎", " ", "⠎"] {
-    type_as(edit room, "ann", 12, pattern)
-    expect room.reader("ann").notice_count(room.page) == 1
+    type_text(edit room, "ann", pattern)
+    expect waiting(room, "ann") == 1
   }
 
   room.move("ann", :visit)
@@ -313,15 +283,15 @@ test "a line that's removed or added below a pupil waits while they carry on typ
 
 test "a removed line waits when the line above it is corrected and lengthened in print" {
   var room = above_a_line(12)
-  apply(edit room, english(), :remove(2, words("hen")))
-  apply(edit room, english(), :change(1, words("my cat"), words("a cat sat")))
-  expect display(room, "ann") == "⠁ ⠉⠁⠞| ⠎⠁⠞" and room.reader("ann").notice_count(room.page) == 1
+  in_print(edit room, :remove(2, words("hen")))
+  in_print(edit room, :change(1, words("my cat"), words("a cat sat")))
+  expect display(room, "ann") == "⠁ ⠉⠁⠞| ⠎⠁⠞" and waiting(room, "ann") == 1
 }
 
 test "a visit leads to a remark, and not to what the pupil has typed ahead of it since" {
   var room = above_a_line(6)
-  apply(edit room, english(), :change(1, [], words("well done")))
-  type_as(edit room, "ann", 6, " ⠎⠁⠞ ⠕⠝ ⠍⠽ ⠍⠁⠞")
+  in_print(edit room, :change(1, [], words("well done")))
+  type_text(edit room, "ann", " ⠎⠁⠞ ⠕⠝ ⠍⠽ ⠍⠁⠞")
   room.move("ann", :visit)
   expect display(room, "ann") == "|⠺⠑⠇⠇"
 }
@@ -332,11 +302,11 @@ type Few = Int where 0 <= it <= 4
 
 // "the" and "but" can each be typed in a way that the translator wouldn't choose.
 table Typing | patterns: Str {
-  the        | "⠞⠓⠑\u{2800}"
-  but        | "⠃⠥⠞\u{2800}"
+  the        | "⠞⠓⠑ "
+  but        | "⠃⠥⠞ "
   letter     | "⠁"
   stray      | "⠸"
-  space      | "\u{2800}"
+  space      | " "
 }
 
 type Vocabulary = the | but | a | elephant
@@ -381,7 +351,7 @@ fn take_step(edit room: Classroom, braille: BrailleTable, name: Str, step: Step)
   spelled = spellings(room)
   var text = lines.map(line => line.print(braille))
   match step {
-    :types(typing) => return room.strike(name, :cells(from_patterns(typing.patterns) else []))
+    :types(typing) => return type_text(edit room, name, typing.patterns)
     :enter => return room.strike(name, :enter)
     :backspace => return room.strike(name, :backspace) catch :edge {}
     :moves(move) => return room.move(name, move) catch _ {}
@@ -449,7 +419,7 @@ test "in any lesson, print edits do what they say, and every notice can be read"
   steps: List<(Bool, Step)>,
 ) {
   braille = english()
-  var room = typed("⠞⠓⠑ ⠃⠥⠞ ⠞⠓⠑ ⠞⠓⠑ ⠃⠥⠞\n⠁ ⠞⠓⠑", 7)
+  var room = ann_alone_at_top("⠞⠓⠑ ⠃⠥⠞ ⠞⠓⠑ ⠞⠓⠑ ⠃⠥⠞\n⠁ ⠞⠓⠑", 7)
   room.join("bo", 4)
   for (is_ann, step) in steps {
     take_step(edit room, braille, if is_ann { "ann" } else { "bo" }, step)

@@ -2,7 +2,7 @@ import random
 import ./braille_table { BrailleTable }
 import ./cells { blank }
 import ./classroom { Classroom }
-import ./helpers { classroom_of, display, english, text_of, type_text }
+import ./helpers { classroom_of, display, english, in_print, text_of, type_text, waiting }
 import ./lines { lines_of }
 import ./print_edits { PrintEdit }
 import ./reader { Move, Stroke }
@@ -10,10 +10,6 @@ import ./translate { to_print }
 
 fn erase(edit room: Classroom, name: Str, count: Int) {
   for _ in 0..count { room.strike(name, :backspace) }
-}
-
-fn in_print(edit room: Classroom, print_edit: PrintEdit) {
-  print_edits.apply(edit room, english(), print_edit)
 }
 
 // What Bo's latest run erased.
@@ -109,8 +105,6 @@ test "a run is kept when add fills the page that it emptied" {
 }
 
 // ## Restoring
-
-fn waiting(room: Classroom, name: Str) -> Size { room.reader(name).notice_count(room.page) }
 
 test "on someone else's line, only line breaks at its very end come back" {
   (text, is_at_end, is_allowed) =
