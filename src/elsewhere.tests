@@ -1,28 +1,31 @@
 // Draws lessons with many blanks and narrow displays, and checks each print edit against the rules
 // for edits elsewhere. Those are judged here by words alone, and never by the edit's splices.
-import random
 import ./braille_table { BrailleTable, Rule }
 import ./cells { blank, Cell }
 import ./classroom { Classroom }
+import ./draws { Draws, pupils }
 import ./helpers { english, line_around, waiting }
 import ./lines { Line, lines_of }
 import ./page { Mark, Page, Splice }
-import ./place { Place }
+import ./place { Place, Width }
 import ./print_edits { PrintEdit }
-import ./reader { Move, Stroke }
+import ./reader { Stroke }
 import ./translate { to_print }
-
-const pupils = ["ann", "bo", "cy"]
-const moves: List<Move> = [:next, :previous, :top, :bottom, :left, :right, :route(0), :visit, :back]
 
 // No cell is written twice in a lesson, so any cell tells which word it's from.
 type Lesson {
   room: Classroom = Classroom.new(),
-  rng: random.Rng,
-  last_cell: Cell = 64,
+  draws: Draws,
   // Whether it uses `twin_table`, in which the pupils type only cells that print is never written
   // with.
-  has_twins: Bool = false,
+  has_twins: Bool,
+}
+
+// The pupils have signed in to an empty page.
+fn Lesson.new(seed: u32, index: Int, has_twins: Bool = false, widest: Width = 8) -> Lesson {
+  var lesson = Lesson { draws: Draws(seed, index, if has_twins { 0 } else { 64 }), has_twins }
+  lesson.draws.sign_in(edit lesson.room, pupils, widest: widest)
+  lesson
 }
 
 // Each even cell and the odd one after it read as the same letter, which is written with the even
@@ -38,8 +41,8 @@ fn twin_table() -> BrailleTable {
 const probe: Cell = 255
 
 fn Lesson.new_cell(edit self) -> Cell {
-  @last_cell += if @has_twins { 2 } else { 1 }
-  @last_cell
+  if @has_twins { _ = @draws.new_cell() }
+  @draws.new_cell()
 }
 
 fn Lesson.typed_cell(edit self) -> Cell {
@@ -47,14 +50,14 @@ fn Lesson.typed_cell(edit self) -> Cell {
 }
 
 fn Lesson.press_key(edit self) {
-  name = pupils[@rng.below(pupils.size)]
-  match @rng.below(40) {
+  name = @draws.pupil()
+  match @draws.below(40) {
     0 => @room.strike(name, :enter)
-    1..=3 => @room.join(name, @rng.between(1, 8))
+    1..=3 => @draws.sign_in(edit @room, [name])
     4..=7 => @room.strike(name, :backspace) catch :edge {}
     8..=15 => @room.strike(name, :cells([@typed_cell()]))
     16..=27 => @room.strike(name, :cells([blank]))
-    else => @room.move(name, moves[@rng.below(moves.size)]) catch _ {}
+    else => @room.move(name, @draws.move()) catch _ {}
   }
 }
 
@@ -63,13 +66,12 @@ data Rewrite { line: Line, words: List<List<Cell>> }
 
 // Adds, replaces or removes up to two words, at one spot or at two.
 fn Lesson.draw_rewrite(edit self) -> Rewrite {
-  lines = lines_of(@room.page)
-  line = lines[@rng.below(lines.size)]
+  line = @draws.line(@room.page)
   var words = line.words().map(word => word.cells)
-  for _ in 0..@rng.between(1, 2) {
-    at = @rng.between(0, words.size)
-    words.remove_range(at, min(at + @rng.below(3), words.size))
-    for _ in 0..@rng.below(3) { words.insert(at, [@new_cell()]) }
+  for _ in 0..@draws.between(1, 2) {
+    at = @draws.between(0, words.size)
+    words.remove_range(at, min(at + @draws.below(3), words.size))
+    for _ in 0..@draws.below(3) { words.insert(at, [@new_cell()]) }
   }
 
   Rewrite { line, words }
@@ -328,7 +330,6 @@ fn check_corrections(room: Classroom, braille: BrailleTable, line: Line, name: S
 }
 
 fn Lesson.run(edit self, braille: BrailleTable) {
-  for name in pupils { @room.join(name, @rng.between(1, 8)) }
   for _ in 0..10 {
     for _ in 0..8 { @press_key() }
     @edit_in_print(braille)
@@ -339,7 +340,7 @@ fn Lesson.run(edit self, braille: BrailleTable) {
 test "a print edit elsewhere waits, and disturbs no pupil's places or sentence" (seed: u32) {
   braille = english()
   for index in 0..10 {
-    var lesson = Lesson { rng: random.stream(seed, index) }
+    var lesson = Lesson(seed, index)
     lesson.run(braille)
   }
 }
@@ -350,7 +351,7 @@ test "a print edit that adds or removes words keeps a pupil's own spelling of th
   braille = twin_table()
   expect translate.to_cells(braille, to_print(braille, [3, 5])) == [2, 4]
   for index in 0..10 {
-    var lesson = Lesson { rng: random.stream(seed, index), last_cell: 0, has_twins: true }
+    var lesson = Lesson(seed, index, has_twins: true)
     lesson.run(braille)
   }
 }
@@ -358,9 +359,8 @@ test "a print edit that adds or removes words keeps a pupil's own spelling of th
 test "edit after edit in print disturbs no pupil who has stopped at an empty display" (seed: u32) {
   braille = english()
   for index in 0..10 {
-    var lesson = Lesson { rng: random.stream(seed, index) }
-    for name in pupils { lesson.room.join(name, lesson.rng.between(1, 3)) }
-    for _ in 0..lesson.rng.below(30) { lesson.press_key() }
+    var lesson = Lesson(seed, index, widest: 3)
+    for _ in 0..lesson.draws.below(30) { lesson.press_key() }
     for _ in 0..100 {
       if lesson.room.rows().any(row => row.start == row.end) { break }
       lesson.press_key()
@@ -373,8 +373,7 @@ test "edit after edit in print disturbs no pupil who has stopped at an empty dis
 test "a stroke elsewhere waits, and a correction on the display doesn't end the wait" (seed: u32) {
   braille = english()
   for index in 0..5 {
-    var lesson = Lesson { rng: random.stream(seed, index) }
-    for name in pupils { lesson.room.join(name, lesson.rng.between(1, 8)) }
+    var lesson = Lesson(seed, index)
     for _ in 0..80 {
       lesson.press_key()
       for name in pupils {
@@ -394,16 +393,15 @@ test "a stroke elsewhere waits, and a correction on the display doesn't end the 
 fn for_drawn_lines(seed: u32, check: fn(Classroom, Line)) {
   braille = english()
   for index in 0..5 {
-    var lesson = Lesson { rng: random.stream(seed, index) }
-    for name in pupils { lesson.room.join(name, lesson.rng.between(1, 8)) }
+    var lesson = Lesson(seed, index)
     for _ in 0..20 {
       for _ in 0..3 { lesson.press_key() }
-      name = pupils[lesson.rng.below(pupils.size)]
-      for _ in 0..lesson.rng.below(3) {
+      name = lesson.draws.pupil()
+      for _ in 0..lesson.draws.below(3) {
         lesson.room.strike(name, :backspace) catch :edge {}
       }
 
-      if lesson.rng.below(4) == 0 {
+      if lesson.draws.below(4) == 0 {
         rewrite = lesson.draw_rewrite()
         lesson.room = rewritten(lesson.room, braille, rewrite)
       }

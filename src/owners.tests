@@ -1,31 +1,23 @@
 // Draws lessons on a shared worksheet, and checks each step against a plain list of who has which
 // line. Nothing here asks a Territory.
-import random
 import ./braille_table { BrailleTable }
 import ./cells { blank, Cell }
 import ./classroom { Classroom }
+import ./draws { Draws, pupils }
 import ./helpers { english, line_around, type_text }
 import ./lines { Line, lines_of }
 import ./print_edits { PrintEdit }
-import ./reader { Move }
 import ./translate { to_print }
 
-const pupils: List<Text> = ["ann", "bo", "cy"]
-const moves: List<Move> = [:next, :previous, :top, :bottom, :left, :right, :route(1), :visit, :back]
+// The cells above this one are drawn, so none of them is written twice.
+const last_plain_cell: Cell = 128
 
 type Worksheet {
   room: Classroom = Classroom.new(),
-  rng: random.Rng,
+  draws: Draws,
   owners: Map<LineId, Text> = Map(),
-  // No cell above 128 is written twice. These are the ones that each pupil has had on their
-  // display.
-  last_cell: Cell = 128,
+  // The cells that each pupil has had on their display.
   felt: Set<(Text, Cell)> = Set(),
-}
-
-fn Worksheet.new_cell(edit self) -> Cell {
-  @last_cell += 1
-  @last_cell
 }
 
 fn Worksheet.is_theirs(self, name: Str, line: Line) -> Bool { @owners.get(line.id) == name }
@@ -107,16 +99,15 @@ fn Worksheet.give(edit self, lines: [LineId], owner: Str?) {
 }
 
 fn Worksheet.take_step(edit self, braille: BrailleTable) {
-  name = pupils[@rng.below(pupils.size)]
-  lines = lines_of(@room.page)
-  line = lines[@rng.below(lines.size)]
-  other = lines[@rng.below(lines.size)]
-  cell = @new_cell()
+  name = @draws.pupil()
+  line = @draws.line(@room.page)
+  other = @draws.line(@room.page)
+  cell = @draws.new_cell()
   word = to_print(braille, [cell])
   words = line.print(braille)
 
   var print_edit: PrintEdit? = none
-  match @rng.below(24) {
+  match @draws.below(24) {
     0..=2 => @strike(name, :enter)
     3..=5 => @strike(name, :backspace)
     6 => @strike(name, :cells([blank]))
@@ -125,18 +116,18 @@ fn Worksheet.take_step(edit self, braille: BrailleTable) {
       @strike(name, :cells([cell]))
     }
     9 | 10 => @press_mine(name)
-    11..=14 => @room.move(name, moves[@rng.below(moves.size)]) catch _ {}
+    11..=14 => @room.move(name, @draws.move()) catch _ {}
     15 | 16 => @give([line.id], name)
-    17 => @give([line.id, other.id], if @rng.below(2) == 0 { name } else { none })
+    17 => @give([line.id, other.id], if @draws.below(2) == 0 { name } else { none })
     18 => print_edit = :add([word])
-    19 => print_edit = :insert(line.id, [word].first_items(@rng.below(2)))
+    19 => print_edit = :insert(line.id, [word].first_items(@draws.below(2)))
     20 => print_edit = :remove(line.id, words)
     21 => print_edit = :change(line.id, [], [word])
     else => {
       var new_words = words
-      at = @rng.between(0, words.size)
-      new_words.remove_range(at, min(at + @rng.below(3), words.size))
-      if @rng.below(2) == 0 { new_words.insert(at, word) }
+      at = @draws.between(0, words.size)
+      new_words.remove_range(at, min(at + @draws.below(3), words.size))
+      if @draws.below(2) == 0 { new_words.insert(at, word) }
       print_edit = :change(line.id, words, new_words)
     }
   }
@@ -165,7 +156,8 @@ fn Worksheet.check_notices(edit self, name: Str) {
 
 fn Worksheet.has_unfelt_cell(self, name: Str) -> Bool {
   lines_of(@room.page).any(line => {
-    @is_theirs(name, line) and line.cells.any(cell => cell > 128 and not @felt.has((name, cell)))
+    @is_theirs(name, line)
+      and line.cells.any(cell => cell > last_plain_cell and not @felt.has((name, cell)))
   })
 }
 
@@ -196,17 +188,17 @@ fn Worksheet.run(edit self, braille: BrailleTable) {
 test "on any worksheet, pupils keep their lines and are taken first to changes there" (seed: u32) {
   braille = english()
   for index in 0..5 {
-    var sheet = Worksheet { rng: random.stream(seed, index) }
-    for name in pupils { sheet.room.join(name, sheet.rng.between(1, 8)) }
+    var sheet = Worksheet { draws: Draws(seed, index, last_plain_cell) }
+    sheet.draws.sign_in(edit sheet.room, pupils)
     sheet.run(braille)
   }
 }
 
 test "the same holds when pupils begin with as many notices as they may have" (seed: u32) {
-  var sheet = Worksheet { rng: random.stream(seed, 0) }
+  var sheet = Worksheet { draws: Draws(seed, 0, last_plain_cell) }
   sheet.room.join("dee", 8)
   type_text(edit sheet.room, "dee", "{"a".repeat(25)}\n".repeat(8))
-  for name in pupils { sheet.room.join(name, sheet.rng.between(4, 8)) }
+  sheet.draws.sign_in(edit sheet.room, pupils, narrowest: 4)
   for _ in 0..100 {
     type_text(edit sheet.room, "dee", " ")
     for _ in 0..3 { sheet.room.move("dee", :left) }

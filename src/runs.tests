@@ -1,7 +1,7 @@
-import random
 import ./braille_table { BrailleTable }
 import ./cells { blank }
 import ./classroom { Classroom }
+import ./draws { Draws, pupils }
 import ./helpers { classroom_of, display, english, in_print, text_of, type_text, waiting }
 import ./lines { lines_of }
 import ./print_edits { PrintEdit }
@@ -163,23 +163,19 @@ test "restore reads the row that it leaves, and keeps the place to go back to" {
 
 // ## Drawn lessons
 
-const pupils: List<Text> = ["ann", "bo", "cy"]
-const moves: List<Move> = [:next, :previous, :top, :bottom, :left, :right, :route(1), :visit, :back]
-
 // A run, as the strokes that would type it again, and the marks on each side of where it ended.
 data PlainRun { strokes: List<Stroke>, ahead: List<Mark>, behind: List<Mark> }
 
-type Lesson {
+// A classroom, beside a plain model of each pupil's run. No cell with a dot is written twice.
+type ErasingLesson {
   room: Classroom = Classroom.new(),
-  rng: random.Rng,
+  draws: Draws,
   runs: Map<Text, PlainRun> = Map(),
   // Those whose last key was `backspace`.
   erasing: Set<Text> = Set(),
-  // No cell with a dot is written twice.
-  last_cell: Cell = 128,
 }
 
-fn Lesson.backspace(edit self, name: Str) {
+fn ErasingLesson.backspace(edit self, name: Str) {
   marks = copy @room.page.marks
   cursor = @room.reader(name).place.cursor
   @room.strike(name, :backspace) catch _ { return }
@@ -211,7 +207,7 @@ fn PlainRun.check_spot(self, page: Page, at: Size) {
 }
 
 // Restoring does what walking to the spot and typing the run would do.
-fn Lesson.restore(edit self, name: Str) {
+fn ErasingLesson.restore(edit self, name: Str) {
   run = copy @runs.get(name) else {
     expect @room.restore(name) fails :nothing_erased
     return
@@ -264,16 +260,16 @@ fn unread_cells(room: Classroom, name: Str) -> List<Cell> {
     .filter_map(mark => if mark is :cell(cell) and cell != blank { cell } else { none })
 }
 
-fn Lesson.edit_in_print(edit self, braille: BrailleTable) {
-  lines = lines_of(@room.page)
-  line = lines[@rng.below(lines.size)]
+fn ErasingLesson.edit_in_print(edit self, braille: BrailleTable) {
+  line = @draws.line(@room.page)
   words = line.print(braille)
-  word = to_print(braille, [@last_cell])
-  print_edit: PrintEdit = match @rng.below(6) {
+  word = to_print(braille, [@draws.new_cell()])
+  print_edit: PrintEdit = match @draws.below(6) {
     0 => :add([word])
     1 => :insert(line.id, [word])
     2 => :remove(line.id, words)
-    else => :change(line.id, words.first_items(@rng.below(3)), [word].first_items(@rng.below(3)))
+    else =>
+      :change(line.id, words.first_items(@draws.below(3)), [word].first_items(@draws.below(3)))
   }
 
   if print_edit is :remove(_, _) {
@@ -283,28 +279,27 @@ fn Lesson.edit_in_print(edit self, braille: BrailleTable) {
   print_edits.apply(edit @room, braille, print_edit)
 }
 
-fn Lesson.press_other_key(edit self, name: Str) {
-  match @rng.below(8) {
-    0 | 1 => @room.strike(name, :cells([@last_cell]))
+fn ErasingLesson.press_other_key(edit self, name: Str) {
+  match @draws.below(8) {
+    0 | 1 => @room.strike(name, :cells([@draws.new_cell()]))
     2 => @room.strike(name, :cells([blank]))
     3 => @room.strike(name, :enter)
-    else => @room.move(name, moves[@rng.below(moves.size)])
+    else => @room.move(name, @draws.move())
   }
 
   @erasing.swap_remove(name)
 }
 
-fn Lesson.take_step(edit self, braille: BrailleTable) {
-  name = pupils[@rng.below(pupils.size)]
-  @last_cell += 1
-  match @rng.below(30) {
-    0..=2 => for _ in 0..@rng.between(1, 6) { @backspace(name) }
+fn ErasingLesson.take_step(edit self, braille: BrailleTable) {
+  name = @draws.pupil()
+  match @draws.below(30) {
+    0..=2 => for _ in 0..@draws.between(1, 6) { @backspace(name) }
     3..=5 => @restore(name)
     6..=8 => @edit_in_print(braille)
-    9 => @room.join(name, @rng.between(1, 8))
+    9 => @draws.sign_in(edit @room, [name])
     10 => {
-      lines = @room.page.line_ids().keys().last_items(@rng.between(1, 4))
-      @room.give(lines, if @rng.below(2) == 0 { name } else { none }, pupils)
+      lines = @room.page.line_ids().keys().last_items(@draws.between(1, 4))
+      @room.give(lines, if @draws.below(2) == 0 { name } else { none }, pupils)
     }
     else => @press_other_key(name) catch _ {}
   }
@@ -313,8 +308,8 @@ fn Lesson.take_step(edit self, braille: BrailleTable) {
 test "in any lesson, restore does what typing the erased cells at their spot would" (seed: u32) {
   braille = english()
   for index in 0..10 {
-    var lesson = Lesson { rng: random.stream(seed, index) }
-    for name in pupils { lesson.room.join(name, lesson.rng.between(1, 8)) }
+    var lesson = ErasingLesson { draws: Draws(seed, index, last_cell: 128) }
+    lesson.draws.sign_in(edit lesson.room, pupils)
     for _ in 0..120 {
       lesson.take_step(braille)
       for name in pupils {

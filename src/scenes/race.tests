@@ -1,15 +1,14 @@
 // Draws keys and edits that cross, and checks that no new word gets past the pupil (rule 13).
-import random
 import server/scenarios { close }
-import ../cells { Cell, from_dots, to_dots, to_patterns }
+import ../cells { from_dots, to_dots, to_patterns }
+import ../draws { Draws }
 import ./clients { join_braille, join_print, receive, send, send_overlapping, with_server }
 
 with scenarios
 
 // In a drawn race every cell has dot 7 or 8, and none is written twice.
 type Race {
-  rng: random.Rng,
-  last_cell: Cell = 63,
+  draws: Draws,
   // The words that are on the page, with their lines' ids.
   words: List<(Int, Text)> = [],
   // All that pupil1 has been sent.
@@ -42,10 +41,7 @@ fn patterns_of(word: Str) -> List<Text> {
 
 fn Race.new_words(edit self, count: Int) -> Text {
   var words = ""
-  for _ in 0..count {
-    @last_cell += 1
-    words.add(" [{to_dots(@last_cell)}]")
-  }
+  for _ in 0..count { words.add(" [{to_dots(@draws.new_cell())}]") }
 
   words
 }
@@ -64,23 +60,22 @@ fn Race.look_at_page(edit self) {
 fn Race.draw_print_edit(edit self) -> Text {
   row = @sent.split_text("row").list().last() else ""
   shown = @words.filter(((_, word)) => patterns_of(word).any(cell => row.contains(cell)))
-  (line, word) = @rng.choice(shown) else return "add {@new_words(2)}"
-  match @rng.below(4) {
+  (line, word) = @draws.rng.choice(shown) else return "add {@new_words(2)}"
+  match @draws.below(4) {
     0 => "change {line} | {word} |"
     1 => "change {line} | {word} | {@new_words(2)} {word}"
     else => "change {line} | {word} | {@new_words(1)}"
   }
 }
 
-fn Race.draw_delay(edit self) -> Duration { Duration.from_ms(5 * @rng.below(4)) }
+fn Race.draw_delay(edit self) -> Duration { Duration.from_ms(5 * @draws.below(4)) }
 
 // The teacher edits in print and pupil2 types, while pupil1 presses any key.
 fn Race.run_round(edit self) {
   @look_at_page()
-  key = racing_keys[@rng.below(racing_keys.size)]
-  _ = send("pupil2", racing_keys[@rng.below(4)])
-  @last_cell += 1
-  typing = "type 0-{to_dots(@last_cell)}-0"
+  key = racing_keys[@draws.below(racing_keys.size)]
+  _ = send("pupil2", racing_keys[@draws.below(4)])
+  typing = "type 0-{to_dots(@draws.new_cell())}-0"
   replies = send_overlapping([
     (@draw_delay(), "pupil1", key),
     (@draw_delay(), "teacher", @draw_print_edit()),
@@ -102,14 +97,14 @@ test "however keys and changes cross, each new word is sent to the pupil or wait
   seed: u32,
 ) {
   with_server(() => {
-    var race = Race { rng: random.new(seed) }
+    var race = Race { draws: Draws(seed, 0, last_cell: 63) }
     _ = join_print("teacher")
     for name in ["pupil1", "pupil2"] { _ = join_braille(name, 7) }
     for _ in 0..2 { _ = send("teacher", "add {race.new_words(2)}") }
     _ = send("teacher", "give 2 | pupil1")
     race.sent = receive("pupil1")
     for _ in 0..15 {
-      for _ in 0..race.rng.between(1, 2) { race.run_round() }
+      for _ in 0..race.draws.between(1, 2) { race.run_round() }
       race.check_nothing_missed()
     }
   })
