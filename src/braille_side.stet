@@ -4,16 +4,16 @@ import ./classroom { Classroom }
 import ./place { Width }
 import ./protocol
 import ./refusal { Refusal }
+import ./sent_row { Redraws, SentRow }
 import ./state { change, State }
 
-// `row`, `notices` and `yours` are the last messages of those kinds that were sent.
+// `notices` and `yours` are the last messages of those kinds that were sent.
 pub type BrailleSession {
   name: Text,
   sign_in: Int,
-  row: Text = "",
+  row: SentRow = SentRow.new(),
   notices: Text = "",
   yours: Text = "yours 0",  // That isn't sent at sign-in.
-  redraws: Size = 0,        // The reader's count, as of `row`.
 }
 
 pub fn BrailleSession.open(name: Str, width: Width) -> BrailleSession {
@@ -30,40 +30,44 @@ pub fn BrailleSession.is_replaced(self, state: State) -> Bool {
   state.sign_ins.get(@name) != @sign_in
 }
 
-// Returns the message for the row that the key reached. That row has been marked as read, so it has
-// to be sent even if a later edit has redrawn it by now.
-pub fn BrailleSession.perform(edit self, request: Str) -> Text {
+pub fn BrailleSession.perform(edit self, request: Str) {
   key = protocol.parse_key(request)
-  reached = change(state => {
+  (reached, redraws) = change(state => {
     if @is_replaced(state) { fail Refusal.replaced }
-    missed = state.classroom.reader(@name).redraws - @redraws
+    missed = @row.missed(state.classroom.reader(@name).redraws)
     match key {
       :move(move) => state.classroom.move(@name, move, missed)
       :stroke(stroke) => state.classroom.strike(@name, stroke)
       :restore => state.classroom.restore(@name, missed)
     }
 
-    @row_message(state.classroom)
+    @current_row(state.classroom)
   })
 
-  if_changed(edit @row, reached)
+  // That row has been marked as read, so it has to be sent even if a later edit has redrawn it by
+  // now.
+  @row.send(reached, redraws)
 }
 
-// The messages that bring the client up to date. A row that's the same isn't sent again, since a
-// display may lower its pins to redraw.
+// The messages that bring the client up to date.
 pub fn BrailleSession.updates(edit self, state: State) -> Text {
   reader = state.classroom.reader(@name)
   yours = reader.own_notice_count(state.classroom.page, state.classroom.territory(@name))
-  row = @row_message(state.classroom)
-  @redraws = reader.redraws
-  if_changed(edit @row, row)
+  (row, redraws) = @current_row(state.classroom)
+  @row.send(row, redraws)
+  @row.take_outgoing()
     + if_changed(edit @notices, "notices {reader.notice_count(state.classroom.page)}")
     + if_changed(edit @yours, "yours {yours}")
 }
 
-fn BrailleSession.row_message(self, room: Classroom) -> Text {
-  place = room.reader(@name).place
-  "row {place.cursor - place.start} {cells.to_patterns(place.cells(room.page))}".trim_end()
+// A connection that has been replaced is still owed the row that its last key reached.
+pub fn BrailleSession.last_updates(edit self) -> Text { @row.take_outgoing() }
+
+// The message for the reader's row, and how often that has been redrawn.
+fn BrailleSession.current_row(self, room: Classroom) -> (Text, Redraws) {
+  reader = room.reader(@name)
+  patterns = cells.to_patterns(reader.place.cells(room.page))
+  ("row {reader.place.cursor - reader.place.start} {patterns}".trim_end(), reader.redraws)
 }
 
 fn if_changed(edit last_sent: Text, message: Str) -> Text {

@@ -7,6 +7,7 @@ import ./place { Place, Width }
 import ./reader { Author, Move, Reader, Stroke }
 import ./refusal { Refusal }
 import ./runs { Run, Runs }
+import ./sent_row { Redraws }
 import ./territory { Territory }
 
 // A reader is kept while they're away, so that they come back to the same words.
@@ -69,7 +70,7 @@ pub fn Classroom.rows(self) -> List<Place> {
 }
 
 // `missed` is how many redraws of the reader's row hadn't been sent when their key was taken up.
-pub fn Classroom.move(edit self, name: Str, move: Move, missed: Size = 0) {
+pub fn Classroom.move(edit self, name: Str, move: Move, missed: Redraws = 0) {
   // Reading changes neither the page, nor an owner, nor anyone else's display.
   claim identical(@page, old @page) and identical(@owners, old @owners)
   claim every other: Text {
@@ -124,6 +125,8 @@ spec fn Classroom.lets_strike(self, name: Str, cursor: Size, stroke: Stroke) -> 
     or (stroke is :enter and @page.marks.get(cursor) is none | some(:new_line(_)))
 }
 
+// It takes no `missed`, since a stroke reads only the row that it ends on, which is sent with its
+// reply.
 pub fn Classroom.strike(edit self, name: Str, stroke: Stroke) {
   claim if fails { identical(self, old self) } else { @has_unmixed_notices() }
 
@@ -220,7 +223,7 @@ spec fn Classroom.lets_restore(self, name: Str, run: Run) -> Bool {
 }
 
 // Puts back what the pupil's latest run of `backspace` keys erased. `missed` is as for `move`.
-pub fn Classroom.restore(edit self, name: Str, missed: Size = 0) {
+pub fn Classroom.restore(edit self, name: Str, missed: Redraws = 0) {
   claim if fails { identical(self, old self) }
   claim if (old self).has_unmixed_notices() { @has_unmixed_notices() }
 

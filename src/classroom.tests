@@ -87,14 +87,28 @@ test "a word that skipped a row's first blanks stays off it only by ending with 
   expect display(room, "ann") == shown
 }
 
+fn opened(hex: Str) -> Classroom {
+  saved = codec.from_hex(hex) else panic("not hex")
+  bytes.try_decode<Classroom>(saved) else panic("it doesn't open")
+}
+
 test "a classroom that was saved before there were owners opens with every line free, and no runs" {
   hex = "822b7b53c0823b865fe10266c1395901c169f41861c169f41862c1395902c169f41863c169f418646442626f"
     + "844252e2df2afa98fb8172e860e083241ff46139d10604060543616e6e844252e2df2afa98fb8172e860e083"
     + "241ff46139d103010105"
-  saved = codec.from_hex(hex) else panic("not hex")
-  room = bytes.try_decode<Classroom>(saved) else panic("it doesn't open")
+  room = opened(hex)
   expect display(room, "ann") == "|ab" and display(room, "bo") == "cd|"
   expect room.owners == Owners.new() and room.runs == Runs.new()
+}
+
+test "a classroom that was saved when `redraws_on_row` was called `age` opens as it was" {
+  hex = "8478522b7b53c009f7816a9760823b865fe10168c1395901c169f41861c169f41878c169f41862c169f400c1"
+    + "69f41863c169f41879c169f418646442626f854252e2df34f92afa98fb8172e860e00083241ff46139d10801"
+    + "070943616e6e854252e2df34f92afa98fb8172e8a204610ab815dd65cdf10302014007060040e00283241ff4"
+    + "6139d10801010981360360"
+  room = opened(hex)
+  expect display(room, "ann") == "|axb cyd" and room.reader("ann").redraws == 2
+  expect room.reader("ann").notices.waiting.map(notice => notice.redraws_on_row) == [1, 0]
 }
 
 test "a stroke on someone else's line is refused as that, even on a full page or at the edge" {

@@ -2,6 +2,7 @@
 import bytes { Bytes }
 import ./page { Page, Splice }
 import ./place { around, Place, Width }
+import ./sent_row { Redraws, was_sent }
 import ./territory { Territory, Zone }
 
 // Beyond this many, a new notice is joined to the nearest one in its zone, so that no change is
@@ -19,10 +20,12 @@ pub data Notice {
   // Where something was removed, in order. A row can show all of the stretch, and yet only border
   // one.
   removals: List<Size> = [],
-  // How many redraws of the reader's row it has stayed on that row through, unchanged. A pupil who
-  // has missed no more than that many has been sent it.
-  age: Size = 0,
+  // Tells whether the pupil has been sent it (see sent_row.stet). It has no part in the order of
+  // visits.
+  redraws_on_row: Redraws = 0,
 } where from <= to and every removal in removals { from <= removal <= to }
+
+pub Notice is Bytes { redraws_on_row as "age" }
 
 pub fn Notice.of(splice: Splice) -> Notice {
   // If the first line was removed, its notice leads to the start of the new first line.
@@ -76,10 +79,10 @@ fn Notice.joined_to(take self, other: Notice) -> Notice {
   var removals = (@removals + other.removals).sorted()
   removals.dedup()
 
-  age = min(@age, other.age)
+  redraws_on_row = min(@redraws_on_row, other.redraws_on_row)
 
   // allow(slow-guard): a notice keeps only the few removals at its ends.
-  Notice { from: min(@from, other.from), to: max(@to, other.to), removals, age }
+  Notice { from: min(@from, other.from), to: max(@to, other.to), removals, redraws_on_row }
 }
 
 // Where the stretch is still to be read from, once `row` has been on the display. It's read from
@@ -123,7 +126,7 @@ fn Notice.count_beyond(self, page: Page, row: Place) -> Size {
 // A removal in the middle of a change is read along with it. So a pupil who mends their typing as
 // they go leaves no more for the others to visit, and the list stays short.
 fn Notice.absorb_inner_removals(edit self, page: Page) {
-  claim @from == old @from and @to == old @to and @age == old @age
+  claim @from == old @from and @to == old @to and @redraws_on_row == old @redraws_on_row
   claim every position: Size {
     if (old @removals).has(position) { @removals.has(position) or @encloses(page, position) }
   }
@@ -236,11 +239,13 @@ pub spec fn Notices.cover(self, position: Int) -> Bool {
 
 // A change at `position` waits, and a pupil who has missed this many redraws wasn't sent it.
 pub spec fn Notices.cover_unsent(self, position: Int, missed: Int) -> Bool {
-  any notice in @waiting { notice.covers(position) and notice.age < missed }
+  any notice in @waiting { notice.covers(position) and notice.redraws_on_row < missed }
 }
 
 pub spec fn Notices.have_unsent_removal(self, position: Size, missed: Int) -> Bool {
-  any notice in @waiting { notice.removals.has(position) and notice.age < missed }
+  any notice in @waiting {
+    notice.removals.has(position) and notice.redraws_on_row < missed
+  }
 }
 
 pub spec fn Notices.have_removal(self, position: Size) -> Bool {
@@ -306,7 +311,7 @@ pub fn Notices.add(edit self, page: Page, own: Territory, row: Place, change: No
   }
 
   claim every position: Int {
-    if change.covers(position) and change.age == 0 { @cover_unsent(position, 1) }
+    if change.covers(position) and change.redraws_on_row == 0 { @cover_unsent(position, 1) }
   }
 
   @join(page, own, row, change)
@@ -329,7 +334,7 @@ fn Notices.join(edit self, page: Page, own: Territory, row: Place, change: Notic
   claim @waiting.last() is some(last)
     and last.from <= change.from
     and change.to <= last.to
-    and last.age <= change.age
+    and last.redraws_on_row <= change.redraws_on_row
 
   zone = own.zone_at(change.to)
   var joined = change
@@ -422,13 +427,13 @@ pub fn Notices.count_redraw(edit self, row: Place) {
   claim @have_same_changes(old self)
 
   for edit notice in @waiting {
-    notice.age = if notice.is_wholly_on(row) { notice.age + 1 } else { 0 }
+    notice.redraws_on_row = if notice.is_wholly_on(row) { notice.redraws_on_row + 1 } else { 0 }
   }
 }
 
 // The pupil wasn't sent the last `missed` redraws of `row`, so what came with those goes on
 // waiting.
-pub fn Notices.mark_read(edit self, page: Page, row: Place, missed: Size = 0) {
+pub fn Notices.mark_read(edit self, page: Page, row: Place, missed: Redraws) {
   claim every own: Territory {
     if (old self).are_unmixed(own) { @are_unmixed(own) }
   }
@@ -457,7 +462,7 @@ pub fn Notices.mark_read(edit self, page: Page, row: Place, missed: Size = 0) {
   }
 
   @waiting = @waiting.flat_map(notice => {
-    if notice.age < missed { [notice] } else { notice.left_after(page, row) }
+    if was_sent(notice.redraws_on_row, missed) { notice.left_after(page, row) } else { [notice] }
   })
 }
 

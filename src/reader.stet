@@ -5,6 +5,7 @@ import ./notices { Notice, Notices }
 import ./page { Page, Splice, to_marks }
 import ./place { around, Place, Width }
 import ./refusal { Refusal }
+import ./sent_row { none_missed, Redraws }
 import ./territory { Territory }
 
 // A key that moves the display or the cursor.
@@ -33,9 +34,8 @@ pub type Reader {
   // Where they were before they went to visit notices.
   pub readonly bookmark: Place? = none,
   pub readonly notices: Notices = Notices.new(),
-  // How many of other people's splices have landed on their display. A connection keeps the count
-  // for the row that it last sent, and so knows how many the pupil has missed.
-  pub readonly redraws: Size = 0,
+  // How many of other people's splices have landed on their display (see sent_row.stet).
+  pub readonly redraws: Redraws = 0,
 }
   claim @place.end - @place.start <= @width
   claim if @bookmark is some(row) { row.end - row.start <= @width }
@@ -128,7 +128,13 @@ pub spec fn Reader.still_waits_after_move(self, page: Page, move: Move, was: Rea
 
 // What the pupil wasn't sent isn't read by the row that they left, but only by the one they
 // reached.
-pub spec fn Reader.keeps_unsent(self, page: Page, move: Move, was: Reader, missed: Size) -> Bool {
+pub spec fn Reader.keeps_unsent(
+  self,
+  page: Page,
+  move: Move,
+  was: Reader,
+  missed: Redraws,
+) -> Bool {
   keeps_cells = every position: Size {
     if was.notices.cover_unsent(position, missed) and page.is_raised(position) {
       @is_told_of(position)
@@ -144,7 +150,7 @@ pub spec fn Reader.keeps_unsent(self, page: Page, move: Move, was: Reader, misse
   }
 }
 
-pub fn Reader.move(edit self, page: Page, own: Territory, move: Move, missed: Size) {
+pub fn Reader.move(edit self, page: Page, own: Territory, move: Move, missed: Redraws) {
   claim if succeeds { @has_made(page, move, old self) }
   claim @still_waits_after_move(page, move, old self)
   claim @keeps_unsent(page, move, old self, missed)
@@ -186,7 +192,7 @@ pub fn Reader.move(edit self, page: Page, own: Territory, move: Move, missed: Si
     :stay => if @bookmark.take() is none { fail Refusal.not_visiting }
   }
 
-  @notices.mark_read(page, @place)
+  @notices.mark_read(page, @place, none_missed)
 }
 
 fn Reader.visit(edit self, page: Page, own: Territory) {
@@ -201,7 +207,7 @@ fn Reader.move_cursor(edit self, page: Page, cursor: Int) {
 }
 
 // Unlike a move, this doesn't read the row that it reaches, which `restore` is about to change.
-pub fn Reader.go_to_spot(edit self, page: Page, spot: Size, missed: Size) {
+pub fn Reader.go_to_spot(edit self, page: Page, spot: Size, missed: Redraws) {
   claim @place.cursor == spot and @bookmark == old @bookmark
   claim @notices.still_wait_beyond(page, old @place, old @notices)
 
@@ -394,6 +400,6 @@ pub fn Reader.finish_writing(edit self, page: Page, own: Territory) {
   claim @notices.still_wait_beyond(page, @place, old @notices)
   claim if (old @notices).are_unmixed(own) { @notices.are_unmixed(own) }
 
-  @notices.mark_read(page, @place)
+  @notices.mark_read(page, @place, none_missed)
   @notices.join_touching(page, own, @place)
 }

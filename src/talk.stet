@@ -71,26 +71,26 @@ fn converse(
   school: School,
   take session: Session,
 ) -> Goodbye {
-  var reached_row = "", reply = "ok\n"
+  var reply = "ok\n"
   loop {
     saved = database.state()
     revision = saved.revision
     updates = match edit session {
       :braille(display) if display.is_replaced(saved.value) => {
-        connection.send(reached_row)
+        connection.send(display.last_updates())
         return :replaced
       }
       :braille(display) => display.updates(saved.value)
       :print(mirror) => mirror.updates(school.braille, saved.classroom)
     }
 
-    connection.send(replace(edit reached_row, "") + updates + replace(edit reply, ""))
+    connection.send(updates + replace(edit reply, ""))
 
     request = next_request(edit connection, revision) else continue
 
     // A key reads the row that it leaves, so `send` mustn't still be holding that back.
     if session is :braille(_) { connection.flush() }
-    reached_row = session.perform(school, request) catch Refusal(reason) {
+    session.perform(school, request) catch Refusal(reason) {
       reply = "error {reason.message()}\n"
       continue
     }
@@ -99,14 +99,10 @@ fn converse(
   }
 }
 
-// Returns the message for the row that a key reached, if there's one to send.
-fn Session.perform(edit self, school: School, request: Str) -> Text {
+fn Session.perform(edit self, school: School, request: Str) {
   match edit self {
     :braille(display) => display.perform(request)
-    :print(_) => {
-      print_side.perform(school.braille, school.tokens.names(), request)
-      ""
-    }
+    :print(_) => print_side.perform(school.braille, school.tokens.names(), request)
   }
 }
 
