@@ -70,7 +70,7 @@ pub fn Classroom.rows(self) -> List<Place> {
 }
 
 // `missed` is how many redraws of the reader's row hadn't been sent when their key was taken up.
-pub fn Classroom.move(edit self, name: Str, move: Move, missed: Redraws = 0) {
+pub fn Classroom.move(edit self, name: Str, move: Move, missed: Redraws) {
   // Reading changes neither the page, nor an owner, nor anyone else's display.
   claim identical(@page, old @page) and identical(@owners, old @owners)
   claim every other: Text {
@@ -223,7 +223,7 @@ spec fn Classroom.lets_restore(self, name: Str, run: Run) -> Bool {
 }
 
 // Puts back what the pupil's latest run of `backspace` keys erased. `missed` is as for `move`.
-pub fn Classroom.restore(edit self, name: Str, missed: Redraws = 0) {
+pub fn Classroom.restore(edit self, name: Str, missed: Redraws) {
   claim if fails { identical(self, old self) }
   claim if (old self).has_unmixed_notices() { @has_unmixed_notices() }
 

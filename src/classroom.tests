@@ -1,6 +1,6 @@
 import bytes
 import codec
-import ./helpers { cells_of, classroom_of, display, type_text }
+import ./helpers { cells_of, classroom_of, display, press, type_text }
 
 test "the display follows a pupil's typing onto the next row, and back" {
   var room = classroom_of("", 7)
@@ -14,23 +14,23 @@ test "the display follows a pupil's typing onto the next row, and back" {
 
 test "the cursor moves by cell and by routing key, and stops at the edges" {
   var room = classroom_of("ab\ncd", 5)
-  expect room.move("ann", each(Move.left, Move.previous)) fails :edge
+  expect press(edit room, "ann", each(Move.left, Move.previous)) fails :edge
   expect room.strike("ann", :backspace) fails :edge
-  expect room.move("ann", :route(6)) fails :bad_arguments
-  room.move("ann", :route(4))
+  expect press(edit room, "ann", :route(6)) fails :bad_arguments
+  press(edit room, "ann", :route(4))
   expect display(room, "ann") == "ab|"
-  room.move("ann", :right)
+  press(edit room, "ann", :right)
   expect display(room, "ann") == "|cd"
   room.strike("ann", :backspace)
   expect display(room, "ann") == "ab|cd"
-  room.move("ann", :bottom)
-  expect room.move("ann", each(Move.right, Move.next)) fails :edge
+  press(edit room, "ann", :bottom)
+  expect press(edit room, "ann", each(Move.right, Move.next)) fails :edge
 }
 
 test "an edit earlier in the same line doesn't rewrap a reader's row" {
   var room = classroom_of("one two ab cd", 7)
-  room.move("ann", :next)
-  room.move("bo", :top)
+  press(edit room, "ann", :next)
+  press(edit room, "bo", :top)
   type_text(edit room, "bo", "zero ")
   expect display(room, "ann") == "|ab cd"
 }
@@ -39,14 +39,14 @@ test "a word that would now fit on a reader's row stays off it" {
   var room = classroom_of("ab cdefgh", 7)
   for _ in 0..4 { room.strike("bo", :backspace) }
   expect display(room, "ann") == "|ab"
-  room.move("ann", :next)
+  press(edit room, "ann", :next)
   expect display(room, "ann") == "|cd"
 }
 
 test "an edit among the cells on a display is shown, and the cursor stays with its cell" {
   var room = classroom_of("ab cd", 10)
-  room.move("ann", :route(4))
-  room.move("bo", :route(1))
+  press(edit room, "ann", :route(4))
+  press(edit room, "bo", :route(1))
   type_text(edit room, "bo", "xx")
   expect display(room, "ann") == "axxb c|d"
 }
@@ -64,7 +64,7 @@ test "the cells of two pupils who type at one spot don't alternate" {
 
 test "a reader who comes back on another display keeps their cursor" {
   var room = classroom_of("one two three", 20)
-  room.move("ann", :route(9))
+  press(edit room, "ann", :route(9))
   room.join("ann", 7)
   expect display(room, "ann") == "t|hree"
 }
@@ -119,10 +119,10 @@ test "a stroke on someone else's line is refused as that, even on a full page or
     each(Stroke.cells([1]), Stroke.enter, Stroke.backspace),
   ) fails :not_yours
 
-  room.move("ann", :bottom)
+  press(edit room, "ann", :bottom)
   expect room.strike("ann", :enter) fails :page_full
   expect room.owners.of(2) is none
-  room.move("bo", :top)
+  press(edit room, "bo", :top)
   expect room.strike("bo", :backspace) fails :edge
 }
 
@@ -131,7 +131,7 @@ test "mine goes to the end of each of a pupil's lines in turn, and round to the 
   room.give([1, 3, 4, 5], "ann", ["ann"])
   room.give([2], "bo", ["bo"])
   for shown in ["ab|", "|", "cd|", "two|", "ab|"] {
-    room.move("ann", :mine)
+    press(edit room, "ann", :mine)
     expect display(room, "ann") == shown
   }
 }
@@ -140,10 +140,10 @@ test "mine can go round to the same line, and keeps the place to go back to" {
   var room = classroom_of("one\ntwo", 9)
   type_text(edit room, "bo", " up")
   room.give([2], "ann", ["ann"])
-  room.move("ann", :visit)
+  press(edit room, "ann", :visit)
   expect display(room, "ann") == "two |up"
-  room.move("ann", :mine)
+  press(edit room, "ann", :mine)
   expect display(room, "ann") == "two up|"
-  room.move("ann", :back)
+  press(edit room, "ann", :back)
   expect display(room, "ann") == "|one"
 }

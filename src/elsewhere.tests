@@ -4,7 +4,7 @@ import ./braille_table { BrailleTable, Rule }
 import ./cells { blank, Cell }
 import ./classroom { Classroom }
 import ./draws { Draws, pupils }
-import ./helpers { english, line_around, waiting }
+import ./helpers { english, line_around, press, press_restore, waiting }
 import ./lines { Line, lines_of }
 import ./page { Mark, Page, Splice }
 import ./place { Place, Width }
@@ -57,7 +57,7 @@ fn Lesson.press_key(edit self) {
     4..=7 => @room.strike(name, :backspace) catch :edge {}
     8..=15 => @room.strike(name, :cells([@typed_cell()]))
     16..=27 => @room.strike(name, :cells([blank]))
-    else => @room.move(name, @draws.move()) catch _ {}
+    else => press(edit @room, name, @draws.move()) catch _ {}
   }
 }
 
@@ -212,8 +212,8 @@ fn Lesson.edit_in_print(edit self, braille: BrailleTable) {
     check_display(before, after, name, rewrite)
     check_cursor(before, after, name, rewrite)
     check_empty_display(after, braille, name)
-    before.move(name, :back) catch :not_visiting { continue }
-    after.move(name, :back)
+    press(edit before, name, :back) catch :not_visiting { continue }
+    press(edit after, name, :back)
     check_display(before, after, name, rewrite)
     check_cursor(before, after, name, rewrite)
     check_empty_display(after, braille, name)
@@ -441,7 +441,7 @@ test "whatever is restored on a line stays ahead of a later remark there, and ap
       run = room.runs.of(name) else continue
       if run.spot < line.start or run.spot > line.end() { continue }
       var after = copy remarked
-      after.restore(name)
+      press_restore(edit after, name)
       check_ahead_of_remark(after, name)
     }
   })
@@ -483,12 +483,12 @@ test "nothing that's typed or restored where print took a word away runs into th
         was = room.reader(name)
         if rewrite.takes_word_at(was.place.cursor) { expect not touches_next_word(after, name) }
         if was.bookmark is some(row) and rewrite.takes_word_at(row.cursor) {
-          after.move(name, :back)
+          press(edit after, name, :back)
           expect not touches_next_word(after, name)
         }
 
         if room.runs.of(name) is some(run) and rewrite.takes_word_at(run.spot) {
-          after.restore(name)
+          press_restore(edit after, name)
           expect not touches_next_word(after, name)
         }
       }
@@ -512,8 +512,8 @@ test "a remark on a line of blanks goes after them all, and after whatever is ty
       // The pupil may be anywhere by now, and come back to their indent.
       for cursor in line.start..=line.end() {
         var after = copy remarked
-        after.move(name, :top)
-        for _ in 1..cursor { after.move(name, :right) }
+        press(edit after, name, :top)
+        for _ in 1..cursor { press(edit after, name, :right) }
         after.strike(name, :cells([probe]))
         check_ahead_of_remark(after, name)
       }

@@ -6,6 +6,8 @@ import ./lines { Line }
 import ./page { Page, Splice, to_marks }
 import ./place { Width }
 import ./print_edits { PrintEdit }
+import ./reader { Move }
+import ./sent_row { none_missed }
 import ./table_file
 
 pub const english_file: Str = embed "../tables/english.txt"
@@ -74,6 +76,10 @@ pub fn type_text(edit room: Classroom, name: Str, text: Str) {
     if not line.is_empty() { room.strike(name, :cells(cells_of(line))) }
   }
 }
+
+// In these two, the pupil has been sent every redraw of their row.
+pub fn press(edit room: Classroom, name: Str, move: Move) { room.move(name, move, none_missed) }
+pub fn press_restore(edit room: Classroom, name: Str) { room.restore(name, none_missed) }
 
 pub fn in_print(edit room: Classroom, print_edit: PrintEdit) {
   print_edits.apply(edit room, english(), print_edit)

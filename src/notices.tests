@@ -1,12 +1,12 @@
 import ./classroom { Classroom }
-import ./helpers { classroom_of, display, in_print, type_text, waiting }
+import ./helpers { classroom_of, display, in_print, press, type_text, waiting }
 import ./reader { Move }
 
 // Visits all of Ann's notices, and returns the rows that she's shown.
 fn visit_all(edit room: Classroom) -> List<Text> {
   var rows = List<Text>()
   while waiting(room, "ann") > 0 {
-    room.move("ann", :visit)
+    press(edit room, "ann", :visit)
     rows.push(display(room, "ann"))
   }
 
@@ -15,25 +15,25 @@ fn visit_all(edit room: Classroom) -> List<Text> {
 
 test "changes are visited oldest first, and then the reader goes back to the same cell" {
   var room = classroom_of("one\ntwo\nthree", 10)
-  room.move("ann", :next)
-  room.move("ann", :right)
+  press(edit room, "ann", :next)
+  press(edit room, "ann", :right)
   for letter in [" ", "e", "n", "d"] { type_text(edit room, "bo", letter) }
-  room.move("bo", :top)
+  press(edit room, "bo", :top)
   type_text(edit room, "bo", "top ")
   expect waiting(room, "ann") == 2 and waiting(room, "bo") == 0
 
   expect visit_all(edit room) == ["three |end", "|top one"]
-  expect room.move("ann", :visit) fails :no_notices
+  expect press(edit room, "ann", :visit) fails :no_notices
   type_text(edit room, "ann", "mine ")
-  room.move("ann", :back)
+  press(edit room, "ann", :back)
   expect display(room, "ann") == "t|wo"
-  expect room.move("ann", :back) fails :not_visiting
+  expect press(edit room, "ann", :back) fails :not_visiting
 }
 
 test "a long change waits until all of it has been read" {
   var room = classroom_of("one", 7)
   type_text(edit room, "bo", "\nthe cat sat on it")
-  room.move("ann", :next)
+  press(edit room, "ann", :next)
   expect waiting(room, "ann") == 1
   expect visit_all(edit room) == ["|sat on", "|it"]
 }
@@ -51,7 +51,7 @@ test "a removal at the end of a change still waits once the change has been read
   type_text(edit room, "bo", "sx")
   room.strike("bo", :backspace)
   expect waiting(room, "ann") == 1
-  room.move("ann", :next)
+  press(edit room, "ann", :next)
   expect display(room, "ann") == "|twos" and waiting(room, "ann") == 1
   expect visit_all(edit room) == ["twos|"]
 }
@@ -69,7 +69,7 @@ test "the removals on both sides of a change that has been read are visited in t
   room.strike("bo", :backspace)
   type_text(edit room, "bo", "twox")
   room.strike("bo", :backspace)
-  room.move("ann", :next)
+  press(edit room, "ann", :next)
   expect visit_all(edit room) == ["|two", "two|"]
 }
 
@@ -82,7 +82,7 @@ test "slips that were mended in the middle of a change are read along with it" {
   }
 
   type_text(edit room, "bo", " up")
-  for _ in 0..4 { room.move("ann", :next) }
+  for _ in 0..4 { press(edit room, "ann", :next) }
   expect display(room, "ann") == "|up" and waiting(room, "ann") == 0
 }
 
@@ -90,14 +90,14 @@ test "past the limit, a removal isn't lost by being joined to a change on the di
   var room = classroom_of("cat\n" + "ab".repeat(100), 3)
   for _ in 0..99 {
     room.strike("bo", :backspace)
-    room.move("bo", :left)
+    press(edit room, "bo", :left)
   }
 
-  room.move("bo", :top)
-  room.move("bo", :right)
+  press(edit room, "bo", :top)
+  press(edit room, "bo", :right)
   type_text(edit room, "bo", "o")
-  room.move("bo", :right)
-  room.move("bo", :right)
+  press(edit room, "bo", :right)
+  press(edit room, "bo", :right)
   room.strike("bo", :backspace)
   expect display(room, "ann") == "|coa" and waiting(room, "ann") == 100
 }
@@ -105,10 +105,10 @@ test "past the limit, a removal isn't lost by being joined to a change on the di
 test "two notices become one when the reader removes what was between them" {
   var room = classroom_of("xay", 7)
   room.strike("bo", :backspace)
-  room.move("bo", :route(1))
+  press(edit room, "bo", :route(1))
   room.strike("bo", :backspace)
   expect display(room, "ann") == "|a" and waiting(room, "ann") == 2
-  room.move("ann", :right)
+  press(edit room, "ann", :right)
   room.strike("ann", :backspace)
   expect waiting(room, "ann") == 1
 }
@@ -116,11 +116,11 @@ test "two notices become one when the reader removes what was between them" {
 test "a reader who stays comes back to the new place after their next visit" {
   var room = classroom_of("one", 7)
   type_text(edit room, "bo", "\ntwo")
-  room.move("ann", :visit)
-  room.move("ann", :stay)
+  press(edit room, "ann", :visit)
+  press(edit room, "ann", :stay)
   type_text(edit room, "bo", "\nthree")
-  room.move("ann", :visit)
-  room.move("ann", :back)
+  press(edit room, "ann", :visit)
+  press(edit room, "ann", :back)
   expect display(room, "ann") == "|two"
 }
 
@@ -151,8 +151,8 @@ fn stretches(room: Classroom) -> List<(Int, Int)> {
 test "giving a line splits a notice, and its parts keep its turn" {
   var room = classroom_of("a\nb", 7)
   type_text(edit room, "bo", "\nc\nd\ne\nf")
-  room.move("bo", :top)
-  room.move("bo", :next)
+  press(edit room, "bo", :top)
+  press(edit room, "bo", :next)
   type_text(edit room, "bo", "x")
   expect stretches(room) == [(5, 13), (3, 4)]
   give_ann(edit room, [4, 5])
@@ -165,7 +165,7 @@ test "a line that's begun below a pupil's own doesn't share a notice with a chan
   var room = classroom_of("one\ntwo", 7)
   give_ann(edit room, [2])
   in_print(edit room, :change(2, [], ["cat"]))
-  room.move("bo", :bottom)
+  press(edit room, "bo", :bottom)
   type_text(edit room, "bo", "\nthree")
   expect stretches(room) == [(8, 12), (12, 18)]
 }
@@ -184,7 +184,7 @@ test "a pupil who begins a line in the middle of a change isn't told of their ow
   var room = classroom_of("a", 7)
   type_text(edit room, "bo", "\nb\nc\nd")
   room.give([2, 3, 4], "bo", ["bo"])
-  for move in [Move.bottom, :previous, :right] { room.move("ann", move) }
+  for move in [Move.bottom, :previous, :right] { press(edit room, "ann", move) }
   type_text(edit room, "ann", "\n")
   expect visit_all(edit room) == ["|b", "|c", "|d"]
 }
@@ -192,14 +192,14 @@ test "a pupil who begins a line in the middle of a change isn't told of their ow
 test "past the limit, no notice is joined across a pupil's own line" {
   var room = classroom_of("ab".repeat(101) + "\nmine\nlast", 3)
   give_ann(edit room, [2])
-  room.move("ann", :mine)
-  for _ in 0..10 { room.move("bo", :left) }
+  press(edit room, "ann", :mine)
+  for _ in 0..10 { press(edit room, "bo", :left) }
   for _ in 0..100 {
     room.strike("bo", :backspace)
-    room.move("bo", :left)
+    press(edit room, "bo", :left)
   }
 
-  room.move("bo", :bottom)
+  press(edit room, "bo", :bottom)
   type_text(edit room, "bo", "s")
   expect waiting(room, "ann") == 101 and stretches(room).last() == (113, 114)
 }

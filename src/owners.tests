@@ -4,7 +4,7 @@ import ./braille_table { BrailleTable }
 import ./cells { blank, Cell }
 import ./classroom { Classroom }
 import ./draws { Draws, pupils }
-import ./helpers { english, line_around, type_text }
+import ./helpers { english, line_around, press, type_text }
 import ./lines { Line, lines_of }
 import ./print_edits { PrintEdit }
 import ./translate { to_print }
@@ -66,12 +66,12 @@ fn Worksheet.strike(edit self, name: Str, stroke: Stroke) {
 fn Worksheet.press_mine(edit self, name: Str) {
   own = lines_of(@room.page).filter(line => @is_theirs(name, line))
   if own.is_empty() {
-    expect @room.move(name, :mine) fails :none_yours
+    expect press(edit @room, name, :mine) fails :none_yours
     return
   }
 
   start = @cursor_line(name).start
-  @room.move(name, :mine)
+  press(edit @room, name, :mine)
   next = own.first_where(line => line.start > start) else own[0]
   expect @room.reader(name).place.cursor == next.end()
 }
@@ -116,7 +116,7 @@ fn Worksheet.take_step(edit self, braille: BrailleTable) {
       @strike(name, :cells([cell]))
     }
     9 | 10 => @press_mine(name)
-    11..=14 => @room.move(name, @draws.move()) catch _ {}
+    11..=14 => press(edit @room, name, @draws.move()) catch _ {}
     15 | 16 => @give([line.id], name)
     17 => @give([line.id, other.id], if @draws.below(2) == 0 { name } else { none })
     18 => print_edit = :add([word])
@@ -165,7 +165,7 @@ fn Worksheet.has_unfelt_cell(self, name: Str) -> Bool {
 fn Worksheet.check_visits(take self, name: Str) {
   for _ in 0..1_000 {
     yours = @yours(name)
-    @room.move(name, :visit) catch :no_notices { break }
+    press(edit @room, name, :visit) catch :no_notices { break }
     expect @is_theirs(name, @cursor_line(name)) == (yours > 0)
     for cell in @room.reader(name).place.cells(@room.page) { @felt.add((name, cell)) }
     if yours == 0 { break }
@@ -201,7 +201,7 @@ test "the same holds when pupils begin with as many notices as they may have" (s
   sheet.draws.sign_in(edit sheet.room, pupils, narrowest: 4)
   for _ in 0..100 {
     type_text(edit sheet.room, "dee", " ")
-    for _ in 0..3 { sheet.room.move("dee", :left) }
+    for _ in 0..3 { press(edit sheet.room, "dee", :left) }
   }
 
   expect sheet.room.reader("ann").notices.waiting.size == 100

@@ -1,4 +1,4 @@
-import ./helpers { display, english, in_print, text_of, type_text, typed_by, waiting }
+import ./helpers { display, english, in_print, press, text_of, type_text, typed_by, waiting }
 import ./reader
 
 fn words(text: Str) -> List<Text> { text.words().map(word => "{word}") }
@@ -6,7 +6,7 @@ fn words(text: Str) -> List<Text> { text.words().map(word => "{word}") }
 // Nobody else has a row for an edit to make way for.
 fn ann_alone_at_top(text: Str, width: Int) -> Classroom {
   var room = typed_by("ann", text, width)
-  room.move("ann", :top)
+  press(edit room, "ann", :top)
   room
 }
 
@@ -31,7 +31,7 @@ test "only the changed words lose the cells that a pupil typed" {
 
 test "editing the words on both sides of a row leaves it alone" {
   var room = ann_alone_at_top("⠁⠁⠁⠁ ⠉⠁⠞ ⠎⠁⠞", 6)
-  room.move("ann", :next)
+  press(edit room, "ann", :next)
   new_words = each("cat", "a cat a", "aaaa a cat a sat", "a a a a a cat")
   in_print(edit room, :change(1, words("aaaa cat sat"), words(new_words)))
   expect row(room) == "⠉⠁⠞"
@@ -40,7 +40,7 @@ test "editing the words on both sides of a row leaves it alone" {
 
 test "a reader whose line is removed lands on the one above, or else on the new first line" {
   var room = ann_alone_at_top("⠁\n⠃\n⠉", 6)
-  room.move("ann", :next)
+  press(edit room, "ann", :next)
   in_print(edit room, :remove(2, words("but")))
   expect row(room) == "⠁"
   in_print(edit room, :remove(1, words("a")))
@@ -51,19 +51,19 @@ test "a reader whose line is removed lands on the one above, or else on the new 
 
 test "the removal of the first line can be visited" {
   var room = ann_alone_at_top("⠁\n⠃\n⠉", 6)
-  room.move("ann", :bottom)
+  press(edit room, "ann", :bottom)
   in_print(edit room, :remove(1, words("a")))
-  room.move("ann", :visit)
+  press(edit room, "ann", :visit)
   expect row(room) == "⠃" and room.reader("ann").notices.waiting.is_empty()
 }
 
 test "removals that end up at the top of the page are one notice" {
   var room = ann_alone_at_top("⠁\n⠃\n⠉", 6)
-  room.move("ann", :next)
+  press(edit room, "ann", :next)
   in_print(edit room, :remove(1, words("a")))
-  room.move("ann", :bottom)
+  press(edit room, "ann", :bottom)
   in_print(edit room, :remove(2, words("but")))
-  room.move("ann", :visit)
+  press(edit room, "ann", :visit)
   expect row(room) == "⠉" and room.reader("ann").notices.waiting.is_empty()
 }
 
@@ -92,32 +92,32 @@ test "a change that's pushed off the display before it's read gets a notice" {
   expect waiting(room, "ann") == 0
   in_print(edit room, :change(1, words("a"), words("big")))
   expect row(room) == "⠃⠊⠛" and waiting(room, "ann") == 1
-  room.move("ann", :visit)
+  press(edit room, "ann", :visit)
   expect row(room) == "⠉⠁⠞"
 }
 
 test "the removal of the next line waits while the reader stays on their row" {
   var room = ann_alone_at_top("⠁\n⠃", 5)
   in_print(edit room, :remove(2, words("but")))
-  room.move("ann", :right)
+  press(edit room, "ann", :right)
   expect waiting(room, "ann") == 1
 }
 
 test "a removal elsewhere waits even if it touches a change that's on the display" {
   var room = ann_alone_at_top("⠉⠁⠞ ⠎⠁⠞", 5)
-  room.move("ann", :next)
+  press(edit room, "ann", :next)
   in_print(edit room, :change(1, words("sat"), words("ran")))
   in_print(edit room, :change(1, words("cat"), []))
   expect row(room) == "⠗⠁⠝" and waiting(room, "ann") == 1
-  room.move("ann", :right)
+  press(edit room, "ann", :right)
   expect waiting(room, "ann") == 1
-  room.move("ann", :visit)
+  press(edit room, "ann", :visit)
   expect room.reader("ann").notices.waiting.is_empty()
 }
 
 test "a pupil who backspaces over a correction isn't told of their own removal" {
   var room = ann_alone_at_top("⠍⠽ ⠃", 12)
-  room.move("ann", :bottom)
+  press(edit room, "ann", :bottom)
   in_print(edit room, :change(1, words("but"), words("a")))
   room.strike("ann", :backspace)
   expect row(room) == "⠍⠽ " and waiting(room, "ann") == 0
@@ -186,7 +186,7 @@ test "an added word stays off two displays that share the blanks where it goes" 
   var room = typed_by("bo", "  ⠎⠁⠞", 5)
   room.join("ann", 4)
   type_text(edit room, "ann", "⠉⠁⠞")
-  room.move("ann", :right)
+  press(edit room, "ann", :right)
   in_print(edit room, :change(1, words("sat"), words("also sat")))
   expect display(room, "ann") == "⠉⠁⠞ |" and display(room, "bo") == "  ⠎⠁⠞|"
 }
@@ -202,7 +202,7 @@ test "a display that begins with a blank keeps it when the word before is remove
 test "a pupil's cells don't run into a word that replaced the one just beyond their display" {
   var room = typed_by("ann", "⠉⠁⠞ ", 12)
   room.join("bo", 12)
-  room.move("bo", :bottom)
+  press(edit room, "bo", :bottom)
   type_text(edit room, "bo", "⠥⠃")
   in_print(edit room, :change(1, words("ub"), words("up")))
   type_text(edit room, "ann", "⠎⠁⠞")
@@ -265,7 +265,7 @@ test "another pupil's typing is shown on an empty display that has a remark wait
 // Ann has typed "my cat" and is still there. The line below hers has "hen".
 fn above_a_line(width: Int) -> Classroom {
   var room = ann_alone_at_top("⠍⠽ ⠉⠁⠞\n⠓⠢", width)
-  room.move("ann", :route(6))
+  press(edit room, "ann", :route(6))
   room
 }
 
@@ -277,7 +277,7 @@ test "a line that's removed or added below a pupil waits while they carry on typ
     expect waiting(room, "ann") == 1
   }
 
-  room.move("ann", :visit)
+  press(edit room, "ann", :visit)
   expect room.reader("ann").notices.waiting.is_empty()
 }
 
@@ -292,7 +292,7 @@ test "a visit leads to a remark, and not to what the pupil has typed ahead of it
   var room = above_a_line(6)
   in_print(edit room, :change(1, [], words("well done")))
   type_text(edit room, "ann", " ⠎⠁⠞ ⠕⠝ ⠍⠽ ⠍⠁⠞")
-  room.move("ann", :visit)
+  press(edit room, "ann", :visit)
   expect display(room, "ann") == "|⠺⠑⠇⠇"
 }
 
@@ -354,7 +354,7 @@ fn take_step(edit room: Classroom, braille: BrailleTable, name: Str, step: Step)
     :types(typing) => return type_text(edit room, name, typing.patterns)
     :enter => return room.strike(name, :enter)
     :backspace => return room.strike(name, :backspace) catch :edge {}
-    :moves(move) => return room.move(name, move) catch _ {}
+    :moves(move) => return press(edit room, name, move) catch _ {}
     :resizes(size) => return room.join(name, 1 + 3 * size)
     :adds(new) => {
       if room.page.marks.size == 1 and not new.is_empty() { text.clear() }
@@ -433,7 +433,7 @@ test "in any lesson, print edits do what they say, and every notice can be read"
 
   for name in ["ann", "bo"] {
     for _ in 0..room.page.marks.size {
-      room.move(name, :visit) catch :no_notices { break }
+      press(edit room, name, :visit) catch :no_notices { break }
     }
 
     expect room.reader(name).notices.waiting.is_empty()

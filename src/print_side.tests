@@ -1,6 +1,6 @@
 // Plays a print client that falls behind, and checks that the updates rebuild the page for it.
 import ./classroom { Classroom }
-import ./helpers { english }
+import ./helpers { english, press }
 
 // A client's copy of the page, which it keeps as README.md says.
 type Copied { lines: List<(Int, Text)> = [], owners: Map<Int, Text> = Map() }
@@ -52,8 +52,8 @@ fn happen(edit room: Classroom, braille: BrailleTable, event: Event) {
     :types(cell) => room.strike("ann", :cells([u8(cell)]))
     :enter => room.strike("ann", :enter)
     :backspace => room.strike("ann", :backspace) catch :edge | :not_yours {}
-    :top => room.move("ann", :top)
-    :next => room.move("ann", :next) catch :edge {}
+    :top => press(edit room, "ann", :top)
+    :next => press(edit room, "ann", :next) catch :edge {}
     :inserts(at) => print_edits.apply(edit room, braille, :insert(lines[at % lines.size].id, ["a"]))
     :removes(at) => {
       line = lines[at % lines.size]

@@ -2,7 +2,9 @@ import ./braille_table { BrailleTable }
 import ./cells { blank }
 import ./classroom { Classroom }
 import ./draws { Draws, pupils }
-import ./helpers { classroom_of, display, english, in_print, text_of, type_text, waiting }
+import ./helpers {
+  classroom_of, display, english, in_print, press, press_restore, text_of, type_text, waiting,
+}
 import ./lines { lines_of }
 import ./print_edits { PrintEdit }
 import ./reader { Move, Stroke }
@@ -29,7 +31,7 @@ test "a run has what was erased in its old order, until a new run replaces it" {
   expect erased(room) is none
   erase(edit room, "bo", 5)
   match each(0..3) {
-    0 => room.move("bo", :bottom)
+    0 => press(edit room, "bo", :bottom)
     1 => room.strike("bo", :enter)
     else => type_text(edit room, "bo", "x")
   }
@@ -42,7 +44,7 @@ test "a run has what was erased in its old order, until a new run replaces it" {
 test "refused keys, signing in and other people's keys don't end a run" {
   var room = classroom_of("one two", 9)
   erase(edit room, "bo", 2)
-  for move in [Move.right, :visit, :back, :mine] { expect room.move("bo", move) fails _ }
+  for move in [Move.right, :visit, :back, :mine] { expect press(edit room, "bo", move) fails _ }
   expect room.strike("bo", Stroke.cells(List.filled(20_000, 1))) fails :page_full
   room.join("bo", 4)
   type_text(edit room, "ann", "ab")
@@ -54,12 +56,12 @@ test "refused keys, signing in and other people's keys don't end a run" {
 test "a spot follows its cells as another pupil splits and joins its line" {
   var room = classroom_of("one two", 9)
   erase(edit room, "bo", 3)
-  room.move("ann", :right)
+  press(edit room, "ann", :right)
   room.strike("ann", :enter)
   expect spot(room) == (2, 3)
   erase(edit room, "ann", 2)
   expect spot(room) == (1, 3)
-  room.move("ann", :bottom)
+  press(edit room, "ann", :bottom)
   type_text(edit room, "ann", each("x", "\n"))
   expect spot(room) == (1, 3)
 }
@@ -68,7 +70,7 @@ test "a spot inside or at the end of a replaced word ends up after the new words
   (column, moved) = each((3, 3), (4, 10), (6, 10), (7, 11))
   var room = classroom_of("", 20)
   in_print(edit room, :add(["my", "kat", "sat"]))
-  room.move("bo", :route(column))
+  press(edit room, "bo", :route(column))
   type_text(edit room, "bo", "x")
   erase(edit room, "bo", 1)
   in_print(edit room, :change(1, ["kat"], ["big", "cat"]))
@@ -78,8 +80,8 @@ test "a spot inside or at the end of a replaced word ends up after the new words
 test "a run is forgotten when its own line is removed, and not for the lines beside it" {
   (text, column) = each(("\nx\n", 0), ("a\nbx\nc", 1))
   var room = classroom_of(text, 9)
-  room.move("bo", :previous)
-  room.move("bo", :route(9))
+  press(edit room, "bo", :previous)
+  press(edit room, "bo", :route(9))
   erase(edit room, "bo", 1)
   line = lines_of(room.page)[each(0..3)]
   in_print(edit room, :remove(line.id, line.print(english())))
@@ -89,7 +91,7 @@ test "a run is forgotten when its own line is removed, and not for the lines bes
 test "a run is forgotten when the page's only line is removed, even if that was empty" {
   var room = classroom_of("one two", 9)
   (lefts, count) = each((0, 3), (4, 3), (0, 7))
-  for _ in 0..lefts { room.move("bo", :left) }
+  for _ in 0..lefts { press(edit room, "bo", :left) }
   erase(edit room, "bo", count)
   expect in_print(edit room, :remove(1, ["other"])) fails :no_match
   expect erased(room)?.size == count
@@ -110,15 +112,15 @@ test "on someone else's line, only line breaks at its very end come back" {
   (text, is_at_end, is_allowed) =
     each(("\n\n", true, true), ("\n", false, false), ("\nx", true, false), (" \n", true, false))
   var room = classroom_of("one", 9)
-  if not is_at_end { room.move("bo", :left) }
+  if not is_at_end { press(edit room, "bo", :left) }
   type_text(edit room, "bo", text)
   erase(edit room, "bo", text.size)
   room.give([1], "ann", ["ann"])
   if is_allowed {
-    room.restore("bo")
+    press_restore(edit room, "bo")
     expect room.owners.of(4) == "ann" and room.owners.of(5) == "ann"
   } else {
-    expect room.restore("bo") fails :not_yours
+    expect press_restore(edit room, "bo") fails :not_yours
     expect erased(room) == text
   }
 }
@@ -126,38 +128,38 @@ test "on someone else's line, only line breaks at its very end come back" {
 test "a change beside the spot goes on waiting if restore never shows it" {
   var room = classroom_of("top\n", 9)
   in_print(edit room, :change(2, [], ["a", "kat"]))
-  room.move("bo", :bottom)
-  for _ in 0..4 { room.move("bo", :left) }
+  press(edit room, "bo", :bottom)
+  for _ in 0..4 { press(edit room, "bo", :left) }
   text = each(" abcdefgh", "x\nabcdefgh")
   type_text(edit room, "bo", text)
   erase(edit room, "bo", text.size)
-  room.move("bo", :top)
+  press(edit room, "bo", :top)
   in_print(edit room, :change(2, ["kat"], ["cat"]))
-  room.restore("bo")
+  press_restore(edit room, "bo")
   expect display(room, "bo") == "abcdefgh|" and waiting(room, "bo") == 1
 }
 
 test "a pupil isn't told of their own run when an unread change is at its spot" {
   var room = classroom_of("top\none two", 5)
   erase(edit room, "bo", 7)
-  room.move("bo", :top)
-  room.move("ann", :bottom)
+  press(edit room, "bo", :top)
+  press(edit room, "ann", :bottom)
   type_text(edit room, "ann", " good")
-  room.restore("bo")
-  room.move("bo", :visit)
+  press_restore(edit room, "bo")
+  press(edit room, "bo", :visit)
   expect display(room, "bo") == "|good" and waiting(room, "bo") == 0
 }
 
 test "restore reads the row that it leaves, and keeps the place to go back to" {
   var room = classroom_of("top\none\ntwo", 9)
   erase(edit room, "bo", 2)
-  room.move("bo", :previous)
+  press(edit room, "bo", :previous)
   type_text(edit room, "ann", "a")
-  room.move("bo", :visit)
+  press(edit room, "bo", :visit)
   type_text(edit room, "ann", "b")
-  room.restore("bo")
+  press_restore(edit room, "bo")
   expect display(room, "bo") == "two|" and waiting(room, "bo") == 0
-  room.move("bo", :back)
+  press(edit room, "bo", :back)
   expect display(room, "bo") == "|one"
 }
 
@@ -209,7 +211,7 @@ fn PlainRun.check_spot(self, page: Page, at: Size) {
 // Restoring does what walking to the spot and typing the run would do.
 fn ErasingLesson.restore(edit self, name: Str) {
   run = copy @runs.get(name) else {
-    expect @room.restore(name) fails :nothing_erased
+    expect press_restore(edit @room, name) fails :nothing_erased
     return
   }
 
@@ -219,18 +221,18 @@ fn ErasingLesson.restore(edit self, name: Str) {
   run.check_spot(before.page, at)
   if before.owners.of(before.page.line_at(at)) is some(owner) and owner != name {
     if before.page.is_line_end(at) and run.strokes.all(stroke => stroke is :enter) { return }
-    expect @room.restore(name) fails :not_yours
+    expect press_restore(edit @room, name) fails :not_yours
     expect @room == before
     return
   }
 
   var typed = copy before
   for _ in 0..(at - was.place.cursor).abs() {
-    typed.move(name, if at < was.place.cursor { :left } else { :right })
+    press(edit typed, name, if at < was.place.cursor { :left } else { :right })
   }
 
   for stroke in run.strokes { typed.strike(name, stroke) }
-  @room.restore(name)
+  press_restore(edit @room, name)
   @runs.swap_remove(name)
 
   expect @room.page == typed.page and @room.owners == typed.owners
@@ -284,7 +286,7 @@ fn ErasingLesson.press_other_key(edit self, name: Str) {
     0 | 1 => @room.strike(name, :cells([@draws.new_cell()]))
     2 => @room.strike(name, :cells([blank]))
     3 => @room.strike(name, :enter)
-    else => @room.move(name, @draws.move())
+    else => press(edit @room, name, @draws.move())
   }
 
   @erasing.swap_remove(name)
