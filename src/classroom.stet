@@ -1,5 +1,6 @@
 // The page and its braille readers. Every edit goes through `apply`, which keeps each one's place.
 import bytes { Bytes }
+import ./lines { Line }
 import ./notices { Notice }
 import ./owners { Owners }
 import ./page { LineId, Page, Splice }
@@ -348,6 +349,7 @@ pub spec fn Classroom.keeps_empty_rows(self, before: Classroom) -> Bool {
 }
 
 // The splices are those of one print edit. They're in the order of the page, and don't overlap.
+// Only `remove_line` takes a line away.
 pub fn Classroom.rewrite(edit self, splices: [Splice]) {
   // It's refused only if the page would end up too large, and then nothing has changed.
   spec new_size = (old @page).marks.size + splices.sum(splice => splice.growth())
@@ -363,11 +365,8 @@ pub fn Classroom.rewrite(edit self, splices: [Splice]) {
 
   claim if only_changes_words_or_adds_lines { @keeps_empty_rows(old self) }
 
-  // It makes no run and changes none, and only the removal of a line can forget one.
-  spec removes_line = any splice in splices { splice.kind is :line and splice.from < splice.to }
-  claim every name: Text {
-    @runs.keep(old @runs, name) or (@runs.of(name) is none and removes_line)
-  }
+  // It makes no run, changes none and forgets none.
+  claim every name: Text { @runs.keep(old @runs, name) }
 
   @page.check_room(splices)
 
@@ -375,10 +374,22 @@ pub fn Classroom.rewrite(edit self, splices: [Splice]) {
   for splice in reverse splices { @apply(splice, none) }
 }
 
-pub fn Classroom.forget_runs(edit self) {
-  claim identical(self, Classroom { ..old self, runs: Runs.new() })
+// The page always has a line, so its only one is just emptied. The line's runs go either way.
+pub fn Classroom.remove_line(edit self, line: Line) {
+  claim @page.has_lost_line(old @page, line.start, line.end())
+  claim every name: Text {
+    @runs.have_lost_between(old @runs, line.start, line.end(), name)
+  }
 
-  @runs = Runs.new()
+  claim if (old self).has_unmixed_notices() { @has_unmixed_notices() }
+
+  @runs.forget_between(line.start, line.end())
+
+  is_only_line = line.start == 1 and line.end() == @page.marks.size
+  from = if is_only_line { line.start } else { line.start - 1 }
+  if from < line.end() {
+    @apply(Splice { from, to: line.end(), marks: [], kind: :line }, none)
+  }
 }
 
 // `typist` is the reader who made the edit, or none if it was made in print.
@@ -392,7 +403,7 @@ fn Classroom.apply(edit self, splice: Splice, typist: Str?) {
       or (old @page).marks[splice.from..splice.to].has(:new_line(line))
   }
 
-  claim every name: Text { @runs.have_followed(old @runs, old @page, splice, name) }
+  claim every name: Text { @runs.have_followed(old @runs, splice, name) }
 
   // Everyone else keeps the words under their fingers, and is told of the change. The typist too
   // can get back to their place.
@@ -435,7 +446,7 @@ fn Classroom.apply(edit self, splice: Splice, typist: Str?) {
   }
 
   @owners.follow(@page, splice)
-  @runs.follow(@page, splice)
+  @runs.follow(splice)
   @page.apply(splice)
   territories = @owners.territories(@page)
   prove if not splice.is_of_one_line() {

@@ -254,7 +254,7 @@ fn check_empty_display(room: Classroom, braille: BrailleTable, name: Str) {
     .filter(line => line.id != own.id)
     .map(line => PrintEdit.remove(line.id, line.print(braille)))
   for words in [List<Text>(), [to_print(braille, [probe])]] {
-    if room.page.marks.size > 1 or words.is_empty() { line_edits.push(:add(words)) }
+    if not room.page.is_empty() or words.is_empty() { line_edits.push(:add(words)) }
     for line in lines { line_edits.push(:insert(line.id, words)) }
   }
 

@@ -83,10 +83,25 @@ pub Page is Bytes
 
 pub fn Page.new() -> Page { Page {} }
 
+// The page always has a line, so an empty page has one with no cells.
+pub fn Page.is_empty(self) -> Bool {
+  claim result == (@marks is [:new_line(_)])
+
+  @marks.size == 1
+}
+
 // The splice's marks went in exactly as given, and all those outside it were kept.
 pub spec fn Page.results_from(self, before: Page, splice: Splice) -> Bool {
   splice.to <= before.marks.size
     and @marks == before.marks[..splice.from] + splice.marks + before.marks[splice.to..]
+}
+
+// Just the line whose cells were `start..end` has gone, or else it was the only one and is now
+// empty.
+pub spec fn Page.has_lost_line(self, before: Page, start: Size, end: Size) -> Bool {
+  if start == 1 and end == before.marks.size { return @marks == before.marks[..1] }
+  1 <= start <= end <= before.marks.size
+    and @marks == before.marks[..start - 1] + before.marks[end..]
 }
 
 // An edit is judged as a whole, since one of its splices may make room for another.

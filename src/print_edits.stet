@@ -31,7 +31,7 @@ pub fn apply(edit room: Classroom, braille: BrailleTable, print_edit: PrintEdit)
   // Only a `remove`, or the `add` that fills an empty page, can put anything on an empty display.
   claim room.keeps_empty_rows(old room)
     or print_edit is :remove(_, _)
-    or (print_edit is :add(words) and words.size > 0 and (old room).page.marks.size == 1)
+    or (print_edit is :add(words) and words.size > 0 and (old room).page.is_empty())
 
   // Everyone waits while words are spelled, so that stops after a page's worth.
   claim before to_cells(_, _) { cells_spelled() <= 20_000 }
@@ -42,39 +42,26 @@ pub fn apply(edit room: Classroom, braille: BrailleTable, print_edit: PrintEdit)
       or (room.runs.of(name) is none and print_edit is :remove(_, _))
   }
 
-  // The page's only line stays, so no splice takes its runs along.
-  removes_only_line = print_edit is :remove(_, _) and room.page.line_ids().size == 1
-  room.rewrite(splices_for(room, braille, print_edit))
-  if removes_only_line { room.forget_runs() }
-}
-
-// The splices are in the order of the page, and don't overlap.
-fn splices_for(room: Classroom, braille: BrailleTable, print_edit: PrintEdit) -> List<Splice> {
-  page = room.page
   var speller = Speller { braille }
   match print_edit {
+    :add(words) if room.page.is_empty() and not words.is_empty() => {
+      room.rewrite([Splice { from: 1, to: 1, marks: speller.spell(words), kind: :typing }])
+    }
     :add(words) => {
-      marks = speller.spell(words)
-      fills_first_line = page.marks.size == 1 and not words.is_empty()
-      if fills_first_line { return [Splice { from: 1, to: 1, marks, kind: :typing }] }
-      [line_insertion(page, page.marks.size, marks)]
+      room.rewrite([line_insertion(room.page, room.page.marks.size, speller.spell(words))])
     }
     :insert(id, words) => {
-      [line_insertion(page, find_line(page, id).start - 1, speller.spell(words))]
+      above = find_line(room.page, id).start - 1
+      room.rewrite([line_insertion(room.page, above, speller.spell(words))])
     }
     :change(id, old_words, new_words) => {
-      splices = change(find_line(page, id), edit speller, old_words, new_words)
-      spacing.make_way(page, room.rows(), room.runs.spots(), splices)
+      splices = change(find_line(room.page, id), edit speller, old_words, new_words)
+      room.rewrite(spacing.make_way(room.page, room.rows(), room.runs.spots(), splices))
     }
     :remove(id, words) => {
-      line = find_line(page, id)
+      line = find_line(room.page, id)
       if line.print(braille) != words { fail Refusal.no_match }
-
-      // The page always has a line, so its only one is just emptied.
-      if page.marks.size == 1 { return [] }
-      is_only_line = line.start == 1 and line.end() == page.marks.size
-      from = if is_only_line { 1 } else { line.start - 1 }
-      [Splice { from, to: line.end(), marks: [], kind: :line }]
+      room.remove_line(line)
     }
   }
 }

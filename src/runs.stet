@@ -59,17 +59,19 @@ pub spec fn Runs.have_closed(self, before: Runs, name: Str) -> Bool {
   @of(name) is some(run) and run.erased == was.erased and not run.is_open
 }
 
-// Just the runs on a removed line are forgotten. Every other spot stays by the marks that are kept,
-// and ahead of an insertion. This mustn't call `Splice.carry`, which it checks.
-pub spec fn Runs.have_followed(self, before: Runs, page: Page, splice: Splice, name: Str) -> Bool {
-  was = before.of(name) else return @of(name) is none
-  is_replaced = splice.from < was.spot <= splice.to
-  removes_line = splice.kind is :line and page.marks.get(splice.from) is some(:new_line(_))
-  if is_replaced and removes_line { return @of(name) is none }
+// The pupil's run is forgotten if its spot was in `start..=end`, and is otherwise kept.
+pub spec fn Runs.have_lost_between(self, before: Runs, start: Int, end: Int, name: Str) -> Bool {
+  if before.of(name) is some(was) and start <= was.spot <= end { return @of(name) is none }
+  @keep(before, name)
+}
 
+// The pupil's run is kept. Its spot stays by the marks that are kept, and ahead of an insertion.
+// This mustn't call `Splice.carry`, which it checks.
+pub spec fn Runs.have_followed(self, before: Runs, splice: Splice, name: Str) -> Bool {
+  was = before.of(name) else return @of(name) is none
   @keep(before, name)
     and @of(name) is some(run)
-    and if is_replaced {
+    and if splice.from < was.spot <= splice.to {
       run.spot == splice.from + splice.marks.size
     } else if was.spot <= splice.from {
       run.spot == was.spot
@@ -91,16 +93,14 @@ pub fn Runs.close(edit self, name: Str) {
 
 pub fn Runs.forget(edit self, name: Str) { @latest.swap_remove(name) }
 
-// Moves each spot, and forgets a run whose line print removes. `page` doesn't have the splice yet.
-pub fn Runs.follow(edit self, page: Page, splice: Splice) {
-  claim every name: Text {
-    if splice.to <= page.marks.size { @have_followed(old self, page, splice, name) }
-  }
+pub fn Runs.forget_between(edit self, start: Size, end: Size) {
+  claim every name: Text { @have_lost_between(old self, start, end, name) }
 
-  // The page's only line is just emptied, so that splice begins at a cell.
-  if splice.kind is :line and page.is_line_end(splice.from) {
-    @latest.retain((_, run) => not (splice.from < run.spot <= splice.to))
-  }
+  @latest.retain((_, run) => not (start <= run.spot <= end))
+}
+
+pub fn Runs.follow(edit self, splice: Splice) {
+  claim every name: Text { @have_followed(old self, splice, name) }
 
   for _, edit run in @latest { run.spot = splice.carry(run.spot) }
 }
