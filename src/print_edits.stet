@@ -115,13 +115,11 @@ fn change(line: Line, edit speller: Speller, old_words: [Text], new_words: [Text
     find_once(line.print(speller.braille), old_words)
   }
 
-  space = to_marks([blank])
   if words.is_empty() and not new_words.is_empty() {
-    // Any blanks are an indent, and a pupil may come back to write after it.
-    marks = speller.spell(new_words)
-    return [insertion(line.end(), if line.cells.is_empty() { marks } else { space + marks })]
+    return [insertion(line.end(), speller.spell(new_words))]
   }
 
+  space = to_marks([blank])
   var splices = List<Splice>()
   for word_change in alignment.changes(old_words, new_words) {
     invariant speller.cell_count == old speller.cell_count + cells_spelled()

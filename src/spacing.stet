@@ -1,4 +1,5 @@
-// Arranges the blanks around a print edit, so that it stays off each row where it's elsewhere.
+// Arranges the blanks around a print edit, so that it stays off each row where it's elsewhere (rule
+// 2), and apart from what pupils write next (rule 8).
 //
 // Print has one space between two words, but the page may have many blanks there, and a row may
 // begin or end at any of them. So may a cursor, where a pupil is about to carry on typing, or
@@ -7,6 +8,19 @@ import ./cells { blank }
 import ./page { are_of_words, Mark, Page, Splice }
 import ./place { Place }
 
+// A row that's on a display, or that a pupil can go back to. It's spared if the whole edit is
+// elsewhere.
+data Row { place: Place, is_spared: Bool }
+
+// All that one edit makes way for, on the page as it is before the edit.
+type Surroundings {
+  page: read Page,
+  rows: List<Row>,
+  spots: [Size],
+  // Only a remark makes way for spots when it adds words.
+  is_remark: Bool,
+}
+
 // `splices` are one edit's changes to the words of a line, in order. The result changes the same
 // words, and differs only in its blanks.
 pub fn make_way(page: Page, rows: [Place], spots: [Size], splices: [Splice]) -> List<Splice> {
@@ -14,56 +28,23 @@ pub fn make_way(page: Page, rows: [Place], spots: [Size], splices: [Splice]) -> 
 
   claim if are_of_words(splices) { are_of_words(result) }
 
-  // The edit is judged as a whole. If it turns the "kat" on a display into "black cat", then "cat"
-  // belongs ahead of the cursor too.
-  var spared = rows.filter(row => {
-    words = without_outer_blanks(page, row)
-    splices.all(splice => words.is_clear_of(page, splice))
-  })
-
   var spaced = join_touching(splices)
-
-  // A remark makes way for what's restored, as it does for what's typed on an empty row.
-  if spaced is [only] and is_remark(page, only) {
-    spared.extend(spots.map(spot => Place { start: spot, cursor: spot, end: spot }))
+  surroundings = Surroundings {
+    page,
+    rows: rows.map(place => Row { place, is_spared: is_elsewhere(page, place, splices) }),
+    spots,
+    is_remark: spaced is [only] and is_remark(page, only),
   }
 
-  writing_points = rows.map(row => row.cursor) + spots
   for edit splice in spaced {
-    if splice.marks.is_empty() {
-      keep_last_blank(edit splice, page, spared, writing_points)
-    } else {
-      space_words(edit splice, page, rows, spared)
+    if not splice.marks.is_empty() {
+      surroundings.space_words(edit splice)
+    } else if surroundings.need_last_blank(splice) {
+      splice.to -= 1
     }
   }
 
   spaced
-}
-
-// Whether it only adds words, after all of those on its line.
-fn is_remark(page: Page, splice: Splice) -> Bool {
-  splice.from == splice.to and page.is_line_end(end_of_blanks(page, splice.to))
-}
-
-fn end_of_blanks(page: Page, start: Size) -> Size {
-  claim result >= start and not page.is_blank(result)
-  claim every position in start..result { page.is_blank(position) }
-
-  var end = start
-  while page.is_blank(end) { end += 1 }
-  end
-}
-
-// A row keeps its line's indent, and one that has no words is left whole.
-fn without_outer_blanks(page: Page, row: Place) -> Place {
-  proved require row.is_within(page)
-
-  cells = row.cells(page)
-  first = cells.find_where(cell => cell != blank) else return row
-  last = cells.find_last_where(cell => cell != blank) else return row
-  is_indented = page.cells(page.line_start(row.start), row.start).all(cell => cell == blank)
-  start = if is_indented { row.start } else { row.start + first }
-  Place { start, cursor: start, end: row.start + last + 1 }
 }
 
 // Words that replace another go in as one splice, which carries a cursor after it past them all.
@@ -83,85 +64,180 @@ fn join_touching(splices: [Splice]) -> List<Splice> {
   joined
 }
 
-// Removed words leave the blank after them, if a row begins with that. They also leave it for an
-// empty row among them, and for a cursor or a spot that's inside or at the end of one of them. Any
-// of those would otherwise touch the next word.
-fn keep_last_blank(edit removal: Splice, page: Page, spared: [Place], writing_points: [Size]) {
-  is_written_at =
-    writing_points.any(point => removal.from < point <= removal.to and page.is_raised(point - 1))
-  is_needed = spared.any(row => removal.from < row.start < removal.to)
-    or (is_written_at and page.is_raised(removal.to))
-  if is_needed and page.is_blank(removal.to - 1) { removal.to -= 1 }
+// The edit is judged as a whole. If it turns the "kat" on a display into "black cat", then "cat"
+// belongs ahead of the cursor too.
+fn is_elsewhere(page: Page, row: Place, splices: [Splice]) -> Bool {
+  proved require row.is_within(page)
+
+  words = without_outer_blanks(page, row)
+  splices.all(splice => words.is_clear_of(page, splice))
 }
 
-fn space_words(edit splice: Splice, page: Page, rows: [Place], spared: [Place]) {
-  // Words that are added after another stay off each row that begins after it, however many blanks
-  // they skip. They also stay off each spared row that has only blanks after it.
+// A row keeps its line's indent, and one that has no words is left whole.
+fn without_outer_blanks(page: Page, row: Place) -> Place {
+  proved require row.is_within(page)
+
+  cells = row.cells(page)
+  first = cells.find_where(cell => cell != blank) else return row
+  last = cells.find_last_where(cell => cell != blank) else return row
+  is_indented = page.cells(page.line_start(row.start), row.start).all(cell => cell == blank)
+  start = if is_indented { row.start } else { row.start + first }
+  Place { start, cursor: start, end: row.start + last + 1 }
+}
+
+// Whether it only adds words, after all of those on its line.
+fn is_remark(page: Page, splice: Splice) -> Bool {
+  splice.from == splice.to and page.is_line_end(end_of_blanks(page, splice.to))
+}
+
+fn end_of_blanks(page: Page, start: Size) -> Size {
+  claim result >= start and not page.is_blank(result)
+  claim every position in start..result { page.is_blank(position) }
+
+  var end = start
+  while page.is_blank(end) { end += 1 }
+  end
+}
+
+// ## Removing words
+
+// Removed words take the blank after them, unless someone needs it.
+fn Surroundings.need_last_blank(self, removal: Splice) -> Bool {
+  @page.is_blank(removal.to - 1)
+    and (@have_spared_row_starting_in(removal) or @have_writing_that_would_run_on(removal))
+}
+
+// Either the row begins with that blank, or it's empty and would come to touch the next word.
+fn Surroundings.have_spared_row_starting_in(self, removal: Splice) -> Bool {
+  @rows.any(row => row.is_spared and removal.from < row.place.start < removal.to)
+}
+
+// Any cursor or spot that's inside or at the end of a removed word would come to touch the next.
+fn Surroundings.have_writing_that_would_run_on(self, removal: Splice) -> Bool {
+  @page.is_raised(removal.to)
+    and (@rows.any(row => @is_in_word_of(removal, row.place.cursor))
+      or @spots.any(spot => @is_in_word_of(removal, spot)))
+}
+
+fn Surroundings.is_in_word_of(self, removal: Splice, position: Size) -> Bool {
+  removal.from < position <= removal.to and @page.is_raised(position - 1)
+}
+
+// ## Writing words
+
+// Words that are added after `word_end` stay off each row that begins after it, however many blanks
+// they skip.
+spec fn Surroundings.spare_later_rows(self, word_end: Size, splice: Splice) -> Bool {
+  every row in @rows {
+    if word_end <= row.place.start < row.place.end { row.place.is_spared_by(@page, splice) }
+  }
+}
+
+// `position` is beyond each spared row that ends among the blanks after `word_end`, and for a
+// remark beyond each spot there.
+spec fn Surroundings.are_passed(self, word_end: Size, position: Size) -> Bool {
+  passes_rows = every row in @rows {
+    if row.is_spared and @are_blank(word_end, row.place.end) { row.place.end <= position }
+  }
+
+  passes_rows and every spot in @spots {
+    if @is_remark and @are_blank(word_end, spot) { spot <= position }
+  }
+}
+
+spec fn Surroundings.are_blank(self, from: Size, to: Size) -> Bool {
+  every position in from..to { @page.is_blank(position) }
+}
+
+fn Surroundings.space_words(self, edit splice: Splice) {
   claim every word_end: Size {
-    if old splice.from == word_end and page.is_raised(word_end - 1) {
-      (every row in rows {
-        if word_end <= row.start < row.end { row.is_spared_by(page, splice) }
-      })
-        and every row in spared {
-          if every position in word_end..row.end { page.is_blank(position) } {
-            row.end <= splice.from
-          }
-        }
+    if old splice.from == word_end and @page.is_raised(word_end - 1) {
+      @spare_later_rows(word_end, splice) and @are_passed(word_end, splice.from)
     }
   }
 
-  skip_shown_blanks(edit splice, page, spared)
-  pad_start(edit splice, spared)
-  pad_end(edit splice, page, rows, spared)
-}
-
-// Words that are added after another go beyond each row that ends in the blanks there.
-fn skip_shown_blanks(edit splice: Splice, page: Page, spared: [Place]) {
-  gap_start = splice.from
-  if not page.is_raised(gap_start - 1) { return }
-
-  gap_end = end_of_blanks(page, gap_start)
-  var at = gap_start
-  for index, row in spared {
-    invariant gap_start <= at <= gap_end
-    invariant every earlier in spared[..index] { earlier.end <= at or earlier.end > gap_end }
-
-    if at < row.end <= gap_end { at = row.end }
+  if @page.is_raised(splice.from - 1) {
+    at = @end_of_blanks_in_use(splice.from)
+    splice = Splice { ..splice, from: at, to: at, skipped: at - splice.from }
   }
 
-  splice = Splice { ..splice, from: at, to: at, skipped: at - gap_start }
+  if splice.marks[0] != :cell(blank) and @need_blank_before(splice.from) {
+    splice.marks.insert(0, :cell(blank))
+  }
+
+  @add_blanks_after(edit splice)
 }
 
-// Keeps the new words apart from a cursor that's just ahead of them.
-fn pad_start(edit splice: Splice, spared: [Place]) {
-  touches_cursor = spared.any(row => row.cursor == splice.from and row.end == splice.from)
-  if touches_cursor and splice.marks[0] != :cell(blank) { splice.marks.insert(0, :cell(blank)) }
+// The blanks after a word are in use as far as a spared row shows them. For a remark, they're in
+// use as far as a spot too. Added words skip those.
+fn Surroundings.end_of_blanks_in_use(self, word_end: Size) -> Size {
+  claim result >= word_end and @are_blank(word_end, result) and @are_passed(word_end, result)
+
+  gap_end = end_of_blanks(@page, word_end)
+  var end = word_end
+  for index, row in @rows {
+    invariant word_end <= end <= gap_end
+    invariant every earlier in @rows[..index] {
+      not earlier.is_spared or earlier.place.end <= end or earlier.place.end > gap_end
+    }
+
+    if row.is_spared and end < row.place.end <= gap_end { end = row.place.end }
+  }
+
+  if not @is_remark { return end }
+
+  for spot in @spots {
+    if end < spot <= gap_end { end = spot }
+  }
+
+  end
 }
 
-// Keeps the new words apart from the next word and from any cursor after them. A row that begins
-// among the skipped blanks will move past the new words, so it needs those blanks again.
-fn pad_end(edit splice: Splice, page: Page, rows: [Place], spared: [Place]) {
+// Whether a pupil may write just ahead of words that go in at `start`.
+fn Surroundings.need_blank_before(self, start: Size) -> Bool {
+  follows_cursor = @rows.any(row => row.is_spared and row.place.cursor == row.place.end == start)
+  follows_spot = @is_remark and @spots.has(start)
+
+  // On a line that has only an indent, a pupil may come back to write after that.
+  follows_indent = @page.is_blank(start - 1) and @page.is_line_end(start)
+  follows_cursor or follows_spot or follows_indent
+}
+
+// One blank keeps the new words apart from the next word, or from an empty row's cursor. A row that
+// begins among the skipped blanks may need more.
+fn Surroundings.add_blanks_after(self, edit splice: Splice) {
   claim splice.from == old splice.from and splice.to == old splice.to
   claim splice.skipped == old splice.skipped
-  claim every row in rows {
-    if splice.to - splice.skipped <= row.start < splice.to < row.end {
-      splice.marks.size >= splice.to - row.start
-        and every index in splice.marks.size - (splice.to - row.start)..splice.marks.size {
-          splice.marks[index] == :cell(blank)
-        }
+  claim every row in @rows {
+    if splice.to - splice.skipped <= row.place.start < splice.to < row.place.end {
+      ends_with_blanks(splice.marks, splice.to - row.place.start)
     }
   }
 
+  // A word that's added ahead of a line's first one comes with its blank.
   if splice.skipped == 0 and splice.marks.last() == :cell(blank) { return }
 
-  ends_at_empty_row = spared.any(row => row.is_empty() and splice.from < row.start == splice.to)
-  var blanks = if page.is_raised(splice.to) or ends_at_empty_row { 1 } else { 0 }
-  for row in rows {
-    if splice.to - splice.skipped <= row.start <= splice.to < row.end {
-      apart = if row.cursor == row.start and spared.has(row) { 1 } else { 0 }
-      blanks = max(blanks, splice.to - row.start + apart)
-    }
-  }
+  meets_word = @page.is_raised(splice.to)
+  meets_empty_row = @rows.any(row => {
+    row.is_spared and row.place.is_empty() and splice.from < row.place.start == splice.to
+  })
 
+  var blanks = if meets_word or meets_empty_row { 1 } else { 0 }
+  for row in @rows { blanks = max(blanks, row.blanks_needed_after(splice)) }
   splice.marks.grow_by(blanks, Mark.cell(blank))
+}
+
+spec fn ends_with_blanks(marks: [Mark], count: Size) -> Bool {
+  marks.size >= count
+    and every index in marks.size - count..marks.size { marks[index] == :cell(blank) }
+}
+
+// A row that begins among the skipped blanks will move past the new words, so it needs those blanks
+// again. If it's spared and its cursor is at its start, it needs one more to keep that apart from
+// them.
+fn Row.blanks_needed_after(self, splice: Splice) -> Size {
+  if not (splice.to - splice.skipped <= @place.start <= splice.to < @place.end) { return 0 }
+
+  shown = splice.to - @place.start
+  if @is_spared and @place.cursor == @place.start { shown + 1 } else { shown }
 }
