@@ -1,4 +1,7 @@
 // The page and its braille readers. Every edit goes through `apply`, which keeps each one's place.
+// promises.stet spells out the promises that the claims here name.
+part promises
+
 import bytes { Bytes }
 import ./lines { Line }
 import ./notices { Notice }
@@ -23,14 +26,6 @@ pub type Classroom {
 pub Classroom is Bytes
 
 pub fn Classroom.new() -> Classroom { Classroom {} }
-
-// No notice is shared by a change on its reader's own lines and a change on another.
-spec fn Classroom.has_unmixed_notices(self) -> Bool {
-  territories = @owners.territories(@page)
-  every name, reader in @readers {
-    if territories.get(name) is some(own) { reader.notices.are_unmixed(own) }
-  }
-}
 
 pub fn Classroom.join(edit self, name: Str, width: Width) {
   claim if (old self).has_unmixed_notices() { @has_unmixed_notices() }
@@ -104,7 +99,7 @@ pub fn Classroom.move(edit self, name: Str, move: Move, missed: Redraws) {
 
   // A move ends the reader's run, unless it's refused.
   claim if fails { identical(@runs, old @runs) } else { @runs.have_closed(old @runs, name) }
-  claim every other: Text { other == name or @runs.keep(old @runs, other) }
+  claim @runs.keep_others(old @runs, name)
   claim every pupil: Text { @runs.of(pupil)?.spot == (old @runs).of(pupil)?.spot }
 
   own = @territory(name)
@@ -112,97 +107,20 @@ pub fn Classroom.move(edit self, name: Str, move: Move, missed: Redraws) {
   @runs.close(name)
 }
 
-// The stroke is on a free line or the pupil's own, and joins only two of a kind. Or else it's
-// `enter` at the very end of a line. This mustn't call `Owners.allow`, which it checks.
-spec fn Classroom.lets_strike(self, name: Str, cursor: Size, stroke: Stroke) -> Bool {
-  here = @owners.of(@page.line_at(cursor))
-  if stroke is :backspace and cursor > 1 {
-    before = @owners.of(@page.line_at(cursor - 1))
-    return (here is none and before is none) or (here == name and before == name)
-  }
-
-  here is none
-    or here == name
-    or (stroke is :enter and @page.marks.get(cursor) is none | some(:new_line(_)))
-}
-
 // It takes no `missed`, since a stroke reads only the row that it ends on, which is sent with its
 // reply.
 pub fn Classroom.strike(edit self, name: Str, stroke: Stroke) {
   claim if fails { identical(self, old self) } else { @has_unmixed_notices() }
-
-  // A stroke changes the page at the cursor and nowhere else, and the cursor ends up just after it.
-  claim if succeeds and (old @readers).get(name) is some(was) {
-    before = old @page.marks
-    cursor = was.place.cursor
-    @readers.get(name) is some(typist) and match stroke {
-      :cells(typed) => {
-        @page.marks == before[..cursor] + typed.map(cell => page.Mark.cell(cell)) + before[cursor..]
-          and typist.place.cursor == cursor + typed.size
-      }
-      :enter => {
-        @page.marks.get(cursor) is some(:new_line(id))
-          and @page.marks == before[..cursor] + [page.Mark.new_line(id)] + before[cursor..]
-          and typist.place.cursor == cursor + 1
-      }
-      :backspace => {
-        @page.marks == before[..cursor - 1] + before[cursor..] and typist.place.cursor == cursor - 1
-      }
-    }
+  claim if (old self).cursor_of(name) is some(cursor) {
+    succeeds == (old self).can_strike(name, cursor, stroke)
   }
 
-  // Each line of someone else's is still theirs, and has just the cells that it had.
-  claim every id: LineId, start: Size, end: Size {
-    is_whole_line = (old @page).has_line(id, start, end) and (old @page).is_line_end(end)
-    if is_whole_line and (old @owners).of(id) is some(owner) and owner != name {
-      growth = @page.marks.size - old @page.marks.size
-      shift = if (old @readers).get(name) is some(was) and was.place.cursor < start {
-        growth
-      } else {
-        0
-      }
-
-      @owners.of(id) == owner
-        and @page.marks[start - 1 + shift..end + shift] == (old @page).marks[start - 1..end]
-        and @page.is_line_end(end + shift)
-    }
-  }
-
-  // A new line is the typist's, unless it was begun from a free one.
-  claim if succeeds and stroke is :enter and (old @readers).get(name) is some(was) {
-    was_free = (old @owners).of((old @page).line_at(was.place.cursor)) is none
-    @page.marks.get(was.place.cursor) is some(:new_line(id))
-      and if was_free { @owners.of(id) is none } else { @owners.of(id) == name }
-  }
-
-  // It's refused only because of an owner, or if the page is full, or there's nothing to remove.
-  claim if (old @readers).get(name) is some(was) {
-    size = old @page.marks.size
-    can_be_made = match stroke {
-      :cells(typed) => size + typed.size <= 20_000
-      :enter => size + 1 <= 20_000
-      :backspace => was.place.cursor > 1 and size - 1 <= 20_000
-    }
-
-    succeeds == (can_be_made and (old self).lets_strike(name, was.place.cursor, stroke))
-  }
-
-  // What `backspace` removes goes at the front of the pupil's run, which any other stroke ends.
-  claim if succeeds and stroke is :backspace and (old @readers).get(name) is some(was) {
-    @runs.of(name) is some(run)
-      and run.is_open
-      and run.spot == was.place.cursor - 1
-      and run.erased.size >= 1
-      and runs.stands_for(run.erased[0], (old @page).marks[run.spot])
-      and if (old @runs).of(name) is some(earlier) and earlier.is_open {
-        run.erased[1..] == earlier.erased
-      } else {
-        run.erased.size == 1
-      }
-  }
-
+  claim if succeeds { @has_made_stroke(old self, name, stroke) }
+  claim @keeps_others_lines(old self, name, (old self).cursor_of(name))
+  claim if succeeds and stroke is :enter { @gives_typist_new_line(old self, name) }
+  claim if succeeds and stroke is :backspace { @has_added_to_run(old self, name) }
   claim if succeeds and stroke is not :backspace { @runs.have_closed(old @runs, name) }
-  claim every other: Text { other == name or @runs.keep(old @runs, other) }
+  claim @runs.keep_others(old @runs, name)
 
   at = @reader(name).place.cursor
   if not @owners.allow(@page, name, at, stroke) { fail Refusal.not_yours }
@@ -215,57 +133,18 @@ pub fn Classroom.strike(edit self, name: Str, stroke: Stroke) {
   if stroke is :backspace { @runs.record(name, at - 1, before_cursor) } else { @runs.close(name) }
 }
 
-// The run is on a free line or the pupil's own, or else is only line breaks at the very end of one.
-// This mustn't call `Owners.allow_restoring`, which it checks.
-spec fn Classroom.lets_restore(self, name: Str, run: Run) -> Bool {
-  here = @owners.of(@page.line_at(run.spot))
-  is_at_end = @page.marks.get(run.spot) is none | some(:new_line(_))
-  here is none or here == name or (is_at_end and every erased in run.erased { erased is none })
-}
-
 // Puts back what the pupil's latest run of `backspace` keys erased. `missed` is as for `move`.
 pub fn Classroom.restore(edit self, name: Str, missed: Redraws) {
   claim if fails { identical(self, old self) }
   claim if (old self).has_unmixed_notices() { @has_unmixed_notices() }
-
-  // Just what was erased goes in at the spot, with the cursor after it, and nothing is removed.
-  claim if succeeds and (old @runs).of(name) is some(run) {
-    end = run.spot + run.erased.size
-    run.is_of(@page.marks[run.spot..end])
-      and @page.marks[..run.spot] + @page.marks[end..] == old @page.marks
-      and @readers.get(name)?.place.cursor == end
-  }
+  claim succeeds == ((old @runs).of(name) is some(run) and (old self).can_restore(name, run))
+  claim if succeeds and (old @runs).of(name) is some(run) { @has_put_back(old self, name, run) }
+  claim if succeeds and (old @runs).of(name) is some(run) { @keeps_split_line_owner(old self, run) }
+  claim @keeps_others_lines(old self, name, (old @runs).of(name)?.spot)
 
   // It comes back only once, and everyone else can still restore theirs.
   claim if succeeds { @runs.of(name) is none }
-  claim every other: Text { other == name or @runs.keep(old @runs, other) }
-
-  // It's refused only with no run, on a full page, or to keep cells off someone else's line.
-  claim succeeds
-    == ((old @runs).of(name) is some(run)
-      and old @page.marks.size + run.erased.size <= 20_000
-      and (old self).lets_restore(name, run))
-
-  // Each line of someone else's is still theirs, and has just the cells that it had.
-  claim every id: LineId, start: Size, end: Size {
-    is_whole_line = (old @page).has_line(id, start, end) and (old @page).is_line_end(end)
-    if is_whole_line and (old @owners).of(id) is some(owner) and owner != name {
-      growth = @page.marks.size - old @page.marks.size
-      shift = if (old @runs).of(name) is some(run) and run.spot < start { growth } else { 0 }
-      @owners.of(id) == owner
-        and @page.marks[start - 1 + shift..end + shift] == (old @page).marks[start - 1..end]
-        and @page.is_line_end(end + shift)
-    }
-  }
-
-  // A line that it begins has the owner of the one that it's split from.
-  claim if succeeds and (old @runs).of(name) is some(run) {
-    every position in run.spot..run.spot + run.erased.size {
-      if @page.marks[position] is :new_line(id) {
-        @owners.of(id) == (old @owners).of((old @page).line_at(run.spot))
-      }
-    }
-  }
+  claim @runs.keep_others(old @runs, name)
 
   run = @runs.of(name) else fail Refusal.nothing_erased
   splice = run.splice(@page)
@@ -334,17 +213,6 @@ pub fn Classroom.give(edit self, lines: [LineId], owner: Str?, people: [Text]) {
     }
 
     reader.separate_notices(territories.get(name) else Territory())
-  }
-}
-
-// Each display that was empty still is, and so is each such place to go back to.
-pub spec fn Classroom.keeps_empty_rows(self, before: Classroom) -> Bool {
-  every name, was in before.readers {
-    @readers.get(name) is some(reader)
-      and (was.place.start < was.place.end or reader.place.start == reader.place.end)
-      and if was.bookmark is some(row) and row.start == row.end {
-        reader.bookmark is some(kept) and kept.start == kept.end
-      }
   }
 }
 

@@ -53,7 +53,11 @@ pub spec fn Runs.keep(self, before: Runs, name: Str) -> Bool {
   @of(name) is some(run) and run.erased == was.erased and run.is_open == was.is_open
 }
 
-// Likewise, but no `backspace` will add to it.
+pub spec fn Runs.keep_others(self, before: Runs, name: Str) -> Bool {
+  every other: Text { other == name or @keep(before, other) }
+}
+
+// As for `keep`, but no `backspace` will add to it.
 pub spec fn Runs.have_closed(self, before: Runs, name: Str) -> Bool {
   was = before.of(name) else return @of(name) is none
   @of(name) is some(run) and run.erased == was.erased and not run.is_open
