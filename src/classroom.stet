@@ -291,27 +291,8 @@ fn Classroom.apply(edit self, splice: Splice, typist: Str?) {
       and reader.still_waits_after_edit(@page, splice, author(name, typist), was)
   }
 
-  // A removal at the end of a line, as of the line below, is still at its end when the pupil types
-  // there or words are added in print. No row has cells on both sides of that spot.
-  claim every name, was in old @readers {
-    is_writing_on = name == typist or (typist is none and splice.marks.first() is some(:cell(_)))
-    is_at_line_end = 0 < splice.from == splice.to and (old @page).is_line_end(splice.from)
-    if is_writing_on and is_at_line_end and was.notices.have_removal(splice.from) {
-      @readers.get(name) is some(reader)
-        and reader.notices.lead_to_removal(@page, splice.from + splice.marks.size)
-    }
-  }
-
-  // Likewise, one ahead of a line's first cell is still at the line's start when words are written
-  // there in print.
-  claim every name, was in old @readers {
-    is_at_line_start = 0 < splice.from == splice.to
-      and (old @page).is_line_end(splice.from - 1)
-      and not (old @page).is_line_end(splice.from)
-    if typist is none and is_at_line_start and was.notices.have_removal(splice.from) {
-      @readers.get(name) is some(reader) and reader.notices.lead_to_removal(@page, splice.from)
-    }
-  }
+  claim @keeps_removals_at_line_end(old self, splice, typist)
+  claim if typist is none { @keeps_removals_at_line_start(old self, splice) }
 
   @owners.follow(@page, splice)
   @runs.follow(splice)

@@ -262,16 +262,27 @@ pub spec fn Notices.have_same_changes(self, other: Notices) -> Bool {
     and every position: Size { @have_removal(position) == other.have_removal(position) }
 }
 
-// Each cell with a dot and each removal that was waiting still is, unless `row` shows it.
-pub spec fn Notices.still_wait_beyond(self, page: Page, row: Place, was: Notices) -> Bool {
-  keeps_cells = every position: Size {
+// Each cell with a dot that was waiting still is, unless it's on `row`.
+spec fn Notices.keep_cells_beyond(self, page: Page, row: Place, was: Notices) -> Bool {
+  every position: Size {
     if was.cover(position) and page.is_raised(position) {
       @cover(position) or row.start <= position < row.end
     }
   }
+}
 
-  keeps_cells and every position: Size {
+// So is each removal, unless it's between two cells of `row`.
+pub spec fn Notices.still_wait_beyond(self, page: Page, row: Place, was: Notices) -> Bool {
+  @keep_cells_beyond(page, row, was) and every position: Size {
     if was.have_removal(position) { @have_removal(position) or row.start < position < row.end }
+  }
+}
+
+// Each change and each removal that the pupil wasn't sent is still waiting.
+pub spec fn Notices.keep_unsent(self, was: Notices, missed: Int) -> Bool {
+  every position: Size {
+    (not was.cover_unsent(position, missed) or @cover(position))
+      and (not was.have_unsent_removal(position, missed) or @have_removal(position))
   }
 }
 
@@ -442,24 +453,8 @@ pub fn Notices.mark_read(edit self, page: Page, row: Place, missed: Redraws) {
     if (old self).are_unmixed(own) and (old self).have_own_news(page, own, row) { @have_own(own) }
   }
 
-  claim every position: Size {
-    (not (old self).cover_unsent(position, missed) or @cover(position))
-      and (not (old self).have_unsent_removal(position, missed) or @have_removal(position))
-  }
-
-  // A changed cell stops waiting only if it's on the display.
-  claim every position: Size {
-    if (old self).cover(position) and page.is_raised(position) {
-      @cover(position) or row.start <= position < row.end
-    }
-  }
-
-  // A removal stops waiting only if it's between two cells of the display.
-  claim every position: Size {
-    if (old self).have_removal(position) {
-      @have_removal(position) or row.start < position < row.end
-    }
-  }
+  claim @keep_unsent(old self, missed)
+  claim @still_wait_beyond(page, row, old self)
 
   @waiting = @waiting.flat_map(notice => {
     if was_sent(notice.redraws_on_row, missed) { notice.left_after(page, row) } else { [notice] }
@@ -508,12 +503,7 @@ pub fn Notices.visit_first(edit self, page: Page, own: Territory, width: Width) 
     row.fits(page, width) and row.cursor == oldest.focus(page)
   }
 
-  claim every position: Size {
-    if result is some(row) and (old self).cover(position) and page.is_raised(position) {
-      @cover(position) or row.start <= position < row.end
-    }
-  }
-
+  claim if result is some(row) { @keep_cells_beyond(page, row, old self) }
   claim every position: Size {
     if result is some(row) and (old self).have_removal(position) {
       @have_removal(position) or row.reaches(page, position)

@@ -146,3 +146,36 @@ pub spec fn Classroom.keeps_empty_rows(self, before: Classroom) -> Bool {
       }
   }
 }
+
+// ## Writing at a removal
+
+// A removal at the end of a line, as of the line below, is still at its end when the pupil types
+// there or words are added in print. No row has cells on both sides of that spot.
+spec fn Classroom.keeps_removals_at_line_end(
+  self,
+  before: Classroom,
+  splice: Splice,
+  typist: Str?,
+) -> Bool {
+  is_at_line_end = 0 < splice.from == splice.to and before.page.is_line_end(splice.from)
+  every name, was in before.readers {
+    is_writing_on = name == typist or (typist is none and splice.marks.first() is some(:cell(_)))
+    if is_writing_on and is_at_line_end and was.notices.have_removal(splice.from) {
+      @readers.get(name) is some(reader)
+        and reader.notices.lead_to_removal(@page, splice.from + splice.marks.size)
+    }
+  }
+}
+
+// Likewise, one ahead of a line's first cell is still at the line's start when words are written
+// there.
+spec fn Classroom.keeps_removals_at_line_start(self, before: Classroom, splice: Splice) -> Bool {
+  is_at_line_start = 0 < splice.from == splice.to
+    and before.page.is_line_end(splice.from - 1)
+    and not before.page.is_line_end(splice.from)
+  every name, was in before.readers {
+    if is_at_line_start and was.notices.have_removal(splice.from) {
+      @readers.get(name) is some(reader) and reader.notices.lead_to_removal(@page, splice.from)
+    }
+  }
+}

@@ -210,12 +210,7 @@ fn Reader.move_cursor(edit self, page: Page, cursor: Int) {
 pub fn Reader.go_to_spot(edit self, page: Page, spot: Size, missed: Redraws) {
   claim @place.cursor == spot and @bookmark == old @bookmark
   claim @notices.still_wait_beyond(page, old @place, old @notices)
-
-  claim every position: Size {
-    (not (old @notices).cover_unsent(position, missed) or @notices.cover(position))
-      and (not (old @notices).have_unsent_removal(position, missed)
-        or @notices.have_removal(position))
-  }
+  claim @notices.keep_unsent(old @notices, missed)
 
   if spot == @place.cursor { return }
   @notices.mark_read(page, @place, missed)
