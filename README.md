@@ -316,7 +316,10 @@ The numbers below are those of the rules in NOTES.md.
 |-|-|
 | cells, braille_table, table_file, translate | Translating a word |
 | page, owners, territory, place, notices, reader, runs, classroom | The page, whose its lines are, each pupil's place on it, and what they erased |
+| promises | What the classroom's claims mean |
 | lines, alignment, print_edits, spacing | Turning print edits into edits of cells |
-| main, talk, protocol, refusal, braille_side, print_side, state | Connections and saving |
+| main, talk, protocol, refusal, braille_side, sent_row, print_side, state | Connections, what each has been sent, and saving |
 
+A module's tests are in the .tests file beside it, and they share helpers.tests and draws.tests.
+main.tests and scenes/ run the whole server on a simulated network and disk, with a file for each subject.
 slow/longest_run.py erases and restores a full page. It takes minutes, so `stet test` leaves it out.
