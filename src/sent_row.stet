@@ -1,9 +1,7 @@
-// What a pupil has been sent of their row, so that no change passes as read unless it was (rule
-// 13).
+// What a pupil has been sent of their row. No change may pass as read unless it was sent (rule 13).
 //
 // A move or a `restore` reads the row that it leaves. But someone else's splice may have redrawn
-// that row while the key was on its way, and the pupil never had the result. So redraws are
-// counted:
+// that row while the key was on its way, unknown to the pupil. So redraws are counted:
 // - `Reader.redraws` is how many there have been.
 // - A connection's `SentRow` keeps that count as of the last row that it sent. When a key is taken
 //   up, the difference is how many the pupil has `missed`.
