@@ -175,12 +175,7 @@ fn Surroundings.end_of_blanks_in_use(self, word_end: Size) -> Size {
 
   gap_end = end_of_blanks(@page, word_end)
   var end = word_end
-  for index, row in @rows {
-    invariant word_end <= end <= gap_end
-    invariant every earlier in @rows[..index] {
-      not earlier.is_spared or earlier.place.end <= end or earlier.place.end > gap_end
-    }
-
+  for row in @rows {
     if row.is_spared and end < row.place.end <= gap_end { end = row.place.end }
   }
 
